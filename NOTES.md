@@ -1,0 +1,50 @@
+# Notes
+
+## Open questions
+The brief leaves these open. Each says what the app does today.
+
+- **Is every game between two people a rematch, or only a repeat win?** Every game is, whoever won the last one.
+- **Does halving stop at one point?** No. It rounds down and reaches 0, so that one colleague is never an endless supply of points.
+- **May an organizer decide a game that they played in?** No. There they are a player like any other. If such a report is rejected, one of the two gives way, or another organizer settles it.
+- **Who counts as a coworker?** Anyone who can reach the server and confirm an email address. README.md says how to make it by invitation only.
+
+## Rules that always hold
+1. Only the named opponent or an organizer can confirm a game, and nobody confirms their own report.
+2. Only the named opponent can reject a report, and only its reporter can withdraw it.
+3. Only an organizer who didn't play can give a rejected game to the other player, or throw a game out.
+4. A game counts once, and only once it's confirmed. Two people never have two standing reports for the same moment.
+5. You can only report a game that you played, against someone else, at a time that has passed.
+6. A report is never edited or deleted, so what's confirmed is what was reported. Each decision about it is recorded for good.
+7. The winner gains exactly the whole points that the loser gives up, and nobody else's rating moves.
+8. The bigger the upset, the more it pays, and winning never costs points.
+9. The amount halves with each rematch that week.
+10. Ratings follow the order in which games were played, whatever order they were confirmed in.
+11. The stake shown against an opponent is what a game against them would move, if it were played and confirmed now.
+
+### Who may see and do what
+| Who | Sees | Does |
+|-|-|-|
+| A visitor | Nothing | Joins, or signs in |
+| A player | The rankings, their own stakes, every game that counts, and all about their own games | Reports games, answers reports that name them, withdraws their own, and edits their profile |
+| An organizer | Also every report, what was written about it, and email addresses | Also decides other people's games, sets the office's time zone, and invites and disables players |
+| An admin | The same | Also gives out roles |
+
+A report that doesn't count, and anything written about a game, is seen only by its two players and the organizers.
+
+## Other rules
+- Everyone starts at 1000. A first game of the week pays by Elo's formula with K = 32, rounded: 16 between players within 10 points of each other, and always from 1 to 31.
+- A rematch is priced from the ratings as they then stand, and halved once for each earlier game between the two that counts that week.
+- A week runs from Monday to Sunday in the office's time zone, which is UTC until an organizer sets it. Changing it doesn't move games that were already reported to another week.
+- Games played at the same moment count in the order in which they were reported.
+- A game has to be reported within 14 days. A report never expires, and an organizer can decide one that nobody answers.
+- A score is optional and doesn't affect the points. The winner's has to be the higher, and neither is over 99.
+- A report looks like a duplicate if a standing one has the same players and winner, is within 15 minutes of it, and has no different score. It's only saved once the reporter says that it's a different game.
+- Rejecting a report, giving it to the other player and throwing it out each need a reason.
+- Until a rejected report is settled, the opponent can still confirm it and the reporter can still withdraw it.
+- A game that's given to the other player counts without its score.
+- An organizer can throw out a game that already counts, and later games are then priced again. A game that's withdrawn or thrown out stays so, but can be reported afresh.
+- You're ranked once one of your games counts. Equal ratings share a rank.
+- Someone who is taking a break is left off the list of opponents. They keep their rank, and a game against them can still be reported.
+- Someone whose account is disabled leaves the rankings, and no new game can name them. Their games still count.
+- No two people have the same name, whatever its capitals.
+- The first admin is called "Admin" and is taking a break, until they change their profile.

@@ -1,8 +1,10 @@
 // What the server saves, and the rules that it follows. Rows are held in memory, and each change is
 // synced to a log on disk before the reply is sent.
 import server/members
+import server/private_rows { Private }
 import server/saved_state
 import server/store
+import ./game { Decision, Game, Report, Status }
 import ./roles { Role }
 
 // A form shows the message that follows each `where`.
@@ -12,8 +14,36 @@ pub type UserName = Text
 // `has_left` is true while their account is disabled.
 pub data Player { name: UserName, is_on_break: Bool = false, has_left: Bool = false }
 
+pub data GameIndexes {
+  played: store.Index<(Moment, Text)>,  // Ids break ties, and they sort in the order reported.
+  player: store.Index<Text>,
+  open: store.Index<Moment>,
+  slot: store.Index<(Text, Text, Moment)>,
+}
+
+pub GameIndexes is store.Indexes<Text, Game> {
+  fn add_keys(edit self, id: Text, game: Game) {
+    Report { reporter_id, opponent_id, played_at, .. } = game.report
+    @played.add((played_at, id))
+    @player.add(reporter_id)
+    @player.add(opponent_id)
+    if game.status.is_open() { @open.add(played_at) }
+
+    // Two people have one standing report for a moment, whichever of them made it.
+    if game.status.is_standing() {
+      @slot.add_unique((reporter_id, opponent_id, played_at))
+      @slot.add_unique((opponent_id, reporter_id, played_at))
+    }
+  }
+}
+
 pub type State {
   pub players: store.Table<Text, Player> = store.Table(),  // by account id
+  pub games: store.Table<Text, Game, store.InMemory, GameIndexes> = store.Table(),
+
+  // These are under their game's id, which is also their owner. They're private because they hold
+  // what colleagues have said about each other.
+  pub decisions: store.Table<(Text, Text), Private<Decision>> = store.Table(),
 }
 
 pub State is store.Tables
@@ -39,13 +69,96 @@ pub State is saved_state.Stored {
   // This runs after every change, whichever mutation, job or sign-up made it. If a rule is broken,
   // nothing is saved.
   fn rules(before: State, after: State, edit tx: saved_state.Tx) {
-    State { players } = after
-    is_organizer = tx.role >= Role.organizer.rank()
+    State { players, games, decisions } = after
+    (user_id, is_organizer) = (copy tx.user_id, tx.role >= Role.organizer.rank())
 
-    only_own_profile = players.all_changes(before.players, (id, _, _) => id == tx.user_id)
+    only_own_profile = players.all_changes(before.players, (id, _, _) => id == user_id)
     tx.guard_rule(
       "only an organizer can change someone else's profile",
       only_own_profile or is_organizer,
     )
+
+    starts_as_own_report = games.all_changes(before.games, (_, old_game, new_game) => {
+      game = new_game else return true
+      old_game is not none
+        or (game.status is :waiting
+          and game.report.reporter_id == user_id
+          and game.report.reported_at == tx.now)
+    })
+
+    kept_starts_as_own_report =
+      tx.keeps_rule("a game starts as its reporter's own unconfirmed report", starts_as_own_report)
+    proved require kept_starts_as_own_report
+
+    only_moves_on = games.all_changes(before.games, (_, old_game, new_game) => {
+      was = old_game else return true
+      game = new_game else return false
+      game.report == was.report
+        and (game.status == was.status or can_follow(was.status, game.status))
+    })
+
+    kept_only_moves_on =
+      tx.keeps_rule("a report is never edited, deleted or reopened", only_moves_on)
+    proved require kept_only_moves_on
+
+    right_decider = games.all_changes(before.games, (_, old_game, new_game) => {
+      game = newly_decided(old_game, new_game) else return true
+      may_have_decided(game, user_id, is_organizer)
+    })
+
+    kept_right_decider = tx.keeps_rule("a game is only decided by someone who may", right_decider)
+    proved require kept_right_decider
+
+    is_recorded = games.all_changes(before.games, (id, old_game, new_game) => {
+      newly_decided(old_game, new_game) is none
+        or decisions.count_under(id) > before.decisions.count_under(id)
+    })
+
+    record_stays = decisions.all_old_rows(before.decisions, _ => false)
+    kept_record = tx.keeps_rule("each decision is recorded for good", is_recorded and record_stays)
+    proved require kept_record
+  }
+
+  fn invariants(before: State, after: State, edit checks: saved_state.Checks) {
+    State { players, games, .. } = after
+    players_exist = games.all_new_values(
+      before.games,
+      game => game.report,
+      report => players.has(report.reporter_id) and players.has(report.opponent_id),
+    )
+    checks.guard_rule("a game's players exist", players_exist)
+
+    players_stay = players.all_changes(before.players, (id, _, _) => {
+      players.has(id) or games.count_by(it => it.player, id) == 0
+    })
+
+    checks.guard_rule("a player who has games isn't removed", players_stay)
+  }
+}
+
+// Nothing leads back to an earlier status, so a game can only start to count once.
+table can_follow(earlier: Status, later: Status) -> Bool {
+  :waiting                  | :rejected                               => true
+  :waiting or :rejected     | :confirmed or :withdrawn or :thrown_out => true
+  :rejected                 | :overturned                             => true
+  :confirmed or :overturned | :thrown_out                             => true
+  _                         | _                                       => false
+}
+
+// Returns the game if this change gave it another status.
+fn newly_decided(old_game: Game?, new_game: Game?) -> Game? {
+  if (try old_game).status == (try new_game).status { none } else { new_game }
+}
+
+// access.stet says the same in its own way, so that one slip can't loosen both.
+fn may_have_decided(game: Game, user_id: Str, is_organizer: Bool) -> Bool {
+  is_opponent = user_id == game.report.opponent_id
+  is_referee = is_organizer and not game.has_player(user_id)
+  match game.status {
+    :waiting => false
+    :confirmed => is_opponent or is_referee
+    :rejected => is_opponent
+    :withdrawn => user_id == game.report.reporter_id
+    :overturned | :thrown_out => is_referee
   }
 }

@@ -1,18 +1,109 @@
 // These tests break each rule in `State.rules` on purpose. The mutations never do, so nothing else
 // would notice if a rule were weakened or removed.
 
-// Returns whether the rules let this person make an edit. Olga is an organizer.
-fn is_allowed(user_id: Str, make_edit: fn(edit State)) -> Bool {
-  before = State {}
-  role = if user_id == "olga" { Role.organizer } else { Role.player }
-  var after = copy before, tx = saved_state.fake_tx(user_id, Moment.epoch(), role.rank())
+import time
+
+const now = Moment.epoch()
+
+fn report_by(reporter_id: Str, opponent_id: Str, played_at: Moment = now) -> Report {
+  week = time.date(played_at).monday()
+  Report {
+    reporter_id,
+    opponent_id,
+    reporter_won: true,
+    score: none,
+    played_at,
+    week,
+    reported_at: now,
+  }
+}
+
+// Returns whether the rules let this person make an edit. Ann has reported game 1 against Bo, and
+// it has this status. Olga is an organizer, and so is anyone who is given that role.
+fn is_allowed(
+  user_id: Str,
+  status: Status = :waiting,
+  role: Role = :player,
+  make_edit: fn(edit State),
+) -> Bool {
+  var before = State {}
+  for id in ["ann", "bo", "cy", "olga"] { before.players.put(id, Player { name: "Someone" }) }
+  before.games.put("1", Game { report: report_by("ann", "bo"), status })
+  record(edit before, "earlier", status)
+
+  rank = if user_id == "olga" { Role.organizer.rank() } else { role.rank() }
+  var after = copy before, tx = saved_state.fake_tx(user_id, now, rank)
   make_edit(edit after)
   saved_state.run_rules(before, after, edit tx)
   tx.broken_rule is none
+}
+
+fn record(edit db: State, id: Str, status: Status) {
+  decision = Decision { status, decider_id: "", at: now, reason: "" }
+  db.decisions.put(("1", id), Private("1", decision))
+}
+
+fn force(edit db: State, status: Status) {
+  db.games.put("1", Game { report: report_by("ann", "bo"), status })
+  record(edit db, "later", status)
+}
+
+fn who_may(from: Status, to: Status, role: Role = :player) -> List<Str> {
+  ["ann", "bo", "cy", "olga"].filter(id => is_allowed(id, from, role, db => force(edit db, to)))
 }
 
 test "only an organizer can change someone else's profile" {
   user_id = each("ann", "bo", "olga")
   expect is_allowed(user_id, db => db.players.put("ann", Player { name: "Annie" }))
     == (user_id != "bo")
+}
+
+test "a game starts as its reporter's own unconfirmed report" {
+  report = report_by("cy", "bo", now - 1h)
+  expect is_allowed("cy", db => db.games.put("2", Game { report }))
+  expect not is_allowed(each("bo", "olga"), db => db.games.put("2", Game { report }))
+  expect not is_allowed("cy", db => db.games.put("2", Game { report, status: :confirmed }))
+
+  backdated = Report { ..report, reported_at: now - 1m }
+  expect not is_allowed("cy", db => db.games.put("2", Game { report: backdated }))
+}
+
+test "a report is never edited or deleted" {
+  user_id = each("ann", "bo", "olga")
+  edited = Report { ..report_by("ann", "bo"), reporter_won: false }
+  expect not is_allowed(user_id, db => db.games.put("1", Game { report: edited }))
+  expect not is_allowed(user_id, db => db.games.remove("1"))
+}
+
+test "a game is only decided by someone who may" {
+  expect who_may(each(:waiting, :rejected), :confirmed) == ["bo", "olga"]
+  expect who_may(:waiting, :rejected) == ["bo"]
+  expect who_may(:waiting, :withdrawn) == ["ann"]
+  expect who_may(:rejected, :overturned) == ["olga"]
+  expect who_may(:confirmed, :thrown_out) == ["olga"]
+}
+
+test "being an organizer is no help in your own game" {
+  expect who_may(:waiting, :confirmed, :organizer) == ["bo", "cy", "olga"]
+  expect who_may(:rejected, each(:overturned, :thrown_out), :organizer) == ["cy", "olga"]
+}
+
+test "a game is never reopened" {
+  for to in Status.all {
+    expect to is :withdrawn or who_may(:withdrawn, to).is_empty()
+    expect to is :thrown_out or who_may(:thrown_out, to).is_empty()
+    expect to is :confirmed | :thrown_out or who_may(:confirmed, to).is_empty()
+  }
+}
+
+test "each decision is recorded for good" {
+  confirmed = Game { report: report_by("ann", "bo"), status: :confirmed }
+  expect not is_allowed("bo", db => db.games.put("1", confirmed))
+  expect not is_allowed("olga", db => db.decisions.remove(("1", "earlier")))
+}
+
+test "a game's players exist" {
+  expect not is_allowed("cy", db => db.games.put("2", Game { report: report_by("cy", "nobody") }))
+  expect not is_allowed("olga", db => db.players.remove("bo"))
+  expect is_allowed("olga", db => db.players.remove("cy"))
 }

@@ -1,0 +1,57 @@
+// A game as it's saved: what was reported, and what has been decided about it. What it paid isn't
+// saved, since that changes if an earlier game is confirmed later.
+import time { Date }
+
+pub type Tally = Int where 0 <= it <= 99, "Enter a number from 0 to 99."
+pub data Score { winner: Tally, loser: Tally } where winner > loser
+
+// `week` is the Monday of the week that it was played in, by the office's clocks.
+pub data Report {
+  reporter_id: Text,
+  opponent_id: Text,
+  reporter_won: Bool,
+  score: Score?,
+  played_at: Moment,
+  week: Date,
+  reported_at: Moment,
+} where reporter_id != opponent_id and played_at <= reported_at
+
+// A game that's `overturned` counts, but for the player who was reported to have lost it.
+pub type Status = waiting | rejected | confirmed | overturned | withdrawn | thrown_out
+
+pub fn Status.counts(self) -> Bool { self is :confirmed | :overturned }
+pub fn Status.is_open(self) -> Bool { self is :waiting | :rejected }
+
+// A standing report is one that counts, or still may.
+pub fn Status.is_standing(self) -> Bool { @counts() or @is_open() }
+
+pub data Game { report: Report, status: Status = :waiting }
+
+pub fn Game.has_player(self, id: Str) -> Bool {
+  id == @report.reporter_id or id == @report.opponent_id
+}
+
+pub fn Game.other_player(self, id: Str) -> Text {
+  if id == @report.reporter_id { @report.opponent_id } else { @report.reporter_id }
+}
+
+pub fn Game.winner_id(self) -> Text {
+  reporter_won = if @status is :overturned {
+    not @report.reporter_won
+  } else {
+    @report.reporter_won
+  }
+
+  if reporter_won { @report.reporter_id } else { @report.opponent_id }
+}
+
+pub fn Game.loser_id(self) -> Text { @other_player(@winner_id()) }
+
+pub fn Game.score(self) -> Score? {
+  if @status is :overturned { none } else { @report.score }
+}
+
+pub type Reason = Text where it.char_count() <= 500, "Keep the reason to 500 characters."
+
+// Who gave a game a new status, and why.
+pub data Decision { status: Status, decider_id: Text, at: Moment, reason: Reason }

@@ -44,6 +44,7 @@ pub type State {
   // These are under their game's id, which is also their owner. They're private because they hold
   // what colleagues have said about each other.
   pub decisions: store.Table<(Text, Text), Private<Decision>> = store.Table(),
+  pub time_zone: Text = "UTC",
 }
 
 pub State is store.Tables
@@ -69,13 +70,18 @@ pub State is saved_state.Stored {
   // This runs after every change, whichever mutation, job or sign-up made it. If a rule is broken,
   // nothing is saved.
   fn rules(before: State, after: State, edit tx: saved_state.Tx) {
-    State { players, games, decisions } = after
+    State { players, games, decisions, time_zone } = after
     (user_id, is_organizer) = (copy tx.user_id, tx.role >= Role.organizer.rank())
 
     only_own_profile = players.all_changes(before.players, (id, _, _) => id == user_id)
     tx.guard_rule(
       "only an organizer can change someone else's profile",
       only_own_profile or is_organizer,
+    )
+
+    tx.guard_rule(
+      "only an organizer sets the time zone",
+      time_zone == before.time_zone or is_organizer,
     )
 
     starts_as_own_report = games.all_changes(before.games, (_, old_game, new_game) => {

@@ -58,6 +58,11 @@ test "only an organizer can change someone else's profile" {
     == (user_id != "bo")
 }
 
+test "only an organizer sets the time zone" {
+  user_id = each("ann", "olga")
+  expect is_allowed(user_id, db => { db.time_zone = "Asia/Tokyo" }) == (user_id == "olga")
+}
+
 test "a game starts as its reporter's own unconfirmed report" {
   report = report_by("cy", "bo", now - 1h)
   expect is_allowed("cy", db => db.games.put("2", Game { report }))

@@ -1,0 +1,30 @@
+// What the scenes share. A scene starts on Monday 2027-03-01, just after 09:00 UTC.
+import time
+import server/scenarios { TestClient }
+import ./account { joined }
+import ./people { invited }
+import ./players
+import ./reports { NewGame }
+
+pub data Colleague { client: TestClient, id: Text }
+
+pub fn colleague(name: Str) -> Colleague {
+  client = joined(name)
+  Colleague { id: client.send(Server.players.me()).id, client }
+}
+
+pub fn organizer(name: Str) -> Colleague {
+  (client, id) = invited(name, :organizer)
+  Colleague { client, id }
+}
+
+// Reads a time in 2027 in UTC, such as "03-01 08:30".
+pub fn utc(text: Str) -> Moment {
+  time.parse("2027-{text}:00Z") else panic("that isn't a time")
+}
+
+// Returns the game's id. With no time, it has just been played.
+pub fn Colleague.reports_win(self, loser: Colleague, played_at: Moment? = none) -> Text {
+  new_game = NewGame { opponent_id: loser.id, i_won: true, played_at, is_another_game: true }
+  @client.send(Server.reports.add(new_game))
+}

@@ -1,0 +1,117 @@
+// Reporting a game.
+import calls
+import server/backend { Tx }
+import ../share/reporting { days_to_report }
+import ./game { Game, Report, Score, Tally }
+import ./office
+import ./players
+import ./state { State }
+
+// A game from its reporter's side. One that has no `played_at` has just been played.
+pub data NewGame {
+  opponent_id: Text,
+  i_won: Bool,
+  my_score: Tally? = none,
+  their_score: Tally? = none,
+  played_at: Moment? = none,
+  is_another_game: Bool = false,
+}
+
+// Two reports that are this close in time may be about the same game.
+const duplicate_window = 3h
+
+// Returns the new game's id.
+export mutation add(edit db: State, edit tx: Tx, new_game: NewGame) -> Text {
+  played_at = new_game.played_at else tx.now
+  check_opponent(db, tx.user_id, new_game.opponent_id)
+  check_time(played_at, tx.now)
+  report = Report {
+    reporter_id: tx.user_id,
+    opponent_id: new_game.opponent_id,
+    reporter_won: new_game.i_won,
+    score: checked_score(new_game),
+    played_at,
+    week: office.week_of(db, played_at),
+    reported_at: tx.now,
+  }
+
+  check_slot_is_free(db, report)
+  if not new_game.is_another_game { check_not_duplicate(db, Game { report }) }
+
+  id = tx.new_id()
+  db.games.insert(id, Game { report })
+  id
+}
+
+fn check_opponent(db: State, reporter_id: Str, opponent_id: Str) {
+  if opponent_id == reporter_id {
+    fail calls.invalid("You can't play against yourself.", field: "opponent_id")
+  }
+
+  opponent = db.players.get(opponent_id)
+    else fail calls.invalid("Choose a colleague from the list.", field: "opponent_id")
+
+  if opponent.has_left {
+    fail calls.invalid("{opponent.name} has left.", field: "opponent_id")
+  }
+}
+
+fn check_time(played_at: Moment, now: Moment) {
+  if played_at > now {
+    fail calls.invalid("That time hasn't come yet.", field: "played_at")
+  }
+
+  if played_at < now - 24h * days_to_report {
+    fail calls.invalid(
+      "A game has to be reported within {days_to_report} days.",
+      field: "played_at",
+    )
+  }
+}
+
+fn checked_score(new_game: NewGame) -> Score? {
+  if new_game.my_score is none and new_game.their_score is none { return none }
+  (some(mine), some(theirs)) = (new_game.my_score, new_game.their_score)
+    else fail calls.invalid("Enter both scores, or neither.", field: "my_score")
+
+  (winner, loser) = if new_game.i_won { (mine, theirs) } else { (theirs, mine) }
+  if winner <= loser {
+    fail calls.invalid("The winner needs the higher score.", field: "my_score")
+  }
+
+  Score { winner, loser }
+}
+
+fn check_slot_is_free(db: State, report: Report) {
+  slot = (report.reporter_id, report.opponent_id, report.played_at)
+  if db.games.find(it => it.slot, slot) is not none {
+    fail calls.invalid(
+      "You two already have a game at that time. If this is another, give it its own time.",
+      field: "played_at",
+    )
+  }
+}
+
+// Both players may think that it's their job to report, and the game would then count twice.
+fn check_not_duplicate(db: State, reported: Game) {
+  Report { reporter_id, opponent_id, played_at, .. } = reported.report
+  nearby = db.games
+    .all_by(it => it.slot)
+    .from((reporter_id, opponent_id, played_at - duplicate_window))
+    .through((reporter_id, opponent_id, played_at + duplicate_window))
+    .values()
+
+  twin = nearby.first_where(other => have_same_result(reported, other)) else return
+  who = if twin.report.reporter_id == reporter_id {
+    "You have"
+  } else {
+    "{players.name_of(db, opponent_id)} has"
+  }
+
+  fail calls.invalid("{who} already reported a game like this one.").with_code("duplicate")
+}
+
+fn have_same_result(one: Game, other: Game) -> Bool {
+  one.winner_id() == other.winner_id()
+    and (one.score() is none or other.score() is none or one.score() == other.score())
+}

@@ -1,0 +1,77 @@
+import tasks
+import server/scenarios { anonymous }
+import ./helpers { Colleague, colleague, utc }
+import ./main { play }
+
+with scenarios
+
+// Returns what the reporter is told, or "saved".
+fn answer(reporter: Colleague, new_game: NewGame) -> Text {
+  _ = reporter.client.send(Server.reports.add(new_game)) catch refusal { return refusal.message }
+  "saved"
+}
+
+test "a report needs a colleague, a score that fits its winner, and an account" {
+  play(() => {
+    (ann, bo) = (colleague("Ann"), colleague("Bo"))
+    win = NewGame { opponent_id: bo.id, i_won: true, my_score: 11, their_score: 7 }
+    expect answer(ann, NewGame { ..win, opponent_id: ann.id }) == "You can't play against yourself."
+    expect answer(ann, NewGame { ..win, opponent_id: "x" }) == "Choose a colleague from the list."
+    expect answer(ann, NewGame { ..win, my_score: none }) == "Enter both scores, or neither."
+    expect answer(ann, NewGame { ..win, my_score: 7 }) == "The winner needs the higher score."
+    expect answer(ann, NewGame { ..win, i_won: false }) == "The winner needs the higher score."
+    expect anonymous().send(Server.reports.add(win)) fails e and e.kind is :signed_out
+    expect answer(ann, win) == "saved"
+  })
+}
+
+test "a game is reported after it's played, and within 14 days" {
+  play(() => {
+    (ann, bo) = (colleague("Ann"), colleague("Bo"))
+    for (played_at, expected) in [
+      (utc("03-01 09:10"), "That time hasn't come yet."),
+      (utc("03-01 09:00") + 24h * 4_000_000, "That time hasn't come yet."),
+      (utc("02-15 08:59"), "A game has to be reported within 14 days."),
+      (utc("02-15 09:10"), "saved"),
+    ] {
+      expect answer(ann, NewGame { opponent_id: bo.id, i_won: true, played_at }) == expected
+    }
+  })
+}
+
+test "a second report of what looks like the same game has to say that it's another" {
+  play(() => {
+    (ann, bo) = (colleague("Ann"), colleague("Bo"))
+    win = NewGame { opponent_id: bo.id, i_won: true, my_score: 11, their_score: 7 }
+    loss = NewGame { opponent_id: ann.id, i_won: false }
+    expect answer(ann, NewGame { ..win, played_at: utc("03-01 08:00") }) == "saved"
+    expect answer(ann, win) == "You have already reported a game like this one."
+    expect answer(bo, loss) == "Ann has already reported a game like this one."
+    expect answer(bo, NewGame { ..loss, played_at: utc("03-01 05:00") }).starts_with("Ann has")
+
+    expect answer(bo, NewGame { ..loss, played_at: utc("03-01 04:59") }) == "saved"
+    expect answer(bo, NewGame { ..loss, i_won: true, played_at: utc("03-01 08:10") }) == "saved"
+    expect answer(ann, NewGame { ..win, their_score: 9, played_at: utc("03-01 08:20") }) == "saved"
+    expect answer(bo, NewGame { ..loss, is_another_game: true }) == "saved"
+  })
+}
+
+test "if both players report a game at once, one report is saved" {
+  play(() => {
+    pair = [colleague("Ann"), colleague("Bo")]
+    simulate(only: [], () => {
+      answers = tasks.map_index(2, i => {
+        played_at = utc("03-01 08:00")
+        answer(pair[i], NewGame {
+          opponent_id: pair[1 - i].id,
+          i_won: i == 0,
+          played_at,
+          is_another_game: true,
+        })
+      })
+
+      expect answers.has("saved")
+      expect answers.any(text => text.starts_with("You two already have a game at that time."))
+    })
+  })
+}

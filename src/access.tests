@@ -1,9 +1,14 @@
+import calls { Seen }
 import server/access_test { Customer }
-import server/scenarios { anonymous }
+import server/scenarios { TestClient, anonymous }
 import server/two_worlds
 import ./account { joined, signed_in }
+import ./decisions { Case }
+import ./helpers { colleague, organizer }
 import ./main { play }
 import ./people { invited }
+import ./reports { NewGame }
+import ./games
 
 // This fails if a player can see or change what's another's, or use what's only for organizers. It
 // finds each export by itself, and what's meant to be shared is listed here.
@@ -12,6 +17,7 @@ test "each route keeps users apart" with scenarios {
   access_test.run(play, set_up_users, [
     :shared("/_calls/account/join"),
     :shared("/_calls/reset/*"),
+    :shared("/_calls/office/time_zones"),
     :shared_input("POST /_calls/reports/add", "opponent_id"),
   ])
 }
@@ -31,6 +37,40 @@ test "only organizers can tell what a member's email address is" with scenarios 
   })
 }
 
+// Signing in is left out because a game's id uses up simulated randomness, so the next session's
+// token differs between the worlds.
+test "an onlooker can't tell that a game has been reported" with scenarios {
+  set_time_limit(5m)
+  two_worlds.run(
+    play,
+    worlds => {
+      (ann, bo, cy) = (colleague("ann"), colleague("bo"), colleague("cy"))
+      _ = worlds.secretly(
+        owner: ann.client,
+        outsiders: [cy.client, anonymous()],
+        () => ann.client.post_call(Server.reports.add(NewGame { opponent_id: bo.id, i_won: true })),
+      )
+    },
+    except: ["POST /_calls/account/sign_in"],
+  )
+}
+
+test "an onlooker can't tell why a game was rejected, even once it counts" with scenarios {
+  set_time_limit(5m)
+  two_worlds.run(play, worlds => {
+    (ann, bo, cy, olga) = (colleague("ann"), colleague("bo"), colleague("cy"), organizer("olga"))
+    id = ann.reports_win(bo)
+    seen = Seen.of(Case { id, status: :waiting })
+    _ = worlds.secretly_either(
+      owner: bo.client,
+      outsiders: [cy.client, anonymous()],
+      () => bo.client.post_call(Server.decisions.decide(seen, :reject, "cheated")),
+      () => bo.client.post_call(Server.decisions.decide(seen, :reject, "mistake")),
+    )
+    olga.decides(id, :confirm)
+  })
+}
+
 // List what a lower role may use after `except`, so that a route that's added later is refused too.
 const only_for_admins = """
   /_calls/people/* except /_calls/people/list /_calls/people/invite /_calls/people/withdraw
@@ -44,6 +84,7 @@ fn set_up_users(name: Str) -> Customer {
   expect signed_out.post("/_calls/sign_out", "").status() == 204
   ((organizer, _), (leaver, leaver_id)) =
     (invited("organizer-{name}", :organizer), invited("left-{name}", :organizer))
+  report_against(user, leaver_id)
   Customer {
     people: [user],
     staff: [copy admin, copy organizer],  // They may see every user's data.
@@ -51,4 +92,12 @@ fn set_up_users(name: Str) -> Customer {
     refused: [(signed_out, "/_calls/players/me"), (organizer, only_for_admins)],
     leavers: [(leaver, admin.new_call(Server.people.set_disabled(leaver_id, true)))],
   }
+}
+
+// Leaves one report withdrawn, and one waiting.
+fn report_against(user: TestClient, opponent_id: Str) {
+  win = NewGame { opponent_id, i_won: true, my_score: 11, their_score: 7 }
+  id = user.send(Server.reports.add(win))
+  user.send(Server.decisions.decide(Seen.of(Case { id, status: :waiting }), :withdraw))
+  _ = user.send(Server.games.one(user.send(Server.reports.add(win))))
 }

@@ -51,6 +51,8 @@ pub fn Game.score(self) -> Score? {
   if @status is :overturned { none } else { @report.score }
 }
 
+pub type Action = confirm | reject | withdraw | overturn | throw_out
+
 pub type Reason = Text where it.char_count() <= 500, "Keep the reason to 500 characters."
 
 // Who gave a game a new status, and why.

@@ -1,7 +1,11 @@
 // What the scenes share. A scene starts on Monday 2027-03-01, just after 09:00 UTC.
+import calls { Seen }
 import time
 import server/scenarios { TestClient }
 import ./account { joined }
+import ./decisions { Case }
+import ./game { Action }
+import ./games { ShownGame }
 import ./people { invited }
 import ./players
 import ./reports { NewGame }
@@ -27,4 +31,13 @@ pub fn utc(text: Str) -> Moment {
 pub fn Colleague.reports_win(self, loser: Colleague, played_at: Moment? = none) -> Text {
   new_game = NewGame { opponent_id: loser.id, i_won: true, played_at, is_another_game: true }
   @client.send(Server.reports.add(new_game))
+}
+
+pub fn Colleague.sees(self, id: Str) -> ShownGame { @client.send(Server.games.one(id)).game }
+
+pub fn Colleague.decides(self, id: Str, action: Action, reason: Str = "That's not what happened.") {
+  seen = Seen.of(Case { id, status: @sees(id).status })
+  @client.send(
+    Server.decisions.decide(seen, action, if action is :confirm | :withdraw { "" } else { reason })
+  )
 }

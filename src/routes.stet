@@ -3,6 +3,8 @@ import server/backend
 import server/http
 import ./account
 import ./account_mail
+import ./decisions
+import ./games
 import ./office
 import ./people
 import ./players
@@ -19,6 +21,8 @@ pub fn config() -> http.Config {
 // A file's add_routes serves its queries and mutations.
 pub fn add(edit router: backend.Router) {
   account.add_routes(edit router)
+  decisions.add_routes(edit router)
+  games.add_routes(edit router)
   office.add_routes(edit router)
   people.add_routes(edit router)
   players.add_routes(edit router)

@@ -1,0 +1,41 @@
+// Confirming, rejecting, withdrawing and settling reports.
+import calls { Seen }
+import unicode
+import server/backend { Tx }
+import server/private_rows { Private }
+import ./access
+import ./game { Action, Decision, Game, Reason, Status }
+import ./state { State }
+
+// What someone saw when they decided. A report is never edited, so only its status can be stale.
+pub data Case { id: Text, status: Status }
+
+export mutation decide(
+  edit db: State,
+  edit tx: Tx,
+  seen: Seen<Case>,
+  action: Action,
+  reason: Reason = "",
+) {
+  id = seen.value.id
+  saved = access.game_to_decide(db, tx, id, action)
+  seen.check_unchanged(Case { id, status: saved.status })
+  if needs_reason(action) and unicode.trim(reason).is_empty() {
+    fail calls.invalid("Give a reason, so that the others know what happened.", field: "reason")
+  }
+
+  status = outcome(action)
+  db.games.put(id, Game { ..saved, status })
+  decision = Decision { status, decider_id: tx.user_id, at: tx.now, reason }
+  db.decisions.insert((id, tx.new_id()), Private(id, decision))
+}
+
+fn needs_reason(action: Action) -> Bool { action is :reject | :overturn | :throw_out }
+
+table outcome(action: Action) -> Status {
+  :confirm   => :confirmed
+  :reject    => :rejected
+  :withdraw  => :withdrawn
+  :overturn  => :overturned
+  :throw_out => :thrown_out
+}

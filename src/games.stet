@@ -1,0 +1,70 @@
+// Games as the page shows them.
+import server/backend { User }
+import ./access { Part }
+import ./game { Action, Score, Status }
+import ./history { History, PricedGame }
+import ./players
+import ./state { State }
+
+// `rating` is the one that they had before the game.
+pub data Side { id: Text, name: Text, rating: Int, is_me: Bool }
+
+// If it doesn't count, `points` is what it would pay.
+pub data ShownGame {
+  key id: Text,
+  status: Status,
+  winner: Side,
+  loser: Side,
+  score: Score?,
+  played_at: Moment,
+  reported_at: Moment,
+  reporter: Text,
+  opponent: Text,
+  points: Int,
+  rematches: Size,
+  my_part: Part,
+  actions: List<Action>,
+}
+
+pub data ShownDecision { status: Status, decider: Text, at: Moment, reason: Text }
+pub data GameStory { game: ShownGame, decisions: List<ShownDecision> }
+
+export query one(user: User, db: State, id: Text) -> GameStory {
+  history = History(db)
+  priced = history.games.first_where(it => it.id == id and access.may_see(user, it.game))
+    else fail access.no_such_game()
+
+  decisions = access.decisions(db, user, id).map(decision => ShownDecision {
+    status: decision.status,
+    decider: players.name_of(db, decision.decider_id),
+    at: decision.at,
+    reason: decision.reason,
+  })
+
+  GameStory { game: shown(db, user, priced), decisions }
+}
+
+fn shown(db: State, user: User, priced: PricedGame) -> ShownGame {
+  require access.may_see(user, priced.game)
+
+  PricedGame { id, game, price } = priced
+  ShownGame {
+    id,
+    status: game.status,
+    winner: side(db, user, game.winner_id(), price.winner_rating),
+    loser: side(db, user, game.loser_id(), price.loser_rating),
+    score: game.score(),
+    played_at: game.report.played_at,
+    reported_at: game.report.reported_at,
+    reporter: players.name_of(db, game.report.reporter_id),
+    opponent: players.name_of(db, game.report.opponent_id),
+    points: price.points,
+    rematches: price.rematches,
+    my_part: access.part_in(game, user.id, user.role),
+    actions: access.actions(user, game),
+  }
+}
+
+fn side(db: State, user: User, id: Str, rating: Int) -> Side {
+  Side { id, name: players.name_of(db, id), rating, is_me: id == user.id }
+}

@@ -1,5 +1,6 @@
 // What the scenes share. A scene starts on Monday 2027-03-01, just after 09:00 UTC.
 import calls { Seen }
+import test_tabs { BrowserTab, css }
 import time
 import server/scenarios { TestClient }
 import ./account { joined }
@@ -39,5 +40,20 @@ pub fn Colleague.decides(self, id: Str, action: Action, reason: Str = "That's no
   seen = Seen.of(Case { id, status: @sees(id).status })
   @client.send(
     Server.decisions.decide(seen, action, if action is :confirm | :withdraw { "" } else { reason })
+  )
+}
+
+// Reports a win, and has the loser confirm it.
+pub fn Colleague.beats(self, loser: Colleague, played_at: Moment? = none) -> Text {
+  id = @reports_win(loser, played_at)
+  loser.decides(id, :confirm)
+  id
+}
+
+// The text of each row of the screen's table.
+pub fn rows(tab: BrowserTab) -> List<Text> {
+  List.filled_by(
+    tab.count(css("tbody tr")),
+    i => tab.texts(css("tbody tr:nth-child({i + 1}) > *")).join(" | "),
   )
 }

@@ -8,6 +8,7 @@ import ./games
 import ./office
 import ./people
 import ./players
+import ./rankings
 import ./reports
 import ./reset
 import ./state { database }
@@ -26,6 +27,7 @@ pub fn add(edit router: backend.Router) {
   office.add_routes(edit router)
   people.add_routes(edit router)
   players.add_routes(edit router)
+  rankings.add_routes(edit router)
   reports.add_routes(edit router)
   reset.add_routes(edit router)
   backend.add_sign_out(edit router, database)

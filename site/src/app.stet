@@ -6,6 +6,7 @@ import ./layout { Layout }
 import ./account_screen
 import ./people_screen
 import ./play_screen
+import ./rankings_screen
 import ./reset_screens
 import ./sign_in { SignInForm }
 

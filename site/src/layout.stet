@@ -30,6 +30,7 @@ pub view Shell(children: view()) in Layout {
       <a class="brand" href="/"><span class="ball"></span>"Office Table Tennis"</a>
       <nav>
         <NavLink section="" icon={icons.swords}>"Play"</NavLink>
+        <NavLink section="rankings" icon={icons.trophy}>"Rankings"</NavLink>
       </nav>
       <div class="row"><AccountMenu me={@me}/></div>
     </header>

@@ -1,0 +1,64 @@
+// The rankings, with the top three above them.
+import avatar { Avatar }
+import extra/data_table { column }
+import ../../src/rankings { Standing }
+import ./layout { Shell }
+import ./parts { Change, Form, PlayerLink }
+import ../../src/players
+
+view RankingsScreen() at "/rankings" in Shell {
+  live ranked = await Server.rankings.list()
+  live me = await Server.players.me()
+  live columns = [
+    column("rank", "Rank", width: 88, cell_class: "card-top", searchable: false),
+    column("name", "Player", cell_class: "card-top"),
+    column("rating", "Rating"),
+    column("week_change", "This week"),
+    column("week_opponents", "Opponents this week", cell_class: "wide-only"),
+    column("wins", "Won"),
+    column("losses", "Lost"),
+    column("form", "Last five", cell_class: "wide-only", has_data: false),
+  ]
+  live table = data_table.table(@ranked, standing => standing.id, @columns, default_sort: "rank")
+
+  <title>"Rankings"</title>
+  <main class="flow">
+    <header>
+      <hgroup><h1>"Rankings"</h1><p>"One confirmed game gets you on the list."</p></hgroup>
+      <data_table.Search table={@table}/>
+    </header>
+    if @ranked.size >= 3 { <Podium leaders={@ranked[..3]}/> }
+    <data_table.Table
+      table={@table}
+      label="Rankings"
+      empty="No game has been confirmed yet. The top spot is free."
+    >
+      view cell(standing, field) {
+        match field {
+          "name" => {
+            <PlayerLink id={standing.id} name={standing.name}/>
+            if standing.id == @me.id { <span class="badge primary you">"You"</span> }
+          }
+          "rating" => <strong>"{standing.rating}"</strong>
+          "week_change" => <Change points={standing.week_change}/>
+          "form" => <Form wins={standing.form}/>
+          else => "{@table.cell_text(standing, field)}"
+        }
+      }
+    </data_table.Table>
+    if @table.page_count > 1 { <data_table.Footer table={@table}/> }
+  </main>
+}
+
+view Podium(leaders: [Standing]) {
+  <ol class="podium" aria-label="The top three">
+    for leader in leaders {
+      rank = leader.rank else continue
+      <li class="rank-{rank}">
+        <Avatar name={leader.name} aria-hidden="true"/>
+        <strong>{leader.name}</strong>
+        <div class="step"><b>"#{rank}"</b><span>"{leader.rating}"</span></div>
+      </li>
+    }
+  </ol>
+}

@@ -18,6 +18,7 @@ test "each route keeps users apart" with scenarios {
     :shared("/_calls/account/join"),
     :shared("/_calls/reset/*"),
     :shared("/_calls/office/time_zones"),
+    :shared("/_calls/opponents/outlook"),
     :shared("/_calls/rankings/list"),
     :shared_input("POST /_calls/reports/add", "opponent_id"),
   ])

@@ -6,6 +6,7 @@ import ./account_mail
 import ./decisions
 import ./games
 import ./office
+import ./opponents
 import ./people
 import ./players
 import ./rankings
@@ -25,6 +26,7 @@ pub fn add(edit router: backend.Router) {
   decisions.add_routes(edit router)
   games.add_routes(edit router)
   office.add_routes(edit router)
+  opponents.add_routes(edit router)
   people.add_routes(edit router)
   players.add_routes(edit router)
   rankings.add_routes(edit router)

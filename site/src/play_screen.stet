@@ -1,11 +1,23 @@
-// The first screen.
+// The first screen: where you stand, and whom it would pay to play.
+import locale
+import ../../src/opponents
 import ./layout { Shell }
-import ../../src/players
+import ./opponents_table { OpponentsTable }
+import ./scoreboard { Scoreboard }
 
 view PlayScreen() at "/" in Shell {
-  live me = await Server.players.me()
+  live outlook = await Server.opponents.outlook()
 
   <main class="flow">
-    <header><h1>"Your serve, {@me.name}"</h1></header>
+    <header>
+      <hgroup>
+        <h1>"Your serve, {@outlook.me.name}"</h1>
+        <p>
+          "Week of {locale.date(@outlook.week, :month_and_day)}. Full stakes come back each Monday."
+        </p>
+      </hgroup>
+    </header>
+    <Scoreboard standing={@outlook.me}/>
+    <OpponentsTable opponents={@outlook.opponents}/>
   </main>
 }

@@ -19,6 +19,7 @@ test "each route keeps users apart" with scenarios {
     :shared("/_calls/reset/*"),
     :shared("/_calls/office/time_zones"),
     :shared("/_calls/opponents/outlook"),
+    :shared("/_calls/players/colleagues"),
     :shared("/_calls/rankings/list"),
     :shared_input("POST /_calls/reports/add", "opponent_id"),
   ])

@@ -22,9 +22,9 @@ test "the first screen shows where you stand, and what's at stake against each c
     tab = ann.client.open_tab("/")
     expect tab.texts(css(".scoreboard dd")) == ["1038", "#1", "+22", "1"]
     expect rows(tab) == [
-      "D Di | +14 | −18 | 1000 | Never played | 1 unconfirmed Full stakes",
-      "C Cy | +14 | −18 | 984 | 1–0 | Full stakes",
-      "B Bo | +3 | −4 | 978 | 2–0 | Played 2, 1/4 stakes",
+      "D Di | +14 | −18 | 1000 | Never played | 1 unconfirmed Full stakes | Report",
+      "C Cy | +14 | −18 | 984 | 1–0 | Full stakes | Report",
+      "B Bo | +3 | −4 | 978 | 2–0 | Played 2, 1/4 stakes | Report",
     ]
   })
 }

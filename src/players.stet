@@ -1,4 +1,5 @@
 // The people on the list. Everyone who has an account is a player.
+import extra/text_order
 import server/backend { User }
 import ./access
 import ./state { Player, State }
@@ -12,6 +13,19 @@ export query me(user: User, db: State) -> Me {
     is_organizer: access.is_organizer(user),
     is_admin: access.is_admin(user),
   }
+}
+
+pub data Named { id: Text, name: Text }
+
+// Everyone whom the user can report a game against, by name.
+export query colleagues(user: User, db: State) -> List<Named> {
+  var others = List<Named>()
+  for (id, player) in db.players.all().to_list() {
+    if id != user.id and not player.has_left { others.push(Named { id, name: player.name }) }
+  }
+
+  text_order.sort_by(edit others, other => other.name)
+  others
 }
 
 pub fn name_of(db: State, id: Str) -> Text { known(db, id).name }

@@ -1,5 +1,6 @@
 import tasks
-import server/scenarios { anonymous }
+import test_tabs { css }
+import server/scenarios { anonymous, wait }
 import ./helpers { Colleague, colleague, utc }
 import ./main { play }
 
@@ -73,5 +74,44 @@ test "if both players report a game at once, one report is saved" {
       expect answers.has("saved")
       expect answers.any(text => text.starts_with("You two already have a game at that time."))
     })
+  })
+}
+
+// ## Through the page
+
+test "the form explains a mistake, and saves one report whatever the network does" with test_tabs {
+  play(() => {
+    (ann, _) = (colleague("Ann"), colleague("Bo"))
+    tab = ann.client.open_tab("/")
+    tab.click("Report a game against Bo")
+    tab.click("Send report")
+    expect tab.address().starts_with("/report") and tab.count(css(".field-error")) == 1
+
+    tab.click("I lost")
+    tab.type("Your score", "11")
+    tab.type("Their score", "7")
+    tab.click("Send report")
+    expect tab.is_visible("The winner needs the higher score.") and tab.value("Your score") == "11"
+
+    tab.click("I won")
+    tab.set_network(each(:ok, :lost_request(1), :lost_reply(1), :repeat(5s)))
+    tab.click("Send report")
+    wait(45s)
+    expect tab.address() == "/" and tab.is_visible("1 unconfirmed")
+  })
+}
+
+test "the form asks before it saves what looks like a duplicate" with test_tabs {
+  play(() => {
+    (ann, bo) = (colleague("Ann"), colleague("Bo"))
+    _ = ann.reports_win(bo)
+    tab = bo.client.open_tab("/report")
+    tab.type("Opponent", "Ann")
+    tab.click("I lost")
+    tab.click("Send report")
+    expect tab.is_visible("Ann has already reported a game like this one.")
+    tab.click("This is a different game")
+    tab.click("Send report")
+    expect tab.is_visible("2 unconfirmed")
   })
 }

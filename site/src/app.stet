@@ -7,6 +7,7 @@ import ./account_screen
 import ./people_screen
 import ./play_screen
 import ./rankings_screen
+import ./report_screen
 import ./reset_screens
 import ./sign_in { SignInForm }
 

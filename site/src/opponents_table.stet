@@ -11,6 +11,7 @@ pub view OpponentsTable(opponents: List<Opponent>) {
     column("rating", "Rating"),
     column("wins", "Your record", cell_class: "wide-only"),
     column("rematches", "This week"),
+    data_table.actions_column("Report", width: 104),
   ]
   live table = data_table.table(opponents, opponent => opponent.id, @columns, default_sort: "-gain")
 
@@ -28,7 +29,8 @@ pub view OpponentsTable(opponents: List<Opponent>) {
           "loss" => <Change points={-opponent.loss}/>
           "rating" => "{opponent.rating}"
           "wins" => <Record opponent={opponent}/>
-          else => <ThisWeek opponent={opponent}/>
+          "rematches" => <ThisWeek opponent={opponent}/>
+          else => <ReportLink opponent={opponent}/>
         }
       }
     </data_table.Table>
@@ -39,6 +41,16 @@ pub view OpponentsTable(opponents: List<Opponent>) {
       </small>
     }
   </section>
+}
+
+view ReportLink(opponent: Opponent) {
+  <a
+    class="button small"
+    href="/report?against={opponent.id}"
+    aria-label="Report a game against {opponent.name}"
+  >
+    "Report"
+  </a>
 }
 
 view Record(opponent: Opponent) {

@@ -1,4 +1,5 @@
 // The first screen: where you stand, and whom it would pay to play.
+import icons { Icon }
 import locale
 import ../../src/opponents
 import ./layout { Shell }
@@ -16,6 +17,7 @@ view PlayScreen() at "/" in Shell {
           "Week of {locale.date(@outlook.week, :month_and_day)}. Full stakes come back each Monday."
         </p>
       </hgroup>
+      <a class="button primary" href="/report"><Icon name={icons.plus}/>"Report a game"</a>
     </header>
     <Scoreboard standing={@outlook.me}/>
     <OpponentsTable opponents={@outlook.opponents}/>

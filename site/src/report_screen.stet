@@ -1,0 +1,101 @@
+// The form for reporting a game.
+import router
+import text_search
+import widgets/combobox { Option, SearchableSelect }
+import widgets/toasts
+import ../../share/reporting { days_to_report }
+import ../../src/players
+import ../../src/reports
+import ./layout { Field, Shell }
+
+view ReportScreen(against: Text = "") at "/report" in Shell {
+  live colleagues = await Server.players.colleagues()
+  live options = @colleagues.map(colleague => Option { value: colleague.id, label: colleague.name })
+  var duplicate_warning: Text? = none
+
+  <title>"Report a game"</title>
+  <main class="flow narrow">
+    <header>
+      <hgroup><h1>"Report a game"</h1><p>"It counts once your opponent confirms it."</p></hgroup>
+    </header>
+    <form
+      class="card"
+      on.submit={
+        _ = await Server.reports.add(form) catch refusal {
+          if refusal.code != "duplicate" { fail refusal }
+          @duplicate_warning = refusal.message
+          return
+        }
+
+        toasts.show("Reported. Now it's up to your opponent.", kind: :success)
+        router.push("/")
+      }
+    >
+      <OpponentField options={@options} initial_id={against}/>
+      <ResultFields/>
+      <TimeField/>
+      <fieldset name="is_another_game">
+        if @duplicate_warning is some(warning) {
+          <p class="alert warning" role="alert">{warning}</p>
+          <label><input type="checkbox" name="is_another_game"/> "This is a different game"</label>
+        }
+      </fieldset>
+      <footer>
+        <button class="primary">"Send report"</button>
+        <button type="button" on.click={router.push("/")}>"Cancel"</button>
+      </footer>
+    </form>
+  </main>
+}
+
+view OpponentField(options: List<Option>, initial_id: Str) {
+  var search = ""
+
+  <div>
+    <label>
+      "Opponent"
+      <SearchableSelect
+        name="opponent_id"
+        options={options.filter(option => text_search.contains(option.label, @search))}
+        initial={options.first_where(option => option.value == initial_id)}
+        mode={:auto_highlight}
+        on.search={@search = value}
+        placeholder="Type a name"
+        required
+      />
+    </label>
+  </div>
+}
+
+view ResultFields() {
+  <fieldset name="i_won">
+    <legend>"Result"</legend>
+    <div class="pair">
+      <label class="result"><input type="radio" name="i_won" value="true" required/> "I won"</label>
+      <label class="result">
+        <input type="radio" name="i_won" value="false" required/> "I lost"
+      </label>
+    </div>
+  </fieldset>
+  <div class="pair">
+    <Field label="Your score" name="my_score" inputmode="numeric" placeholder="Optional"/>
+    <Field label="Their score" name="their_score" inputmode="numeric" placeholder="Optional"/>
+  </div>
+}
+
+// "Just now" goes by the server's clock, since the device's may be wrong.
+view TimeField() {
+  var is_just_now = true
+
+  <fieldset name="played_at">
+    <label>
+      <input type="checkbox" role="switch" checked={edit @is_just_now}/> "We played just now"
+    </label>
+    if not @is_just_now {
+      <Field label="Played at" name="played_at" type="datetime-local" required/>
+      <small class="muted">
+        "Up to {days_to_report} days ago. Ratings follow the order that games were played in."
+      </small>
+    }
+  </fieldset>
+}

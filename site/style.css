@@ -3,7 +3,7 @@
 /* The colors are those of a blue table and an orange ball. */
 @palette { color: #1d56a5 }
 
-:root { --table: #17488c; --ball: #ff8a1f; --radius: 0.6rem }
+:root { --table: #17488c; --ball: #ff8a1f; --on-ball: #3b1c00; --radius: 0.6rem }
 
 .ball {
   display: inline-block; flex: none; width: 1.1rem; aspect-ratio: 1; border-radius: 50%;
@@ -24,6 +24,10 @@
 .welcome .table-top { width: 13rem; aspect-ratio: 9 / 5; margin-bottom: 0.5rem }
 .welcome .ball { position: absolute; top: 24%; left: 70% }
 
+.to-do {
+  min-width: 1.25rem; padding-inline: 0.3rem; border-radius: 1rem; background: var(--ball); color: var(--on-ball);
+  font-size: 0.75rem; font-weight: 700; line-height: 1.25rem; text-align: center;
+}
 .own-name { max-width: 10rem; overflow: hidden; text-overflow: ellipsis; white-space: nowrap }
 
 .sign-in { width: 100%; max-width: 24rem; margin-inline: auto }

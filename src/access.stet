@@ -10,6 +10,10 @@ import ./state { State }
 pub fn is_organizer(user: User) -> Bool { user.role >= Role.organizer.rank() }
 pub fn is_admin(user: User) -> Bool { user.role >= Role.admin.rank() }
 
+pub fn check_organizer(user: User) {
+  if not is_organizer(user) { fail calls.forbidden("That's only for organizers.") }
+}
+
 // What someone is to one game. A referee is an organizer who didn't play in it.
 pub type Part = reporter | opponent | referee | onlooker
 

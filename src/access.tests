@@ -91,7 +91,7 @@ fn set_up_users(name: Str) -> Customer {
   Customer {
     people: [user],
     staff: [copy admin, copy organizer],  // They may see every user's data.
-    staff_only: ["/_calls/people/*", "/_calls/office/set_time_zone"],
+    staff_only: ["/_calls/people/*", "/_calls/office/set_time_zone", "/_calls/games/to_referee"],
     refused: [(signed_out, "/_calls/players/me"), (organizer, only_for_admins)],
     leavers: [(leaver, admin.new_call(Server.people.set_disabled(leaver_id, true)))],
   }

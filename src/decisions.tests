@@ -1,5 +1,7 @@
 import tasks
-import server/scenarios { kill, start }
+import test_tabs { css, open_blank_tab }
+import server/scenarios { becomes_true, kill, start, wait }
+import ./account { join_by_form }
 import ./games
 import ./helpers { Colleague, colleague, organizer, utc }
 import ./main { play }
@@ -134,5 +136,73 @@ test "a game counts once, through a crash, a retry and a restart" {
     start([])
     expect answer(bo, deciding(id, :waiting, :confirm)) == "This game already counts."
     expect ann.sees(ann.reports_win(cy)).winner.rating == 1016
+  })
+}
+
+// ## Through the page
+
+test "a game is reported with its time, and confirmed once though the reply is lost"
+    with test_tabs {
+  play(() => {
+    (ann, bo) = (open_blank_tab(), colleague("Bo").client.open_tab("/"))
+    ann.set_time_zone("Europe/Berlin")
+    ann.visit("/report")
+    join_by_form(ann, "Ann")
+    ann.type("Opponent", "Bo")
+    ann.click("I lost")
+    ann.type("Your score", "7")
+    ann.type("Their score", "11")
+    ann.click("We played just now")
+    ann.type("Played at", "2027-03-01T09:15")
+    ann.click("Send report")
+    expect ann.texts(css("#pending a")) == ["Bo beat you 11–7"] and ann.count(css(".to-do")) == 0
+
+    wait(3s)
+    expect bo.texts(css(".to-do")) == ["1"]
+    expect bo.texts(css("#to-answer small"))
+      == ["Mar 1, 2027, 8:15 AM · worth 16 points · reported by Ann"]
+    bo.set_network(:lost_reply(1))
+    bo.click("Confirm: You beat Ann 11–7")
+    wait(45s)
+    expect bo.texts(css(".scoreboard dd")) == ["1016", "#1", "+16", "1"]
+    expect ann.texts(css(".scoreboard dd")) == ["984", "#2", "−16", "1"]
+    expect bo.count(css(".to-do, #to-answer")) == 0 and ann.count(css("#pending")) == 0
+  })
+}
+
+test "a rejected report goes to the organizer's desk, and is settled there" with test_tabs {
+  play(() => {
+    (ann, bo, olga) = (colleague("Ann"), colleague("Bo"), organizer("Olga"))
+    (id, _, _) = (ann.reports_win(bo), olga.reports_win(ann), colleague("Cy").reports_win(ann))
+    tab = bo.client.open_tab("/")
+    tab.click("Reject: Ann beat you")
+    tab.type("Reason", "I won that one")
+    tab.click("Reject")
+    expect tab.texts(css("#pending p")) == ["Bo rejected it: “I won that one”"]
+    tab.visit("/desk")
+    expect tab.is_visible("That's only for organizers.")
+
+    desk = olga.client.open_tab("/desk")
+    expect desk.texts(css("#rejected a")) == ["Ann beat Bo"] and desk.texts(css(".to-do")) == ["1"]
+    expect desk.texts(css("#waiting a")) == ["Cy beat Ann"]
+    desk.click("Overturn: Ann beat Bo")
+    expect desk.is_visible("It will count as a win for Bo instead.")
+    desk.type("Reason", "I was watching")
+    desk.click("Overturn")
+    expect desk.is_visible("There's nothing to settle.") and ann.sees(id).winner.name == "Bo"
+  })
+}
+
+test "someone who confirms a report that was just withdrawn is told so" with test_tabs {
+  play(() => {
+    (ann, bo) = (colleague("Ann"), colleague("Bo"))
+    id = ann.reports_win(bo)
+    (anns, bos) = (ann.client.open_tab("/"), bo.client.open_tab("/"))
+    bos.set_network(:late_request(2s))
+    bos.click("Confirm: Ann beat you")
+    anns.click("Withdraw: You beat Bo")
+    anns.click("Withdraw")
+    expect becomes_true(5s, () => bos.is_visible("This report has been withdrawn."))
+    expect bo.sees(id).status is :withdrawn
   })
 }

@@ -34,7 +34,42 @@ export query one(user: User, db: State, id: Text) -> GameStory {
   priced = history.games.first_where(it => it.id == id and access.may_see(user, it.game))
     else fail access.no_such_game()
 
-  decisions = access.decisions(db, user, id).map(decision => ShownDecision {
+  story(db, user, priced)
+}
+
+// The open reports of games that the user played in, oldest first.
+export query my_open(user: User, db: State) -> List<GameStory> {
+  open_stories(db, user, [:reporter, :opponent])
+}
+
+// The open reports of other people's games, oldest first.
+export query to_referee(user: User, db: State) -> List<GameStory> {
+  access.check_organizer(user)
+  open_stories(db, user, [:referee])
+}
+
+fn open_stories(db: State, user: User, parts: [Part]) -> List<GameStory> {
+  History(db).games
+    .filter(
+      priced => priced.game.status.is_open()
+        and parts.has(access.part_in(priced.game, user.id, user.role))
+    )
+    .map(priced => story(db, user, priced))
+}
+
+// How many reports are waiting for the user.
+pub data ToDo { to_answer: Int, to_settle: Int }
+
+export query to_do(user: User, db: State) -> ToDo {
+  offered = db.games.all_by(it => it.open).values().map(game => access.actions(user, game))
+  ToDo {
+    to_answer: offered.count(actions => actions.has(:reject)),
+    to_settle: offered.count(actions => actions.has(:overturn)),
+  }
+}
+
+fn story(db: State, user: User, priced: PricedGame) -> GameStory {
+  decisions = access.decisions(db, user, priced.id).map(decision => ShownDecision {
     status: decision.status,
     decider: players.name_of(db, decision.decider_id),
     at: decision.at,

@@ -4,6 +4,7 @@ import icons { Icon }
 import router
 import widgets/menus
 import widgets/toasts
+import ../../src/games
 import ../../src/players { Me }
 import ./sign_in { SignInAgain }
 
@@ -22,6 +23,7 @@ pub view Layout(children: view()) {
 // Goes around the screens that need an account.
 pub view Shell(children: view()) in Layout {
   live me = await Server.players.me()
+  live to_do = await Server.games.to_do()
 
   task live { await Server.follow_changes() }
 
@@ -29,8 +31,13 @@ pub view Shell(children: view()) in Layout {
     <header>
       <a class="brand" href="/"><span class="ball"></span>"Office Table Tennis"</a>
       <nav>
-        <NavLink section="" icon={icons.swords}>"Play"</NavLink>
+        <NavLink section="" icon={icons.swords}>"Play" <Count count={@to_do.to_answer}/></NavLink>
         <NavLink section="rankings" icon={icons.trophy}>"Rankings"</NavLink>
+        if @me.is_organizer {
+          <NavLink section="desk" icon={icons.gavel}>
+            "Desk" <Count count={@to_do.to_settle}/>
+          </NavLink>
+        }
       </nav>
       <div class="row"><AccountMenu me={@me}/></div>
     </header>
@@ -44,6 +51,10 @@ view NavLink(section: Str, icon: icons.Drawing, children: view()) {
     <Icon name={icon}/>
     children()
   </a>
+}
+
+view Count(count: Int) {
+  if count > 0 { <span class="to-do">"{count}"</span> }
 }
 
 view AccountMenu(me: Me) {

@@ -9,4 +9,4 @@
   display: grid; place-items: center; width: 1.35rem; aspect-ratio: 1; border-radius: 50%;
   background: var(--muted); color: var(--muted-foreground); font-size: 0.65rem; font-weight: 700;
 }
-.form > .won { background: var(--ball); color: #3b1c00 }
+.form > .won { background: var(--ball); color: var(--on-ball) }

@@ -1,13 +1,16 @@
-// The first screen: where you stand, and whom it would pay to play.
+// The first screen: where you stand, what's waiting for you, and whom it would pay to play.
 import icons { Icon }
 import locale
+import ../../src/games { GameStory }
 import ../../src/opponents
 import ./layout { Shell }
+import ./open_reports { OpenReports }
 import ./opponents_table { OpponentsTable }
 import ./scoreboard { Scoreboard }
 
 view PlayScreen() at "/" in Shell {
   live outlook = await Server.opponents.outlook()
+  live open = await Server.games.my_open()
 
   <main class="flow">
     <header>
@@ -20,6 +23,19 @@ view PlayScreen() at "/" in Shell {
       <a class="button primary" href="/report"><Icon name={icons.plus}/>"Report a game"</a>
     </header>
     <Scoreboard standing={@outlook.me}/>
+    <OpenReports
+      id="to-answer"
+      title="Is this right?"
+      stories={@open.filter(needs_my_answer)}
+      is_urgent={true}
+    />
+    <OpenReports
+      id="pending"
+      title="Waiting for someone else"
+      stories={@open.filter(story => not needs_my_answer(story))}
+    />
     <OpponentsTable opponents={@outlook.opponents}/>
   </main>
 }
+
+fn needs_my_answer(story: GameStory) -> Bool { story.game.actions.has(:reject) }

@@ -12,5 +12,5 @@
   border-radius: var(--radius) var(--radius) 2px 2px; background: var(--table);
 }
 .step b { font-size: 1.4rem; line-height: 1.2 }
-.rank-1 .step { height: 7rem; background: var(--ball); color: #3b1c00 }
+.rank-1 .step { height: 7rem; background: var(--ball); color: var(--on-ball) }
 .rank-2 .step { height: 5.25rem }

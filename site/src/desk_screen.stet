@@ -1,0 +1,25 @@
+// Where organizers settle rejected reports, and decide those that nobody answers.
+import ../../src/games
+import ./layout { Shell }
+import ./open_reports { OpenReports }
+
+view DeskScreen() at "/desk" in Shell {
+  live open = await Server.games.to_referee()
+  live rejected = @open.filter(story => story.game.status is :rejected)
+  live waiting = @open.filter(story => story.game.status is :waiting)
+
+  <title>"Organizer's desk"</title>
+  <main class="flow">
+    <header>
+      <hgroup>
+        <h1>"Organizer's desk"</h1>
+        <p>
+          "Confirm a report as it stands, overturn it so that the other player wins, or throw it out. Your own games go to another organizer."
+        </p>
+      </hgroup>
+    </header>
+    if @rejected.is_empty() { <p class="empty">"There's nothing to settle."</p> }
+    <OpenReports id="rejected" title="To settle" stories={@rejected} is_urgent={true}/>
+    <OpenReports id="waiting" title="Waiting for the opponent" stories={@waiting}/>
+  </main>
+}

@@ -1,0 +1,82 @@
+// The buttons for deciding a game. The server says which of them someone gets.
+import calls
+import widgets/dialog
+import widgets/toasts
+import ../../src/decisions { Case }
+import ../../src/game { Action }
+import ../../src/games { ShownGame }
+import ./game_words { headline }
+
+pub view GameActions(game: ShownGame) {
+  live decision = calls.deciding_on(Case { id: game.id, status: game.status })
+  var asking: Action? = none
+
+  <div class="row">
+    for action in game.actions key action {
+      <button
+        class.primary={action is :confirm and game.my_part is :opponent and game.status is :waiting}
+        aria-label="{label(action)}: {headline(game)}"
+        on.click={
+          if action is :confirm {
+            await Server.decisions.decide(@decision.seen, action)
+            toasts.show(outcome(action))
+          } else {
+            @asking = action
+          }
+        }
+      >
+        {label(action)}
+      </button>
+    }
+  </div>
+  if @asking is some(action) {
+    <dialog.Dialog aria-label={label(action)} on.close={@asking = none}>
+      <form
+        on.submit={
+          await Server.decisions.decide(@decision.seen, action, form)
+          toasts.show(outcome(action))
+          @asking = none
+        }
+      >
+        <h2>"{label(action)} “{headline(game)}”?"</h2>
+        <p class="muted">{consequence(action, game)}</p>
+        if action is not :withdraw {
+          <label>
+            "Reason"
+            <textarea name="reason" required autofocus></textarea>
+          </label>
+          <small class="muted">"Only the two players and the organizers can read this."</small>
+        }
+        <footer>
+          <button class="danger">{label(action)}</button>
+          <button type="button" on.click={@asking = none}>"Cancel"</button>
+        </footer>
+      </form>
+    </dialog.Dialog>
+  }
+}
+
+table label(action: Action) -> Str {
+  :confirm   => "Confirm"
+  :reject    => "Reject"
+  :withdraw  => "Withdraw"
+  :overturn  => "Overturn"
+  :throw_out => "Throw out"
+}
+
+fn consequence(action: Action, game: ShownGame) -> Text {
+  match action {
+    :confirm => "It will count as it was reported."
+    :reject => "It won't count for now, and an organizer will settle it."
+    :overturn => "It will count as a win for {game.loser.name} instead."
+    :withdraw | :throw_out => "It won't count for anyone. This can't be undone."
+  }
+}
+
+table outcome(action: Action) -> Str {
+  :confirm   => "Confirmed. The game now counts."
+  :reject    => "Rejected. An organizer will settle it."
+  :withdraw  => "Your report has been withdrawn."
+  :overturn  => "Overturned. The game now counts for the other player."
+  :throw_out => "The game has been thrown out."
+}

@@ -21,6 +21,7 @@ test "each route keeps users apart" with scenarios {
     :shared("/_calls/opponents/outlook"),
     :shared("/_calls/players/colleagues"),
     :shared("/_calls/rankings/list"),
+    :shared_input("POST /_calls/games/list", "player_id"),
     :shared_input("POST /_calls/reports/add", "opponent_id"),
   ])
 }

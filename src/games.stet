@@ -1,4 +1,6 @@
 // Games as the page shows them.
+import fields
+import extra/data_table { Query, ServerPage }
 import server/backend { User }
 import ./access { Part }
 import ./game { Action, Score, Status }
@@ -26,6 +28,8 @@ pub data ShownGame {
   actions: List<Action>,
 }
 
+pub ShownGame is fields.Fields
+
 pub data ShownDecision { status: Status, decider: Text, at: Moment, reason: Text }
 pub data GameStory { game: ShownGame, decisions: List<ShownDecision> }
 
@@ -35,6 +39,17 @@ export query one(user: User, db: State, id: Text) -> GameStory {
     else fail access.no_such_game()
 
   story(db, user, priced)
+}
+
+// The games that the user may see, newest first. With a `player_id`, they're only that player's.
+export query list(user: User, db: State, player_id: Text?, query: Query) -> ServerPage<ShownGame> {
+  var games = History(db).games
+  games.retain(priced => access.may_see(user, priced.game))
+  if player_id is some(id) { games.retain(priced => priced.game.has_player(id)) }
+  games.reverse()
+
+  page = query.page_of(games)
+  ServerPage { rows: page.rows.map(priced => shown(db, user, priced)), total: page.total, query }
 }
 
 // The open reports of games that the user played in, oldest first.

@@ -5,6 +5,8 @@ import site
 import ./layout { Layout }
 import ./account_screen
 import ./desk_screen
+import ./game_screen
+import ./games_screen
 import ./people_screen
 import ./play_screen
 import ./rankings_screen

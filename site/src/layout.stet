@@ -33,6 +33,7 @@ pub view Shell(children: view()) in Layout {
       <nav>
         <NavLink section="" icon={icons.swords}>"Play" <Count count={@to_do.to_answer}/></NavLink>
         <NavLink section="rankings" icon={icons.trophy}>"Rankings"</NavLink>
+        <NavLink section="games" icon={icons.list}>"Games"</NavLink>
         if @me.is_organizer {
           <NavLink section="desk" icon={icons.gavel}>
             "Desk" <Count count={@to_do.to_settle}/>

@@ -1,0 +1,92 @@
+// One game: how its points were worked out, and what has been decided about it.
+import locale
+import ../../share/points
+import ../../src/games { GameStory, ShownGame, Side }
+import ./game_actions { GameActions }
+import ./game_words { StatusBadge, headline, status_label }
+import ./layout { Shell }
+import ./parts { Change, PlayerLink }
+
+view GameScreen(id: Text) at "/games/{id}" in Shell {
+  live story = await Server.games.one(id)
+  live game = @story.game
+
+  <title>{headline(@game)}</title>
+  <main class="flow narrow">
+    <header>
+      <hgroup><h1>{headline(@game)}</h1><p>{locale.date_time(@game.played_at, :full)}</p></hgroup>
+      <StatusBadge status={@game.status}/>
+    </header>
+    if @game.status is :withdrawn | :thrown_out {
+      <p class="empty">"This game doesn't count."</p>
+    } else {
+      <Working game={@game}/>
+    }
+    if @game.my_part is not :onlooker { <Record story={@story}/> }
+    <GameActions game={@game}/>
+  </main>
+}
+
+view Working(game: ShownGame) {
+  <section id="working">
+    <h2>
+      if game.status is :waiting | :rejected { "If it's confirmed now" } else { "The points" }
+    </h2>
+    <ul class="list">
+      <Movement side={game.winner} change={game.points}/>
+      <Movement side={game.loser} change={-game.points}/>
+    </ul>
+    <p class="muted">{explanation(game)}</p>
+  </section>
+}
+
+view Movement(side: Side, change: Int) {
+  <li>
+    <div><PlayerLink id={side.id} name={side.name}/></div>
+    <span class="number">"{side.rating} → {side.rating + change}"</span>
+    <Change points={change}/>
+  </li>
+}
+
+fn explanation(game: ShownGame) -> Text {
+  gap = game.loser.rating - game.winner.rating
+  rated = if gap > 0 { "{gap} higher" } else if gap < 0 { "{-gap} lower" } else { "the same" }
+  in_full =
+    "Beating someone rated {rated} pays {Int(points.in_full(gap)).with_noun("point", "points")}."
+  if game.rematches == 0 {
+    return "{in_full} It's their first game that week, so it pays in full."
+  }
+
+  times = match game.rematches {
+    1 => "once"
+    2 => "twice"
+    else => "{game.rematches} times"
+  }
+
+  "{in_full} They had already played {times} that week, so that's halved {times}, to {game.points}."
+}
+
+view Record(story: GameStory) {
+  <section id="record">
+    <h2>"What happened"</h2>
+    <ol class="list">
+      <Step what="Reported by {story.game.reporter}" at={story.game.reported_at}/>
+      for decision in story.decisions key decision.status {
+        <Step
+          what="{status_label(decision.status)} by {decision.decider}"
+          at={decision.at}
+          reason={decision.reason}
+        />
+      }
+    </ol>
+  </section>
+}
+
+view Step(what: Str, at: Moment, reason: Str = "") {
+  <li>
+    <div>
+      {what} if not reason.is_empty() { <small>"“{reason}”"</small> }
+    </div>
+    <small class="muted">{locale.date_time(at)}</small>
+  </li>
+}

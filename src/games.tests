@@ -1,0 +1,59 @@
+import test_tabs { css }
+import server/scenarios
+import ./helpers { colleague, organizer, rows, utc }
+import ./main { play }
+import ./reports { NewGame }
+
+with scenarios
+
+test "the list is in the order played, and has others' games only once they count" with test_tabs {
+  play(() => {
+    (ann, bo, cy) = (colleague("Ann"), colleague("Bo"), colleague("Cy"))
+    _ = cy.beats(bo, utc("03-01 08:30"))
+    _ = bo.beats(ann, utc("03-01 08:00"))
+    _ = bo.reports_win(cy, utc("03-01 08:40"))
+    _ = ann.reports_win(cy, utc("03-01 08:50"))
+
+    tab = ann.client.open_tab("/games")
+    waiting = "You beat Cy | Mar 1, 2027, 8:50 AM | Unconfirmed | –"
+    expect rows(tab) == [
+      waiting,
+      "Cy beat Bo | Mar 1, 2027, 8:30 AM | Confirmed | 17",
+      "Bo beat you | Mar 1, 2027, 8:00 AM | Confirmed | 16",
+    ]
+
+    tab.click("Only mine")
+    expect rows(tab) == [waiting, "Bo beat you | Mar 1, 2027, 8:00 AM | Confirmed | −16"]
+  })
+}
+
+test "the second page starts where the first one ends" with test_tabs {
+  play(() => {
+    (ann, bo) = (colleague("Ann"), colleague("Bo"))
+    for minute in 10..=20 { _ = ann.reports_win(bo, utc("03-01 08:{minute}")) }
+    tab = ann.client.open_tab("/games")
+    expect rows(tab).size == 10 and rows(tab)[9].contains("8:11 AM")
+    tab.click("Next page")
+    expect rows(tab) == ["You beat Bo | Mar 1, 2027, 8:10 AM | Unconfirmed | –"]
+  })
+}
+
+test "a game's screen shows its working to all, and its record to its players" with test_tabs {
+  play(() => {
+    (ann, bo) = (colleague("Ann"), colleague("Bo"))
+    _ = ann.beats(bo, utc("03-01 05:00"))
+    new_game = NewGame { opponent_id: bo.id, i_won: true, my_score: 11, their_score: 9 }
+    id = ann.client.send(Server.reports.add(new_game))
+    bo.decides(id, :reject, "I won")
+    organizer("Olga").decides(id, :overturn, "So he did")
+
+    (anns, cys) =
+      (ann.client.open_tab("/games/{id}"), colleague("Cy").client.open_tab("/games/{id}"))
+    expect cys.texts(css("h1")) == ["Bo beat Ann"] and cys.count(css("#record")) == 0
+    expect cys.texts(css("#working li")) == ["B Bo 984 → 992 +8", "A Ann 1016 → 1008 −8"]
+    expect cys.has_text(css("#working p"), "Beating someone rated 32 higher pays 17 points.")
+    expect cys.has_text(css("#working p"), "so that's halved once, to 8.")
+    expect anns.texts(css("#record li > div"))
+      == ["Reported by Ann", "Rejected by Bo “I won”", "Overturned by Olga “So he did”"]
+  })
+}

@@ -5,6 +5,11 @@
 
 :root { --table: #17488c; --ball: #ff8a1f; --on-ball: #3b1c00; --radius: 0.6rem }
 
+main section { border-top: 0; padding-top: 0 }
+.search { flex: 0 1 16rem; margin-inline-start: auto }
+@media (max-width: 47.99rem) { .search { flex-grow: 1 } }
+main.form-screen { max-width: 36rem }
+
 .ball {
   display: inline-block; flex: none; width: 1.1rem; aspect-ratio: 1; border-radius: 50%;
   background: radial-gradient(circle at 35% 30%, #ffd2a1, var(--ball) 55%, #d96a00);
@@ -27,6 +32,10 @@
 .to-do {
   min-width: 1.25rem; padding-inline: 0.3rem; border-radius: 1rem; background: var(--ball); color: var(--on-ball);
   font-size: 0.75rem; font-weight: 700; line-height: 1.25rem; text-align: center;
+}
+@media (max-width: 47.99rem) {
+  .shell nav a { position: relative }
+  .to-do { position: absolute; top: 0.15rem; left: calc(50% + 0.6rem) }
 }
 .own-name { max-width: 10rem; overflow: hidden; text-overflow: ellipsis; white-space: nowrap }
 

@@ -15,15 +15,15 @@ test "the list is in the order played, and has others' games only once they coun
     _ = ann.reports_win(cy, utc("03-01 08:50"))
 
     tab = ann.client.open_tab("/games")
-    waiting = "You beat Cy | Mar 1, 2027, 8:50 AM | Unconfirmed | –"
+    waiting = "You beat Cy | Mar 1, 2027, 8:50 AM | Unconfirmed"
     expect rows(tab) == [
       waiting,
-      "Cy beat Bo | Mar 1, 2027, 8:30 AM | Confirmed | 17",
-      "Bo beat you | Mar 1, 2027, 8:00 AM | Confirmed | 16",
+      "Cy beat Bo | Mar 1, 2027, 8:30 AM | 17",
+      "Bo beat you | Mar 1, 2027, 8:00 AM | 16",
     ]
 
     tab.click("Only mine")
-    expect rows(tab) == [waiting, "Bo beat you | Mar 1, 2027, 8:00 AM | Confirmed | −16"]
+    expect rows(tab) == [waiting, "Bo beat you | Mar 1, 2027, 8:00 AM | −16"]
   })
 }
 
@@ -34,7 +34,7 @@ test "the second page starts where the first one ends" with test_tabs {
     tab = ann.client.open_tab("/games")
     expect rows(tab).size == 10 and rows(tab)[9].contains("8:11 AM")
     tab.click("Next page")
-    expect rows(tab) == ["You beat Bo | Mar 1, 2027, 8:10 AM | Unconfirmed | –"]
+    expect rows(tab) == ["You beat Bo | Mar 1, 2027, 8:10 AM | Unconfirmed"]
   })
 }
 

@@ -24,7 +24,7 @@ test "the first screen shows where you stand, and what's at stake against each c
     expect rows(tab) == [
       "D Di | +14 | −18 | 1000 | Never played | 1 unconfirmed Full stakes | Report",
       "C Cy | +14 | −18 | 984 | 1–0 | Full stakes | Report",
-      "B Bo | +3 | −4 | 978 | 2–0 | Played 2, 1/4 stakes | Report",
+      "B Bo | +3 | −4 | 978 | 2–0 | 1/4 stakes | Report",
     ]
   })
 }

@@ -46,9 +46,9 @@ test "the rankings show each player's figures" with test_tabs {
 
     tab = ann.client.open_tab("/rankings")
     expect rows(tab) == [
-      "1 | C Cy | 1017 | +17 | 1 | 1 | 0 | W",
-      "2 | A Ann You | 996 | +12 | 2 | 4 | 2 | W W W W L",
-      "3 | B Bo | 987 | −29 | 1 | 1 | 4 | W L L L L",
+      "1 C Cy | 1017 | +17 | 1 | 1 | 0 | W",
+      "2 A Ann You | 996 | +12 | 2 | 4 | 2 | W W W W L",
+      "3 B Bo | 987 | −29 | 1 | 1 | 4 | W L L L L",
     ]
     expect tab.texts(css(".podium strong, .podium .step > *"))
       == ["Cy", "#1", "1017", "Ann", "#2", "996", "Bo", "#3", "987"]

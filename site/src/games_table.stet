@@ -12,8 +12,7 @@ pub view GamesTable(player_id: Text?) {
   live columns = [
     column("game", "Game", sortable: false, cell_class: "wrap", has_data: false),
     column("played_at", "Played", sortable: false),
-    column("status", "Status", sortable: false),
-    column("points", "Points", sortable: false),
+    column("points", "Points", sortable: false, cell_class: "card-top"),
   ]
   live table = data_table.table(
     @found?.rows,
@@ -29,7 +28,6 @@ pub view GamesTable(player_id: Text?) {
       match field {
         "game" => <a class="row-link" href="/games/{game.id}">{headline(game)}</a>
         "played_at" => <span class="muted">{locale.date_time(game.played_at)}</span>
-        "status" => <StatusBadge status={game.status}/>
         else => <Points game={game} player_id={player_id}/>
       }
     }
@@ -39,7 +37,7 @@ pub view GamesTable(player_id: Text?) {
 
 view Points(game: ShownGame, player_id: Text?) {
   if game.status is not :confirmed | :overturned {
-    <span class="muted">"–"</span>
+    <StatusBadge status={game.status}/>
   } else if player_id is none {
     <strong>"{game.points}"</strong>
   } else {

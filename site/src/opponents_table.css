@@ -1,1 +1,1 @@
-.badges { display: inline-flex; flex-wrap: wrap; justify-content: end; gap: 0.25rem }
+.badges { display: inline-flex; flex-wrap: wrap; gap: 0.25rem }

@@ -16,7 +16,9 @@ pub view OpponentsTable(opponents: List<Opponent>) {
   live table = data_table.table(opponents, opponent => opponent.id, @columns, default_sort: "-gain")
 
   <section id="opponents">
-    <header><h2>"Who to play next"</h2><data_table.Search table={@table}/></header>
+    <header>
+      <h2>"Who to play next"</h2><div class="search"><data_table.Search table={@table}/></div>
+    </header>
     <data_table.Table
       table={@table}
       label="Opponents"
@@ -73,7 +75,7 @@ view ThisWeek(opponent: Opponent) {
 fn stakes(rematches: Size) -> Text {
   match rematches {
     0 => "Full stakes"
-    1..=4 => "Played {rematches}, 1/{1 << rematches} stakes"
-    else => "Played {rematches}, just for fun"
+    1..=4 => "1/{1 << rematches} stakes"
+    else => "Just for fun"
   }
 }

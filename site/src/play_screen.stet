@@ -23,17 +23,21 @@ view PlayScreen() at "/" in Shell {
       <a class="button primary" href="/report"><Icon name={icons.plus}/>"Report a game"</a>
     </header>
     <Scoreboard standing={@outlook.me}/>
-    <OpenReports
-      id="to-answer"
-      title="Is this right?"
-      stories={@open.filter(needs_my_answer)}
-      is_urgent={true}
-    />
-    <OpenReports
-      id="pending"
-      title="Waiting for someone else"
-      stories={@open.filter(story => not needs_my_answer(story))}
-    />
+    if not @open.is_empty() {
+      <div class="columns">
+        <OpenReports
+          id="to-answer"
+          title="Is this right?"
+          stories={@open.filter(needs_my_answer)}
+          is_urgent={true}
+        />
+        <OpenReports
+          id="pending"
+          title="Waiting for someone else"
+          stories={@open.filter(story => not needs_my_answer(story))}
+        />
+      </div>
+    }
     <OpponentsTable opponents={@outlook.opponents}/>
   </main>
 }

@@ -1,4 +1,5 @@
-.you { margin-inline-start: 0.5rem }
+.place { display: flex; align-items: center; gap: 0.5rem }
+.place b { flex: none; min-width: 1.5rem; font-variant-numeric: tabular-nums }
 
 .podium {
   display: grid; grid-template-columns: repeat(3, minmax(0, 12rem)); gap: 0.5rem;

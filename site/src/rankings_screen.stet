@@ -10,8 +10,7 @@ view RankingsScreen() at "/rankings" in Shell {
   live ranked = await Server.rankings.list()
   live me = await Server.players.me()
   live columns = [
-    column("rank", "Rank", width: 88, cell_class: "card-top", searchable: false),
-    column("name", "Player", cell_class: "card-top"),
+    column("name", "Player"),
     column("rating", "Rating"),
     column("week_change", "This week"),
     column("week_opponents", "Opponents this week", cell_class: "wide-only"),
@@ -19,13 +18,13 @@ view RankingsScreen() at "/rankings" in Shell {
     column("losses", "Lost"),
     column("form", "Last five", cell_class: "wide-only", has_data: false),
   ]
-  live table = data_table.table(@ranked, standing => standing.id, @columns, default_sort: "rank")
+  live table = data_table.table(@ranked, standing => standing.id, @columns, default_sort: "-rating")
 
   <title>"Rankings"</title>
   <main class="flow">
     <header>
       <hgroup><h1>"Rankings"</h1><p>"One confirmed game gets you on the list."</p></hgroup>
-      <data_table.Search table={@table}/>
+      <div class="search"><data_table.Search table={@table}/></div>
     </header>
     if @ranked.size >= 3 { <Podium leaders={@ranked[..3]}/> }
     <data_table.Table
@@ -35,10 +34,7 @@ view RankingsScreen() at "/rankings" in Shell {
     >
       view cell(standing, field) {
         match field {
-          "name" => {
-            <PlayerLink id={standing.id} name={standing.name}/>
-            if standing.id == @me.id { <span class="badge primary you">"You"</span> }
-          }
+          "name" => <Place standing={standing} is_me={standing.id == @me.id}/>
           "rating" => <strong>"{standing.rating}"</strong>
           "week_change" => <Change points={standing.week_change}/>
           "form" => <Form wins={standing.form}/>
@@ -48,6 +44,14 @@ view RankingsScreen() at "/rankings" in Shell {
     </data_table.Table>
     if @table.page_count > 1 { <data_table.Footer table={@table}/> }
   </main>
+}
+
+view Place(standing: Standing, is_me: Bool) {
+  <div class="place">
+    if standing.rank is some(rank) { <b>"{rank}"</b> }
+    <PlayerLink id={standing.id} name={standing.name}/>
+    if is_me { <span class="badge primary">"You"</span> }
+  </div>
 }
 
 view Podium(leaders: [Standing]) {

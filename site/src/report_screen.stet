@@ -14,7 +14,7 @@ view ReportScreen(against: Text = "") at "/report" in Shell {
   var duplicate_warning: Text? = none
 
   <title>"Report a game"</title>
-  <main class="flow narrow">
+  <main class="flow form-screen">
     <header>
       <hgroup><h1>"Report a game"</h1><p>"It counts once your opponent confirms it."</p></hgroup>
     </header>
@@ -51,7 +51,7 @@ view ReportScreen(against: Text = "") at "/report" in Shell {
 view OpponentField(options: List<Option>, initial_id: Str) {
   var search = ""
 
-  <div>
+  <div class="opponent">
     <label>
       "Opponent"
       <SearchableSelect
@@ -86,13 +86,14 @@ view ResultFields() {
 // "Just now" goes by the server's clock, since the device's may be wrong.
 view TimeField() {
   var is_just_now = true
+  var opened_at = Moment.from_ms(Clock.now().ms() / 60_000 * 60_000)  // to the minute
 
   <fieldset name="played_at">
     <label>
       <input type="checkbox" role="switch" checked={edit @is_just_now}/> "We played just now"
     </label>
     if not @is_just_now {
-      <Field label="Played at" name="played_at" type="datetime-local" required/>
+      <Field label="Played at" name="played_at" type="datetime-local" value={@opened_at} required/>
       <small class="muted">
         "Up to {days_to_report} days ago. Ratings follow the order that games were played in."
       </small>

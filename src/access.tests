@@ -17,6 +17,7 @@ test "each route keeps users apart" with scenarios {
   access_test.run(play, set_up_users, [
     :shared("/_calls/account/join"),
     :shared("/_calls/reset/*"),
+    :shared("/_calls/careers/one"),
     :shared("/_calls/office/time_zones"),
     :shared("/_calls/opponents/outlook"),
     :shared("/_calls/players/colleagues"),

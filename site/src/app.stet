@@ -9,6 +9,7 @@ import ./game_screen
 import ./games_screen
 import ./people_screen
 import ./play_screen
+import ./player_screen
 import ./rankings_screen
 import ./report_screen
 import ./reset_screens

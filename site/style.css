@@ -8,6 +8,7 @@
 main section { border-top: 0; padding-top: 0 }
 .search { flex: 0 1 16rem; margin-inline-start: auto }
 @media (max-width: 47.99rem) { .search { flex-grow: 1 } }
+.badges { display: inline-flex; flex-wrap: wrap; gap: 0.25rem }
 main.form-screen { max-width: 36rem }
 
 .ball {

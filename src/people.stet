@@ -4,12 +4,13 @@
 //
 // Nothing here sets a password or an address, since whoever can do that can sign in as anyone, and
 // read what's private to them. People choose their own passwords, by a link that's mailed to them.
+import fields
 import server/backend { After, Staff, Tx }
 import server/members
 import server/password_reset
-import ./players
 import ./account { UserName }
 import ./account_mail
+import ./players
 import ./roles
 import ./roles { Role }
 import ./state { database, Player, State }
@@ -23,9 +24,22 @@ pub fn add_first_admin() {
     database,
     Role.admin.rank(),
     (draft, admin) => {
-      draft.state.players.insert(admin.id, Player { name: "Admin", is_on_break: true })
+      draft.state.players.insert(admin.id, Player {
+        name: free_admin_name(draft.state),
+        is_on_break: true,
+      })
     },
   )
+}
+
+fn free_admin_name(db: State) -> UserName {
+  var name: Text = "Admin", number = 1
+  while players.is_name_taken(db, name) {
+    number += 1
+    name = "Admin {number}"
+  }
+
+  name
 }
 
 pub data Person {
@@ -37,6 +51,8 @@ pub data Person {
   is_disabled: Bool,
   may_change: Bool,
 }
+
+pub Person is fields.Fields
 
 export query list(staff: Staff) -> List<Person> {
   database.members().list().items.map(member => Person {
@@ -66,14 +82,19 @@ Invitation is backend.Change {
     if @role is not :player { roles.check_at_least(staff.role, :admin) }
     member = password_reset.invite(edit tx, @email, members.as_staff(staff), database)
     members.set_role(edit tx, member.id, @role.rank(), members.as_staff(staff), database)
-    db.players.put(member.id, Player { name: @name })
+    players.check_name(db, member.id, @name)
+    db.players.put(member.id, Player { name: @name, has_left: member.disabled })
   }
 }
 
 // Removes someone who hasn't accepted, which ends their link and frees their address.
 export mutation withdraw(staff: Staff, edit db: State, edit tx: Tx, id: Text) {
   members.withdraw_invitation(edit tx, id, members.as_staff(staff), database)
-  db.players.remove(id)
+  if db.games.count_by(it => it.player, id) == 0 {
+    db.players.remove(id)
+  } else {
+    set_has_left(edit db, id, true)  // A report names them, so their name has to stay.
+  }
 }
 
 export mutation set_role(staff: Staff, edit _db: State, edit tx: Tx, id: Text, role: Role) {
@@ -84,7 +105,7 @@ export mutation set_role(staff: Staff, edit _db: State, edit tx: Tx, id: Text, r
 // For someone who has left. They're signed out and can't sign in, and their rows stay.
 export mutation set_disabled(
   staff: Staff,
-  edit _db: State,
+  edit db: State,
   edit tx: Tx,
   id: Text,
   is_disabled: Bool,
@@ -94,4 +115,10 @@ export mutation set_disabled(
   } else {
     members.enable(edit tx, id, members.as_staff(staff), database)
   }
+
+  set_has_left(edit db, id, is_disabled)
+}
+
+fn set_has_left(edit db: State, id: Str, has_left: Bool) {
+  _ = db.players.update(id, player => { player.has_left = has_left })
 }

@@ -1,8 +1,11 @@
 import test_tabs { open_tab }
 import server/scenarios { TestClient, anonymous, checkpoint }
 import ./account { mailed_code, signed_in }
+import ./helpers { colleague, rows }
 import ./main { play }
 import ./people
+import ./opponents
+import ./rankings
 import ./reset
 import ./roles { Role }
 
@@ -34,9 +37,12 @@ test "an admin invites someone as an organizer, demotes them, and disables them"
 
     ann = signed_in("ann")
     expect ann.send(Server.people.list()).size == 2
-    office.click("Make ann@example.com player")
+    office.click("Change ann@example.com")
+    office.click("Make player")
     expect ann.send(Server.people.list()) fails e and e.kind is :forbidden
-    office.click("Disable ann@example.com")
+    office.click("Change ann@example.com")
+    office.click("Disable")
+    expect rows(office)[1].starts_with("a ann | ann@example.com | player disabled")
     expect ann.send(Server.people.list()) fails e and e.kind is :signed_out
   })
 }
@@ -59,4 +65,41 @@ test "an admin can disable another, even the first, but not themselves" with sce
     expect first.send(Server.people.list()) fails e and e.kind is :signed_out
     expect ann.send(Server.people.set_disabled(ann_id, true)) fails e and e.kind is :forbidden
   })
+}
+
+test "someone who has left drops off the lists until they're back, and their games count"
+    with scenarios {
+  play(() => {
+    (ann, bo, admin) = (colleague("Ann"), colleague("Bo"), signed_in("admin"))
+    _ = bo.beats(ann)
+    admin.send(Server.people.set_disabled(bo.id, true))
+    expect ann.client.send(Server.rankings.list()).map(it => (it.rank, it.rating))
+      == [(some(1), 984)]
+    expect ann.client.send(Server.opponents.outlook()).opponents.is_empty()
+    expect ann.client.send(Server.players.colleagues()).map(it => it.name) == ["Admin"]
+    expect ann.reports_win(bo) fails e and e.message == "Bo has left."
+
+    admin.send(Server.people.set_disabled(bo.id, false))
+    expect ann.client.send(Server.rankings.list()).map(it => it.rating) == [1016, 984]
+  })
+}
+
+test "an invitation can be withdrawn, even once a report names the invitee" with scenarios {
+  play(() => {
+    (ann, admin) = (colleague("Ann"), signed_in("admin"))
+    admin.send(Server.people.invite("Bo", "typo@example.com", :player))
+    admin.send(Server.people.withdraw(id_of(admin, "typo")))
+    admin.send(Server.people.invite("Bo", "bo@example.com", :player))
+
+    id = ann.reports_win(helpers.Colleague { client: anonymous(), id: id_of(admin, "bo") })
+    admin.send(Server.people.withdraw(id_of(admin, "bo")))
+    expect ann.sees(id).opponent == "Bo"
+    expect ann.client.send(Server.opponents.outlook()).opponents.is_empty()
+  })
+}
+
+test "a later admin from the settings gets a name that's free" {
+  var db = State {}
+  db.players.put("1", Player { name: "admin" })
+  expect free_admin_name(db) == "Admin 2"
 }

@@ -1,8 +1,10 @@
 // The people on the list. Everyone who has an account is a player.
+import calls { Edit }
+import unicode
 import extra/text_order
 import server/backend { User }
 import ./access
-import ./state { Player, State }
+import ./state { Player, State, UserName }
 
 pub data Me { id: Text, name: Text, is_organizer: Bool, is_admin: Bool }
 
@@ -13,6 +15,33 @@ export query me(user: User, db: State) -> Me {
     is_organizer: access.is_organizer(user),
     is_admin: access.is_admin(user),
   }
+}
+
+pub data Profile { name: UserName, is_on_break: Bool }
+
+fn Profile.new(player: Player) -> Profile {
+  Profile { name: player.name, is_on_break: player.is_on_break }
+}
+
+export query my_profile(user: User, db: State) -> Profile { Profile(known(db, user.id)) }
+
+export mutation change_profile(user: User, edit db: State, change: Edit<Profile>) -> Profile {
+  saved = known(db, user.id)
+  profile = change.over(Profile(saved))
+  check_name(db, user.id, profile.name)
+  db.players.put(user.id, Player { ..saved, name: profile.name, is_on_break: profile.is_on_break })
+  profile
+}
+
+// Opponents are picked by name, so two people with the same one would get each other's games.
+pub fn is_name_taken(db: State, name: Str, own_id: Str = "") -> Bool {
+  db.players.find(it => it.name, unicode.name_key(name)) is some((id, _)) and id != own_id
+}
+
+pub const name_taken = "Someone already has that name. Add a surname or an initial."
+
+pub fn check_name(db: State, own_id: Str, name: Str) {
+  if is_name_taken(db, name, own_id) { fail calls.invalid(name_taken, field: "name") }
 }
 
 pub data Named { id: Text, name: Text }

@@ -1,6 +1,10 @@
 import test_tabs { open_tab }
 import server/scenarios
-import ./account { join_by_form }
+import ./account { join_by_form, signed_in }
+import ./helpers { colleague }
+import ./opponents
+import ./people
+import ./rankings
 import ./main { play }
 
 with scenarios
@@ -14,4 +18,40 @@ test "someone joins, is greeted by name, and signs out" with test_tabs {
     tab.click("Sign out")
     expect tab.is_visible("Sign in") and not tab.is_visible("Your serve, Ann")
   })
+}
+
+test "a player renames themselves and takes a break, and keeps their rank" with test_tabs {
+  play(() => {
+    (ann, bo) = (colleague("Ann"), colleague("Bo"))
+    tab = ann.client.open_tab("/account")
+    tab.type("Name", "Annie")
+    tab.click("I'm taking a break")
+    tab.click("Save")
+    expect bo.client.send(Server.opponents.outlook()).opponents.is_empty()
+    _ = bo.beats(ann)
+    expect bo.client.send(Server.rankings.list()).map(it => it.name) == ["Bo", "Annie"]
+  })
+}
+
+test "nobody gets another's name, by renaming, being invited or joining" with test_tabs {
+  play(() => {
+    taken = "Someone already has that name. Add a surname or an initial."
+    (ann, bo) = (colleague("Ann"), colleague("Bo"))
+    expect rename(bo, " ANN ") fails e and e.message == taken
+    expect signed_in("admin").send(Server.people.invite("ann", "a@example.com", :player)) fails e
+      and e.message == taken
+
+    rename(ann, "Cy")
+    tab = open_tab("/")
+    join_by_form(tab, "Cy")
+    expect tab.is_visible(taken)
+    tab.type("Name", "Cy B")
+    tab.click("Join")
+    expect tab.is_visible("Your serve, Cy B")
+  })
+}
+
+fn rename(player: helpers.Colleague, name: UserName) {
+  saved = player.client.send(Server.players.my_profile())
+  _ = player.client.send(Server.players.change_profile(Edit.of(saved, Profile { ..saved, name })))
 }

@@ -1,5 +1,6 @@
 // What the server saves, and the rules that it follows. Rows are held in memory, and each change is
 // synced to a log on disk before the reply is sent.
+import unicode
 import server/members
 import server/private_rows { Private }
 import server/saved_state
@@ -13,6 +14,14 @@ pub type UserName = Text
 
 // `has_left` is true while their account is disabled.
 pub data Player { name: UserName, is_on_break: Bool = false, has_left: Bool = false }
+
+pub data PlayerIndexes { name: store.Index<Text> }
+
+pub PlayerIndexes is store.Indexes<Text, Player> {
+  fn add_keys(edit self, _id: Text, player: Player) {
+    @name.add_unique(unicode.name_key(player.name))
+  }
+}
 
 pub data GameIndexes {
   played: store.Index<(Moment, Text)>,  // Ids break ties, and they sort in the order reported.
@@ -38,7 +47,8 @@ pub GameIndexes is store.Indexes<Text, Game> {
 }
 
 pub type State {
-  pub players: store.Table<Text, Player> = store.Table(),  // by account id
+  // by account id
+  pub players: store.Table<Text, Player, store.InMemory, PlayerIndexes> = store.Table(),
   pub games: store.Table<Text, Game, store.InMemory, GameIndexes> = store.Table(),
 
   // These are under their game's id, which is also their owner. They're private because they hold

@@ -27,7 +27,7 @@ fn is_allowed(
   make_edit: fn(edit State),
 ) -> Bool {
   var before = State {}
-  for id in ["ann", "bo", "cy", "olga"] { before.players.put(id, Player { name: "Someone" }) }
+  for id in ["ann", "bo", "cy", "olga"] { before.players.put(id, Player { name: id }) }
   before.games.put("1", Game { report: report_by("ann", "bo"), status })
   record(edit before, "earlier", status)
 

@@ -13,6 +13,7 @@ import ./player_screen
 import ./rankings_screen
 import ./report_screen
 import ./reset_screens
+import ./rules_screen
 import ./sign_in { SignInForm }
 
 // The page's settings, which an ordinary app leaves as they are.

@@ -1,10 +1,14 @@
 // Where organizers settle rejected reports, and decide those that nobody answers.
 import ../../src/games
+import ../../src/office
 import ./layout { Shell }
 import ./open_reports { OpenReports }
+import ./time_zone_form { TimeZoneForm }
 
 view DeskScreen() at "/desk" in Shell {
   live open = await Server.games.to_referee()
+  live time_zone = await Server.office.time_zone()
+  live time_zones = await Server.office.time_zones()
   live rejected = @open.filter(story => story.game.status is :rejected)
   live waiting = @open.filter(story => story.game.status is :waiting)
 
@@ -17,9 +21,11 @@ view DeskScreen() at "/desk" in Shell {
           "Confirm a report as it stands, overturn it so that the other player wins, or throw it out. Your own games go to another organizer."
         </p>
       </hgroup>
+      <a class="button" href="/people">"Manage people"</a>
     </header>
     if @rejected.is_empty() { <p class="empty">"There's nothing to settle."</p> }
     <OpenReports id="rejected" title="To settle" stories={@rejected} is_urgent={true}/>
     <OpenReports id="waiting" title="Waiting for the opponent" stories={@waiting}/>
+    <section><h2>"The week"</h2><TimeZoneForm saved={@time_zone} choices={@time_zones}/></section>
   </main>
 }

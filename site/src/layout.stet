@@ -34,6 +34,7 @@ pub view Shell(children: view()) in Layout {
         <NavLink section="" icon={icons.swords}>"Play" <Count count={@to_do.to_answer}/></NavLink>
         <NavLink section="rankings" icon={icons.trophy}>"Rankings"</NavLink>
         <NavLink section="games" icon={icons.list}>"Games"</NavLink>
+        <NavLink section="rules" icon={icons.book_open}>"Rules"</NavLink>
         if @me.is_organizer {
           <NavLink section="desk" icon={icons.gavel}>
             "Desk" <Count count={@to_do.to_settle}/>
@@ -63,6 +64,7 @@ view AccountMenu(me: Me) {
     view label() {
       <Avatar name={me.name}/> <span class="wide-only own-name">{me.name}</span>
     }
+    <menus.MenuLink href="/players/{me.id}">"Your results"</menus.MenuLink>
     <menus.MenuLink href="/account">"Profile and password"</menus.MenuLink>
     if me.is_organizer { <menus.MenuLink href="/people">"People"</menus.MenuLink> }
     <menus.MenuItem on.click={Server.sign_out("/")}>"Sign out"</menus.MenuItem>

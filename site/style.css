@@ -7,6 +7,7 @@
 
 main section { border-top: 0; padding-top: 0 }
 .search { flex: 0 1 16rem; margin-inline-start: auto }
+.search > * { width: 100%; max-width: none }
 @media (max-width: 47.99rem) { .search { flex-grow: 1 } }
 .badges { display: inline-flex; flex-wrap: wrap; gap: 0.25rem }
 main.form-screen { max-width: 36rem }
@@ -26,8 +27,9 @@ main.form-screen { max-width: 36rem }
     var(--table);
 }
 
-.welcome { display: grid; justify-items: center; gap: 0.75rem; max-width: 24rem; margin-inline: auto; text-align: center }
+.welcome { display: grid; justify-items: center; gap: 0.75rem; max-width: 24rem; margin-inline: auto; padding-block: 1rem; text-align: center }
 .welcome .table-top { width: 13rem; aspect-ratio: 9 / 5; margin-bottom: 0.5rem }
+.welcome :is(h1, p) { margin: 0 }
 .welcome .ball { position: absolute; top: 24%; left: 70% }
 
 .to-do {
@@ -38,6 +40,7 @@ main.form-screen { max-width: 36rem }
   .shell nav a { position: relative }
   .to-do { position: absolute; top: 0.15rem; left: calc(50% + 0.6rem) }
 }
+@media (max-width: 62rem) { .own-name { display: none } }
 .own-name { max-width: 10rem; overflow: hidden; text-overflow: ellipsis; white-space: nowrap }
 
 .sign-in { width: 100%; max-width: 24rem; margin-inline: auto }

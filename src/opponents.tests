@@ -32,7 +32,7 @@ test "the first screen shows where you stand, and what's at stake against each c
 test "the first to join is unranked, and has nobody to play" with test_tabs {
   play(() => {
     tab = colleague("Ann").client.open_tab("/")
-    expect tab.texts(css(".scoreboard dd")) == ["1000", "None", "0", "0"]
+    expect tab.texts(css(".scoreboard dd")) == ["1000", "–", "0", "0"]
     expect tab.has_text(css("main"), "Nobody else is playing yet.")
   })
 }

@@ -1,4 +1,4 @@
-import test_tabs { open_tab }
+import test_tabs { css, open_tab }
 import server/scenarios
 import ./account { join_by_form, signed_in }
 import ./helpers { colleague }
@@ -28,6 +28,8 @@ test "a player renames themselves and takes a break, and keeps their rank" with 
     tab.click("I'm taking a break")
     tab.click("Save")
     expect bo.client.send(Server.opponents.outlook()).opponents.is_empty()
+    tab.visit("/")
+    expect tab.has_text(css("main"), "You're taking a break")
     _ = bo.beats(ann)
     expect bo.client.send(Server.rankings.list()).map(it => it.name) == ["Bo", "Annie"]
   })

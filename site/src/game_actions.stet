@@ -35,7 +35,7 @@ pub view GameActions(game: ShownGame) {
         on.submit={
           await Server.decisions.decide(@decision.seen, action, form)
           toasts.show(outcome(action))
-          @asking = none
+          if @asking == action { @asking = none }
         }
       >
         <h2>"{label(action)} “{headline(game)}”?"</h2>
@@ -43,9 +43,13 @@ pub view GameActions(game: ShownGame) {
         if action is not :withdraw {
           <label>
             "Reason"
-            <textarea name="reason" required autofocus></textarea>
+            <textarea
+              name="reason"
+              placeholder="Only the two players and the organizers can read this."
+              required
+              autofocus
+            ></textarea>
           </label>
-          <small class="muted">"Only the two players and the organizers can read this."</small>
         }
         <footer>
           <button class="danger">{label(action)}</button>

@@ -1,3 +1,3 @@
 #working li { align-items: center }
 #working .number { font-size: 1.1rem }
-#record { overflow-wrap: anywhere }
+#record li > div, #record li > div > small { white-space: normal; overflow-wrap: anywhere }

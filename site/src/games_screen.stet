@@ -12,6 +12,6 @@ view GamesScreen(edit mine: Bool = false) at "/games" in Shell {
       <hgroup><h1>"Games"</h1><p>"Open one to see how its points were worked out."</p></hgroup>
       <label><input type="checkbox" role="switch" checked={edit @mine}/> "Only mine"</label>
     </header>
-    <GamesTable player_id={if @mine { @me.id } else { none }} key={@mine}/>
+    <GamesTable player_id={if @mine { @me.id } else { none }} is_me={@mine} key={@mine}/>
   </main>
 }

@@ -6,13 +6,21 @@ import ./game_words { StatusBadge, headline }
 import ./parts { Change }
 
 // With a `player_id`, it has only their games, and shows what each did to their rating.
-pub view GamesTable(player_id: Text?) {
+pub view GamesTable(player_id: Text?, is_me: Bool) {
   var query = Query { page_size: 10 }
   live found = Server.games.list(player_id, @query)
+  live points_label = if is_me {
+    "Your points"
+  } else if player_id is none {
+    "Points"
+  } else {
+    "Their points"
+  }
+
   live columns = [
     column("game", "Game", sortable: false, cell_class: "wrap", has_data: false),
     column("played_at", "Played", sortable: false),
-    column("points", "Points", sortable: false, cell_class: "card-top"),
+    column("points", @points_label, sortable: false, cell_class: "card-top"),
   ]
   live table = data_table.table(
     @found?.rows,

@@ -62,7 +62,7 @@ view Count(count: Int) {
 view AccountMenu(me: Me) {
   <menus.Menu class="ghost" aria-label="Your account">
     view label() {
-      <Avatar name={me.name}/> <span class="wide-only own-name">{me.name}</span>
+      <Avatar name={me.name}/> <span class="own-name">{me.name}</span>
     }
     <menus.MenuLink href="/players/{me.id}">"Your results"</menus.MenuLink>
     <menus.MenuLink href="/account">"Profile and password"</menus.MenuLink>

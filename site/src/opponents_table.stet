@@ -11,7 +11,7 @@ pub view OpponentsTable(opponents: List<Opponent>) {
     column("rating", "Rating"),
     column("wins", "Your record", cell_class: "wide-only"),
     column("rematches", "This week"),
-    data_table.actions_column("Report", width: 104),
+    data_table.actions_column("Report", width: 88),
   ]
   live table = data_table.table(opponents, opponent => opponent.id, @columns, default_sort: "-gain")
 
@@ -22,6 +22,7 @@ pub view OpponentsTable(opponents: List<Opponent>) {
     <data_table.Table
       table={@table}
       label="Opponents"
+      class="in-pane"
       empty="Nobody else is playing yet. Send your colleagues this page's address."
     >
       view cell(opponent, field) {

@@ -3,6 +3,7 @@ import icons { Icon }
 import locale
 import ../../src/games { GameStory }
 import ../../src/opponents
+import ../../src/players
 import ./layout { Shell }
 import ./open_reports { OpenReports }
 import ./opponents_table { OpponentsTable }
@@ -10,6 +11,7 @@ import ./scoreboard { Scoreboard }
 
 view PlayScreen() at "/" in Shell {
   live outlook = await Server.opponents.outlook()
+  live profile = await Server.players.my_profile()
   live open = await Server.games.my_open()
 
   <main class="flow">
@@ -22,6 +24,14 @@ view PlayScreen() at "/" in Shell {
       </hgroup>
       <a class="button primary" href="/report"><Icon name={icons.plus}/>"Report a game"</a>
     </header>
+    if @profile.is_on_break {
+      <p class="alert">
+        <span>
+          "You're taking a break, so nobody is offered you as an opponent. "
+          <a href="/account">"Change that"</a>
+        </span>
+      </p>
+    }
     <Scoreboard standing={@outlook.me}/>
     if not @open.is_empty() {
       <div class="columns">

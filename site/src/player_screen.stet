@@ -1,5 +1,5 @@
 // One player: their figures, their rating over time, their rivals and their games.
-import extra/data_table { column }
+import extra/data_table { Query, column }
 import ../../src/careers { Rival }
 import ../../src/players
 import ./games_table { GamesTable }
@@ -33,18 +33,22 @@ view PlayerScreen(id: Text) at "/players/{id}" in Shell {
         <section><h2>"Head to head"</h2><RivalsTable rivals={@career.rivals}/></section>
       </div>
     }
-    <section><h2>"Games"</h2><GamesTable player_id={id}/></section>
+    <section><h2>"Games"</h2><GamesTable player_id={id} is_me={id == @me.id}/></section>
   </main>
 }
 
 view RivalsTable(rivals: List<Rival>) {
+  var query = Query { page_size: 10 }
   live columns = [
-    column("name", "Against"), column("wins", "Won"), column("losses", "Lost"),
+    column("name", "Against"),
+    column("wins", "Won"),
+    column("losses", "Lost"),
     column("points", "Points"),
   ]
-  live table = data_table.table(rivals, rival => rival.id, @columns, is_paged: false)
+  live table =
+    data_table.table(rivals, rival => rival.id, @columns, @query, on.query: @query = value)
 
-  <data_table.Table table={@table} label="Head to head" style.max-height="20rem">
+  <data_table.Table table={@table} label="Head to head" cards={false}>
     view cell(rival, field) {
       match field {
         "name" => <PlayerLink id={rival.id} name={rival.name}/>
@@ -53,4 +57,5 @@ view RivalsTable(rivals: List<Rival>) {
       }
     }
   </data_table.Table>
+  if rivals.size > 10 { <data_table.Footer table={@table}/> }
 }

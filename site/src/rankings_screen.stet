@@ -11,11 +11,11 @@ view RankingsScreen() at "/rankings" in Shell {
   live me = await Server.players.me()
   live columns = [
     column("name", "Player"),
-    column("rating", "Rating"),
-    column("week_change", "This week"),
+    column("rating", "Rating", cell_class: "card-top"),
+    column("week_change", "This week", cell_class: "wide-only"),
     column("week_opponents", "Opponents this week", cell_class: "wide-only"),
-    column("wins", "Won"),
-    column("losses", "Lost"),
+    column("wins", "Won", cell_class: "wide-only"),
+    column("losses", "Lost", cell_class: "wide-only"),
     column("form", "Last five", cell_class: "wide-only", has_data: false),
   ]
   live table = data_table.table(@ranked, standing => standing.id, @columns, default_sort: "-rating")

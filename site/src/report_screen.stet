@@ -21,6 +21,7 @@ view ReportScreen(against: Text = "") at "/report" in Shell {
     <form
       class="card"
       on.submit={
+        // allow(unchecked-edit): it only suggests an opponent and a time, and replaces nothing.
         _ = await Server.reports.add(form) catch refusal {
           if refusal.code != "duplicate" { fail refusal }
           @duplicate_warning = refusal.message

@@ -25,7 +25,9 @@ view RulesScreen() at "/rules" in Shell {
         "Each rematch that week halves the points, whoever wins, and they're rounded down. Full stakes come back on Monday, in the time zone {@time_zone}."
       </Rule>
     </div>
-    <section><h2>"What a win pays"</h2><PayTable/></section>
+    <section>
+      <h2>"What a win pays, from your 1st game together that week to your 6th"</h2><PayTable/>
+    </section>
     <section>
       <h2>"Why did an old game's points change?"</h2>
       <p>
@@ -56,10 +58,10 @@ const meetings: List<Text> = ["1st", "2nd", "3rd", "4th", "5th", "6th"]
 
 view PayTable() {
   live columns = [column("opponent", "Your opponent is", sortable: false)]
-    + meetings.map(nth => column(nth, "{nth} game", numeric: true, has_data: false))
+    + meetings.map(nth => column(nth, nth, numeric: true, has_data: false))
   live table = data_table.table(examples, example => example.opponent, @columns)
 
-  <data_table.Table table={@table} label="What a win pays">
+  <data_table.Table table={@table} label="What a win pays" cards={false}>
     view cell(example, field) {
       if meetings.find(field) is some(rematches) {
         "{points.for_win(example.gap, rematches)}"

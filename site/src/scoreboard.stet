@@ -8,7 +8,7 @@ pub view Scoreboard(standing: Standing) {
     <div>
       <dt>"Rank"</dt>
       <dd>
-        if standing.rank is some(rank) { "#{rank}" } else { "None" }
+        if standing.rank is some(rank) { "#{rank}" } else { "–" }
       </dd>
     </div>
     <div><dt>"Points this week"</dt><dd>{signed(standing.week_change)}</dd></div>

@@ -16,11 +16,18 @@ pub fn PricedGame.change_for(self, player_id: Str) -> Int {
 pub data History { games: List<PricedGame>, ratings: Ratings }
 
 pub fn History.new(db: State) -> History {
+  // The games are in the order played.
   claim every i in 1..result.games.size {
     result.games[i - 1].game.report.played_at <= result.games[i].game.report.played_at
   }
 
-  replay(db.games.all_by(it => it.played).to_list())
+  // It has every saved game, once.
+  claim is_permutation(result.games.map(priced => (priced.id, priced.game)), db.games.entries())
+
+  // Ids are in the order reported, and the sort keeps that order for a tie.
+  var games = db.games.all().to_list()
+  games.sort_by(((_, game)) => game.report.played_at)
+  replay(games)
 }
 
 fn replay(take in_order: List<(Text, Game)>) -> History {

@@ -69,3 +69,20 @@ pub fn Ratings.record(edit self, win: Win) -> Price {
   @meetings[Pairing(win.week, win.winner_id, win.loser_id)] = paid.rematches + 1
   paid
 }
+
+// However the ratings came about, the favorite never stands to gain more than they stand to lose.
+pub proof fn the_favorite_risks_more(ratings: Ratings, expected: Win) {
+  require ratings.rating(expected.winner_id) >= ratings.rating(expected.loser_id)
+  claim ratings.price(expected).points
+    <= ratings.price(Win {
+      ..expected,
+      winner_id: expected.loser_id,
+      loser_id: expected.winner_id,
+    }).points
+}
+
+// One colleague is never an endless supply of points.
+pub proof fn a_sixth_game_pays_nothing(ratings: Ratings, win: Win) {
+  require ratings.games_between(win.week, win.winner_id, win.loser_id) >= 5
+  claim ratings.price(win).points == 0
+}

@@ -24,16 +24,14 @@ pub PlayerIndexes is store.Indexes<Text, Player> {
 }
 
 pub data GameIndexes {
-  played: store.Index<(Moment, Text)>,  // Ids break ties, and they sort in the order reported.
   player: store.Index<Text>,
   open: store.Index<Moment>,
   slot: store.Index<(Text, Text, Moment)>,
 }
 
 pub GameIndexes is store.Indexes<Text, Game> {
-  fn add_keys(edit self, id: Text, game: Game) {
+  fn add_keys(edit self, _id: Text, game: Game) {
     Report { reporter_id, opponent_id, played_at, .. } = game.report
-    @played.add((played_at, id))
     @player.add(reporter_id)
     @player.add(opponent_id)
     if game.status.is_open() { @open.add(played_at) }

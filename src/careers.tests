@@ -20,6 +20,7 @@ test "a player's screen shows their figures, their line and their rivals" with t
     expect tab.texts(css(".scale span")) == ["1008", "984"]
     expect tab.attribute(css(".plot polyline"), "points") == "0,33 1,100 2,29 3,0 4,16"
     expect tab.attribute(css(".plot line"), "y1") == "33"
+    expect tab.attribute(css(".plot .ball"), "style")?.contains("16%") == true
     expect tab.texts(css(".columns tbody tr > *"))
       == ["B Bo", "2", "1", "+20", "C Cy", "0", "1", "−16"]
     expect tab.texts(css("main > section .change")) == ["−4", "+7", "+17", "−16"]

@@ -76,10 +76,11 @@ test "an onlooker can't find a report until it counts, or read what was said abo
   })
 }
 
-test "an overturned game counts for the other player, and needs a reason" {
+test "going against a report needs a reason, and an overturned one counts for the other player" {
   play(() => {
     (ann, bo, olga) = (colleague("Ann"), colleague("Bo"), organizer("Olga"))
     id = ann.reports_win(bo)
+    expect bo.decides(id, :reject, "") fails e and e.message.starts_with("Give a reason")
     bo.decides(id, :reject)
     for action in [Action.overturn, Action.throw_out] {
       blank = Server.decisions.decide(Seen.of(Case { id, status: :rejected }), action, " ")

@@ -57,3 +57,21 @@ test "a game's screen shows its working to all, and its record to its players" w
       == ["Reported by Ann", "Rejected by Bo “I won”", "Overturned by Olga “So he did”"]
   })
 }
+
+test "an unconfirmed game's screen shows what it would pay, until it's withdrawn" with test_tabs {
+  play(() => {
+    (ann, bo, cy) = (colleague("Ann"), colleague("Bo"), colleague("Cy"))
+    _ = ann.beats(bo, utc("03-01 08:00"))
+    tab = ann.client.open_tab("/games/{ann.reports_win(cy)}")
+    expect tab.texts(css("#working h2, #working li, #working p")) == [
+      "If it's confirmed now",
+      "A Ann 1016 → 1031 +15",
+      "C Cy 1000 → 985 −15",
+      "Beating someone rated 16 lower pays 15 points. It's their first game that week, so it pays in full.",
+    ]
+
+    tab.click("Withdraw: You beat Cy")
+    tab.click("Withdraw")
+    expect tab.is_visible("This game doesn't count.")
+  })
+}

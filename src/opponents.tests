@@ -26,6 +26,13 @@ test "the first screen shows where you stand, and what's at stake against each c
       "C Cy | +14 | −18 | 984 | 1–0 | Full stakes | Report",
       "B Bo | +3 | −4 | 978 | 2–0 | 1/4 stakes | Report",
     ]
+
+    // Ann is rated highest, but has the least to give Bo.
+    expect rows(bo.client.open_tab("/")) == [
+      "D Di | +17 | −15 | 1000 | Never played | Full stakes | Report",
+      "C Cy | +16 | −16 | 984 | Never played | Full stakes | Report",
+      "A Ann | +4 | −3 | 1038 | 0–2 | 1/4 stakes | Report",
+    ]
   })
 }
 

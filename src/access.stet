@@ -48,28 +48,33 @@ pub fn decisions(db: State, user: User, game_id: Str) -> List<Decision> {
 
 // ## Doing
 
-// Returns why an action is refused, or none if it's allowed. The first row that matches wins.
-table refusal(action: Action, part: Part, status: Status) -> Str? {
-  _                       | _                                   | :withdrawn                => "This report has been withdrawn."
-  _                       | _                                   | :thrown_out               => "This game has been thrown out."
-  :throw_out              | :referee                            | _                         => none
-  :overturn or :throw_out | :reporter or :opponent or :onlooker | _                         => only_a_referee
-  _                       | _                                   | :confirmed or :overturned => "This game already counts."
-  :overturn               | _                                   | :rejected                 => none
-  :overturn               | _                                   | :waiting                  => "This report hasn't been rejected."
-  :confirm                | :opponent or :referee               | _                         => none
-  :confirm                | _                                   | _                         => only_the_other_side
-  :reject                 | :opponent                           | :waiting                  => none
-  :reject                 | :opponent                           | :rejected                 => "You've already rejected this report."
-  :reject                 | _                                   | _                         => "Only the opponent can reject a report."
-  :withdraw               | :reporter                           | _                         => none
-  :withdraw               | _                                   | _                         => "Only its reporter can withdraw a report."
+// Returns why an action is refused, or none if it's allowed.
+fn refusal(action: Action, part: Part, status: Status) -> Str? {
+  if wrong_person(action, part) is some(reason) { reason } else { wrong_time(status, action) }
 }
 
-const only_a_referee = "Only an organizer who didn't play in a game can settle it."
+// In these tables, the first row that matches wins.
+table wrong_person(action: Action, part: Part) -> Literal? {
+  :confirm   | :opponent or :referee => none
+  :confirm   | _                     => "Only the opponent, or an organizer who didn't play, can confirm."
+  :reject    | :opponent             => none
+  :reject    | _                     => "Only the opponent can reject a report."
+  :withdraw  | :reporter             => none
+  :withdraw  | _                     => "Only its reporter can withdraw a report."
+  :overturn  | :referee              => none
+  :throw_out | :referee              => none
+  _          | _                     => "Only an organizer who didn't play in a game can settle it."
+}
 
-const only_the_other_side =
-  "Only the opponent, or an organizer who didn't play, can confirm a game."
+table wrong_time(status: Status, action: Action) -> Literal? {
+  :waiting                  | :overturn  => "This report hasn't been rejected."
+  :rejected                 | :reject    => "You've already rejected this report."
+  :waiting or :rejected     | _          => none
+  :confirmed or :overturned | :throw_out => none
+  :confirmed or :overturned | _          => "This game already counts."
+  :withdrawn                | _          => "This report has been withdrawn."
+  :thrown_out               | _          => "This game has been thrown out."
+}
 
 // The page offers just these.
 pub fn actions(user: User, game: Game) -> List<Action> {

@@ -4,11 +4,11 @@ import server/scenarios { TestClient, anonymous }
 import server/two_worlds
 import ./account { joined, signed_in }
 import ./decisions { Case }
+import ./games
 import ./helpers { colleague, organizer }
 import ./main { play }
 import ./people { invited }
 import ./reports { NewGame }
-import ./games
 
 // This fails if a player can see or change what's another's, or use what's only for organizers. It
 // finds each export by itself, and what's meant to be shared is listed here.

@@ -13,6 +13,10 @@ pub data Price { points: Points, winner_rating: Int, loser_rating: Int, rematche
 data Pairing { week: Date, first_id: Text, second_id: Text }
 
 fn Pairing.new(week: Date, one_id: Str, other_id: Str) -> Pairing {
+  claim result.week == week
+  claim (result.first_id == one_id and result.second_id == other_id)
+    or (result.first_id == other_id and result.second_id == one_id)
+
   if one_id < other_id {
     Pairing { week, first_id: one_id, second_id: other_id }
   } else {
@@ -34,6 +38,12 @@ pub fn Ratings.games_between(self, week: Date, one_id: Str, other_id: Str) -> Si
 
 // What this win would pay if it came next.
 pub fn Ratings.price(self, win: Win) -> Price {
+  // This carries what's proved in share/points.stet over to real games.
+  claim result.points == points.for_win(
+    @rating(win.loser_id) - @rating(win.winner_id),
+    @games_between(win.week, win.winner_id, win.loser_id),
+  )
+
   (winner_rating, loser_rating) = (@rating(win.winner_id), @rating(win.loser_id))
   rematches = @games_between(win.week, win.winner_id, win.loser_id)
   Price {

@@ -1,5 +1,5 @@
 import test_tabs { css }
-import server/scenarios { becomes_true, wait }
+import server/scenarios { becomes_true, kill, move_clock, start }
 import ./helpers { Colleague, colleague, organizer, rows, utc }
 import ./main { play }
 
@@ -22,6 +22,29 @@ test "ratings follow the order played, whatever the order of reporting and confi
 
     expect [first, second, third].map(id => ann.sees(id).points) == [16, 8, 16]
     expect listed(ann) == ["1 Cy 1016", "2 Ann 992", "2 Bo 992"]
+  })
+}
+
+// Each order of these games gives other ratings. They're confirmed in the opposite order.
+test "games played at the same moment count in the order reported, through restarts" {
+  play(() => {
+    (ann, bo, cy, di) = (colleague("Ann"), colleague("Bo"), colleague("Cy"), colleague("Di"))
+    moment = utc("03-01 07:00")
+    (first, second) = (di.reports_win(ann, moment), bo.reports_win(ann, moment))
+
+    // If the clock is set back, the last report has the earliest time of reporting.
+    kill()
+    move_clock(each(0s, -1h))
+    start([])
+    third = ann.reports_win(cy, moment)
+    for (loser, id) in [(cy, third), (ann, second), (ann, first)] { loser.decides(id, :confirm) }
+
+    for _ in 0..2 {
+      expect [first, second, third].map(id => ann.sees(id).points) == [16, 15, 17]
+      expect listed(ann) == ["1 Di 1016", "2 Bo 1015", "3 Ann 986", "4 Cy 983"]
+      kill()
+      start([])
+    }
   })
 }
 

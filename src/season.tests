@@ -1,0 +1,175 @@
+// Plays a random season on the real server, beside the slow model. Unlike history.tests, this has
+// the server's own ids, clock and disk, and its answers to what people try.
+import calls { Edit, Seen }
+import random { Rng }
+import extra/data_table { Query }
+import server/scenarios { power_loss, start, wait }
+import ./account { signed_in }
+import ./careers
+import ./decisions { Case }
+import ./game { Action, Status }
+import ./games
+import ./helpers { Colleague, colleague, organizer }
+import ./main { play }
+import ./model { Model, Reported, Seated, day_zero }
+import ./opponents
+import ./people
+import ./players { Profile }
+import ./rankings
+import ./reports { NewGame }
+
+const names: List<Text> = ["Ann", "Bo", "Olga", "Omar"]
+
+fn is_organizer(seat: Int) -> Bool { seat >= 2 }
+
+type Season { rng: Rng, colleagues: List<Colleague>, model: Model }
+
+fn Season.new(seed: u32) -> Season {
+  colleagues = List.filled_by(4, seat => {
+    if is_organizer(seat) { organizer(names[seat]) } else { colleague(names[seat]) }
+  })
+
+  seated = List.filled_by(4, seat => Seated { id: colleagues[seat].id, name: names[seat] })
+  Season { rng: random.new(seed), colleagues, model: Model { people: seated } }
+}
+
+fn Season.someone_here(edit self) -> Int {
+  here = [0, 1, 2, 3].filter(seat => not @model.people[seat].has_left)
+  here[@rng.below(here.size)]
+}
+
+// Games are played at 08:00 and reported after 09:00, so one from 14 days ago is too late.
+fn Season.report(edit self) {
+  reporter = @someone_here()
+  (opponent, reporter_won) = ((reporter + 1 + @rng.below(3)) % 4, @rng.below(2) == 0)
+  days_ago = [-1, 0, 0, 0, 1, 1, 2, 3, 13, 14][@rng.below(10)]
+  day = @model.today - days_ago
+  is_taken = @model.games.any(it => {
+    it.day == day
+      and it.is_between(reporter, opponent)
+      and it.status is not :withdrawn | :thrown_out
+  })
+
+  client = @colleagues[reporter].client
+  call = Server.reports.add(NewGame {
+    opponent_id: @colleagues[opponent].id,
+    i_won: reporter_won,
+    played_at: day_zero.start_of_day() + 24h * day + 8h,
+    is_another_game: true,
+  })
+
+  if is_taken or days_ago is not 0..=13 or @model.people[opponent].has_left {
+    expect client.send(call) fails e and e.kind is :invalid
+    return
+  }
+
+  @model.games.push(Reported { id: client.send(call), reporter, opponent, reporter_won, day })
+  if @rng.below(2) == 0 { @decide(opponent, @model.games.size - 1, :confirm) }
+}
+
+// Rules 1 to 3 of NOTES.md. Returns none if the action has to be refused.
+fn status_after(game: Reported, seat: Int, action: Action) -> Status? {
+  is_referee = is_organizer(seat) and seat != game.reporter and seat != game.opponent
+  match (action, game.status) {
+    (:confirm, :waiting | :rejected) if seat == game.opponent or is_referee => :confirmed
+    (:reject, :waiting) if seat == game.opponent => :rejected
+    (:withdraw, :waiting | :rejected) if seat == game.reporter => :withdrawn
+    (:overturn, :rejected) if is_referee => :overturned
+    (:throw_out, :waiting | :rejected | :confirmed | :overturned) if is_referee => :thrown_out
+    else => none
+  }
+}
+
+fn Season.decide(edit self, seat: Int, index: Int, action: Action) {
+  edit game = @model.games[index]
+  call =
+    Server.decisions.decide(Seen.of(Case { id: game.id, status: game.status }), action, "Because.")
+  if status_after(game, seat, action) is some(status) {
+    @colleagues[seat].client.send(call)
+    game.status = status
+  } else {
+    expect @colleagues[seat].client.send(call) fails e
+      and e.kind == if may_see(game, seat) { :forbidden } else { :not_found }
+  }
+}
+
+fn may_see(game: Reported, seat: Int) -> Bool {
+  game.status is :confirmed | :overturned
+    or is_organizer(seat)
+    or seat == game.reporter
+    or seat == game.opponent
+}
+
+// The opponent may reject a game, and then anyone tries anything.
+fn Season.argue(edit self) {
+  if @model.games.is_empty() { return }
+  index = @rng.below(@model.games.size)
+  opponent = @model.games[index].opponent
+  if @rng.below(2) == 0 and not @model.people[opponent].has_left {
+    @decide(opponent, index, :reject)
+  }
+
+  for _ in 0..3 {
+    (seat, action) = (@someone_here(), Action.all[@rng.below(Action.all.size)])
+    @decide(seat, index, action)
+  }
+}
+
+fn Season.start_or_end_a_break(edit self) {
+  seat = @someone_here()
+  edit person = @model.people[seat]
+  was = Profile { name: person.name, is_on_break: person.is_on_break }
+  person.is_on_break = not person.is_on_break
+  change = Edit.of(was, Profile { ..was, is_on_break: person.is_on_break })
+  _ = @colleagues[seat].client.send(Server.players.change_profile(change))
+}
+
+fn Season.disable_or_enable(edit self, seat: Int) {
+  edit person = @model.people[seat]
+  person.has_left = not person.has_left
+  @colleagues[2].client.send(Server.people.set_disabled(person.id, person.has_left))
+  if not person.has_left { @colleagues[seat].client = signed_in(person.name) }
+}
+
+fn Season.take_a_step(edit self) {
+  match @rng.below(20) {
+    0..=9 => @report()
+    10..=15 => @argue()
+    16 => @start_or_end_a_break()
+    17 => @disable_or_enable(1)
+    18 => {
+      power_loss()
+      start([])
+    }
+    else => {
+      wait(24h * 3)
+      @model.today += 3
+    }
+  }
+}
+
+fn Season.expect_figures_for(self, seat: Int) {
+  Colleague { client, id } = @colleagues[seat]
+  expect client.send(Server.rankings.list()) == @model.rankings()
+  expect client.send(Server.opponents.outlook()) == @model.outlook(seat)
+  expect client.send(Server.careers.one(id)) == @model.career(seat)
+
+  listed = client.send(Server.games.list(none, Query { page_size: 100 })).rows.reversed()
+  visible = @model.games.filter(it => may_see(it, seat)).sorted_by(it => it.day)
+  expect listed.map(it => (it.id, it.status)) == visible.map(it => (it.id, it.status))
+  expect listed.filter(it => it.status.counts()).map(it => (it.winner.id, it.loser.id, it.points))
+    == @model.paid().map(it => (@colleagues[it.winner].id, @colleagues[it.loser].id, it.points))
+}
+
+test "through a random season, the server answers as the slow model does" (seed: u32)
+    with scenarios {
+  set_time_limit(2m)
+  play(() => {
+    var season = Season(seed)
+    for _ in 0..60 {
+      season.take_a_step()
+      viewer = season.someone_here()
+      season.expect_figures_for(viewer)
+    }
+  })
+}

@@ -1,5 +1,6 @@
 // What the server saves, and the rules that it follows. Rows are held in memory, and each change is
 // synced to a log on disk before the reply is sent.
+import tzdata
 import unicode
 import server/members
 import server/private_rows { Private }
@@ -104,6 +105,23 @@ pub State is saved_state.Stored {
       tx.keeps_rule("a game starts as its reporter's own unconfirmed report", starts_as_own_report)
     proved require kept_starts_as_own_report
 
+    // This isn't an invariant, since a report keeps its week when the time zone changes.
+    in_its_week = games.all_new_values(
+      before.games,
+      game => game.report,
+      report => has_right_week(report, time_zone),
+    )
+
+    kept_in_its_week = tx.keeps_rule("a new report is in the week that it was played", in_its_week)
+    proved require kept_in_its_week
+
+    // Games that were played at the same moment are rated in the order of their ids.
+    has_latest_id = games.all_changes(before.games, (id, old_game, _) => {
+      old_game is not none or before.games.all().after(id).limit(1).count() == 0
+    })
+
+    tx.guard_rule("a new game's id comes after every earlier one", has_latest_id)
+
     only_moves_on = games.all_changes(before.games, (_, old_game, new_game) => {
       was = old_game else return true
       game = new_game else return false
@@ -148,6 +166,12 @@ pub State is saved_state.Stored {
 
     checks.guard_rule("a player who has games isn't removed", players_stay)
   }
+}
+
+// This doesn't call office.week_of, so that a slip there breaks the rule.
+fn has_right_week(report: Report, time_zone: Str) -> Bool {
+  tzdata.load(time_zone) is some(zone)
+    and report.week == zone.to_local(report.played_at).date.monday()
 }
 
 // Nothing leads back to an earlier status, so a game can only start to count once.

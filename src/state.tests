@@ -24,9 +24,10 @@ fn is_allowed(
   user_id: Str,
   status: Status = :waiting,
   role: Role = :player,
+  time_zone: Str = "UTC",
   make_edit: fn(edit State),
 ) -> Bool {
-  var before = State {}
+  var before = State { time_zone }
   for id in ["ann", "bo", "cy", "olga"] { before.players.put(id, Player { name: id }) }
   before.games.put("1", Game { report: report_by("ann", "bo"), status })
   record(edit before, "earlier", status)
@@ -71,6 +72,25 @@ test "a game starts as its reporter's own unconfirmed report" {
 
   backdated = Report { ..report, reported_at: now - 1m }
   expect not is_allowed("cy", db => db.games.put("2", Game { report: backdated }))
+}
+
+test "a new report is in the week that it was played, by the office's clocks" {
+  monday = time.Date { year: 1969, month: 12, day: 29 }
+  (time_zone, offset) = each(("UTC", 0h), ("Asia/Tokyo", 9h), ("Pacific/Honolulu", -10h))
+  midnight = monday.start_of_day() - offset
+  for (played_at, right_day) in [(midnight - 1ms, -7), (midnight, 0), (midnight + 30h, 0)] {
+    for day in -14..=7 {
+      report = Report { ..report_by("cy", "bo", played_at), week: monday.plus_days(day) else never }
+      expect is_allowed("cy", time_zone: time_zone, db => db.games.put("2", Game { report }))
+        == (day == right_day)
+    }
+  }
+}
+
+test "a new game's id comes after every earlier one" {
+  id = each("0", "2")
+  expect is_allowed("cy", db => db.games.put(id, Game { report: report_by("cy", "bo") }))
+    == (id == "2")
 }
 
 test "a report is never edited or deleted" {

@@ -2,8 +2,8 @@
 // themselves.
 import calls
 import server/backend { Tx, User }
-import server/private_rows
-import ./game { Action, Decision, Game, Status }
+import server/private_rows { Private }
+import ./game { Action, Decision, Game, Reason, Status }
 import ./roles { Role }
 import ./state { State }
 
@@ -44,6 +44,31 @@ pub fn decisions(db: State, user: User, game_id: Str) -> List<Decision> {
   if part_in(game, user.id, user.role) is :onlooker { return [] }
   reader = private_rows.read_as(game_id)
   db.decisions.all().under(game_id).values().filter_map(stored => copy stored.read(reader))
+}
+
+// This lets State.rules check a record without being shown its reason.
+pub fn is_record_of(
+  stored: Private<Decision>,
+  game_id: Str,
+  status: Status,
+  decider_id: Str,
+  at: Moment,
+) -> Bool {
+  decision = stored.read(private_rows.read_as(game_id)) else return false
+  decision.status == status and decision.decider_id == decider_id and decision.at == at
+}
+
+pub proof fn checking_a_record_tells_nothing_of_its_reason(
+  owner: Text,
+  saved: Decision,
+  other_reason: Reason,
+  game_id: Text,
+  guess: Decision,
+) {
+  spec one = Private(owner, saved)
+  spec other = Private(owner, Decision { ..saved, reason: other_reason })
+  claim is_record_of(one, game_id, guess.status, guess.decider_id, guess.at)
+    == is_record_of(other, game_id, guess.status, guess.decider_id, guess.at)
 }
 
 // ## Doing

@@ -17,8 +17,10 @@ import ./people
 import ./routes
 import ./state { database }
 
-// Nothing else can read what was said about a game.
-claim never uses private_rows.read_as except [access.decisions]
+// Nothing else can look inside a game's record, and of these only `decisions` can tell what was
+// said.
+claim never uses private_rows.read_as except [access.decisions, access.is_record_of]
+claim never uses private_rows.Private.read_for_index
 
 fn main() {
   system.private_file_modes()  // so that this machine's other users can't read what it saves

@@ -6,6 +6,7 @@ import server/members
 import server/private_rows { Private }
 import server/saved_state
 import server/store
+import ./access
 import ./game { Decision, Game, Report, Status }
 import ./roles { Role }
 
@@ -143,12 +144,21 @@ pub State is saved_state.Stored {
 
     is_recorded = games.all_changes(before.games, (id, old_game, new_game) => {
       newly_decided(old_game, new_game) is none
-        or decisions.count_under(id) > before.decisions.count_under(id)
+        or decisions.count_under(id) == before.decisions.count_under(id) + 1
     })
 
     record_stays = decisions.all_old_rows(before.decisions, _ => false)
     kept_record = tx.keeps_rule("each decision is recorded for good", is_recorded and record_stays)
     proved require kept_record
+
+    record_is_true = decisions.all_changes(before.decisions, (key, _, new_row) => {
+      stored = new_row else return true
+      game = newly_decided(before.games.get(key.0), games.get(key.0)) else return false
+      access.is_record_of(stored, key.0, game.status, user_id, tx.now)
+    })
+
+    kept_record_is_true = tx.keeps_rule("a record says who decided what, and when", record_is_true)
+    proved require kept_record_is_true
   }
 
   fn invariants(before: State, after: State, edit checks: saved_state.Checks) {

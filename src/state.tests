@@ -30,7 +30,7 @@ fn is_allowed(
   var before = State { time_zone }
   for id in ["ann", "bo", "cy", "olga"] { before.players.put(id, Player { name: id }) }
   before.games.put("1", Game { report: report_by("ann", "bo"), status })
-  record(edit before, "earlier", status)
+  record(edit before, "earlier", decision_by("bo", status))
 
   rank = if user_id == "olga" { Role.organizer.rank() } else { role.rank() }
   var after = copy before, tx = saved_state.fake_tx(user_id, now, rank)
@@ -39,18 +39,25 @@ fn is_allowed(
   tx.broken_rule is none
 }
 
-fn record(edit db: State, id: Str, status: Status) {
-  decision = Decision { status, decider_id: "", at: now, reason: "" }
-  db.decisions.put(("1", id), Private("1", decision))
+fn decision_by(decider_id: Str, status: Status) -> Decision {
+  Decision { status, decider_id, at: now, reason: "" }
 }
 
-fn force(edit db: State, status: Status) {
+fn record(edit db: State, id: Str, decision: Decision, owner: Str = "1") {
+  db.decisions.put(("1", id), Private(owner, decision))
+}
+
+fn set_status(edit db: State, status: Status) {
   db.games.put("1", Game { report: report_by("ann", "bo"), status })
-  record(edit db, "later", status)
+}
+
+fn force(edit db: State, decider_id: Str, status: Status) {
+  set_status(edit db, status)
+  record(edit db, "later", decision_by(decider_id, status))
 }
 
 fn who_may(from: Status, to: Status, role: Role = :player) -> List<Str> {
-  ["ann", "bo", "cy", "olga"].filter(id => is_allowed(id, from, role, db => force(edit db, to)))
+  ["ann", "bo", "cy", "olga"].filter(id => is_allowed(id, from, role, db => force(edit db, id, to)))
 }
 
 test "only an organizer can change someone else's profile" {
@@ -125,6 +132,41 @@ test "each decision is recorded for good" {
   confirmed = Game { report: report_by("ann", "bo"), status: :confirmed }
   expect not is_allowed("bo", db => db.games.put("1", confirmed))
   expect not is_allowed("olga", db => db.decisions.remove(("1", "earlier")))
+}
+
+test "a decision adds just one record, and doesn't write over another" {
+  id = each("again", "earlier")
+  expect not is_allowed("bo", db => {
+    force(edit db, "bo", :confirmed)
+    record(edit db, id, decision_by("bo", :confirmed))
+  })
+}
+
+// Returns whether Bo may confirm the game, and leave this as its record.
+fn may_record(decision: Decision, owner: Str = "1") -> Bool {
+  is_allowed("bo", db => {
+    set_status(edit db, :confirmed)
+    record(edit db, "later", decision, owner)
+  })
+}
+
+test "a record says who decided what, and when" {
+  truth = decision_by("bo", :confirmed)
+  expect may_record(truth) and may_record(Decision { ..truth, reason: "Well played." })
+  expect not may_record(Decision { ..truth, decider_id: "olga" })
+  expect not may_record(Decision { ..truth, status: :rejected })
+  expect not may_record(Decision { ..truth, at: now + each(-1ms, 1ms) })
+  expect not may_record(truth, owner: "2")
+}
+
+test "nothing is recorded that wasn't decided" {
+  expect not is_allowed(
+    "bo",
+    :confirmed,
+    db => record(edit db, "later", decision_by("bo", :confirmed)),
+  )
+  stray = Private("2", decision_by("bo", :confirmed))
+  expect not is_allowed("bo", db => db.decisions.put(("2", "later"), stray))
 }
 
 test "a game's players exist" {

@@ -159,6 +159,11 @@ pub State is saved_state.Stored {
 
     kept_record_is_true = tx.keeps_rule("a record says who decided what, and when", record_is_true)
     proved require kept_record_is_true
+
+    // The `slot` index also refuses a second report, as the server runs and when it starts.
+    if not tx.skips_proof {
+      proved require if before.has_no_game_twice() { after.has_no_game_twice() }
+    }
   }
 
   fn invariants(before: State, after: State, edit checks: saved_state.Checks) {
@@ -177,6 +182,26 @@ pub State is saved_state.Stored {
     checks.guard_rule("a player who has games isn't removed", players_stay)
   }
 }
+
+spec fn State.has_no_game_twice(self) -> Bool {
+  every one_id: Text {
+    every other_id: Text {
+      if @games.row(one_id) is some(one) and @games.row(other_id) is some(other) {
+        one_id == other_id or not stand_for_one_game(one, other)
+      }
+    }
+  }
+}
+
+spec fn stand_for_one_game(one: Game, other: Game) -> Bool {
+  one.status is not :withdrawn | :thrown_out
+    and other.status is not :withdrawn | :thrown_out
+    and one.report.played_at == other.report.played_at
+    and one.has_player(other.report.reporter_id)
+    and one.has_player(other.report.opponent_id)
+}
+
+pub proof fn a_new_server_has_no_game_twice() { claim State {}.has_no_game_twice() }
 
 // This doesn't call office.week_of, so that a slip there breaks the rule.
 fn has_right_week(report: Report, time_zone: Str) -> Bool {

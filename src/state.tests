@@ -169,6 +169,21 @@ test "nothing is recorded that wasn't decided" {
   expect not is_allowed("bo", db => db.decisions.put(("2", "later"), stray))
 }
 
+test "the store refuses a pair's second standing report for one moment" {
+  status = each(Status.all)
+  var db = State {}
+  set_status(edit db, status)
+  stands = status is not :withdrawn | :thrown_out
+  for (report, is_refused) in [
+    (report_by("ann", "bo"), stands),
+    (report_by("bo", "ann"), stands),
+    (report_by("ann", "cy"), false),
+    (report_by("ann", "bo", now - 1ms), false),
+  ] {
+    expect db.games.has_conflict("2", Game { report }) == is_refused
+  }
+}
+
 test "a game's players exist" {
   expect not is_allowed("cy", db => db.games.put("2", Game { report: report_by("cy", "nobody") }))
   expect not is_allowed("olga", db => db.players.remove("bo"))

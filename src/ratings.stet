@@ -7,7 +7,17 @@ import ../share/points { Points, starting_rating }
 pub data Win { winner_id: Text, loser_id: Text, week: Date } where winner_id != loser_id
 
 // What a win pays, and what that was worked out from. The ratings are those from before the game.
-pub data Price { points: Points, winner_rating: Int, loser_rating: Int, rematches: Size }
+pub type Price {
+  pub readonly points: Points,
+  pub readonly winner_rating: Int,
+  pub readonly loser_rating: Int,
+  pub readonly rematches: Size,
+}
+  claim @points == points_for(@winner_rating, @loser_rating, @rematches)
+
+fn points_for(winner_rating: Int, loser_rating: Int, rematches: Size) -> Points {
+  points.for_win(loser_rating - winner_rating, rematches)
+}
 
 // Two people in one week, whichever of them won.
 data Pairing { week: Date, first_id: Text, second_id: Text }

@@ -1,0 +1,43 @@
+// The words in which claims about ratings are written. They follow NOTES.md and call none of the
+// code's helpers, so that a slip in one of those breaks a proof. None of this ever runs.
+import time { Date }
+import ./game { Game }
+import ./history { PricedGame }
+
+pub spec fn counts(game: Game) -> Bool { game.status is :confirmed | :overturned }
+
+spec fn goes_to_reporter(game: Game) -> Bool {
+  game.report.reporter_won != (game.status is :overturned)
+}
+
+pub spec fn winner(game: Game) -> Text {
+  if goes_to_reporter(game) { game.report.reporter_id } else { game.report.opponent_id }
+}
+
+pub spec fn loser(game: Game) -> Text {
+  if goes_to_reporter(game) { game.report.opponent_id } else { game.report.reporter_id }
+}
+
+pub spec fn has_won(game: Game, id: Str) -> Bool { counts(game) and id == winner(game) }
+pub spec fn has_lost(game: Game, id: Str) -> Bool { counts(game) and id == loser(game) }
+
+pub spec fn gain(priced: PricedGame, id: Str) -> Int {
+  if has_won(priced.game, id) { return priced.price.points }
+  if has_lost(priced.game, id) { -priced.price.points } else { 0 }
+}
+
+pub spec fn rating(games: [PricedGame], id: Str) -> Int {
+  1000 + games.sum(priced => gain(priced, id))
+}
+
+// How many games that count these two played in that week.
+pub spec fn meetings(games: [PricedGame], week: Date, one_id: Str, other_id: Str) -> Int {
+  games.count(
+    priced => priced.game.report.week == week and is_between(priced.game, one_id, other_id)
+  )
+}
+
+pub spec fn is_between(game: Game, one_id: Str, other_id: Str) -> Bool {
+  (has_won(game, one_id) and has_lost(game, other_id))
+    or (has_won(game, other_id) and has_lost(game, one_id))
+}

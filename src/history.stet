@@ -31,7 +31,7 @@ spec fn has_meetings_of(ratings: Ratings, games: [PricedGame]) -> Bool {
 }
 
 // A Price's own claim says what it pays, given these three.
-spec fn is_priced_after(priced: PricedGame, earlier: [PricedGame]) -> Bool {
+pub spec fn is_priced_after(priced: PricedGame, earlier: [PricedGame]) -> Bool {
   PricedGame { game, price, .. } = priced
   price.winner_rating == ledger.rating(earlier, ledger.winner(game))
     and price.loser_rating == ledger.rating(earlier, ledger.loser(game))

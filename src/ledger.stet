@@ -30,6 +30,18 @@ pub spec fn rating(games: [PricedGame], id: Str) -> Int {
   1000 + games.sum(priced => gain(priced, id))
 }
 
+pub spec fn wins(games: [PricedGame], id: Str) -> Int {
+  games.count(priced => has_won(priced.game, id))
+}
+
+pub spec fn losses(games: [PricedGame], id: Str) -> Int {
+  games.count(priced => has_lost(priced.game, id))
+}
+
+pub spec fn week_gain(games: [PricedGame], week: Date, id: Str) -> Int {
+  games.sum(priced => if priced.game.report.week == week { gain(priced, id) } else { 0 })
+}
+
 // How many games that count these two played in that week.
 pub spec fn meetings(games: [PricedGame], week: Date, one_id: Str, other_id: Str) -> Int {
   games.count(

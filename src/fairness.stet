@@ -14,6 +14,22 @@ pub proof fn only_the_games_that_count_matter(one: History, other: History, id: 
   same_games_leave_the_same(one.games, other.games)
 }
 
+// Nobody is misled by a stake. If that game is the next to count, it moves just what was quoted.
+pub proof fn the_next_game_moves_its_stake(before: History, after: History, win: Win) {
+  spec last = after.games.size - 1
+
+  require last >= 0 and counted(after.games[..last]) == counted(before.games)
+  require after.games[last].game.report.week == win.week
+  require ledger.has_won(after.games[last].game, win.winner_id)
+  require ledger.has_lost(after.games[last].game, win.loser_id)
+
+  spec stake = before.ratings.price(win).points
+  claim after.ratings.rating(win.winner_id) == before.ratings.rating(win.winner_id) + stake
+  claim after.ratings.rating(win.loser_id) == before.ratings.rating(win.loser_id) - stake
+
+  same_games_leave_the_same(before.games, after.games[..last])
+}
+
 // However often two people play in a week, and whatever else happens, little changes hands.
 pub proof fn a_pair_moves_at_most_57_points_a_week(
   history: History,

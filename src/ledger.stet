@@ -38,6 +38,10 @@ pub spec fn losses(games: [PricedGame], id: Str) -> Int {
   games.count(priced => has_lost(priced.game, id))
 }
 
+pub spec fn wins_over(games: [PricedGame], id: Str, other_id: Str) -> Int {
+  games.count(priced => has_won(priced.game, id) and has_lost(priced.game, other_id))
+}
+
 pub spec fn week_gain(games: [PricedGame], week: Date, id: Str) -> Int {
   games.sum(priced => if priced.game.report.week == week { gain(priced, id) } else { 0 })
 }
@@ -52,4 +56,14 @@ pub spec fn meetings(games: [PricedGame], week: Date, one_id: Str, other_id: Str
 pub spec fn is_between(game: Game, one_id: Str, other_id: Str) -> Bool {
   (has_won(game, one_id) and has_lost(game, other_id))
     or (has_won(game, other_id) and has_lost(game, one_id))
+}
+
+pub spec fn open_reports(games: [PricedGame], week: Date, one_id: Str, other_id: Str) -> Int {
+  games.count(priced => {
+    Game { report, status } = priced.game
+    status is :waiting | :rejected
+      and report.week == week
+      and ((report.reporter_id == one_id and report.opponent_id == other_id)
+        or (report.reporter_id == other_id and report.opponent_id == one_id))
+  })
 }

@@ -4,6 +4,7 @@ import fields
 import server/backend { Now, User }
 import ../share/points { starting_rating }
 import ./history { History, PricedGame }
+import ./ledger
 import ./office
 import ./players
 import ./rankings { Standing }
@@ -18,16 +19,49 @@ pub Rival is fields.Fields
 pub data Career { standing: Standing, ratings: List<Int>, rivals: List<Rival> }
 
 export query one(_: User, db: State, now: Now, id: Text) -> Career {
+  spec so_far = History(db)
+  claim succeeds == (db.players.row(id) is not none)
+  claim if succeeds {
+    result.standing.id == id
+      and rankings.standings(db, so_far, office.week_of(db, now)).has(result.standing)
+  }
+
+  claim if succeeds {
+    is_line_of(result.ratings, ledger.games_of(so_far.games, id), id)
+  }
+
+  claim if succeeds {
+    every rival in result.rivals {
+      has_true_totals(rival, ledger.games_of(so_far.games, id), id)
+    }
+  }
+
+  // The screen adds up: the line ends at their rating, and their rivals account for all of it.
+  claim if succeeds {
+    result.ratings.last() == result.standing.rating
+      and 1000 + result.rivals.sum(rival => rival.points) == result.standing.rating
+  }
+
   history = History(db)
   everyone = rankings.standings(db, history, office.week_of(db, now))
   standing =
     everyone.first_where(it => it.id == id) else fail calls.not_found("There's no such player.")
-  played =
-    history.games.filter(priced => priced.game.status.counts() and priced.game.has_player(id))
+  played = counted_games(history.games, id)
+  prove standing.rating == ledger.rating(played, id)
   Career { standing, ratings: ratings_through(played, id), rivals: rivals_in(db, played, id) }
 }
 
+fn counted_games(games: [PricedGame], id: Str) -> List<PricedGame> {
+  claim result == ledger.games_of(games, id)
+  claim ledger.rating(result, id) == ledger.rating(games, id)
+
+  games.filter(priced => priced.game.status.counts() and priced.game.has_player(id))
+}
+
 fn ratings_through(played: [PricedGame], id: Str) -> List<Int> {
+  claim is_line_of(result, played, id)
+  claim result.last() is some(latest) and latest == ledger.rating(played, id)
+
   var ratings: List<Int> = [starting_rating]
   for priced in played {
     ratings.push(ratings[ratings.size - 1] + priced.change_for(id))
@@ -38,8 +72,22 @@ fn ratings_through(played: [PricedGame], id: Str) -> List<Int> {
 
 // Those whom they've played most come first.
 fn rivals_in(db: State, played: [PricedGame], id: Str) -> List<Rival> {
+  proved require every priced in played { ledger.has_played(priced.game, id) }
+  claim every rival in result { has_true_totals(rival, played, id) }
+  claim 1000 + result.sum(rival => rival.points) == ledger.rating(played, id)
+
   var by_id = Map<Text, Rival>()
-  for priced in played {
+  for done, priced in played {
+    invariant every other_id, other in by_id {
+      other.id == other_id and has_true_totals(other, played[..done], id)
+    }
+
+    invariant every other_id: Text {
+      by_id.has(other_id) or has_true_totals(Rival { id: other_id, name: "" }, played[..done], id)
+    }
+
+    invariant 1000 + by_id.values().sum(other => other.points) == ledger.rating(played[..done], id)
+
     rival_id = priced.game.other_player(id)
     edit rival =
       by_id.get_or_insert(rival_id, Rival { id: rival_id, name: players.name_of(db, rival_id) })
@@ -48,4 +96,17 @@ fn rivals_in(db: State, played: [PricedGame], id: Str) -> List<Rival> {
   }
 
   by_id.values().sorted_by(rival => -(rival.wins + rival.losses))
+}
+
+// ## What the figures mean
+
+spec fn is_line_of(ratings: [Int], played: [PricedGame], id: Str) -> Bool {
+  ratings.size == played.size + 1
+    and every i, rating in ratings { rating == ledger.rating(played[..i], id) }
+}
+
+spec fn has_true_totals(rival: Rival, played: [PricedGame], id: Str) -> Bool {
+  rival.wins == ledger.wins_over(played, id, rival.id)
+    and rival.losses == ledger.wins_over(played, rival.id, id)
+    and rival.points == ledger.gain_from(played, id, rival.id)
 }

@@ -20,6 +20,11 @@ pub spec fn loser(game: Game) -> Text {
 
 pub spec fn has_won(game: Game, id: Str) -> Bool { counts(game) and id == winner(game) }
 pub spec fn has_lost(game: Game, id: Str) -> Bool { counts(game) and id == loser(game) }
+pub spec fn has_played(game: Game, id: Str) -> Bool { has_won(game, id) or has_lost(game, id) }
+
+pub spec fn games_of(games: [PricedGame], id: Str) -> [PricedGame] {
+  games.filter(priced => has_played(priced.game, id))
+}
 
 pub spec fn gain(priced: PricedGame, id: Str) -> Int {
   if has_won(priced.game, id) { return priced.price.points }
@@ -40,6 +45,10 @@ pub spec fn losses(games: [PricedGame], id: Str) -> Int {
 
 pub spec fn wins_over(games: [PricedGame], id: Str, other_id: Str) -> Int {
   games.count(priced => has_won(priced.game, id) and has_lost(priced.game, other_id))
+}
+
+pub spec fn gain_from(games: [PricedGame], id: Str, other_id: Str) -> Int {
+  games.sum(priced => if is_between(priced.game, id, other_id) { gain(priced, id) } else { 0 })
 }
 
 pub spec fn week_gain(games: [PricedGame], week: Date, id: Str) -> Int {

@@ -76,6 +76,21 @@ test "an onlooker can't tell why a game was rejected, even once it counts" with 
   })
 }
 
+test "an onlooker can't tell what became of a report that doesn't count" with scenarios {
+  set_time_limit(5m)
+  two_worlds.run(play, worlds => {
+    (ann, bo, cy) = (colleague("ann"), colleague("bo"), colleague("cy"))
+    _ = cy.beats(ann)  // so that the rankings and Ann's screen have something in them
+    seen = Seen.of(Case { id: ann.reports_win(bo), status: :waiting })
+    _ = worlds.secretly_either(
+      owner: ann.client,
+      outsiders: [cy.client, anonymous()],
+      () => bo.client.post_call(Server.decisions.decide(seen, :reject, "mistake")),
+      () => ann.client.post_call(Server.decisions.decide(seen, :withdraw, "mistake")),
+    )
+  })
+}
+
 // List what a lower role may use after `except`, so that a route that's added later is refused too.
 const only_for_admins = """
   /_calls/people/* except /_calls/people/list /_calls/people/invite /_calls/people/withdraw

@@ -3,9 +3,11 @@ import fields
 import extra/data_table { Query, ServerPage }
 import server/backend { User }
 import ./access { Part }
-import ./game { Action, Score, Status }
+import ./game { Action, Game, Score, Status }
 import ./history { History, PricedGame }
+import ./ledger
 import ./players
+import ./roles { Role }
 import ./state { State }
 
 // `rating` is the one that they had before the game.
@@ -64,6 +66,8 @@ export query to_referee(user: User, db: State) -> List<GameStory> {
 }
 
 fn open_stories(db: State, user: User, parts: [Part]) -> List<GameStory> {
+  proved require not parts.has(:onlooker)
+
   History(db).games
     .filter(
       priced => priced.game.status.is_open()
@@ -84,6 +88,8 @@ export query to_do(user: User, db: State) -> ToDo {
 }
 
 fn story(db: State, user: User, priced: PricedGame) -> GameStory {
+  proved require is_their_business(user, priced.game)
+
   decisions = access.decisions(db, user, priced.id).map(decision => ShownDecision {
     status: decision.status,
     decider: players.name_of(db, decision.decider_id),
@@ -96,6 +102,16 @@ fn story(db: State, user: User, priced: PricedGame) -> GameStory {
 
 fn shown(db: State, user: User, priced: PricedGame) -> ShownGame {
   require access.may_see(user, priced.game)
+
+  // Every game that's sent to the page comes through here, so each query has to prove this.
+  proved require is_their_business(user, priced.game)
+
+  claim result.id == priced.id and result.status == priced.game.status
+  claim result.winner.id == ledger.winner(priced.game)
+    and result.loser.id == ledger.loser(priced.game)
+  claim result.winner.rating == priced.price.winner_rating
+    and result.loser.rating == priced.price.loser_rating
+  claim result.points == priced.price.points and result.rematches == priced.price.rematches
 
   PricedGame { id, game, price } = priced
   ShownGame {
@@ -117,4 +133,12 @@ fn shown(db: State, user: User, priced: PricedGame) -> ShownGame {
 
 fn side(db: State, user: User, id: Str, rating: Int) -> Side {
   Side { id, name: players.name_of(db, id), rating, is_me: id == user.id }
+}
+
+// access.stet says the same in its own way, so that one slip can't loosen both.
+spec fn is_their_business(user: User, game: Game) -> Bool {
+  ledger.counts(game)
+    or user.id == game.report.reporter_id
+    or user.id == game.report.opponent_id
+    or user.role >= Role.organizer.rank()
 }

@@ -17,6 +17,21 @@ export mutation decide(
   action: Action,
   reason: Reason = "",
 ) {
+  // It changes just the game that they were looking at, and only if that's as they saw it.
+  spec was = (old db).games.row(seen.value.id)
+  claim if succeeds { was?.status == seen.value.status }
+  claim if succeeds { db.games.differs_only_at(old db.games, seen.value.id) }
+  claim if succeeds { db.games.row(seen.value.id)?.status == outcome(action) }
+
+  // The named opponent can always confirm an open report.
+  claim if action is :confirm
+      and was is some(open)
+      and open.status == seen.value.status
+      and open.status is :waiting | :rejected
+      and open.report.opponent_id == old tx.user_id {
+    succeeds
+  }
+
   id = seen.value.id
   saved = access.game_to_decide(db, tx, id, action)
   seen.check_unchanged(Case { id, status: saved.status })

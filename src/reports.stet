@@ -22,6 +22,16 @@ const duplicate_window = 3h
 
 // Returns the new game's id.
 export mutation add(edit db: State, edit tx: Tx, new_game: NewGame) -> Text {
+  spec is_fit = is_fit_to_save(new_game, old db, old tx.user_id, old tx.now)
+  claim if succeeds { is_fit }
+  claim if is_fit and new_game.is_another_game { succeeds }
+
+  // What's saved is what was sent.
+  claim if succeeds { db.games.differs_only_at(old db.games, result) }
+  claim if succeeds {
+    db.games.row(result) is some(saved) and says_the_same(saved.report, new_game, old tx.now)
+  }
+
   played_at = new_game.played_at else tx.now
   check_opponent(db, tx.user_id, new_game.opponent_id)
   check_time(played_at, tx.now)
@@ -114,4 +124,38 @@ fn check_not_duplicate(db: State, reported: Game) {
 fn have_same_result(one: Game, other: Game) -> Bool {
   one.winner_id() == other.winner_id()
     and (one.score() is none or other.score() is none or one.score() == other.score())
+}
+
+// ## What a report has to be
+
+spec fn is_fit_to_save(new_game: NewGame, db: State, reporter_id: Str, now: Moment) -> Bool {
+  played_at = new_game.played_at else now
+  new_game.opponent_id != reporter_id
+    and db.players.row(new_game.opponent_id)?.has_left == false
+    and now - 24h * 14 <= played_at <= now
+    and has_fitting_score(new_game)
+    and every id: Text {
+      if db.games.row(id) is some(other)
+          and other.has_player(reporter_id)
+          and other.has_player(new_game.opponent_id) {
+        other.report.played_at != played_at or other.status is :withdrawn | :thrown_out
+      }
+    }
+}
+
+spec fn has_fitting_score(new_game: NewGame) -> Bool {
+  match (new_game.my_score, new_game.their_score) {
+    (none, none) => true
+    (some(mine), some(theirs)) => if new_game.i_won { mine > theirs } else { theirs > mine }
+    else => false
+  }
+}
+
+spec fn says_the_same(report: Report, new_game: NewGame, now: Moment) -> Bool {
+  NewGame { opponent_id, i_won, my_score, their_score, played_at, .. } = new_game
+  report.opponent_id == opponent_id
+    and report.reporter_won == i_won
+    and report.played_at == (played_at else now)
+    and report.score?.winner == (if i_won { my_score } else { their_score })
+    and report.score?.loser == (if i_won { their_score } else { my_score })
 }

@@ -16,6 +16,11 @@ pub data Report {
   reported_at: Moment,
 } where reporter_id != opponent_id and played_at <= reported_at
 
+// The store's rules leave this to Report's `where`.
+pub proof fn a_report_is_of_a_past_game_against_someone_else(report: Report) {
+  claim report.played_at <= report.reported_at and report.opponent_id != report.reporter_id
+}
+
 // A game that's `overturned` counts, but for the player who was reported to have lost it.
 pub type Status = waiting | rejected | confirmed | overturned | withdrawn | thrown_out
 

@@ -1,6 +1,7 @@
 import tasks
 import test_tabs { css }
-import server/scenarios { anonymous, wait }
+import server/scenarios { anonymous, kill, start, wait }
+import ./games
 import ./helpers { Colleague, colleague, utc }
 import ./main { play }
 
@@ -54,6 +55,44 @@ test "a second report of what looks like the same game has to say that it's anot
     expect answer(bo, NewGame { ..loss, i_won: true, played_at: utc("03-01 08:10") }) == "saved"
     expect answer(ann, NewGame { ..win, their_score: 9, played_at: utc("03-01 08:20") }) == "saved"
     expect answer(bo, NewGame { ..loss, is_another_game: true }) == "saved"
+  })
+}
+
+test "a duplicate may be up to three hours either side of a report that has no score" {
+  play(() => {
+    (ann, bo) = (colleague("Ann"), colleague("Bo"))
+    first = utc("03-01 05:00")
+    _ = ann.reports_win(bo, first)
+    loss = NewGame { opponent_id: ann.id, i_won: false, my_score: 7, their_score: 11 }
+    for gap in [3h, -3h] {
+      expect answer(bo, NewGame { ..loss, played_at: first + gap }).starts_with("Ann has already")
+    }
+
+    for gap in [3h + 1ms, -3h - 1ms] {
+      expect answer(bo, NewGame { ..loss, played_at: first + gap }) == "saved"
+    }
+  })
+}
+
+// The page sends whole milliseconds. If the disk kept no more than that, these two would clash, and
+// the store wouldn't open.
+test "reports that are a microsecond apart keep their order through a restart" {
+  play(() => {
+    (ann, bo) = (colleague("Ann"), colleague("Bo"))
+    for (i_won, fraction) in [(true, ".000002Z"), (false, ".000001Z")] {
+      var call = ann.client.new_call(Server.reports.add(NewGame {
+        opponent_id: bo.id,
+        i_won,
+        played_at: utc("03-01 08:00"),
+      }))
+
+      call.body = call.body.replace(".000Z", fraction)
+      expect call.send().status() == 200
+    }
+
+    kill()
+    start([])
+    expect ann.client.send(Server.games.my_open()).map(it => it.game.winner.name) == ["Bo", "Ann"]
   })
 }
 

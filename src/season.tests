@@ -8,7 +8,7 @@ import ./account { signed_in }
 import ./careers
 import ./decisions { Case }
 import ./game { Action, Status }
-import ./games
+import ./games { ToDo }
 import ./helpers { Colleague, colleague, organizer }
 import ./main { play }
 import ./model { Model, Reported, Seated, day_zero }
@@ -161,6 +161,22 @@ fn Season.expect_figures_for(self, seat: Int) {
     == @model.paid().map(it => (@colleagues[it.winner].id, @colleagues[it.loser].id, it.points))
 }
 
+fn Season.expect_open_reports_for(self, seat: Int) {
+  client = @colleagues[seat].client
+  open = @model.games.filter(it => it.status is :waiting | :rejected).sorted_by(it => it.day)
+  mine = open.filter(it => seat == it.reporter or seat == it.opponent)
+  others = open.filter(it => is_organizer(seat) and not mine.has(it))
+  expect client.send(Server.games.my_open()).map(it => it.game.id) == mine.map(it => it.id)
+  if is_organizer(seat) {
+    expect client.send(Server.games.to_referee()).map(it => it.game.id) == others.map(it => it.id)
+  }
+
+  expect client.send(Server.games.to_do()) == ToDo {
+    to_answer: mine.count(it => it.status is :waiting and seat == it.opponent),
+    to_settle: others.count(it => it.status is :rejected),
+  }
+}
+
 test "through a random season, the server answers as the slow model does" (seed: u32)
     with scenarios {
   set_time_limit(2m)
@@ -170,6 +186,7 @@ test "through a random season, the server answers as the slow model does" (seed:
       season.take_a_step()
       viewer = season.someone_here()
       season.expect_figures_for(viewer)
+      season.expect_open_reports_for(viewer)
     }
   })
 }

@@ -128,6 +128,18 @@ test "a game is never reopened" {
   }
 }
 
+test "each status can be followed by just these" {
+  steps: [(Status, List<Status>)] = [
+    (:waiting, [:rejected, :confirmed, :withdrawn, :thrown_out]),
+    (:rejected, [:confirmed, :overturned, :withdrawn, :thrown_out]),
+    (:confirmed, [:thrown_out]),
+    (:overturned, [:thrown_out]),
+  ]
+  for (from, next) in steps {
+    expect Status.all.filter(to => to != from and not who_may(from, to).is_empty()) == next
+  }
+}
+
 test "each decision is recorded for good" {
   confirmed = Game { report: report_by("ann", "bo"), status: :confirmed }
   expect not is_allowed("bo", db => db.games.put("1", confirmed))

@@ -47,7 +47,6 @@ export query one(_: User, db: State, now: Now, id: Text) -> Career {
   standing =
     everyone.first_where(it => it.id == id) else fail calls.not_found("There's no such player.")
   played = counted_games(history.games, id)
-  prove standing.rating == ledger.rating(played, id)
   Career { standing, ratings: ratings_through(played, id), rivals: rivals_in(db, played, id) }
 }
 

@@ -70,6 +70,9 @@ fn replay(take in_order: List<(Text, Game)>) -> History {
 }
 
 fn History.add(edit self, take id: Text, take game: Game) {
+  claim @games.map(it => (it.id, it.game))
+    == (old @games).map(it => (it.id, it.game)) + [(old id, old game)]
+
   win = Win { winner_id: game.winner_id(), loser_id: game.loser_id(), week: game.report.week }
   price = if game.status.counts() { @ratings.record(win) } else { @ratings.price(win) }
   priced = PricedGame { id, game, price }

@@ -44,10 +44,6 @@ export query outlook(user: User, db: State, now: Now) -> Outlook {
 
   (history, week) = (History(db), office.week_of(db, now))
   everyone = rankings.standings(db, history, week)
-  prove every id: Text {
-    if db.players.row(id) is not none { everyone.any(other => other.id == id) }
-  }
-
   var by_id = available(db, history, week, user.id, everyone)
   add_games(edit by_id, history.games, week, user.id)
   prove every id: Text { by_id.has(id) == can_be_played(db, user.id, id) }

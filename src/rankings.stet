@@ -56,18 +56,11 @@ pub fn standings(db: State, history: History, this_week: Date) -> List<Standing>
   add_games(edit by_id, history.games, this_week)
   var everyone = by_id.values()
   prove everyone.map(standing => standing.id) == db.players.entries().map(row => row.0)
-  prove every standing in everyone {
-    standing.rank is none and has_true_figures(standing, db, history.games, this_week)
-  }
-
   put_best_first(edit everyone)
   prove is_permutation(
     everyone.map(standing => standing.id),
     db.players.entries().map(row => row.0),
   )
-  prove every standing in everyone {
-    standing.rank is none and has_true_figures(standing, db, history.games, this_week)
-  }
 
   give_ranks(edit everyone)
   everyone

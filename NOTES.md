@@ -14,10 +14,10 @@ The brief leaves these open. Each says what the app does today.
 3. Only an organizer who didn't play can give a rejected game to the other player, or throw a game out.
 4. A game counts once, and only once it's confirmed. Two people never have two standing reports for the same moment.
 5. You can only report a game that you played, against someone else, at a time that has passed.
-6. A report is never edited or deleted, so what's confirmed is what was reported. Each decision about it is recorded for good.
+6. A report is never edited or deleted, so what's confirmed is what was reported. Each decision about it is recorded for good, with who made it and when.
 7. The winner gains exactly the whole points that the loser gives up, and nobody else's rating moves.
 8. The bigger the upset, the more it pays, and winning never costs points.
-9. The amount halves with each rematch that week.
+9. The amount halves with each rematch that week. A game's week is the one that it was played in.
 10. Ratings follow the order in which games were played, whatever order they were confirmed in.
 11. The stake shown against an opponent is what a game against them would move, if it were played and confirmed now.
 

@@ -10,30 +10,60 @@ Both need Node 22.15 or later. It starts with no settings too, but then has no o
 Anyone who can reach the server can join, with a code that's mailed to them. `stet run` prints the mail, and so does a built server with SMTP=log. To make it by invitation only, change share/joining.stet.
 
 ## What's proved
-For every change that the server can save (src/state.stet):
-- A game starts as an unconfirmed report in its reporter's own name.
+For every change that the server can save (src/state.stet and src/game.stet):
+- A game starts as an unconfirmed report in its reporter's own name, against someone else, at a time that isn't in the future.
+- A new report's week is the one that it says it was played in, by the office's time zone as it's set then.
+- Two people never have two standing reports for the same moment. A new server has none, and no change adds one.
 - Only the named opponent, or an organizer who didn't play, can confirm it. Only the opponent can reject it, only the reporter can withdraw it, and only such an organizer can overturn it or throw it out.
 - A report is never edited, deleted or taken back to an earlier status.
-- Each decision adds to the game's record, and nothing there is ever changed.
+- Each decision adds one record, with the new status, who decided and when. Nothing else adds one, and none is ever changed or removed.
 
-For the ratings (share/points.stet, src/ratings.stet and src/history.stet):
+For reporting and deciding (src/reports.stet and src/decisions.stet):
+- A report is refused unless its opponent is here, its score fits its winner, it's at most 14 days old and the pair's moment is free. One that meets those, and says that it's a different game, is accepted. What's saved is what was sent.
+- A decision changes only the game that the person saw, and only if its status is still the one they saw. The opponent can always confirm an open report that they've seen.
+
+For the ratings that the queries use (share/points.stet, and ratings, history and fairness.stet in src/):
+- Every saved game is gone through once, in the order played, and in the order of ids for a tie.
+- A rating is 1000, plus what was won and lost in the confirmed and overturned games. No other report has any effect on it.
 - The winner gains exactly the whole points that the loser gives up, and nobody else's rating moves.
+- Each game is priced from the ratings that the earlier games left, and from how many of those that count were the same pair's that week.
 - A bigger upset never pays less, and the favorite never stands to gain more than they could lose.
-- At the same ratings, each rematch pays half as much as the game before, rounded down. A game makes a rematch only of that pair's later games that week.
-- Every saved game is gone through once, in the order played. A rating is 1000, plus what was won and lost in the games that count.
+- At the same ratings, each rematch pays half as much as the game before, rounded down. All of a pair's games in one week pay at most 57 points.
 
-One function alone can read what was written about a game, and it gives that only to the game's players and the organizers (src/access.stet). The proofs take Stet's store on trust.
+For the figures that the server sends (rankings, opponents, careers and games.stet in src/):
+- The rankings have everyone who has a game that counts and hasn't left, best first. A rank is one more than the number of them who are rated higher.
+- A player's rating, wins, losses and points this week are those of their games. So are their rating line, and their record against each opponent or rival who is listed. The line ends at their rating, and the rivals' points add up to what they've gained.
+- The opponents are everyone else who hasn't left and isn't taking a break. If a game against one is the next to count that week, it moves just the stake shown.
+- The function that prepares a game for the page gives it its real winner, points and earlier ratings. It's only ever given a game that counts, unless the reader played in it or is an organizer.
+
+One function alone can give out what was written about a game, and only to the game's players and the organizers. One other looks inside a record, for the store's rule, and its answer doesn't depend on what was written (src/access.stet).
+
+### Where the proofs stop
+- They take Stet's store, sign-in and time zone data on trust, and say nothing of a call that panics. They end at a query's result, and don't reach the page.
+- The rules about changes don't look back at rows that an earlier release saved.
+- They believe what players report. Two people can still agree to report a game that they never played, one game twice, or a rematch as last week's.
+- If the server's clock is set back, a game played "now" may not be the next to count, and can then move another amount than its stake.
+
+## What's only checked as it runs
+The store refuses a change that breaks one of these, and tests try to:
+- Only an organizer changes someone else's profile, or sets the time zone.
+- A new game's id comes after every earlier one. That's what makes ties count in the order reported.
+- A game's players exist, and a player who has games isn't removed.
+- No two people have the same name, which a unique index sees to. Another backs up the proof about two reports for one moment, and covers older rows too.
 
 ## What's only tested
-- That people can do what they're allowed to, and that what's saved is what they sent.
-- Which statuses count, who wins an overturned game, which week a game is in, the order of games played at the same moment, and that the amounts are Elo's. The ratings are compared with a slow model, on generated games.
-- The checks on a new report, including the one for duplicates. Two people can still agree to report a game that they never played, or one game twice.
-- That an onlooker can't tell that a report exists, or see anyone's email address.
-- All that the screens show, including that a game moves just the stake that was shown.
-- People acting at once, stale screens, lost replies, crashes and restarts.
+- That the amounts are Elo's.
+- A player's form, their count of opponents this week, the order of opponents, rivals and equally rated players, and which games are in each list and to-do count.
+- That people can do the rest of what they're allowed to, that each action leads to the right status, and that a reason is asked for and saved.
+- The warning about a duplicate report.
+- That an onlooker can't tell by any other way that a report exists or what became of it, or see anyone's email address.
+- All that the screens show.
+- People acting at once, stale screens, lost replies, crashes and restarts. Ties are tested through a restart, and with the clock set back.
+
+A slow model (src/model.tests) works out each game's points, the rankings, the stakes and the careers. The queries are compared with it on generated games (src/history.tests), and so is the real server, through random seasons with refusals, ties and power cuts (src/season.tests).
 
 ## The code
-src/ is the server, site/ is the page, and both use share/. Start at src/game.stet and src/state.stet. Run `stet accept` after changing a saved type.
+src/ is the server, site/ is the page, and both use share/. Start at src/game.stet and src/state.stet. Claims about ratings are written in the words of src/ledger.stet. Run `stet accept` after changing a saved type.
 
 Ratings aren't saved. Each query works them out from the games, which took about 3 ms for 2,000 games and 20 ms for 20,000. A tab that's showing the first screen asks every two seconds, so this suits an office and not a federation.
 

@@ -1,7 +1,7 @@
 // What has to be true of every screen.
-import test_tabs
+import test_tabs { BrowserTab, css }
 import server/scenarios
-import ./helpers { colleague }
+import ./helpers { colleague, organizer }
 import ./main { play }
 
 with scenarios, test_tabs
@@ -11,5 +11,54 @@ test "Play leads back to the first screen" {
     tab = colleague("Ann").client.open_tab("/rankings")
     tab.click("Play")
     expect tab.is_visible("Your serve, Ann")
+  })
+}
+
+// Gives every screen something to show. Returns an organizer's tab, and the screens' addresses.
+fn open_busy_office() -> (BrowserTab, List<Text>) {
+  (ann, bo, olga) = (colleague("Ann"), colleague("Bo"), organizer("Olga"))
+  (counted, rejected) = (ann.beats(olga), ann.reports_win(bo))
+  bo.decides(rejected, :reject)
+  _ = bo.beats(olga)
+  _ = ann.reports_win(olga)
+
+  addresses: List<Text> = [
+    "/", "/report", "/rankings", "/games", "/games/{counted}", "/games/{rejected}",
+    "/players/{ann.id}", "/rules", "/desk", "/people", "/account", "/forgot-password", "/reset",
+  ]
+
+  (olga.client.open_tab("/"), addresses)
+}
+
+test "every link on every screen has an address" {
+  play(() => {
+    (tab, addresses) = open_busy_office()
+    for address in addresses {
+      tab.visit(address)
+      expect tab.count(css("a[href]")) > 0 and tab.texts(css("a:not([href])")) == []
+    }
+  })
+}
+
+test "each item in the navigation leads to its screen, and is then the current one" {
+  play(() => {
+    tab = organizer("Olga").client.open_tab("/account")
+    var reached = List<Text>()
+    for label in tab.texts(css("nav a")) {
+      tab.click(css("nav a", text: label))
+      expect tab.texts(css("nav a[aria-current]")) == [label]
+      reached.push(tab.address())
+    }
+
+    expect reached == ["/", "/rankings", "/games", "/rules", "/desk"]
+  })
+}
+
+test "clicking and typing at random never makes a screen panic" {
+  set_time_limit(5m)
+  play(() => {
+    (tab, _) = open_busy_office()
+    tab.visit(each("/", "/report", "/desk", "/games"))
+    tab.run_random_steps(25)
   })
 }

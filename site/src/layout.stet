@@ -31,12 +31,12 @@ pub view Shell(children: view()) in Layout {
     <header>
       <a class="brand" href="/"><span class="ball"></span>"Office Table Tennis"</a>
       <nav>
-        <NavLink section="" icon={icons.swords}>"Play" <Count count={@to_do.to_answer}/></NavLink>
-        <NavLink section="rankings" icon={icons.trophy}>"Rankings"</NavLink>
-        <NavLink section="games" icon={icons.list}>"Games"</NavLink>
-        <NavLink section="rules" icon={icons.book_open}>"Rules"</NavLink>
+        <NavLink to="/" icon={icons.swords}>"Play" <Count count={@to_do.to_answer}/></NavLink>
+        <NavLink to="/rankings" icon={icons.trophy}>"Rankings"</NavLink>
+        <NavLink to="/games" icon={icons.list}>"Games"</NavLink>
+        <NavLink to="/rules" icon={icons.book_open}>"Rules"</NavLink>
         if @me.is_organizer {
-          <NavLink section="desk" icon={icons.gavel}>
+          <NavLink to="/desk" icon={icons.gavel}>
             "Desk" <Count count={@to_do.to_settle}/>
           </NavLink>
         }
@@ -48,8 +48,10 @@ pub view Shell(children: view()) in Layout {
   <toasts.ToastList/>
 }
 
-view NavLink(section: Str, icon: icons.Drawing, children: view()) {
-  <a href="/{section}" aria-current={if (router.segments().first() else "") == section { "page" }}>
+view NavLink(to: Href, icon: icons.Drawing, children: view()) {
+  section: Text = "/{router.segments().first() else ""}"
+
+  <a href={to} aria-current={if section == "{to}" { "page" }}>
     <Icon name={icon}/>
     children()
   </a>

@@ -15,8 +15,8 @@ test "Play leads back to the first screen" {
 }
 
 // Gives every screen something to show. Returns an organizer's tab, and the screens' addresses.
-fn open_busy_office() -> (BrowserTab, List<Text>) {
-  (ann, bo, olga) = (colleague("Ann"), colleague("Bo"), organizer("Olga"))
+fn open_busy_office(anns_name: Str = "Ann") -> (BrowserTab, List<Text>) {
+  (ann, bo, olga) = (colleague(anns_name), colleague("Bo"), organizer("Olga"))
   (counted, rejected) = (ann.beats(olga), ann.reports_win(bo))
   bo.decides(rejected, :reject)
   _ = bo.beats(olga)
@@ -60,5 +60,20 @@ test "clicking and typing at random never makes a screen panic" {
     (tab, _) = open_busy_office()
     tab.visit(each("/", "/report", "/desk", "/games"))
     tab.run_random_steps(25)
+  })
+}
+
+test "every screen fits a phone, even with the longest name that's allowed" {
+  set_time_limit(2m)
+  play(() => {
+    (tab, addresses) = open_busy_office(anns_name: "W".repeat(60))
+    tab.resize(390, 800)
+    var too_wide = List<Text>()
+    for address in addresses {
+      tab.visit(address)
+      if tab.overflows_horizontally(css("html")) { too_wide.push(address) }
+    }
+
+    expect too_wide == []
   })
 }

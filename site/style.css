@@ -10,6 +10,7 @@ main section { border-top: 0; padding-top: 0 }
 .search > * { width: 100%; max-width: none }
 @media (max-width: 47.99rem) { .search { flex-grow: 1 } }
 .badges { display: inline-flex; flex-wrap: wrap; gap: 0.25rem }
+h1 { overflow-wrap: anywhere }
 main.form-screen { max-width: 36rem }
 
 .ball {

@@ -1,4 +1,4 @@
-.player { display: inline-flex; align-items: center; gap: 0.6rem; padding-block: 2px; min-width: 0; vertical-align: middle }
+.player { display: inline-flex; align-items: center; gap: 0.6rem; padding-block: 2px; min-width: 0; max-width: 100%; vertical-align: middle }
 .player a { color: inherit; font-weight: 600; text-decoration: none; white-space: normal; overflow-wrap: break-word; min-width: 0 }
 .player a:hover { text-decoration: underline }
 

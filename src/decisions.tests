@@ -5,6 +5,7 @@ import ./account { join_by_form }
 import ./games
 import ./helpers { Colleague, colleague, organizer, utc }
 import ./main { play }
+import ./reports { NewGame }
 
 with scenarios
 
@@ -101,6 +102,19 @@ test "an organizer doesn't confirm a report without having seen its rejection" {
     expect olga.client.send(deciding(id, :waiting, :confirm)) fails e
       and e.code == "changed_elsewhere"
     expect olga.sees(id).status is :rejected
+  })
+}
+
+test "a game that its opponent rejected and then reported properly doesn't count twice" {
+  play(() => {
+    (ann, bo, olga) = (colleague("Ann"), colleague("Bo"), organizer("Olga"))
+    mistaken = ann.reports_win(bo)
+    bo.decides(mistaken, :reject, "I won that one")
+    proper = bo.client.send(Server.reports.add(NewGame { opponent_id: ann.id, i_won: true }))
+    ann.decides(proper, :confirm)
+
+    expect olga.decides(mistaken, :overturn) fails e and e.code == "duplicate"
+    expect olga.sees(mistaken).status is :rejected
   })
 }
 

@@ -5,6 +5,7 @@ import server/backend { Tx }
 import server/private_rows { Private }
 import ./access
 import ./game { Action, Decision, Game, Reason, Status }
+import ./ledger
 import ./state { State }
 
 // What someone saw when they decided. A report is never edited, so only its status can be stale.
@@ -16,6 +17,7 @@ export mutation decide(
   seen: Seen<Case>,
   action: Action,
   reason: Reason = "",
+  is_another_game: Bool = false,
 ) {
   // It changes just the game that they were looking at, and only if that's as they saw it.
   spec was = (old db).games.row(seen.value.id)
@@ -30,6 +32,16 @@ export mutation decide(
       and open.status is :waiting | :rejected
       and open.report.opponent_id == old tx.user_id {
     succeeds
+  }
+
+  // An organizer doesn't make a disputed game count a second time without being asked.
+  claim if succeeds
+      and was is some(disputed)
+      and disputed.status is :rejected
+      and old tx.user_id != disputed.report.opponent_id
+      and db.games.row(seen.value.id) is some(settled)
+      and ledger.counts(settled) {
+    is_another_game or stands_alone(disputed, old db)
   }
 
   id = seen.value.id
@@ -53,4 +65,16 @@ table outcome(action: Action) -> Status {
   :withdraw  => :withdrawn
   :overturn  => :overturned
   :throw_out => :thrown_out
+}
+
+// Its two players have no other standing report within three hours of it.
+spec fn stands_alone(game: Game, db: State) -> Bool {
+  every id: Text {
+    if db.games.row(id) is some(other)
+        and other.has_player(game.report.reporter_id)
+        and other.has_player(game.report.opponent_id)
+        and game.report.played_at - 3h <= other.report.played_at <= game.report.played_at + 3h {
+      other == game or other.status is :withdrawn | :thrown_out
+    }
+  }
 }

@@ -21,6 +21,7 @@ For every change that the server can save (src/state.stet and src/game.stet):
 For reporting and deciding (src/reports.stet and src/decisions.stet):
 - A report is refused unless its opponent is here, its score fits its winner, it's at most 14 days old and the pair's moment is free. One that meets those, and says that it's a different game, is accepted. What's saved is what was sent.
 - A decision changes only the game that the person saw, and only if its status is still the one they saw. The opponent can always confirm an open report that they've seen.
+- An organizer can't make a rejected report count while its players have another standing within three hours of it, unless they say that it's a different game.
 
 For the ratings that the queries use (share/points.stet, and ratings, history and fairness.stet in src/):
 - Every saved game is gone through once, in the order played, and in the order of ids for a tie.

@@ -6,6 +6,8 @@ import server/private_rows { Private }
 import ./access
 import ./game { Action, Decision, Game, Reason, Status }
 import ./ledger
+import ./players
+import ./reports
 import ./state { State }
 
 // What someone saw when they decided. A report is never edited, so only its status can be stale.
@@ -52,9 +54,27 @@ export mutation decide(
   }
 
   status = outcome(action)
+  is_settling = saved.status is :rejected and not saved.has_player(tx.user_id)
+  if is_settling and status.counts() and not is_another_game { check_not_reported_again(db, saved) }
+
   db.games.put(id, Game { ..saved, status })
   decision = Decision { status, decider_id: tx.user_id, at: tx.now, reason }
   db.decisions.insert((id, tx.new_id()), Private(id, decision))
+}
+
+// Someone who rejects a report often sends their own version, which the organizer may not know of.
+// Its winner or its score will differ, so those say nothing about whether it's the same game.
+fn check_not_reported_again(db: State, disputed: Game) {
+  claim if succeeds { stands_alone(disputed, db) }
+
+  others = reports.standing_near(db, disputed.report).filter(other => other != disputed)
+  nearest = others.min_by(other => (other.report.played_at - disputed.report.played_at).ms().abs())
+    else return
+
+  winner = players.name_of(db, nearest.winner_id())
+  fail calls.invalid(
+    "These two have another report from about that time, in which {winner} won. If it's the same game, throw one of them out."
+  ).with_code("duplicate")
 }
 
 fn needs_reason(action: Action) -> Bool { action is :reject | :overturn | :throw_out }

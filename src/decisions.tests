@@ -118,6 +118,32 @@ test "a game that its opponent rejected and then reported properly doesn't count
   })
 }
 
+test "an organizer is only asked about the same pair's standing reports within three hours" {
+  play(() => {
+    (ann, bo, olga) = (colleague("Ann"), colleague("Bo"), organizer("Olga"))
+    played_at = utc("03-01 05:00")
+    id = ann.reports_win(bo, played_at)
+    bo.decides(id, :reject)
+    _ = ann.beats(olga, played_at)
+    bo.decides(bo.reports_win(ann, played_at + 1m), :withdraw)
+
+    (gap, is_asked) = each((3h, true), (-3h, true), (3h + 1ms, false), (-3h - 1ms, false))
+    _ = bo.reports_win(ann, played_at + gap)
+    told = answer(olga, deciding(id, :rejected, each(:confirm, :overturn)))
+    expect told.starts_with(if is_asked { "These two have another report" } else { "done" })
+  })
+}
+
+test "a report that has been sent again can be dropped, or confirmed by its opponent, unasked" {
+  play(() => {
+    (ann, bo, olga) = (colleague("Ann"), colleague("Bo"), organizer("Olga"))
+    (id, _) = (ann.reports_win(bo), bo.beats(ann))
+    bo.decides(id, :reject)
+    (decider, action) = each((0, Action.withdraw), (1, Action.confirm), (2, Action.throw_out))
+    expect answer([ann, bo, olga][decider], deciding(id, :rejected, action)) == "done"
+  })
+}
+
 test "of four decisions that are made at once, just one is saved" {
   play(() => {
     (ann, bo, olga) = (colleague("Ann"), colleague("Bo"), organizer("Olga"))
@@ -206,6 +232,27 @@ test "a rejected report goes to the organizer's desk, and is settled there" with
     desk.type("Reason", "I was watching")
     desk.click("Overturn")
     expect desk.is_visible("There's nothing to settle.") and ann.sees(id).winner.name == "Bo"
+  })
+}
+
+test "the desk asks before it lets a game that may have been reported again count" with test_tabs {
+  play(() => {
+    (ann, bo, olga) = (colleague("Ann"), colleague("Bo"), organizer("Olga"))
+    _ = ann.beats(bo, utc("03-01 07:00"))
+    (id, _) = (ann.reports_win(bo), bo.beats(ann))
+    bo.decides(id, :reject)
+
+    (label, status) = each(("Confirm", Status.confirmed), ("Overturn", Status.overturned))
+    desk = olga.client.open_tab("/desk")
+    desk.click("{label}: Ann beat Bo")
+    if status is :overturned { desk.type("Reason", "I was watching") }
+    desk.click(label)
+    expect desk.has_text(css("dialog .alert"), "in which Bo won.")
+    expect olga.sees(id).status is :rejected
+
+    desk.click("This is a different game")
+    desk.click(label)
+    expect olga.sees(id).status == status and desk.count(css("dialog")) == 0
   })
 }
 

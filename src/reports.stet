@@ -104,13 +104,8 @@ fn check_slot_is_free(db: State, report: Report) {
 
 // Both players may think that it's their job to report, and the game would then count twice.
 fn check_not_duplicate(db: State, reported: Game) {
-  Report { reporter_id, opponent_id, played_at, .. } = reported.report
-  nearby = db.games
-    .all_by(it => it.slot)
-    .from((reporter_id, opponent_id, played_at - duplicate_window))
-    .through((reporter_id, opponent_id, played_at + duplicate_window))
-    .values()
-
+  Report { reporter_id, opponent_id, .. } = reported.report
+  nearby = standing_near(db, reported.report)
   twin = nearby.first_where(other => have_same_result(reported, other)) else return
   who = if twin.report.reporter_id == reporter_id {
     "You have"
@@ -119,6 +114,16 @@ fn check_not_duplicate(db: State, reported: Game) {
   }
 
   fail calls.invalid("{who} already reported a game like this one.").with_code("duplicate")
+}
+
+// The same two players' standing reports that may be about the same game.
+pub fn standing_near(db: State, report: Report) -> List<Game> {
+  Report { reporter_id, opponent_id, played_at, .. } = report
+  db.games.all_with_key(it => it.player, reporter_id).values().filter(other => {
+    other.status.is_standing()
+      and other.has_player(opponent_id)
+      and played_at - duplicate_window <= other.report.played_at <= played_at + duplicate_window
+  })
 }
 
 fn have_same_result(one: Game, other: Game) -> Bool {

@@ -3,13 +3,27 @@ import calls
 import widgets/dialog
 import widgets/toasts
 import ../../src/decisions { Case }
-import ../../src/game { Action }
+import ../../src/game { Action, Reason }
 import ../../src/games { ShownGame }
 import ./game_words { headline }
+import ./parts { DuplicateWarning }
 
 pub view GameActions(game: ShownGame) {
   live decision = calls.deciding_on(Case { id: game.id, status: game.status })
   var asking: Action? = none
+  var duplicate_warning: Text? = none
+
+  fn decide(action: Action, reason: Reason = "", is_another_game: Bool = false) {
+    await Server.decisions.decide(@decision.seen, action, reason, is_another_game) catch refusal {
+      if refusal.code != "duplicate" { fail refusal }
+      @asking = action
+      @duplicate_warning = refusal.message
+      return
+    }
+
+    toasts.show(outcome(action))
+    if @asking == action { @asking = none }
+  }
 
   <div class="row">
     for action in game.actions key action {
@@ -17,12 +31,8 @@ pub view GameActions(game: ShownGame) {
         class.primary={action is :confirm and game.my_part is :opponent and game.status is :waiting}
         aria-label="{label(action)}: {headline(game)}"
         on.click={
-          if action is :confirm {
-            await Server.decisions.decide(@decision.seen, action)
-            toasts.show(outcome(action))
-          } else {
-            @asking = action
-          }
+          @duplicate_warning = none
+          if action is :confirm { await decide(action) } else { @asking = action }
         }
       >
         {label(action)}
@@ -31,16 +41,10 @@ pub view GameActions(game: ShownGame) {
   </div>
   if @asking is some(action) {
     <dialog.Dialog aria-label={label(action)} on.close={@asking = none}>
-      <form
-        on.submit={
-          await Server.decisions.decide(@decision.seen, action, form)
-          toasts.show(outcome(action))
-          if @asking == action { @asking = none }
-        }
-      >
+      <form on.submit={await decide(action, form)}>
         <h2>"{label(action)} “{headline(game)}”?"</h2>
         <p class="muted">{consequence(action, game)}</p>
-        if action is not :withdraw {
+        if action is not :confirm | :withdraw {
           <label>
             "Reason"
             <textarea
@@ -51,6 +55,7 @@ pub view GameActions(game: ShownGame) {
             ></textarea>
           </label>
         }
+        <DuplicateWarning warning={@duplicate_warning}/>
         <footer>
           <button class="danger">{label(action)}</button>
           <button type="button" on.click={@asking = none}>"Cancel"</button>

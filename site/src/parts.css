@@ -10,3 +10,5 @@
   background: var(--muted); color: var(--muted-foreground); font-size: 0.65rem; font-weight: 700; line-height: 1;
 }
 .form > .won { background: var(--ball); color: var(--on-ball) }
+
+fieldset[name=is_another_game] { display: contents }

@@ -6,5 +6,4 @@
 }
 .result:has(:checked) { border-color: var(--primary); background: var(--accent) }
 
-fieldset[name=is_another_game] { display: contents }
 .opponent :global(input) { width: 100% }

@@ -7,6 +7,7 @@ import ../../share/reporting { days_to_report }
 import ../../src/players
 import ../../src/reports
 import ./layout { Field, Shell }
+import ./parts { DuplicateWarning }
 
 view ReportScreen(against: Text = "") at "/report" in Shell {
   live colleagues = await Server.players.colleagues()
@@ -35,12 +36,7 @@ view ReportScreen(against: Text = "") at "/report" in Shell {
       <OpponentField options={@options} initial_id={against}/>
       <ResultFields/>
       <TimeField/>
-      <fieldset name="is_another_game">
-        if @duplicate_warning is some(warning) {
-          <p class="alert warning" role="alert">{warning}</p>
-          <label><input type="checkbox" name="is_another_game"/> "This is a different game"</label>
-        }
-      </fieldset>
+      <DuplicateWarning warning={@duplicate_warning}/>
       <footer>
         <button class="primary">"Send report"</button>
         <button type="button" on.click={router.push("/")}>"Cancel"</button>

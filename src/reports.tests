@@ -154,3 +154,17 @@ test "the form asks before it saves what looks like a duplicate" with test_tabs 
     expect tab.is_visible("2 unconfirmed")
   })
 }
+
+test "saying that one game is different doesn't let a duplicate of another through" with test_tabs {
+  play(() => {
+    (ann, bo, cy) = (colleague("Ann"), colleague("Bo"), colleague("Cy"))
+    _ = (bo.reports_win(ann), cy.reports_win(ann))
+    tab = ann.client.open_tab("/report?against={bo.id}")
+    tab.click("I lost")
+    tab.click("Send report")
+    tab.click("This is a different game")
+    tab.type("Opponent", "Cy")
+    tab.click("Send report")
+    expect tab.is_visible("Cy has already reported a game like this one.")
+  })
+}

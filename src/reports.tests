@@ -168,3 +168,31 @@ test "saying that one game is different doesn't let a duplicate of another throu
     expect tab.is_visible("Cy has already reported a game like this one.")
   })
 }
+
+test "a report that's changed in any way after a warning is asked about afresh" with test_tabs {
+  play(() => {
+    (ann, bo, cy) = (colleague("Ann"), colleague("Bo"), colleague("Cy"))
+    _ = (bo.reports_win(ann), ann.reports_win(bo), cy.reports_win(ann))
+    tab = ann.client.open_tab("/report?against={bo.id}")
+    tab.click("I lost")
+    tab.click("Send report")
+    tab.click("This is a different game")
+    match each("opponent", "result", "score", "time") {
+      "opponent" => tab.type("Opponent", "Cy")
+      "result" => tab.click("I won")
+      "score" => {
+        tab.type("Your score", "7")
+        tab.type("Their score", "11")
+      }
+      else => tab.click("We played just now")
+    }
+
+    tab.click("Send report")
+    expect ann.client.send(Server.games.my_open()).size == 3
+    expect not tab.is_checked("This is a different game")
+
+    tab.click("This is a different game")
+    tab.click("Send report")
+    expect ann.client.send(Server.games.my_open()).size == 4
+  })
+}

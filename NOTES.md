@@ -38,7 +38,7 @@ A report that doesn't count, and anything written about a game, is seen only by 
 - Games played at the same moment count in the order in which they were reported.
 - A game has to be reported within 14 days. A report never expires, and an organizer can decide one that nobody answers.
 - A score is optional and doesn't affect the points. The winner's has to be the higher, and neither is over 99.
-- A report looks like a duplicate if a standing one has the same players and winner, is within three hours of it, and has no different score. It's only saved once the reporter says that it's a different game.
+- A report looks like a duplicate if a standing one has the same players and winner, is within three hours of it, and has no different score. It's only saved once the reporter says that it's a different game, and they're asked again if they change it.
 - A rejected report may have been sent again with another winner or score. So if its players have any other standing report within three hours of it, an organizer has to say that it's a different game before they confirm or overturn it.
 - Rejecting a report, giving it to the other player and throwing it out each need a reason.
 - Until a rejected report is settled, the opponent can still confirm it and the reporter can still withdraw it.

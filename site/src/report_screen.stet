@@ -5,38 +5,42 @@ import widgets/combobox { Option, SearchableSelect }
 import widgets/toasts
 import ../../share/reporting { days_to_report }
 import ../../src/players
-import ../../src/reports
+import ../../src/reports { NewGame }
 import ./layout { Field, Shell }
 import ./parts { DuplicateWarning }
+
+// What the server said about a report that looked like a duplicate.
+data Warning { about: NewGame, message: Text }
 
 view ReportScreen(against: Text = "") at "/report" in Shell {
   live colleagues = await Server.players.colleagues()
   live options = @colleagues.map(colleague => Option { value: colleague.id, label: colleague.name })
-  var duplicate_warning: Text? = none
+  var warning: Warning? = none
+
+  fn send(entered: NewGame) {
+    // The tick only answers the warning about this very report.
+    report = NewGame { ..entered, is_another_game: false }
+    is_another_game = entered.is_another_game and @warning?.about == report
+    _ = await Server.reports.add(NewGame { ..report, is_another_game }) catch refusal {
+      if refusal.code != "duplicate" { fail refusal }
+      @warning = Warning { about: report, message: refusal.message }
+      return
+    }
+
+    toasts.show("Reported. Now it's up to your opponent.", kind: :success)
+    router.push("/")
+  }
 
   <title>"Report a game"</title>
   <main class="flow form-screen">
     <header>
       <hgroup><h1>"Report a game"</h1><p>"It counts once your opponent confirms it."</p></hgroup>
     </header>
-    <form
-      class="card"
-      on.submit={
-        // allow(unchecked-edit): it only suggests an opponent and a time, and replaces nothing.
-        _ = await Server.reports.add(form) catch refusal {
-          if refusal.code != "duplicate" { fail refusal }
-          @duplicate_warning = refusal.message
-          return
-        }
-
-        toasts.show("Reported. Now it's up to your opponent.", kind: :success)
-        router.push("/")
-      }
-    >
+    <form class="card" on.submit={await send(form)}>
       <OpponentField options={@options} initial_id={against}/>
       <ResultFields/>
       <TimeField/>
-      <DuplicateWarning warning={@duplicate_warning}/>
+      <DuplicateWarning warning={@warning?.message} key={@warning}/>
       <footer>
         <button class="primary">"Send report"</button>
         <button type="button" on.click={router.push("/")}>"Cancel"</button>

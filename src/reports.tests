@@ -96,6 +96,25 @@ test "reports that are a microsecond apart keep their order through a restart" {
   })
 }
 
+test "someone can report 100 games in a day, and no more until the next" {
+  set_time_limit(2m)
+  play(() => {
+    (ann, bo) = (colleague("Ann"), colleague("Bo"))
+
+    // She's catching up on eight games a day.
+    ids = List.filled_by(100, i => ann.reports_win(bo, utc("03-01 05:00") - 3h * i))
+    ann.decides(ids[0], :withdraw)
+    kill()
+    start([])
+
+    win = NewGame { opponent_id: bo.id, i_won: true }
+    expect answer(ann, win) == "You can only report 100 games in a day. Try again tomorrow."
+    expect answer(bo, NewGame { ..win, opponent_id: ann.id }) == "saved"
+    wait(15h)
+    expect answer(ann, win) == "saved"
+  })
+}
+
 test "if both players report a game at once, one report is saved" {
   play(() => {
     pair = [colleague("Ann"), colleague("Bo")]

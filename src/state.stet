@@ -1,11 +1,13 @@
 // What the server saves, and the rules that it follows. Rows are held in memory, and each change is
 // synced to a log on disk before the reply is sent.
+import time { Date }
 import tzdata
 import unicode
 import server/members
 import server/private_rows { Private }
 import server/saved_state
 import server/store
+import ../share/reporting { reports_per_day }
 import ./access
 import ./game { Decision, Game, Report, Status }
 import ./roles { Role }
@@ -29,13 +31,15 @@ pub data GameIndexes {
   player: store.Index<Text>,
   open: store.Index<Moment>,
   slot: store.Index<(Text, Text, Moment)>,
+  reporter_and_day: store.Index<(Text, Date)>,
 }
 
 pub GameIndexes is store.Indexes<Text, Game> {
   fn add_keys(edit self, _id: Text, game: Game) {
-    Report { reporter_id, opponent_id, played_at, .. } = game.report
+    Report { reporter_id, opponent_id, played_at, reported_at, .. } = game.report
     @player.add(reporter_id)
     @player.add(opponent_id)
+    @reporter_and_day.add((reporter_id, time.date(reported_at)))
     if game.status.is_open() { @open.add(played_at) }
 
     // Two people have one standing report for a moment, whichever of them made it.
@@ -58,6 +62,11 @@ pub type State {
 }
 
 pub State is store.Tables
+
+// How many games someone has reported on the day of `at`, in UTC, whatever became of them.
+pub fn State.reports_that_day(self, reporter_id: Str, at: Moment) -> Int {
+  @games.count_by(it => it.reporter_and_day, (reporter_id, time.date(at)))
+}
 
 pub const database = saved_state.Database<State>.new()
 
@@ -115,6 +124,17 @@ pub State is saved_state.Stored {
 
     kept_in_its_week = tx.keeps_rule("a new report is in the week that it was played", in_its_week)
     proved require kept_in_its_week
+
+    within_limit = games.all_new_values(
+      before.games,
+      game => game.report,
+      report => {
+        after.reports_that_day(report.reporter_id, report.reported_at) <= reports_per_day
+      },
+    )
+
+    kept_within_limit = tx.keeps_rule("nobody reports too many games in a day", within_limit)
+    proved require kept_within_limit
 
     // Games that were played at the same moment are rated in the order of their ids.
     has_latest_id = games.all_changes(before.games, (id, old_game, _) => {

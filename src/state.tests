@@ -100,6 +100,15 @@ test "a new game's id comes after every earlier one" {
     == (id == "2")
 }
 
+test "nobody reports too many games in a day" {
+  count = each(100, 101)
+  expect (count == 100) == is_allowed("cy", db => {
+    for i in 0..count {
+      db.games.put("2-{i}", Game { report: report_by("cy", ["ann", "bo"][i % 2], now - 1h * i) })
+    }
+  })
+}
+
 test "a report is never edited or deleted" {
   user_id = each("ann", "bo", "olga")
   edited = Report { ..report_by("ann", "bo"), reporter_won: false }

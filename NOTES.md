@@ -37,6 +37,7 @@ A report that doesn't count, and anything written about a game, is seen only by 
 - A week runs from Monday to Sunday in the office's time zone, which is UTC until an organizer sets it. Changing it doesn't move games that were already reported to another week.
 - Games played at the same moment count in the order in which they were reported.
 - A game has to be reported within 14 days. A report never expires, and an organizer can decide one that nobody answers.
+- Nobody can report more than 100 games in a day, by UTC. Reports that were withdrawn or thrown out count toward that.
 - A score is optional and doesn't affect the points. The winner's has to be the higher, and neither is over 99.
 - A report looks like a duplicate if a standing one has the same players and winner, is within three hours of it, and has no different score. It's only saved once the reporter says that it's a different game, and they're asked again if they change it.
 - A rejected report may have been sent again with another winner or score. So if its players have any other standing report within three hours of it, an organizer has to say that it's a different game before they confirm or overturn it.

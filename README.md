@@ -14,12 +14,13 @@ For every change that the server can save (src/state.stet and src/game.stet):
 - A game starts as an unconfirmed report in its reporter's own name, against someone else, at a time that isn't in the future.
 - A new report's week is the one that it says it was played in, by the office's time zone as it's set then.
 - Two people never have two standing reports for the same moment. A new server has none, and no change adds one.
+- Nobody goes over the limit of 100 reports a day. Counting a day's reports is only tested.
 - Only the named opponent, or an organizer who didn't play, can confirm it. Only the opponent can reject it, only the reporter can withdraw it, and only such an organizer can overturn it or throw it out.
 - A report is never edited, deleted or taken back to an earlier status.
 - Each decision adds one record, with the new status, who decided and when. Nothing else adds one, and none is ever changed or removed.
 
 For reporting and deciding (src/reports.stet and src/decisions.stet):
-- A report is refused unless its opponent is here, its score fits its winner, it's at most 14 days old and the pair's moment is free. One that meets those, and says that it's a different game, is accepted. What's saved is what was sent.
+- A report is refused unless its opponent is here, its score fits its winner, it's at most 14 days old, the pair's moment is free and its reporter is within the day's limit. One that meets those, and says that it's a different game, is accepted. What's saved is what was sent.
 - A decision changes only the game that the person saw, and only if its status is still the one they saw. The opponent can always confirm an open report that they've seen.
 - An organizer can't make a rejected report count while its players have another standing within three hours of it, unless they say that it's a different game.
 

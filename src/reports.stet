@@ -1,7 +1,7 @@
 // Reporting a game.
 import calls
 import server/backend { Tx }
-import ../share/reporting { days_to_report }
+import ../share/reporting { days_to_report, reports_per_day }
 import ./game { Game, Report, Score, Tally }
 import ./office
 import ./players
@@ -33,6 +33,7 @@ export mutation add(edit db: State, edit tx: Tx, new_game: NewGame) -> Text {
   }
 
   played_at = new_game.played_at else tx.now
+  check_daily_limit(db, tx.user_id, tx.now)
   check_opponent(db, tx.user_id, new_game.opponent_id)
   check_time(played_at, tx.now)
   report = Report {
@@ -51,6 +52,12 @@ export mutation add(edit db: State, edit tx: Tx, new_game: NewGame) -> Text {
   id = tx.new_id()
   db.games.insert(id, Game { report })
   id
+}
+
+fn check_daily_limit(db: State, reporter_id: Str, now: Moment) {
+  if db.reports_that_day(reporter_id, now) >= reports_per_day {
+    fail calls.invalid("You can only report {reports_per_day} games in a day. Try again tomorrow.")
+  }
 }
 
 fn check_opponent(db: State, reporter_id: Str, opponent_id: Str) {
@@ -139,6 +146,7 @@ spec fn is_fit_to_save(new_game: NewGame, db: State, reporter_id: Str, now: Mome
     and db.players.row(new_game.opponent_id)?.has_left == false
     and now - 24h * 14 <= played_at <= now
     and has_fitting_score(new_game)
+    and db.reports_that_day(reporter_id, now) < 100
     and every id: Text {
       if db.games.row(id) is some(other)
           and other.has_player(reporter_id)

@@ -41,6 +41,7 @@ pub view GameActions(game: ShownGame) {
   </div>
   if @asking is some(action) {
     <dialog.Dialog aria-label={label(action)} on.close={@asking = none}>
+      // allow(unchecked-edit): its fields start empty, and replace nothing.
       <form on.submit={await decide(action, form)}>
         <h2>"{label(action)} “{headline(game)}”?"</h2>
         <p class="muted">{consequence(action, game)}</p>

@@ -36,6 +36,7 @@ view ReportScreen(against: Text = "") at "/report" in Shell {
     <header>
       <hgroup><h1>"Report a game"</h1><p>"It counts once your opponent confirms it."</p></hgroup>
     </header>
+    // allow(unchecked-edit): it only suggests an opponent and a time, and replaces nothing.
     <form class="card" on.submit={await send(form)}>
       <OpponentField options={@options} initial_id={against}/>
       <ResultFields/>

@@ -53,6 +53,16 @@ test "nobody gets another's name, by renaming, being invited or joining" with te
   })
 }
 
+test "nobody can pass as a colleague, or as whoever is reading" {
+  play(() => {
+    (ann, bo) = (colleague("Ann"), colleague("Bo"))
+    rename(ann, "Ann Lee")
+    for name in ["Ann  Lee", "Ann Lee\u{200b}", "\u{202e}eeL nnA", "You"] {
+      expect rename(bo, name) fails e and e.kind is :invalid
+    }
+  })
+}
+
 fn rename(player: helpers.Colleague, name: UserName) {
   saved = player.client.send(Server.players.my_profile())
   _ = player.client.send(Server.players.change_profile(Edit.of(saved, Profile { ..saved, name })))

@@ -1,6 +1,6 @@
 import test_tabs { css, open_tab }
-import server/scenarios
-import ./account { join_by_form, signed_in }
+import server/scenarios { anonymous, checkpoint }
+import ./account { join_by_form, mailed_code, signed_in }
 import ./helpers { colleague }
 import ./opponents
 import ./people
@@ -60,6 +60,48 @@ test "nobody can pass as a colleague, or as whoever is reading" {
     for name in ["Ann  Lee", "Ann Lee\u{200b}", "\u{202e}eeL nnA", "You"] {
       expect rename(bo, name) fails e and e.kind is :invalid
     }
+  })
+}
+
+type Disguise = capitals | wide_letter | other_space(u8) | invisible(which: u8, place: u8)
+
+const spaces: List<Text> = ["  ", "\t", "\n", "\u{a0}", "\u{2009}", "\u{3000}", "\u{2800}"]
+
+const invisibles = [
+  '\u{ad}', '\u{200b}', '\u{200d}', '\u{200e}', '\u{2060}', '\u{fe0f}', '\u{feff}', '\u{1}',
+  '\u{202d}',
+]
+
+fn disguised(name: Str, disguise: Disguise) -> Text {
+  match disguise {
+    :capitals => unicode.upper(name)
+    :wide_letter => name.replace("o", "\u{ff4f}")
+    :other_space(which) => name.replace(" ", spaces[Int(which) % spaces.size])
+    :invisible(which, place) => {
+      start = unicode.first_graphemes(name, Int(place) % 8)
+      "{start}{invisibles[Int(which) % invisibles.size]}{name[start.size..]}"
+    }
+  }
+}
+
+test "a name that's taken or reserved is refused, however it's disguised or asked for" (
+  is_reserved: Bool,
+  one: Disguise,
+  other: Disguise,
+) {
+  set_time_limit(2m)
+  name = disguised(disguised(if is_reserved { "You" } else { "Zoë Lo" }, one), other)
+  play(() => {
+    (ann, bo, since) = (colleague("Ann"), colleague("Bo"), checkpoint())
+    rename(ann, "Zoë Lo")
+    expect rename(bo, name) fails e and e.message.contains("name")
+
+    inviting = Server.people.invite(name, "cy@example.com", :player)
+    expect signed_in("admin").send(inviting) fails e and e.message.contains("name")
+
+    anonymous().send(Server.account.join(name, "di@example.com", "a-password", none))
+    joining = Server.account.join(name, "di@example.com", "a-password", mailed_code("di", since))
+    expect anonymous().send(joining) fails e and e.message.contains("name")
   })
 }
 

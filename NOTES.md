@@ -48,5 +48,5 @@ A report that doesn't count, and anything written about a game, is seen only by 
 - You're ranked once one of your games counts. Equal ratings share a rank.
 - Someone who is taking a break is left off the list of opponents. They keep their rank, and a game against them can still be reported.
 - Someone whose account is disabled leaves the rankings, and no new game can name them. Their games still count.
-- No two people have the same name, whatever its capitals.
+- Nobody can take a name that differs from another's only in capitals, spacing, invisible characters or the width of its letters. Nor can a name be "You", show nothing, or have control characters. Anyone may keep the name that they have.
 - The first admin is called "Admin" and is taking a break, until they change their profile.

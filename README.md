@@ -57,9 +57,10 @@ The store refuses a change that breaks one of these, and tests try to:
 - That the amounts are Elo's.
 - A player's form, their count of opponents this week, the order of opponents, rivals and equally rated players, and which games are in each list and to-do count.
 - That people can do the rest of what they're allowed to, that each action leads to the right status, and that a reason is asked for and saved.
-- The warning about a duplicate report.
+- The warning to someone who reports a duplicate.
+- That a new name doesn't look like someone else's.
 - That an onlooker can't tell by any other way that a report exists or what became of it, or see anyone's email address.
-- All that the screens show.
+- All that the screens show, that their links work, and that they fit a phone.
 - People acting at once, stale screens, lost replies, crashes and restarts. Ties are tested through a restart, and with the clock set back.
 
 A slow model (src/model.tests) works out each game's points, the rankings, the stakes and the careers. The queries are compared with it on generated games (src/history.tests), and so is the real server, through random seasons with refusals, ties and power cuts (src/season.tests).

@@ -4,7 +4,7 @@ import error
 import server/backend { Password, Session, User }
 import ../share/joining { anyone_may_join }
 import ./account_mail
-import ./players
+import ./names
 import ./state { database, Player }
 
 pub type UserName = state.UserName
@@ -25,7 +25,7 @@ export mutation join(
   if not anyone_may_join { fail calls.forbidden("You need an invitation to join.") }
   account_mail.check_can_send()
   backend.sign_up_with_code(edit session, email, password, code, database, (draft, user) => {
-    if players.is_name_taken(draft.state, name) { fail error.bad_request(players.name_taken) }
+    if names.refusal(draft.state, user.id, name) is some(reason) { fail error.bad_request("{reason}") }
     draft.state.players.insert(user.id, Player { name })
   })
 }

@@ -10,6 +10,7 @@ import server/members
 import server/password_reset
 import ./account { UserName }
 import ./account_mail
+import ./names
 import ./players
 import ./roles
 import ./roles { Role }
@@ -34,7 +35,7 @@ pub fn add_first_admin() {
 
 fn free_admin_name(db: State) -> UserName {
   var name: Text = "Admin", number = 1
-  while players.is_name_taken(db, name) {
+  while names.is_taken(db, name) {
     number += 1
     name = "Admin {number}"
   }

@@ -1,9 +1,9 @@
 // The people on the list. Everyone who has an account is a player.
 import calls { Edit }
-import unicode
 import extra/text_order
 import server/backend { User }
 import ./access
+import ./names
 import ./state { Player, State, UserName }
 
 pub data Me { id: Text, name: Text, is_organizer: Bool, is_admin: Bool }
@@ -33,15 +33,8 @@ export mutation change_profile(user: User, edit db: State, change: Edit<Profile>
   profile
 }
 
-// Opponents are picked by name, so two people with the same one would get each other's games.
-pub fn is_name_taken(db: State, name: Str, own_id: Str = "") -> Bool {
-  db.players.find(it => it.name, unicode.name_key(name)) is some((id, _)) and id != own_id
-}
-
-pub const name_taken = "Someone already has that name. Add a surname or an initial."
-
 pub fn check_name(db: State, own_id: Str, name: Str) {
-  if is_name_taken(db, name, own_id) { fail calls.invalid(name_taken, field: "name") }
+  if names.refusal(db, own_id, name) is some(reason) { fail calls.invalid(reason, field: "name") }
 }
 
 pub data Named { id: Text, name: Text }

@@ -1,4 +1,5 @@
 import test_tabs { css, open_tab }
+import unicode
 import server/scenarios { anonymous, checkpoint }
 import ./account { join_by_form, mailed_code, signed_in }
 import ./helpers { colleague }

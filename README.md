@@ -21,7 +21,8 @@ For every change that the server can save (src/state.stet and src/game.stet):
 
 For reporting and deciding (src/reports.stet and src/decisions.stet):
 - A report is refused unless its opponent is here, its score fits its winner, it's at most 14 days old, the pair's moment is free and its reporter is within the day's limit. One that meets those, and says that it's a different game, is accepted. What's saved is what was sent.
-- A decision changes only the game that the person saw, and only if its status is still the one they saw. The opponent can always confirm an open report that they've seen.
+- A decision changes only the game that the person saw, and only if its status is still the one they saw. It does what was asked: a confirmed game counts for the reported winner, an overturned one for the other player, and no other counts.
+- The opponent can always confirm an open report that they've seen. An organizer who didn't play can always settle a rejected one, if they give a reason and say that it's a different game.
 - An organizer can't make a rejected report count while its players have another standing within three hours of it, unless they say that it's a different game.
 
 For the ratings that the queries use (share/points.stet, and ratings, history and fairness.stet in src/):
@@ -36,7 +37,7 @@ For the figures that the server sends (rankings, opponents, careers and games.st
 - The rankings have everyone who has a game that counts and hasn't left, best first. A rank is one more than the number of them who are rated higher.
 - A player's rating, wins, losses and points this week are those of their games. So are their rating line, and their record against each opponent or rival who is listed. The line ends at their rating, and the rivals' points add up to what they've gained.
 - The opponents are everyone else who hasn't left and isn't taking a break. If a game against one is the next to count that week, it moves just the stake shown.
-- The function that prepares a game for the page gives it its real winner, points and earlier ratings. It's only ever given a game that counts, unless the reader played in it or is an organizer.
+- The function that prepares a game for the page gives it its real winner, names, time, points and earlier ratings, and its reported score unless it was overturned, and knows which player is the reader. It's only ever given a game that counts, unless the reader played in it or is an organizer.
 
 One function alone can give out what was written about a game, and only to the game's players and the organizers. One other looks inside a record, for the store's rule, and its answer doesn't depend on what was written (src/access.stet).
 
@@ -56,7 +57,7 @@ The store refuses a change that breaks one of these, and tests try to:
 ## What's only tested
 - That the amounts are Elo's.
 - A player's form, their count of opponents this week, the order of opponents, rivals and equally rated players, and which games are in each list and to-do count.
-- That people can do the rest of what they're allowed to, that each action leads to the right status, and that a reason is asked for and saved.
+- That people can do the rest of what they're allowed to, and that a reason is asked for and saved.
 - The warning to someone who reports a duplicate.
 - That a new name doesn't look like someone else's.
 - That an onlooker can't tell by any other way that a report exists or what became of it, or see anyone's email address.

@@ -25,7 +25,10 @@ export mutation join(
   if not anyone_may_join { fail calls.forbidden("You need an invitation to join.") }
   account_mail.check_can_send()
   backend.sign_up_with_code(edit session, email, password, code, database, (draft, user) => {
-    if names.refusal(draft.state, user.id, name) is some(reason) { fail error.bad_request("{reason}") }
+    if names.refusal(draft.state, user.id, name) is some(reason) {
+      fail error.bad_request("{reason}")
+    }
+
     draft.state.players.insert(user.id, Player { name })
   })
 }

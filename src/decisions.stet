@@ -4,10 +4,11 @@ import unicode
 import server/backend { Tx }
 import server/private_rows { Private }
 import ./access
-import ./game { Action, Decision, Game, Reason, Status }
+import ./game { Action, Decision, Game, Reason, Report, Status }
 import ./ledger
 import ./players
 import ./reports
+import ./roles { Role }
 import ./state { State }
 
 // What someone saw when they decided. A report is never edited, so only its status can be stale.
@@ -25,7 +26,9 @@ export mutation decide(
   spec was = (old db).games.row(seen.value.id)
   claim if succeeds { was?.status == seen.value.status }
   claim if succeeds { db.games.differs_only_at(old db.games, seen.value.id) }
-  claim if succeeds { db.games.row(seen.value.id)?.status == outcome(action) }
+  claim if succeeds {
+    db.games.row(seen.value.id) is some(decided) and is_as_asked(decided, action)
+  }
 
   // The named opponent can always confirm an open report.
   claim if action is :confirm
@@ -33,6 +36,18 @@ export mutation decide(
       and open.status == seen.value.status
       and open.status is :waiting | :rejected
       and open.report.opponent_id == old tx.user_id {
+    succeeds
+  }
+
+  // An organizer who didn't play can always settle a rejected report, in any of the three ways.
+  claim if action is :confirm | :overturn | :throw_out
+      and was is some(rejected)
+      and rejected.status is :rejected
+      and seen.value.status is :rejected
+      and old tx.role >= Role.organizer.rank()
+      and not rejected.has_player(old tx.user_id)
+      and not unicode.trim(reason).is_empty()
+      and is_another_game {
     succeeds
   }
 
@@ -85,6 +100,20 @@ table outcome(action: Action) -> Status {
   :withdraw  => :withdrawn
   :overturn  => :overturned
   :throw_out => :thrown_out
+}
+
+// ## What a decision has to be
+
+spec fn is_as_asked(game: Game, action: Action) -> Bool {
+  Report { reporter_id, opponent_id, reporter_won, .. } = game.report
+  reported_winner = if reporter_won { reporter_id } else { opponent_id }
+  match action {
+    :confirm => ledger.has_won(game, reported_winner)
+    :overturn => ledger.has_lost(game, reported_winner)
+    :reject => game.status is :rejected
+    :withdraw => game.status is :withdrawn
+    :throw_out => game.status is :thrown_out
+  }
 }
 
 // Its two players have no other standing report within three hours of it.

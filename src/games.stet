@@ -36,6 +36,8 @@ pub data ShownDecision { status: Status, decider: Text, at: Moment, reason: Text
 pub data GameStory { game: ShownGame, decisions: List<ShownDecision> }
 
 export query one(user: User, db: State, id: Text) -> GameStory {
+  claim if succeeds { result.game.id == id }
+
   history = History(db)
   priced = history.games.first_where(it => it.id == id and access.may_see(user, it.game))
     else fail access.no_such_game()
@@ -112,6 +114,14 @@ fn shown(db: State, user: User, priced: PricedGame) -> ShownGame {
   claim result.winner.rating == priced.price.winner_rating
     and result.loser.rating == priced.price.loser_rating
   claim result.points == priced.price.points and result.rematches == priced.price.rematches
+
+  // An opponent who confirms goes by these.
+  claim result.winner.is_me == (user.id == ledger.winner(priced.game))
+    and result.loser.is_me == (user.id == ledger.loser(priced.game))
+  claim db.players.row(result.winner.id)?.name == result.winner.name
+    and db.players.row(result.loser.id)?.name == result.loser.name
+  claim result.played_at == priced.game.report.played_at
+  claim priced.game.status is :overturned or result.score == priced.game.report.score
 
   PricedGame { id, game, price } = priced
   ShownGame {

@@ -3,6 +3,19 @@
 ## Open questions
 The brief leaves these open. Each says what the app does today.
 
+### To answer before a release
+Each of these lets someone be treated unfairly, and each cure has a cost.
+
+- **Should a game dated to an earlier week need more than its opponent's word?** It doesn't. Two people who agree can date rematches to the past two weeks, so that three wins pay 44 points and not 26. They can also confirm a game twice, or one that they never played. An organizer can throw those out, but isn't alerted. Needing an organizer for a past week's game, or allowing fewer than 14 days, would burden honest late reports.
+- **Should changing the time zone move games to other weeks?** It doesn't. So if it's changed between two games near a week's edge, both can pay in full, though they're minutes apart. Going by the current zone would mend that, but an organizer could then change past ratings by changing the zone.
+- **May a rejected report be withdrawn?** Yes, until it's settled. So a loser can claim the win, and withdraw once the game is 14 days old, when the real winner can no longer report it. Otherwise every rejected mistake would need an organizer.
+- **Should an organizer who plays be trusted with accounts?** They are. They can disable a higher-rated player, who then leaves the rankings. They can also play under a second account, and settle its games. Anyone with two addresses can confirm their own wins. Invitations only, with just admins inviting and disabling, would narrow that.
+- **What is "just now" if the server's clock is set back?** The clock's time. The game is then rated before ones that were really earlier, and can pay 16 where its stake was 8. Never going back would mend that, but a clock that had once been fast would then date games in the future.
+- **May names look alike in different alphabets?** Yes, so "Ann" with a Cyrillic A can pass as Ann. An organizer can see their addresses and disable one. Refusing mixed alphabets would stop most of those, and some real names.
+
+### Others
+- **Is 100 reports a day enough for one person?** That's the limit. They can still add that many every day until they're disabled, and each has to be thrown out by itself.
+- **Should someone who has left give up their name?** They don't. Nor does an invitee who was named in a report, so if their invitation is withdrawn and sent to another address, they need another name.
 - **Is every game between two people a rematch, or only a repeat win?** Every game is, whoever won the last one.
 - **Does halving stop at one point?** No. It rounds down and reaches 0, so that one colleague is never an endless supply of points.
 - **May an organizer decide a game that they played in?** No. There they are a player like any other. If such a report is rejected, one of the two gives way, or another organizer settles it.
@@ -44,7 +57,7 @@ A report that doesn't count, and anything written about a game, is seen only by 
 - Rejecting a report, giving it to the other player and throwing it out each need a reason.
 - Until a rejected report is settled, the opponent can still confirm it and the reporter can still withdraw it.
 - A game that's given to the other player counts without its score.
-- An organizer can throw out a game that already counts, and later games are then priced again. A game that's withdrawn or thrown out stays so, but can be reported afresh.
+- An organizer can throw out a game that already counts, and later games are then priced again. A game that's withdrawn or thrown out stays so, but can be reported afresh within its 14 days.
 - You're ranked once one of your games counts. Equal ratings share a rank.
 - Someone who is taking a break is left off the list of opponents. They keep their rank, and a game against them can still be reported.
 - Someone whose account is disabled leaves the rankings, and no new game can name them. Their games still count.

@@ -5,7 +5,7 @@ A rating list for coworkers, written in Stet. You report a game, your opponent c
     ADMIN_EMAIL=you@example.com ADMIN_PASSWORD=… stet run --watch    # serves it at http://127.0.0.1:8081
     stet prove --thorough && stet test --thorough --scripts
 
-Both need Node 22.15 or later. It starts with no settings too, but then has no organizer. Sign in as the admin, set the office's time zone under Desk, and name any other organizers under People. Nobody settles their own game, so if you play, name a second organizer or join under another address. Admins can demote or disable each other.
+Both need Node 22.15 or later. It starts with no settings too, but then has no organizer. Sign in as the admin, set the office's time zone under Desk, and name any other organizers under People. Nobody settles their own game, so if you play, name a second organizer. Admins can demote or disable each other.
 
 Anyone who can reach the server can join, with a code that's mailed to them. `stet run` prints the mail, and so does a built server with SMTP=log. To make it by invitation only, change share/joining.stet.
 
@@ -45,6 +45,8 @@ One function alone can give out what was written about a game, and only to the g
 - They take Stet's store, sign-in and time zone data on trust, and say nothing of a call that panics. They end at a query's result, and don't reach the page.
 - The rules about changes don't look back at rows that an earlier release saved.
 - They believe what players report. Two people can still agree to report a game that they never played, one game twice, or a rematch as last week's.
+- They're about accounts, and can't tell that one person has two.
+- A week is the one that's saved with a report. If the time zone is changed between two games, they can be in different weeks though either zone would put them in one.
 - If the server's clock is set back, a game played "now" may not be the next to count, and can then move another amount than its stake.
 
 ## What's only checked as it runs
@@ -52,7 +54,7 @@ The store refuses a change that breaks one of these, and tests try to:
 - Only an organizer changes someone else's profile, or sets the time zone.
 - A new game's id comes after every earlier one. That's what makes ties count in the order reported.
 - A game's players exist, and a player who has games isn't removed.
-- No two people have the same name, which a unique index sees to. Another backs up the proof about two reports for one moment, and covers older rows too.
+- No two people have the same name, capitals aside, which a unique index sees to. Another backs up the proof about two reports for one moment, and covers older rows too.
 
 ## What's only tested
 - That the amounts are Elo's.

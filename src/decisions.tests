@@ -3,7 +3,7 @@ import test_tabs { css, open_blank_tab }
 import server/scenarios { becomes_true, kill, start, wait }
 import ./account { join_by_form }
 import ./games
-import ./helpers { Colleague, colleague, organizer, utc }
+import ./helpers { Colleague, colleague, organizer, utc, wait_until }
 import ./main { play }
 import ./reports { NewGame }
 
@@ -102,6 +102,20 @@ test "an organizer doesn't confirm a report without having seen its rejection" {
     expect olga.client.send(deciding(id, :waiting, :confirm)) fails e
       and e.code == "changed_elsewhere"
     expect olga.sees(id).status is :rejected
+  })
+}
+
+test "a loser can't make a game vanish by withdrawing once it's too late to report it" {
+  play(() => {
+    (ann, bo, olga) = (colleague("Ann"), colleague("Bo"), organizer("Olga"))
+    id = ann.reports_win(bo, utc("03-01 08:00"))
+    bo.decides(id, :reject)
+
+    wait_until(utc("03-21 08:00"))
+    expect answer(ann, deciding(id, :rejected, :withdraw))
+      .ends_with("an organizer has to settle it.")
+    olga.decides(id, :overturn)
+    expect (bo.rating(), ann.rating()) == (1016, 984)
   })
 }
 

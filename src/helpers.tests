@@ -2,8 +2,9 @@
 import calls { Seen }
 import test_tabs { BrowserTab, css }
 import time
-import server/scenarios { TestClient }
+import server/scenarios { TestClient, wait }
 import ./account { joined }
+import ./careers
 import ./decisions { Case }
 import ./game { Action }
 import ./games { ShownGame }
@@ -27,6 +28,10 @@ pub fn organizer(name: Str) -> Colleague {
 pub fn utc(text: Str) -> Moment {
   time.parse("2027-{text}:00Z") else panic("that isn't a time")
 }
+
+pub fn wait_until(moment: Moment) { wait(moment - Clock.now()) }
+
+pub fn Colleague.rating(self) -> Int { @client.send(Server.careers.one(@id)).standing.rating }
 
 // Returns the game's id. With no time, it has just been played.
 pub fn Colleague.reports_win(self, loser: Colleague, played_at: Moment? = none) -> Text {

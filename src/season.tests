@@ -67,13 +67,15 @@ fn Season.report(edit self) {
   if @rng.below(2) == 0 { @decide(opponent, @model.games.size - 1, :confirm) }
 }
 
-// Rules 1 to 3 of NOTES.md. Returns none if the action has to be refused.
-fn status_after(game: Reported, seat: Int, action: Action) -> Status? {
+// NOTES.md's rules for deciding. Returns none if the action has to be refused. It's after 09:00, so
+// a game from 7 days ago is over 168 hours old.
+fn status_after(game: Reported, seat: Int, action: Action, today: Int) -> Status? {
   is_referee = is_organizer(seat) and seat != game.reporter and seat != game.opponent
   match (action, game.status) {
     (:confirm, :waiting | :rejected) if seat == game.opponent or is_referee => :confirmed
     (:reject, :waiting) if seat == game.opponent => :rejected
-    (:withdraw, :waiting | :rejected) if seat == game.reporter => :withdrawn
+    (:withdraw, :waiting) if seat == game.reporter => :withdrawn
+    (:withdraw, :rejected) if seat == game.reporter and today - game.day < 7 => :withdrawn
     (:overturn, :rejected) if is_referee => :overturned
     (:throw_out, :waiting | :rejected | :confirmed | :overturned) if is_referee => :thrown_out
     else => none
@@ -84,7 +86,7 @@ fn Season.decide(edit self, seat: Int, index: Int, action: Action) {
   edit game = @model.games[index]
   call =
     Server.decisions.decide(Seen.of(Case { id: game.id, status: game.status }), action, "Because.")
-  if status_after(game, seat, action) is some(status) {
+  if status_after(game, seat, action, @model.today) is some(status) {
     @colleagues[seat].client.send(call)
     game.status = status
   } else {

@@ -7,7 +7,7 @@ import server/members
 import server/private_rows { Private }
 import server/saved_state
 import server/store
-import ../share/reporting { reports_per_day }
+import ../share/reporting { days_to_report, reports_per_day }
 import ./access
 import ./game { Decision, Game, Report, Status }
 import ./roles { Role }
@@ -161,6 +161,18 @@ pub State is saved_state.Stored {
 
     kept_right_decider = tx.keeps_rule("a game is only decided by someone who may", right_decider)
     proved require kept_right_decider
+
+    // This goes by the time that's left for reporting, and not by the limit on withdrawing, so that
+    // it still protects the opponent if either limit is changed.
+    leaves_a_week = games.all_changes(before.games, (_, old_game, new_game) => {
+      game = new_game else return true
+      was_dropped_in_dispute = old_game?.status == :rejected and game.status is :withdrawn
+      not was_dropped_in_dispute or tx.now + 24h * 7 <= game.report.played_at + 24h * days_to_report
+    })
+
+    kept_leaves_a_week =
+      tx.keeps_rule("withdrawing a rejected report leaves 7 days to report the game", leaves_a_week)
+    proved require kept_leaves_a_week
 
     is_recorded = games.all_changes(before.games, (id, old_game, new_game) => {
       newly_decided(old_game, new_game) is none

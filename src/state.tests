@@ -25,6 +25,7 @@ fn is_allowed(
   status: Status = :waiting,
   role: Role = :player,
   time_zone: Str = "UTC",
+  at: Moment = now,
   make_edit: fn(edit State),
 ) -> Bool {
   var before = State { time_zone }
@@ -33,7 +34,7 @@ fn is_allowed(
   record(edit before, "earlier", decision_by("bo", status))
 
   rank = if user_id == "olga" { Role.organizer.rank() } else { role.rank() }
-  var after = copy before, tx = saved_state.fake_tx(user_id, now, rank)
+  var after = copy before, tx = saved_state.fake_tx(user_id, at, rank)
   make_edit(edit after)
   saved_state.run_rules(before, after, edit tx)
   tx.broken_rule is none
@@ -127,6 +128,16 @@ test "a game is only decided by someone who may" {
 test "being an organizer is no help in your own game" {
   expect who_may(:waiting, :confirmed, :organizer) == ["bo", "cy", "olga"]
   expect who_may(:rejected, each(:overturned, :thrown_out), :organizer) == ["cy", "olga"]
+}
+
+test "withdrawing a rejected report leaves 7 days to report the game" {
+  (status, age) = (each(Status.waiting, Status.rejected), each(0h, 168h, 168h + 1ms, 480h))
+  is_withdrawn = is_allowed("ann", status, at: now + age, db => {
+    set_status(edit db, :withdrawn)
+    record(edit db, "later", Decision { ..decision_by("ann", :withdrawn), at: now + age })
+  })
+
+  expect is_withdrawn == (status is :waiting or age <= 168h)
 }
 
 test "a game is never reopened" {

@@ -8,7 +8,6 @@ Each of these lets someone be treated unfairly, and each cure has a cost.
 
 - **Should a game dated to an earlier week need more than its opponent's word?** It doesn't. Two people who agree can date rematches to the past two weeks, so that three wins pay 44 points and not 26. They can also confirm a game twice, or one that they never played. An organizer can throw those out, but isn't alerted. Needing an organizer for a past week's game, or allowing fewer than 14 days, would burden honest late reports.
 - **Should changing the time zone move games to other weeks?** It doesn't. So if it's changed between two games near a week's edge, both can pay in full, though they're minutes apart. Going by the current zone would mend that, but an organizer could then change past ratings by changing the zone.
-- **May a rejected report be withdrawn?** Yes, until it's settled. So a loser can claim the win, and withdraw once the game is 14 days old, when the real winner can no longer report it. Otherwise every rejected mistake would need an organizer.
 - **Should an organizer who plays be trusted with accounts?** They are. They can disable a higher-rated player, who then leaves the rankings. They can also play under a second account, and settle its games. Anyone with two addresses can confirm their own wins. Invitations only, with just admins inviting and disabling, would narrow that.
 - **What is "just now" if the server's clock is set back?** The clock's time. The game is then rated before ones that were really earlier, and can pay 16 where its stake was 8. Never going back would mend that, but a clock that had once been fast would then date games in the future.
 - **May names look alike in different alphabets?** Yes, so "Ann" with a Cyrillic A can pass as Ann. An organizer can see their addresses and disable one. Refusing mixed alphabets would stop most of those, and some real names.
@@ -33,6 +32,7 @@ Each of these lets someone be treated unfairly, and each cure has a cost.
 9. The amount halves with each rematch that week. A game's week is the one that it was played in.
 10. Ratings follow the order in which games were played, whatever order they were confirmed in.
 11. The stake shown against an opponent is what a game against them would move, if it were played and confirmed now.
+12. Once I've rejected a report, either I have at least 7 days after its withdrawal to report the game myself, or it stays open until I confirm it or an organizer settles it.
 
 ### Who may see and do what
 | Who | Sees | Does |
@@ -55,7 +55,8 @@ A report that doesn't count, and anything written about a game, is seen only by 
 - A report looks like a duplicate if a standing one has the same players and winner, is within three hours of it, and has no different score. It's only saved once the reporter says that it's a different game, and they're asked again if they change it.
 - A rejected report may have been sent again with another winner or score. So if its players have any other standing report within three hours of it, an organizer has to say that it's a different game before they confirm or overturn it.
 - Rejecting a report, giving it to the other player and throwing it out each need a reason.
-- Until a rejected report is settled, the opponent can still confirm it and the reporter can still withdraw it.
+- A report that nobody has answered can be withdrawn at any age. A rejected one can be only while its game is at most 7 days (168 hours) old, counted from when it was played. After that Withdraw isn't offered, and is refused with a message that an organizer has to settle it.
+- At any age, a rejected report can be confirmed by the opponent, or settled in any of the three ways by an organizer who didn't play.
 - A game that's given to the other player counts without its score.
 - An organizer can throw out a game that already counts, and later games are then priced again. A game that's withdrawn or thrown out stays so, but can be reported afresh within its 14 days.
 - You're ranked once one of your games counts. Equal ratings share a rank.

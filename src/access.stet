@@ -3,6 +3,7 @@
 import calls
 import server/backend { Tx, User }
 import server/private_rows { Private }
+import ../share/reporting { days_to_withdraw }
 import ./game { Action, Decision, Game, Reason, Status }
 import ./roles { Role }
 import ./state { State }
@@ -74,8 +75,16 @@ pub proof fn checking_a_record_tells_nothing_of_its_reason(
 // ## Doing
 
 // Returns why an action is refused, or none if it's allowed.
-fn refusal(action: Action, part: Part, status: Status) -> Str? {
-  if wrong_person(action, part) is some(reason) { reason } else { wrong_time(status, action) }
+fn refusal(action: Action, part: Part, game: Game, now: Moment) -> Text? {
+  if wrong_person(action, part) is some(reason) { return reason }
+  if wrong_time(game.status, action) is some(reason) { return reason }
+  if action is :withdraw
+      and game.status is :rejected
+      and game.report.played_at < now - 24h * days_to_withdraw {
+    return "This report was rejected and its game is over {days_to_withdraw} days old, so an organizer has to settle it."
+  }
+
+  none
 }
 
 // In these tables, the first row that matches wins.
@@ -102,10 +111,18 @@ table wrong_time(status: Status, action: Action) -> Literal? {
 }
 
 // The page offers just these.
-pub fn actions(user: User, game: Game) -> List<Action> {
+pub fn actions(user: User, game: Game, now: Moment) -> List<Action> {
   Action.all.filter(
-    action => refusal(action, part_in(game, user.id, user.role), game.status) is none
+    action => refusal(action, part_in(game, user.id, user.role), game, now) is none
   )
+}
+
+pub fn has_to_answer(user: User, game: Game) -> Bool {
+  game.status is :waiting and part_in(game, user.id, user.role) is :opponent
+}
+
+pub fn has_to_settle(user: User, game: Game) -> Bool {
+  game.status is :rejected and part_in(game, user.id, user.role) is :referee
 }
 
 // Returns the game if the caller may take this action on it.
@@ -113,6 +130,6 @@ pub fn game_to_decide(db: State, tx: Tx, id: Str, action: Action) -> Game {
   game = db.games.get(id) else fail no_such_game()
   caller = part_in(game, tx.user_id, tx.role)
   if not is_visible(game, caller) { fail no_such_game() }
-  if refusal(action, caller, game.status) is some(reason) { fail calls.forbidden(reason) }
+  if refusal(action, caller, game, tx.now) is some(reason) { fail calls.forbidden(reason) }
   game
 }

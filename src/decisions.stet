@@ -39,6 +39,16 @@ export mutation decide(
     succeeds
   }
 
+  // Its reporter can withdraw an unanswered report at any age, and a rejected one just while its
+  // game is at most 168 hours old.
+  claim if action is :withdraw
+      and was is some(own)
+      and own.status == seen.value.status
+      and own.status is :waiting | :rejected
+      and own.report.reporter_id == old tx.user_id {
+    succeeds == (own.status is :waiting or old tx.now <= own.report.played_at + 168h)
+  }
+
   // An organizer who didn't play can always settle a rejected report, in any of the three ways.
   claim if action is :confirm | :overturn | :throw_out
       and was is some(rejected)

@@ -1,5 +1,7 @@
 import tasks
 import test_tabs { css, open_blank_tab }
+import time
+import server/saved_state
 import server/scenarios { becomes_true, kill, start, wait }
 import ./account { join_by_form }
 import ./games
@@ -42,10 +44,11 @@ test "each person is offered just what they may do, and the server refuses the r
 }
 
 fn expect_only(person: Colleague, id: Str, allowed: [Action]) {
-  shown = person.sees(id)
-  expect shown.actions == allowed
+  story = person.client.send(Server.games.one(id))
+  expect story.actions == allowed
   for action in Action.all.filter(it => not allowed.has(it)) {
-    expect person.client.send(deciding(id, shown.status, action)) fails e and e.kind is :forbidden
+    expect person.client.send(deciding(id, story.game.status, action)) fails e
+      and e.kind is :forbidden
   }
 }
 
@@ -116,6 +119,63 @@ test "a loser can't make a game vanish by withdrawing once it's too late to repo
       .ends_with("an organizer has to settle it.")
     olga.decides(id, :overturn)
     expect (bo.rating(), ann.rating()) == (1016, 984)
+  })
+}
+
+test "a rejected report can be withdrawn until exactly 168 hours after its game" {
+  (age, is_allowed) = each((168h, true), (168h + 1ms, false), (168h + 1s, false))
+  played_at = utc("03-01 12:00")
+  report = Report {
+    reporter_id: "ann",
+    opponent_id: "bo",
+    reporter_won: true,
+    score: none,
+    played_at,
+    week: time.date(played_at),
+    reported_at: played_at + 48h,
+  }
+
+  game = Game { report, status: :rejected }
+  expect access.actions(backend.fake_user("ann"), game, played_at + age).has(:withdraw)
+    == is_allowed
+
+  var db = State {}, tx = saved_state.fake_tx("ann", played_at + age)
+  db.games.insert("1", game)
+  seen = Seen.of(Case { id: "1", status: :rejected })
+  _ = decide(edit db, edit tx, seen, :withdraw) catch calls.CallError(refusal) {
+    expect refusal.kind is :forbidden
+  }
+
+  expect (db.games.get("1")?.status == :withdrawn) == is_allowed
+}
+
+test "a rejected report that's too old to withdraw can still be confirmed or settled" {
+  play(() => {
+    (ann, bo, olga) = (colleague("Ann"), colleague("Bo"), organizer("Olga"))
+    id = ann.reports_win(bo)
+    bo.decides(id, :reject)
+    wait(24h * 20)
+    expect_only(ann, id, [])
+    expect_only(bo, id, [:confirm])
+    expect_only(olga, id, [:confirm, :overturn, :throw_out])
+
+    (decider, action) =
+      each((0, Action.confirm), (1, Action.confirm), (1, Action.overturn), (1, Action.throw_out))
+    expect answer([bo, olga][decider], deciding(id, :rejected, action)) == "done"
+  })
+}
+
+test "an old game's report can't be withdrawn once it's rejected, but can while it's unanswered" {
+  play(() => {
+    (ann, bo) = (colleague("Ann"), colleague("Bo"))
+    rejected = ann.reports_win(bo, utc("02-20 09:00"))
+    unanswered = ann.reports_win(bo, utc("02-19 09:00"))
+    bo.decides(rejected, :reject)
+    expect_only(ann, rejected, [])
+
+    wait(24h * 20)
+    expect_only(ann, unanswered, [:withdraw])
+    ann.decides(unanswered, :withdraw)
   })
 }
 
@@ -267,6 +327,27 @@ test "the desk asks before it lets a game that may have been reported again coun
     desk.click("This is a different game")
     desk.click(label)
     expect olga.sees(id).status == status and desk.count(css("dialog")) == 0
+  })
+}
+
+test "after 168 hours, Withdraw leaves the screen, and an open dialog is refused" with test_tabs {
+  play(() => {
+    (ann, bo, olga) = (colleague("Ann"), colleague("Bo"), organizer("Olga"))
+    id = ann.reports_win(bo, utc("02-22 09:02"))
+    bo.decides(id, :reject)
+    tab = ann.client.open_tab(if each(true, false) { "/" } else { "/games/{id}" })
+    tab.click("Withdraw: You beat Bo")
+
+    wait_until(utc("03-01 09:02") + 1s)
+    tab.click(css("dialog button", text: "Withdraw"))
+    expect tab.is_visible(
+      "This report was rejected and its game is over 7 days old, so an organizer has to settle it."
+    )
+
+    tab.click("Cancel")
+    wait(3s)
+    expect not tab.is_visible("Withdraw: You beat Bo")
+    expect olga.client.open_tab("/desk").texts(css("#rejected a")) == ["Ann beat Bo"]
   })
 }
 

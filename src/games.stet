@@ -1,7 +1,7 @@
 // Games as the page shows them.
 import fields
 import extra/data_table { Query, ServerPage }
-import server/backend { User }
+import server/backend { Now, User }
 import ./access { Part }
 import ./game { Action, Game, Score, Status }
 import ./history { History, PricedGame }
@@ -27,22 +27,24 @@ pub data ShownGame {
   points: Int,
   rematches: Size,
   my_part: Part,
-  actions: List<Action>,
 }
 
 pub ShownGame is fields.Fields
 
 pub data ShownDecision { status: Status, decider: Text, at: Moment, reason: Text }
-pub data GameStory { game: ShownGame, decisions: List<ShownDecision> }
 
-export query one(user: User, db: State, id: Text) -> GameStory {
+// `actions` depend on the time, and a page asks every two seconds for a query that takes `now`. So
+// they aren't in ShownGame, which the lists of games use too.
+pub data GameStory { game: ShownGame, decisions: List<ShownDecision>, actions: List<Action> }
+
+export query one(user: User, db: State, now: Now, id: Text) -> GameStory {
   claim if succeeds { result.game.id == id }
 
   history = History(db)
   priced = history.games.first_where(it => it.id == id and access.may_see(user, it.game))
     else fail access.no_such_game()
 
-  story(db, user, priced)
+  story(db, user, now, priced)
 }
 
 // The games that the user may see, newest first. With a `player_id`, they're only that player's.
@@ -57,17 +59,17 @@ export query list(user: User, db: State, player_id: Text?, query: Query) -> Serv
 }
 
 // The open reports of games that the user played in, oldest first.
-export query my_open(user: User, db: State) -> List<GameStory> {
-  open_stories(db, user, [:reporter, :opponent])
+export query my_open(user: User, db: State, now: Now) -> List<GameStory> {
+  open_stories(db, user, now, [:reporter, :opponent])
 }
 
 // The open reports of other people's games, oldest first.
-export query to_referee(user: User, db: State) -> List<GameStory> {
+export query to_referee(user: User, db: State, now: Now) -> List<GameStory> {
   access.check_organizer(user)
-  open_stories(db, user, [:referee])
+  open_stories(db, user, now, [:referee])
 }
 
-fn open_stories(db: State, user: User, parts: [Part]) -> List<GameStory> {
+fn open_stories(db: State, user: User, now: Moment, parts: [Part]) -> List<GameStory> {
   proved require not parts.has(:onlooker)
 
   History(db).games
@@ -75,21 +77,21 @@ fn open_stories(db: State, user: User, parts: [Part]) -> List<GameStory> {
       priced => priced.game.status.is_open()
         and parts.has(access.part_in(priced.game, user.id, user.role))
     )
-    .map(priced => story(db, user, priced))
+    .map(priced => story(db, user, now, priced))
 }
 
 // How many reports are waiting for the user.
 pub data ToDo { to_answer: Int, to_settle: Int }
 
 export query to_do(user: User, db: State) -> ToDo {
-  offered = db.games.all_by(it => it.open).values().map(game => access.actions(user, game))
+  open = db.games.all_by(it => it.open).values()
   ToDo {
-    to_answer: offered.count(actions => actions.has(:reject)),
-    to_settle: offered.count(actions => actions.has(:overturn)),
+    to_answer: open.count(game => access.has_to_answer(user, game)),
+    to_settle: open.count(game => access.has_to_settle(user, game)),
   }
 }
 
-fn story(db: State, user: User, priced: PricedGame) -> GameStory {
+fn story(db: State, user: User, now: Moment, priced: PricedGame) -> GameStory {
   proved require is_their_business(user, priced.game)
 
   decisions = access.decisions(db, user, priced.id).map(decision => ShownDecision {
@@ -99,7 +101,11 @@ fn story(db: State, user: User, priced: PricedGame) -> GameStory {
     reason: decision.reason,
   })
 
-  GameStory { game: shown(db, user, priced), decisions }
+  GameStory {
+    game: shown(db, user, priced),
+    decisions,
+    actions: access.actions(user, priced.game, now),
+  }
 }
 
 fn shown(db: State, user: User, priced: PricedGame) -> ShownGame {
@@ -137,7 +143,6 @@ fn shown(db: State, user: User, priced: PricedGame) -> ShownGame {
     points: price.points,
     rematches: price.rematches,
     my_part: access.part_in(game, user.id, user.role),
-    actions: access.actions(user, game),
   }
 }
 

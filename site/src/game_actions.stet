@@ -8,7 +8,7 @@ import ../../src/games { ShownGame }
 import ./game_words { headline }
 import ./parts { DuplicateWarning }
 
-pub view GameActions(game: ShownGame) {
+pub view GameActions(game: ShownGame, actions: List<Action>) {
   live decision = calls.deciding_on(Case { id: game.id, status: game.status })
   var asking: Action? = none
   var duplicate_warning: Text? = none
@@ -26,7 +26,7 @@ pub view GameActions(game: ShownGame) {
   }
 
   <div class="row">
-    for action in game.actions key action {
+    for action in actions key action {
       <button
         class.primary={action is :confirm and game.my_part is :opponent and game.status is :waiting}
         aria-label="{label(action)}: {headline(game)}"

@@ -23,7 +23,7 @@ view GameScreen(id: Text) at "/games/{id}" in Shell {
       <Working game={@game}/>
     }
     if @game.my_part is not :onlooker { <Record story={@story}/> }
-    <GameActions game={@game}/>
+    <GameActions game={@game} actions={@story.actions}/>
   </main>
 }
 

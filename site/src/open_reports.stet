@@ -28,6 +28,6 @@ view OpenReport(story: GameStory) {
         <p><span class="danger">"{decision.decider} rejected it: "</span>"“{decision.reason}”"</p>
       }
     </div>
-    <GameActions game={game}/>
+    <GameActions game={game} actions={story.actions}/>
   </li>
 }

@@ -52,4 +52,4 @@ view PlayScreen() at "/" in Shell {
   </main>
 }
 
-fn needs_my_answer(story: GameStory) -> Bool { story.game.actions.has(:reject) }
+fn needs_my_answer(story: GameStory) -> Bool { story.actions.has(:reject) }

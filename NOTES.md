@@ -57,6 +57,8 @@ A report that doesn't count, and anything written about a game, is seen only by 
 - Rejecting a report, giving it to the other player and throwing it out each need a reason.
 - A report that nobody has answered can be withdrawn at any age. A rejected one can be only while its game is at most 7 days (168 hours) old, counted from when it was played. After that Withdraw isn't offered, and is refused with a message that an organizer has to settle it.
 - At any age, a rejected report can be confirmed by the opponent, or settled in any of the three ways by an organizer who didn't play.
+- When a rejected report is withdrawn, the player who rejected it is told on their first screen, below the opponents. The notice gives the report, who withdrew it, and the last date and time for reporting that game, with a link to report one against that colleague. It adds to no to-do count, and nobody else sees it.
+- A notice shows whenever its game is at most 14 days old and the two have no standing report within three hours of it, so it comes back if such a report is withdrawn or thrown out. Each report has its own, the earliest deadline first. It shows even while its reporter's account is disabled, though no new game can then name them.
 - A game that's given to the other player counts without its score.
 - An organizer can throw out a game that already counts, and later games are then priced again. A game that's withdrawn or thrown out stays so, but can be reported afresh within its 14 days.
 - You're ranked once one of your games counts. Equal ratings share a rank.

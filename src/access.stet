@@ -47,6 +47,12 @@ pub fn decisions(db: State, user: User, game_id: Str) -> List<Decision> {
   db.decisions.all().under(game_id).values().filter_map(stored => copy stored.read(reader))
 }
 
+// This stays true whatever becomes of the report.
+pub fn has_rejected(db: State, user: User, game_id: Str) -> Bool {
+  db.games.get(game_id)?.report.opponent_id == user.id
+    and decisions(db, user, game_id).any(decision => decision.status is :rejected)
+}
+
 // This lets State.rules check a record without being shown its reason.
 pub fn is_record_of(
   stored: Private<Decision>,
@@ -112,9 +118,7 @@ table wrong_time(status: Status, action: Action) -> Literal? {
 
 // The page offers just these.
 pub fn actions(user: User, game: Game, now: Moment) -> List<Action> {
-  Action.all.filter(
-    action => refusal(action, part_in(game, user.id, user.role), game, now) is none
-  )
+  Action.all.filter(action => refusal(action, part_in(game, user.id, user.role), game, now) is none)
 }
 
 pub fn has_to_answer(user: User, game: Game) -> Bool {

@@ -7,7 +7,7 @@ import ./access
 import ./game { Action, Decision, Game, Reason, Report, Status }
 import ./ledger
 import ./players
-import ./reports
+import ./reports { stands_alone }
 import ./roles { Role }
 import ./state { State }
 
@@ -123,17 +123,5 @@ spec fn is_as_asked(game: Game, action: Action) -> Bool {
     :reject => game.status is :rejected
     :withdraw => game.status is :withdrawn
     :throw_out => game.status is :thrown_out
-  }
-}
-
-// Its two players have no other standing report within three hours of it.
-spec fn stands_alone(game: Game, db: State) -> Bool {
-  every id: Text {
-    if db.games.row(id) is some(other)
-        and other.has_player(game.report.reporter_id)
-        and other.has_player(game.report.opponent_id)
-        and game.report.played_at - 3h <= other.report.played_at <= game.report.played_at + 3h {
-      other == game or other.status is :withdrawn | :thrown_out
-    }
   }
 }

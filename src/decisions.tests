@@ -176,6 +176,7 @@ test "an old game's report can't be withdrawn once it's rejected, but can while 
     wait(24h * 20)
     expect_only(ann, unanswered, [:withdraw])
     ann.decides(unanswered, :withdraw)
+    expect bo.notice_ids() == []
   })
 }
 

@@ -111,7 +111,7 @@ fn story(db: State, user: User, now: Moment, priced: PricedGame) -> GameStory {
 fn shown(db: State, user: User, priced: PricedGame) -> ShownGame {
   require access.may_see(user, priced.game)
 
-  // Every game that's sent to the page comes through here, so each query has to prove this.
+  // Every ShownGame comes from here, so each query has to prove this.
   proved require is_their_business(user, priced.game)
 
   claim result.id == priced.id and result.status == priced.game.status

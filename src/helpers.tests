@@ -8,6 +8,7 @@ import ./careers
 import ./decisions { Case }
 import ./game { Action }
 import ./games { ShownGame }
+import ./notices
 import ./people { invited }
 import ./players
 import ./reports { NewGame }
@@ -40,6 +41,10 @@ pub fn Colleague.reports_win(self, loser: Colleague, played_at: Moment? = none) 
 }
 
 pub fn Colleague.sees(self, id: Str) -> ShownGame { @client.send(Server.games.one(id)).game }
+
+pub fn Colleague.notice_ids(self) -> List<Text> {
+  @client.send(Server.notices.mine()).map(notice => notice.id)
+}
 
 pub fn Colleague.decides(self, id: Str, action: Action, reason: Str = "That's not what happened.") {
   seen = Seen.of(Case { id, status: @sees(id).status })

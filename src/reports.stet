@@ -125,12 +125,16 @@ fn check_not_duplicate(db: State, reported: Game) {
 
 // The same two players' standing reports that may be about the same game.
 pub fn standing_near(db: State, report: Report) -> List<Game> {
+  played = db.games.all_with_key(it => it.player, report.reporter_id).values()
+  played.filter(other => stands_near(other, report))
+}
+
+pub fn stands_near(other: Game, report: Report) -> Bool {
   Report { reporter_id, opponent_id, played_at, .. } = report
-  db.games.all_with_key(it => it.player, reporter_id).values().filter(other => {
-    other.status.is_standing()
-      and other.has_player(opponent_id)
-      and played_at - duplicate_window <= other.report.played_at <= played_at + duplicate_window
-  })
+  other.status.is_standing()
+    and played_at - duplicate_window <= other.report.played_at <= played_at + duplicate_window
+    and other.has_player(reporter_id)
+    and other.has_player(opponent_id)
 }
 
 fn have_same_result(one: Game, other: Game) -> Bool {
@@ -171,4 +175,16 @@ spec fn says_the_same(report: Report, new_game: NewGame, now: Moment) -> Bool {
     and report.played_at == (played_at else now)
     and report.score?.winner == (if i_won { my_score } else { their_score })
     and report.score?.loser == (if i_won { their_score } else { my_score })
+}
+
+// Its two players have no other standing report within three hours of it.
+pub spec fn stands_alone(game: Game, db: State) -> Bool {
+  every id: Text {
+    if db.games.row(id) is some(other)
+        and other.has_player(game.report.reporter_id)
+        and other.has_player(game.report.opponent_id)
+        and game.report.played_at - 3h <= other.report.played_at <= game.report.played_at + 3h {
+      other == game or other.status is :withdrawn | :thrown_out
+    }
+  }
 }

@@ -6,6 +6,7 @@ import ./account_mail
 import ./careers
 import ./decisions
 import ./games
+import ./notices
 import ./office
 import ./opponents
 import ./people
@@ -27,6 +28,7 @@ pub fn add(edit router: backend.Router) {
   careers.add_routes(edit router)
   decisions.add_routes(edit router)
   games.add_routes(edit router)
+  notices.add_routes(edit router)
   office.add_routes(edit router)
   opponents.add_routes(edit router)
   people.add_routes(edit router)

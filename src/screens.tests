@@ -1,7 +1,7 @@
 // What has to be true of every screen.
 import test_tabs { BrowserTab, css }
 import server/scenarios
-import ./helpers { colleague, organizer }
+import ./helpers { colleague, organizer, utc }
 import ./main { play }
 
 with scenarios, test_tabs
@@ -21,6 +21,9 @@ fn open_busy_office(anns_name: Str = "Ann") -> (BrowserTab, List<Text>) {
   bo.decides(rejected, :reject)
   _ = bo.beats(olga)
   _ = ann.reports_win(olga)
+  withdrawn = ann.reports_win(olga, utc("02-28 12:00"))
+  olga.decides(withdrawn, :reject)
+  ann.decides(withdrawn, :withdraw)
 
   addresses: List<Text> = [
     "/", "/report", "/rankings", "/games", "/games/{counted}", "/games/{rejected}",

@@ -1,13 +1,16 @@
 // How a game is put into words.
-import ../../src/game { Status }
+import ../../src/game { Score, Status }
 import ../../src/games { ShownGame }
 
 // Such as "Ann beat you 11–7".
 pub fn headline(game: ShownGame) -> Text {
   winner = if game.winner.is_me { "You" } else { game.winner.name }
   loser = if game.loser.is_me { "you" } else { game.loser.name }
-  score = game.score else return "{winner} beat {loser}"
-  "{winner} beat {loser} {score.winner}–{score.loser}"
+  with_score("{winner} beat {loser}", game.score)
+}
+
+pub fn with_score(words: Str, score: Score?) -> Text {
+  if score is some(given) { "{words} {given.winner}–{given.loser}" } else { words }
 }
 
 pub view StatusBadge(status: Status) {

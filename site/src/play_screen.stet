@@ -2,17 +2,20 @@
 import icons { Icon }
 import locale
 import ../../src/games { GameStory }
+import ../../src/notices
 import ../../src/opponents
 import ../../src/players
 import ./layout { Shell }
 import ./open_reports { OpenReports }
 import ./opponents_table { OpponentsTable }
 import ./scoreboard { Scoreboard }
+import ./withdrawal_notices { WithdrawalNotices }
 
 view PlayScreen() at "/" in Shell {
   live outlook = await Server.opponents.outlook()
   live profile = await Server.players.my_profile()
   live open = await Server.games.my_open()
+  live withdrawn = await Server.notices.mine()
 
   <main class="flow">
     <header>
@@ -49,6 +52,7 @@ view PlayScreen() at "/" in Shell {
       </div>
     }
     <OpponentsTable opponents={@outlook.opponents}/>
+    <WithdrawalNotices notices={@withdrawn}/>
   </main>
 }
 

@@ -1,0 +1,2 @@
+li > div { display: grid; justify-items: start; gap: 0.25rem; overflow-wrap: anywhere }
+p { margin: 0 }

@@ -1,0 +1,33 @@
+// Tells someone that a report they rejected has been withdrawn, so that nobody will settle it.
+import locale
+import ../../src/notices { Notice }
+import ./game_words { with_score }
+
+// This draws nothing if there are none.
+pub view WithdrawalNotices(notices: List<Notice>) {
+  if notices.is_empty() { return }
+  <section id="withdrawn">
+    <h2>"Withdrawn after you rejected it"</h2>
+    <ul class="list">
+      for notice in notices { <WithdrawalNotice notice={notice}/> }
+    </ul>
+  </section>
+}
+
+view WithdrawalNotice(notice: Notice) {
+  name = notice.reporter
+  reported = with_score(
+    if notice.reporter_won { "{name} beat you" } else { "You beat {name}" },
+    notice.score,
+  )
+
+  <li>
+    <div>
+      <p>"{name} withdrew the report “{reported}”, played {locale.date_time(notice.played_at)}."</p>
+      <p class="muted">
+        "You have until {locale.date_time(notice.report_by)} to report that game yourself."
+      </p>
+      <a href="/report?against={notice.reporter_id}">"Report your game against {name}"</a>
+    </div>
+  </li>
+}

@@ -1,0 +1,108 @@
+import test_tabs { css }
+import server/scenarios { kill, start, wait }
+import ./helpers { Colleague, colleague, organizer, utc, wait_until }
+import ./main { play }
+import ./reports { NewGame }
+
+with scenarios
+
+// Returns the id of a win that the loser has rejected, and the winner has then withdrawn.
+fn dropped_win(winner: Colleague, loser: Colleague, played_at: Moment) -> Text {
+  id = winner.reports_win(loser, played_at)
+  loser.decides(id, :reject)
+  winner.decides(id, :withdraw)
+  id
+}
+
+test "only whoever rejected a report is told that it's withdrawn, and it outlasts a restart" {
+  play(() => {
+    (ann, bo, olga) = (colleague("Ann"), colleague("Bo"), organizer("Olga"))
+    id = dropped_win(ann, bo, utc("03-01 08:00"))
+    kill()
+    start([])
+    expect bo.notice_ids() == [id]
+    for other in [ann, olga, colleague("Cy")] { expect other.notice_ids() == [] }
+  })
+}
+
+test "there's no notice of a report that was withdrawn unanswered, or is open or settled" {
+  play(() => {
+    (ann, bo, olga) = (colleague("Ann"), colleague("Bo"), organizer("Olga"))
+    ann.decides(ann.reports_win(bo, utc("02-28 08:00")), :withdraw)
+    id = ann.reports_win(bo)
+    bo.decides(id, :reject)
+    expect bo.notice_ids() == []
+    olga.decides(id, each(:confirm, :overturn, :throw_out))
+    expect bo.notice_ids() == []
+  })
+}
+
+test "a notice is hidden just while the same pair have a standing report within three hours" {
+  play(() => {
+    (ann, bo, olga) = (colleague("Ann"), colleague("Bo"), organizer("Olga"))
+    played_at = utc("03-01 05:00")
+    id = dropped_win(ann, bo, played_at)
+    _ = (ann.beats(olga, played_at), bo.beats(olga, played_at))
+
+    (gap, is_hidden) = each((3h, true), (-3h, true), (3h + 1ms, false), (-3h - 1ms, false))
+    again = ann.reports_win(bo, played_at + gap)
+    expect bo.notice_ids().is_empty() == is_hidden
+    bo.decides(again, each(:reject, :confirm))
+    expect bo.notice_ids().is_empty() == is_hidden
+    olga.decides(again, :throw_out)
+    expect bo.notice_ids() == [id]
+  })
+}
+
+// ## Through the page
+
+test "the first screen gives the report and its deadline, until that has passed" with test_tabs {
+  play(() => {
+    (ann, bo) = (colleague("Ann"), colleague("Bo"))
+    wait_until(utc("03-01 13:00"))
+    played_at = utc("03-01 12:00")
+    win = NewGame { opponent_id: bo.id, i_won: true, my_score: 11, their_score: 7, played_at }
+    loss = NewGame { opponent_id: bo.id, i_won: false, played_at: utc("02-27 10:30") }
+    for new_game in [win, loss] {
+      id = ann.client.send(Server.reports.add(new_game))
+      bo.decides(id, :reject)
+      ann.decides(id, :withdraw)
+    }
+
+    tab = bo.client.open_tab("/")
+    expect tab.texts(css("#opponents + #withdrawn p")) == [
+      "Ann withdrew the report “You beat Ann”, played Feb 27, 2027, 10:30 AM.",
+      "You have until Mar 13, 2027, 10:30 AM to report that game yourself.",
+      "Ann withdrew the report “Ann beat you 11–7”, played Mar 1, 2027, 12:00 PM.",
+      "You have until Mar 15, 2027, 12:00 PM to report that game yourself.",
+    ]
+    expect tab.count(css(".to-do")) == 0
+    tab.close()
+
+    wait_until(utc("03-15 12:00") - 2s)
+    last_look = bo.client.open_tab("/")
+    expect last_look.count(css("#withdrawn li")) == 1
+    wait(5s)
+    expect last_look.count(css("#withdrawn")) == 0
+  })
+}
+
+test "the notice leads to reporting the game, and then goes" with test_tabs {
+  play(() => {
+    (ann, bo, _) = (colleague("Ann"), colleague("Bo"), colleague("Al"))
+    wait_until(utc("03-01 13:00"))
+    _ = dropped_win(ann, bo, utc("03-01 12:00"))
+
+    wait_until(utc("03-02 09:00"))
+    tab = bo.client.open_tab("/")
+    tab.click("Report your game against Ann")
+    tab.click("I won")
+    tab.click("We played just now")
+    tab.type("Played at", "2027-03-01T12:05")
+    tab.click("Send report")
+    expect tab.texts(css("#pending a")) == ["You beat Ann"] and tab.count(css("#withdrawn")) == 0
+
+    ann.client.open_tab("/").click("Confirm: Bo beat you")
+    expect bo.rating() == 1016 and bo.notice_ids() == []
+  })
+}

@@ -5,10 +5,11 @@ import server/two_worlds
 import ./account { joined, signed_in }
 import ./decisions { Case }
 import ./games
-import ./helpers { colleague, organizer }
+import ./helpers { Colleague, colleague, dropped_win, organizer, utc }
 import ./main { play }
 import ./people { invited }
 import ./reports { NewGame }
+import ./players
 
 // This fails if a player can see or change what's another's, or use what's only for organizers. It
 // finds each export by itself, and what's meant to be shared is listed here.
@@ -102,9 +103,15 @@ const only_for_admins = """
 fn set_up_users(name: Str) -> Customer {
   (user, signed_out, admin) = (joined(name), joined("old-{name}"), signed_in("admin"))
   expect signed_out.post("/_calls/sign_out", "").status() == 204
-  ((organizer, _), (leaver, leaver_id)) =
+  ((organizer, organizer_id), (leaver, leaver_id)) =
     (invited("organizer-{name}", :organizer), invited("left-{name}", :organizer))
   report_against(user, leaver_id)
+  _ = dropped_win(
+    Colleague { client: organizer, id: organizer_id },
+    Colleague { client: user, id: user.send(Server.players.me()).id },
+    utc("02-28 12:00"),
+  )
+
   Customer {
     people: [user],
     staff: [copy admin, copy organizer],  // They may see every user's data.

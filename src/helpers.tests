@@ -60,6 +60,14 @@ pub fn Colleague.beats(self, loser: Colleague, played_at: Moment? = none) -> Tex
   id
 }
 
+// Returns the id of a win that the loser has rejected, and the winner has then withdrawn.
+pub fn dropped_win(winner: Colleague, loser: Colleague, played_at: Moment) -> Text {
+  id = winner.reports_win(loser, played_at)
+  loser.decides(id, :reject)
+  winner.decides(id, :withdraw)
+  id
+}
+
 // The text of each row of the screen's table.
 pub fn rows(tab: BrowserTab) -> List<Text> {
   List.filled_by(

@@ -20,6 +20,7 @@ pub data Reported {
   reporter_won: Bool,
   day: Int,
   status: Status = :waiting,
+  was_rejected: Bool = false,
 }
 
 pub fn Reported.is_between(self, one: Int, other: Int) -> Bool {

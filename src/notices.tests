@@ -1,18 +1,10 @@
 import test_tabs { css }
 import server/scenarios { kill, start, wait }
-import ./helpers { Colleague, colleague, organizer, utc, wait_until }
+import ./helpers { colleague, dropped_win, organizer, utc, wait_until }
 import ./main { play }
 import ./reports { NewGame }
 
 with scenarios
-
-// Returns the id of a win that the loser has rejected, and the winner has then withdrawn.
-fn dropped_win(winner: Colleague, loser: Colleague, played_at: Moment) -> Text {
-  id = winner.reports_win(loser, played_at)
-  loser.decides(id, :reject)
-  winner.decides(id, :withdraw)
-  id
-}
 
 test "only whoever rejected a report is told that it's withdrawn, and it outlasts a restart" {
   play(() => {

@@ -89,6 +89,7 @@ fn Season.decide(edit self, seat: Int, index: Int, action: Action) {
   if status_after(game, seat, action, @model.today) is some(status) {
     @colleagues[seat].client.send(call)
     game.status = status
+    if status is :rejected { game.was_rejected = true }
   } else {
     expect @colleagues[seat].client.send(call) fails e
       and e.kind == if may_see(game, seat) { :forbidden } else { :not_found }
@@ -102,13 +103,17 @@ fn may_see(game: Reported, seat: Int) -> Bool {
     or seat == game.opponent
 }
 
-// The opponent may reject a game, and then anyone tries anything.
+// The opponent may reject a game and its reporter may back down, and then anyone tries anything.
 fn Season.argue(edit self) {
   if @model.games.is_empty() { return }
   index = @rng.below(@model.games.size)
-  opponent = @model.games[index].opponent
+  (reporter, opponent) = (@model.games[index].reporter, @model.games[index].opponent)
   if @rng.below(2) == 0 and not @model.people[opponent].has_left {
     @decide(opponent, index, :reject)
+  }
+
+  if @rng.below(3) == 0 and not @model.people[reporter].has_left {
+    @decide(reporter, index, :withdraw)
   }
 
   for _ in 0..3 {
@@ -179,6 +184,19 @@ fn Season.expect_open_reports_for(self, seat: Int) {
   }
 }
 
+fn Season.expect_notices_for(self, seat: Int) {
+  standing = @model.games.filter(it => it.status is not :withdrawn | :thrown_out)
+  due = @model.games.filter(game => {
+    game.opponent == seat
+      and game.was_rejected
+      and game.status is :withdrawn
+      and @model.today - game.day < 14
+      and not standing.any(it => it.day == game.day and it.is_between(game.reporter, seat))
+  })
+
+  expect @colleagues[seat].notice_ids() == due.sorted_by(it => it.day).map(it => it.id)
+}
+
 test "through a random season, the server answers as the slow model does" (seed: u32)
     with scenarios {
   set_time_limit(2m)
@@ -189,6 +207,7 @@ test "through a random season, the server answers as the slow model does" (seed:
       viewer = season.someone_here()
       season.expect_figures_for(viewer)
       season.expect_open_reports_for(viewer)
+      season.expect_notices_for(viewer)
     }
   })
 }

@@ -193,6 +193,29 @@ test "a game that its opponent rejected and then reported properly doesn't count
   })
 }
 
+// Both report that Ann beat Bo, and she confirms his report. Returns hers, which is unanswered.
+fn report_twice(ann: Colleague, bo: Colleague) -> Text {
+  wait_until(utc("03-01 13:00"))
+  win = NewGame { opponent_id: bo.id, i_won: true, my_score: 11, their_score: 7 }
+  loss = NewGame { opponent_id: ann.id, i_won: false, my_score: 8, their_score: 11 }
+  hers = ann.client.send(Server.reports.add(NewGame { ..win, played_at: utc("03-01 12:00") }))
+  his = bo.client.send(Server.reports.add(NewGame { ..loss, played_at: utc("03-01 12:02") }))
+  ann.decides(his, :confirm)
+  hers
+}
+
+test "an organizer is warned before an unanswered report makes a game count twice" {
+  play(() => {
+    (ann, bo, olga) = (colleague("Ann"), colleague("Bo"), organizer("Olga"))
+    id = report_twice(ann, bo)
+    expect olga.decides(id, :confirm) fails e and e.code == "duplicate"
+    expect ann.rating() == 1016
+
+    olga.decides(id, :throw_out)
+    expect ann.rating() == 1016
+  })
+}
+
 test "an organizer is only asked about the same pair's standing reports within three hours" {
   play(() => {
     (ann, bo, olga) = (colleague("Ann"), colleague("Bo"), organizer("Olga"))

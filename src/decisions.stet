@@ -61,14 +61,14 @@ export mutation decide(
     succeeds
   }
 
-  // An organizer doesn't make a disputed game count a second time without being asked.
+  // Nobody makes other people's report count beside another of theirs without being asked, whatever
+  // the action and whatever its status was.
   claim if succeeds
-      and was is some(disputed)
-      and disputed.status is :rejected
-      and old tx.user_id != disputed.report.opponent_id
+      and was is some(theirs)
+      and not theirs.has_player(old tx.user_id)
       and db.games.row(seen.value.id) is some(settled)
       and ledger.counts(settled) {
-    is_another_game or stands_alone(disputed, old db)
+    is_another_game or stands_alone(theirs, old db)
   }
 
   id = seen.value.id

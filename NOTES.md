@@ -33,6 +33,7 @@ Each of these lets someone be treated unfairly, and each cure has a cost.
 10. Ratings follow the order in which games were played, whatever order they were confirmed in.
 11. The stake shown against an opponent is what a game against them would move, if it were played and confirmed now.
 12. Once I've rejected a report, either I have at least 7 days after its withdrawal to report the game myself, or it stays open until I confirm it or an organizer settles it.
+13. An organizer never makes other people's report count beside another standing report of theirs within three hours, without saying that it's a different game.
 
 ### Who may see and do what
 | Who | Sees | Does |
@@ -53,7 +54,7 @@ A report that doesn't count, and anything written about a game, is seen only by 
 - Nobody can report more than 100 games in a day, by UTC. Reports that were withdrawn or thrown out count toward that.
 - A score is optional and doesn't affect the points. The winner's has to be the higher, and neither is over 99.
 - A report looks like a duplicate if a standing one has the same players and winner, is within three hours of it, and has no different score. It's only saved once the reporter says that it's a different game, and they're asked again if they change it.
-- A rejected report may have been sent again with another winner or score. So if its players have any other standing report within three hours of it, an organizer has to say that it's a different game before they confirm or overturn it.
+- If a report's players have any other standing report within three hours of it, whatever its winner or score, an organizer who didn't play has to say that it's a different game before they confirm or overturn it. That goes for unanswered and rejected reports alike. An opponent who confirms isn't asked, even if they're an organizer.
 - Rejecting a report, giving it to the other player and throwing it out each need a reason.
 - A report that nobody has answered can be withdrawn at any age. A rejected one can be only while its game is at most 7 days (168 hours) old, counted from when it was played. After that Withdraw isn't offered, and is refused with a message that an organizer has to settle it.
 - At any age, a rejected report can be confirmed by the opponent, or settled in any of the three ways by an organizer who didn't play.

@@ -79,22 +79,22 @@ export mutation decide(
   }
 
   status = outcome(action)
-  is_settling = saved.status is :rejected and not saved.has_player(tx.user_id)
-  if is_settling and status.counts() and not is_another_game { check_not_reported_again(db, saved) }
+  is_referee = access.part_in(saved, tx.user_id, tx.role) is :referee
+  if is_referee and status.counts() and not is_another_game { check_not_reported_again(db, saved) }
 
   db.games.put(id, Game { ..saved, status })
   decision = Decision { status, decider_id: tx.user_id, at: tx.now, reason }
   db.decisions.insert((id, tx.new_id()), Private(id, decision))
 }
 
-// Someone who rejects a report often sends their own version, which the organizer may not know of.
-// Its winner or its score will differ, so those say nothing about whether it's the same game.
-fn check_not_reported_again(db: State, disputed: Game) {
-  claim if succeeds { stands_alone(disputed, db) }
+// Someone who doesn't confirm a report may have sent their own, which the organizer may not know
+// of. Its winner or its score can differ, so those say nothing about whether it's the same game.
+fn check_not_reported_again(db: State, game: Game) {
+  claim if succeeds { stands_alone(game, db) }
 
-  others = reports.standing_near(db, disputed.report).filter(other => other != disputed)
-  nearest = others.min_by(other => (other.report.played_at - disputed.report.played_at).ms().abs())
-    else return
+  others = reports.standing_near(db, game.report).filter(other => other != game)
+  nearest =
+    others.min_by(other => (other.report.played_at - game.report.played_at).ms().abs()) else return
 
   winner = players.name_of(db, nearest.winner_id())
   fail calls.invalid(

@@ -221,14 +221,52 @@ test "an organizer is only asked about the same pair's standing reports within t
     (ann, bo, olga) = (colleague("Ann"), colleague("Bo"), organizer("Olga"))
     played_at = utc("03-01 05:00")
     id = ann.reports_win(bo, played_at)
-    bo.decides(id, :reject)
+    (status, action) = each(
+      (Status.waiting, Action.confirm),
+      (Status.rejected, Action.confirm),
+      (Status.rejected, Action.overturn),
+    )
+    if status is :rejected { bo.decides(id, :reject) }
     _ = ann.beats(olga, played_at)
     bo.decides(bo.reports_win(ann, played_at + 1m), :withdraw)
 
     (gap, is_asked) = each((3h, true), (-3h, true), (3h + 1ms, false), (-3h - 1ms, false))
     _ = bo.reports_win(ann, played_at + gap)
-    told = answer(olga, deciding(id, :rejected, each(:confirm, :overturn)))
+    told = answer(olga, deciding(id, status, action))
     expect told.starts_with(if is_asked { "These two have another report" } else { "done" })
+  })
+}
+
+test "an organizer is warned of each of two unanswered reports, until one is withdrawn" {
+  play(() => {
+    (ann, bo, olga) = (colleague("Ann"), colleague("Bo"), organizer("Olga"))
+    hers = ann.reports_win(bo, utc("02-28 12:00"))
+    his = bo.reports_win(ann, utc("02-28 15:00"))
+    for id in [hers, his] {
+      expect olga.decides(id, :confirm) fails e and e.code == "duplicate"
+    }
+
+    bo.decides(his, :withdraw)
+    _ = bo.reports_win(ann, utc("02-28 15:01"))
+    expect answer(olga, deciding(hers, :waiting, :confirm)) == "done"
+  })
+}
+
+test "an opponent who confirms isn't warned, even if they're an organizer" {
+  play(() => {
+    (ann, olga) = (colleague("Ann"), organizer("Olga"))
+    first = NewGame {
+      opponent_id: olga.id,
+      i_won: true,
+      my_score: 11,
+      their_score: 7,
+      played_at: utc("02-28 12:00"),
+    }
+
+    second = NewGame { ..first, their_score: 9, played_at: utc("02-28 12:10") }
+    ids = [first, second].map(win => ann.client.send(Server.reports.add(win)))
+    for id in ids { olga.decides(id, :confirm) }
+    expect (ann.rating(), olga.rating()) == (1023, 977)
   })
 }
 
@@ -351,6 +389,21 @@ test "the desk asks before it lets a game that may have been reported again coun
     desk.click("This is a different game")
     desk.click(label)
     expect olga.sees(id).status == status and desk.count(css("dialog")) == 0
+  })
+}
+
+test "the desk confirms an unanswered twin once it's said to be a different game" with test_tabs {
+  play(() => {
+    (ann, bo, olga) = (colleague("Ann"), colleague("Bo"), organizer("Olga"))
+    _ = report_twice(ann, bo)
+    desk = olga.client.open_tab("/desk")
+    desk.click("Confirm: Ann beat Bo 11–7")
+    desk.click("Confirm")
+    expect desk.has_text(css("dialog .alert"), "in which Ann won.") and ann.rating() == 1016
+
+    desk.click("This is a different game")
+    desk.click("Confirm")
+    expect (ann.rating(), bo.rating()) == (1023, 977)
   })
 }
 

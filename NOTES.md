@@ -1,24 +1,7 @@
 # Notes
 
 ## Open questions
-The brief leaves these open. Each says what the app does today.
-
-### To answer before a release
-Each of these lets someone be treated unfairly, and each cure has a cost.
-
-- **Should a game dated to an earlier week need more than its opponent's word?** It doesn't. Two people who agree can date rematches to the past two weeks, so that three wins pay 44 points and not 26. They can also confirm a game twice, or one that they never played. An organizer can throw those out, but isn't alerted. Needing an organizer for a past week's game, or allowing fewer than 14 days, would burden honest late reports.
-- **Should changing the time zone move games to other weeks?** It doesn't. So if it's changed between two games near a week's edge, both can pay in full, though they're minutes apart. Going by the current zone would mend that, but an organizer could then change past ratings by changing the zone.
-- **Should an organizer who plays be trusted with accounts?** They are. They can disable a higher-rated player, who then leaves the rankings. They can also play under a second account, and settle its games. Anyone with two addresses can confirm their own wins. Invitations only, with just admins inviting and disabling, would narrow that.
-- **What is "just now" if the server's clock is set back?** The clock's time. The game is then rated before ones that were really earlier, and can pay 16 where its stake was 8. Never going back would mend that, but a clock that had once been fast would then date games in the future.
-- **May names look alike in different alphabets?** Yes, so "Ann" with a Cyrillic A can pass as Ann. An organizer can see their addresses and disable one. Refusing mixed alphabets would stop most of those, and some real names.
-
-### Others
-- **Is 100 reports a day enough for one person?** That's the limit. They can still add that many every day until they're disabled, and each has to be thrown out by itself.
-- **Should someone who has left give up their name?** They don't. Nor does an invitee who was named in a report, so if their invitation is withdrawn and sent to another address, they need another name.
-- **Is every game between two people a rematch, or only a repeat win?** Every game is, whoever won the last one.
-- **Does halving stop at one point?** No. It rounds down and reaches 0, so that one colleague is never an endless supply of points.
-- **May an organizer decide a game that they played in?** No. There they are a player like any other. If such a report is rejected, one of the two gives way, or another organizer settles it.
-- **Who counts as a coworker?** Anyone who can reach the server and confirm an email address. README.md says how to make it by invitation only.
+None.
 
 ## Rules that always hold
 1. Only the named opponent or an organizer can confirm a game, and nobody confirms their own report.
@@ -47,10 +30,12 @@ A report that doesn't count, and anything written about a game, is seen only by 
 
 ## Other rules
 - Everyone starts at 1000. A first game of the week pays by Elo's formula with K = 32, rounded: 16 between players within 10 points of each other, and always from 1 to 31.
-- A rematch is priced from the ratings as they then stand, and halved once for each earlier game between the two that counts that week.
+- Every game between two people is a rematch after their first that week, whoever won. It's priced from the ratings as they then stand, and halved once for each earlier game between the two that counts that week. Halving rounds down, and reaches 0.
 - A week runs from Monday to Sunday in the office's time zone, which is UTC until an organizer sets it. Changing it doesn't move games that were already reported to another week.
+- "Just now" is the time on the server's clock, even if that has been set back.
 - Games played at the same moment count in the order in which they were reported.
 - A game has to be reported within 14 days. A report never expires, and an organizer can decide one that nobody answers.
+- A game from a past week needs only its opponent's word, like any other.
 - Nobody can report more than 100 games in a day, by UTC. Reports that were withdrawn or thrown out count toward that.
 - A score is optional and doesn't affect the points. The winner's has to be the higher, and neither is over 99.
 - A report looks like a duplicate if a standing one has the same players and winner, is within three hours of it, and has no different score. It's only saved once the reporter says that it's a different game, and they're asked again if they change it.
@@ -64,6 +49,8 @@ A report that doesn't count, and anything written about a game, is seen only by 
 - An organizer can throw out a game that already counts, and later games are then priced again. A game that's withdrawn or thrown out stays so, but can be reported afresh within its 14 days.
 - You're ranked once one of your games counts. Equal ratings share a rank.
 - Someone who is taking a break is left off the list of opponents. They keep their rank, and a game against them can still be reported.
-- Someone whose account is disabled leaves the rankings, and no new game can name them. Their games still count.
-- Nobody can take a name that differs from another's only in capitals, spacing, invisible characters or the width of its letters. Nor can a name be "You", show nothing, or have control characters. Anyone may keep the name that they have.
+- Organizers are trusted with accounts, even if they play. In their own games they are ordinary players.
+- Someone whose account is disabled leaves the rankings, and no new game can name them. Their games still count, and they keep their name. So does an invitee who was named in a report, if their invitation is withdrawn.
+- Nobody can take a name that differs from another's only in capitals, spacing, invisible characters or the width of its letters. Nor can a name be "You", show nothing, or have control characters. Anyone may keep the name that they have. Names may look alike across alphabets.
+- Anyone with a confirmed email address may join.
 - The first admin is called "Admin" and is taking a break, until they change their profile.

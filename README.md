@@ -9,6 +9,17 @@ Both need Node 22.15 or later. It starts with no settings too, but then has no o
 
 Anyone who can reach the server can join, with a code that's mailed to them. `stet run` prints the mail, and so does a built server with SMTP=log. To make it by invitation only, change share/joining.stet.
 
+## Limits
+These follow from rules that the owner has chosen.
+- **A past week's game needs only its opponent's word.** Two people who agree can date rematches to the past two weeks, so that three wins pay 44 points and not 26. They can also confirm one game twice, or one that they never played. An organizer can throw those out, but isn't alerted.
+- **Changing the time zone moves no game.** If it's changed between two games near a week's edge, both can pay in full, though they're minutes apart.
+- **Organizers are trusted with accounts.** One can disable a higher-rated player, who then leaves the rankings, or play under a second account and settle its games. Anyone with two addresses can confirm their own wins.
+- **Organizers are ordinary players in their own games.** If there's only one, nobody can settle a rejected report of their game. Once it's too old to withdraw, it stays open until the opponent confirms it or there's another organizer.
+- **"Just now" is the server's clock.** If that's set back, a game is rated before ones that were really earlier, and can pay 16 where its stake was 8.
+- **Names may look alike across alphabets,** so "Ann" with a Cyrillic A can pass as Ann. An organizer can see their addresses, and disable one.
+- **Someone who has left keeps their name,** so a newcomer needs another. So does an invitee who was named in a report, if they're invited again at another address.
+- **An unanswered report can be withdrawn at any age.** So reject a wrong report, even if it repeats one that you've already rejected.
+
 ## What's proved
 For every change that the server can save (src/state.stet and src/game.stet):
 - A game starts as an unconfirmed report in its reporter's own name, against someone else, at a time that isn't in the future.
@@ -16,6 +27,7 @@ For every change that the server can save (src/state.stet and src/game.stet):
 - Two people never have two standing reports for the same moment. A new server has none, and no change adds one.
 - Nobody goes over the limit of 100 reports a day. Counting a day's reports is only tested.
 - Only the named opponent, or an organizer who didn't play, can confirm it. Only the opponent can reject it, only the reporter can withdraw it, and only such an organizer can overturn it or throw it out.
+- A rejected report is only withdrawn while at least 7 of the days for reporting its game are left. Otherwise it stays open until its opponent confirms it or an organizer settles it.
 - A report is never edited, deleted or taken back to an earlier status.
 - Each decision adds one record, with the new status, who decided and when. Nothing else adds one, and none is ever changed or removed.
 
@@ -23,7 +35,12 @@ For reporting and deciding (src/reports.stet and src/decisions.stet):
 - A report is refused unless its opponent is here, its score fits its winner, it's at most 14 days old, the pair's moment is free and its reporter is within the day's limit. One that meets those, and says that it's a different game, is accepted. What's saved is what was sent.
 - A decision changes only the game that the person saw, and only if its status is still the one they saw. It does what was asked: a confirmed game counts for the reported winner, an overturned one for the other player, and no other counts.
 - The opponent can always confirm an open report that they've seen. An organizer who didn't play can always settle a rejected one, if they give a reason and say that it's a different game.
-- An organizer can't make a rejected report count while its players have another standing within three hours of it, unless they say that it's a different game.
+- A reporter can always withdraw an unanswered report that they've seen, and a rejected one just while its game is at most 168 hours old.
+- An organizer can't make other people's report count, answered or not, while its players have another standing within three hours of it, unless they say that it's a different game. No other code can record a decision.
+
+For the notice of a withdrawal (src/notices.stet):
+- It only goes to a withdrawn report's opponent, and gives its reporter, winner, score and time, and the moment 14 days after that.
+- It's only sent until that moment, and while the two have no standing report within three hours. Within those bounds, it's always sent to someone who is found to have rejected the report. Finding that in the record is only tested.
 
 For the ratings that the queries use (share/points.stet, and ratings, history and fairness.stet in src/):
 - Every saved game is gone through once, in the order played, and in the order of ids for a tie.
@@ -44,10 +61,9 @@ One function alone can give out what was written about a game, and only to the g
 ### Where the proofs stop
 - They take Stet's store, sign-in and time zone data on trust, and say nothing of a call that panics. They end at a query's result, and don't reach the page.
 - The rules about changes don't look back at rows that an earlier release saved.
-- They believe what players report. Two people can still agree to report a game that they never played, one game twice, or a rematch as last week's.
-- They're about accounts, and can't tell that one person has two.
-- A week is the one that's saved with a report. If the time zone is changed between two games, they can be in different weeks though either zone would put them in one.
-- If the server's clock is set back, a game played "now" may not be the next to count, and can then move another amount than its stake.
+- They believe what players report, and can't tell that one person has two accounts.
+- A week is the one that's saved with a report, and the time is the server's. Limits, above, says what follows.
+- The 7 days after a withdrawal are time to report, and the other rules for a report still apply. It can't name a colleague while their account is disabled.
 
 ## What's only checked as it runs
 The store refuses a change that breaks one of these, and tests try to:
@@ -59,21 +75,21 @@ The store refuses a change that breaks one of these, and tests try to:
 ## What's only tested
 - That the amounts are Elo's.
 - A player's form, their count of opponents this week, the order of opponents, rivals and equally rated players, and which games are in each list and to-do count.
-- That people can do the rest of what they're allowed to, and that a reason is asked for and saved.
+- Which buttons people are offered, that they can do the rest of what they're allowed to, and that a reason is asked for and saved.
 - The warning to someone who reports a duplicate.
 - That a new name doesn't look like someone else's.
 - That an onlooker can't tell by any other way that a report exists or what became of it, or see anyone's email address.
 - All that the screens show, that their links work, and that they fit a phone.
 - People acting at once, stale screens, lost replies, crashes and restarts. Ties are tested through a restart, and with the clock set back.
 
-A slow model (src/model.tests) works out each game's points, the rankings, the stakes and the careers. The queries are compared with it on generated games (src/history.tests), and so is the real server, through random seasons with refusals, ties and power cuts (src/season.tests).
+A slow model (src/model.tests) works out each game's points, the rankings, the stakes and the careers. The queries are compared with it on generated games (src/history.tests), and so is the real server, through random seasons with refusals, ties and power cuts (src/season.tests). Those check who gets a notice too.
 
 ## The code
 src/ is the server, site/ is the page, and both use share/. Start at src/game.stet and src/state.stet. Claims about ratings are written in the words of src/ledger.stet. Run `stet accept` after changing a saved type.
 
-Ratings aren't saved. Each query works them out from the games, which took about 3 ms for 2,000 games and 20 ms for 20,000. A tab that's showing the first screen asks every two seconds, so this suits an office and not a federation.
+Ratings aren't saved. Each query works them out from the games, which took about 3 ms for 2,000 games and 20 ms for 20,000. A tab that's showing something that depends on the time, as the first screen, a game and the desk do, asks every two seconds, so this suits an office and not a federation.
 
-The page uses Stet's look, data tables, combobox, menus, dialog, toasts, icons and avatars. Open reports and the podium are plain lists, since they have no columns to compare. It leaves out tabs, since each screen has an address; tooltips and shortcuts, since it's meant for a phone beside the table; and relative times, since an opponent confirms a game's exact time. The time zone is a plain select, since it's set once. Stet has no chart here, so the rating line is our own SVG.
+The page uses Stet's look, data tables, combobox, menus, dialog, toasts, icons and avatars. Open reports, notices and the podium are plain lists, since they have no columns to compare. It leaves out tabs, since each screen has an address; tooltips and shortcuts, since it's meant for a phone beside the table; and relative times, since an opponent confirms a game's exact time. The time zone is a plain select, since it's set once. Stet has no chart here, so the rating line is our own SVG.
 
 ## Putting it online
 Stet's pages are experimental, and `stet doc KNOWN.pages` lists their known bugs.

@@ -36,7 +36,7 @@ For reporting and deciding (src/reports.stet and src/decisions.stet):
 - A decision changes only the game that the person saw, and only if its status is still the one they saw. It does what was asked: a confirmed game counts for the reported winner, an overturned one for the other player, and no other counts.
 - The opponent can always confirm an open report that they've seen. An organizer who didn't play can always settle a rejected one, if they give a reason and say that it's a different game.
 - A reporter can always withdraw an unanswered report that they've seen, and a rejected one just while its game is at most 168 hours old.
-- An organizer can't make other people's report count, answered or not, while its players have another standing within three hours of it, unless they say that it's a different game. No other code can record a decision.
+- An organizer can't make other people's report count, answered or not, while its players have another standing within three hours of it, unless they say that it's a different game. Only `decide` can record a decision, so no other route gets around that.
 
 For the notice of a withdrawal (src/notices.stet):
 - It only goes to a withdrawn report's opponent, and gives its reporter, winner, score and time, and the moment 14 days after that.

@@ -4,6 +4,8 @@
 None.
 
 ## Rules that always hold
+A report is of a single game or of a match. What these notes say of a game goes for a whole match too, unless they say "single game" or speak of a match's games.
+
 1. Only the named opponent or an organizer can confirm a game, and nobody confirms their own report.
 2. Only the named opponent can reject a report, and only its reporter can withdraw it.
 3. Only an organizer who didn't play can give a rejected game to the other player, or throw a game out.
@@ -17,6 +19,8 @@ None.
 11. The stake shown against an opponent is what a game against them would move, if it were played and confirmed now.
 12. Once I've rejected a report, either I have at least 7 days after its withdrawal to report the game myself, or it stays open until I confirm it or an organizer settles it.
 13. An organizer never makes other people's report count beside another standing report of theirs within three hours, without saying that it's a different game.
+14. Every saved match could have been played: its reported winner won its last game and exactly as many as it takes, and the loser won fewer.
+15. A match counts whole and once, or not at all. It moves just the points that a single game with that winner and time would, however its games went.
 
 ### Who may see and do what
 | Who | Sees | Does |
@@ -38,14 +42,22 @@ A report that doesn't count, and anything written about a game, is seen only by 
 - A game from a past week needs only its opponent's word, like any other.
 - Nobody can report more than 100 games in a day, by UTC. Reports that were withdrawn or thrown out count toward that.
 - A score is optional and doesn't affect the points. The winner's has to be the higher, and neither is over 99.
-- A report looks like a duplicate if a standing one has the same players and winner, is within three hours of it, and has no different score. It's only saved once the reporter says that it's a different game, and they're asked again if they change it.
+- A report is of a single game, which is the default, or of a best of 3, 5 or 7. For a match, the reporter gives who won each game, in order, and any of their scores. Those decide the winner.
+- A match ends when someone has won 2, 3 or 4 games. One that's unfinished, or has a game after the deciding one, is refused. The refusal names the first game that's at fault, if one is, and the form keeps what was entered.
+- A match has one time, when it ended. It's one report for the day's limit and the counts of open reports, one meeting for the halving, and one win or loss in a player's record, form and rating line.
+- A match is always shown with its length and tally. Its own screen, and anywhere it can be confirmed, also give each game's winner and any score, with the match winner's points first.
+- A player's screen gives their games won and lost, in all and against each rival. Those are the single games that count, overturned or not, and the games of confirmed matches.
+- Whatever was saved before there were matches is a single game.
+- A report looks like a duplicate if its players have a standing one within three hours of it, and either is a match or they have different reporters. Two single games from one reporter also need the same winner and no different score. It's only saved once the reporter says that it's a different one, and they're asked again if they change it.
 - If a report's players have any other standing report within three hours of it, whatever its winner or score, an organizer who didn't play has to say that it's a different game before they confirm or overturn it. That goes for unanswered and rejected reports alike. An opponent who confirms isn't asked, even if they're an organizer.
+- Both of those warnings give the other report's reporter, result and time. If it was overturned, they say so, and give the result that counts. Of several that call for a warning, it's the nearest in time, and then the first reported.
+- The lists of open reports call the reader "you". Each under "Waiting for someone else" names its opponent while it's unanswered, and "an organizer" once it's rejected. The record on a game's own screen gives everyone's name.
 - Rejecting a report, giving it to the other player and throwing it out each need a reason.
 - A report that nobody has answered can be withdrawn at any age. A rejected one can be only while its game is at most 7 days (168 hours) old, counted from when it was played. After that Withdraw isn't offered, and is refused with a message that an organizer has to settle it.
 - At any age, a rejected report can be confirmed by the opponent, or settled in any of the three ways by an organizer who didn't play.
-- When a rejected report is withdrawn, the player who rejected it is told on their first screen, below the opponents. The notice gives the report, who withdrew it, and the last date and time for reporting that game, with a link to report one against that colleague. It adds to no to-do count, and nobody else sees it.
+- When a rejected report is withdrawn, the player who rejected it is told on their first screen, below the opponents. The notice gives the report, who withdrew it, and the last date and time for reporting that game, with a link to the form, which then has that report's opponent, length and time, rounded down to the minute, and no result. It adds to no to-do count, and nobody else sees it.
 - A notice shows whenever its game is at most 14 days old and the two have no standing report within three hours of it, so it comes back if such a report is withdrawn or thrown out. Each report has its own, the earliest deadline first. It shows even while its reporter's account is disabled, though no new game can then name them.
-- A game that's given to the other player counts without its score.
+- A game that's given to the other player counts without its score, and a match with its length but no tally or games. If it's then thrown out, it's shown as it was reported.
 - An organizer can throw out a game that already counts, and later games are then priced again. A game that's withdrawn or thrown out stays so, but can be reported afresh within its 14 days.
 - You're ranked once one of your games counts. Equal ratings share a rank.
 - Someone who is taking a break is left off the list of opponents. They keep their rank, and a game against them can still be reported.

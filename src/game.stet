@@ -1,11 +1,17 @@
 // A game as it's saved: what was reported, and what has been decided about it. What it paid isn't
-// saved, since that changes if an earlier game is confirmed later.
+// saved, since that changes if an earlier game is confirmed later. A whole match is one Game too, so
+// it's decided and rated as one.
 import time { Date }
+import ../share/matches { BestOf }
 
 pub type Tally = Int where 0 <= it <= 99, "Enter a number from 0 to 99."
 pub data Score { winner: Tally, loser: Tally } where winner > loser
 
-// `week` is the Monday of the week that it was played in, by the office's clocks.
+// In `score`, the winner is this game's, and not the match's.
+pub data MatchGame { reporter_won: Bool, score: Score? }
+
+// `week` is the Monday of the week that it was played in, by the office's clocks. Only a single game
+// can have a `score`, and only a match has `games`. A match was played at the time that it ended.
 pub data Report {
   reporter_id: Text,
   opponent_id: Text,
@@ -14,6 +20,8 @@ pub data Report {
   played_at: Moment,
   week: Date,
   reported_at: Moment,
+  best_of: BestOf = 1,
+  games: List<MatchGame> = [],
 } where reporter_id != opponent_id and played_at <= reported_at
 
 // The store's rules leave this to Report's `where`.

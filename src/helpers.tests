@@ -12,6 +12,7 @@ import ./notices
 import ./people { invited }
 import ./players
 import ./reports { NewGame }
+import ./results { EnteredGame }
 
 pub data Colleague { client: TestClient, id: Text }
 
@@ -37,6 +38,29 @@ pub fn Colleague.rating(self) -> Int { @client.send(Server.careers.one(@id)).sta
 // Returns the game's id. With no time, it has just been played.
 pub fn Colleague.reports_win(self, loser: Colleague, played_at: Moment? = none) -> Text {
   new_game = NewGame { opponent_id: loser.id, i_won: true, played_at, is_another_game: true }
+  @client.send(Server.reports.add(new_game))
+}
+
+// Reads games from their reporter's side, such as "L 9-11, W, W 11-8".
+pub fn entered(games: Str) -> List<EnteredGame> {
+  games.split(',').list().filter(game => not game.is_blank()).map(game => {
+    (letter, score) = game.trim().cut(' ')
+    (mine, theirs) = (score else "").cut('-')
+    EnteredGame { i_won: letter == "W", my_score: mine.to_int(), their_score: theirs?.to_int() }
+  })
+}
+
+pub fn match_against(
+  opponent: Colleague,
+  best_of: Int,
+  games: Str,
+  played_at: Moment? = none,
+) -> NewGame {
+  NewGame { opponent_id: opponent.id, best_of, games: entered(games), played_at }
+}
+
+// Returns the report's id.
+pub fn Colleague.reports(self, new_game: NewGame) -> Text {
   @client.send(Server.reports.add(new_game))
 }
 

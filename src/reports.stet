@@ -1,18 +1,23 @@
-// Reporting a game.
+// Reporting a single game or a match.
 import calls
 import server/backend { Tx }
+import ../share/matches { BestOf }
 import ../share/reporting { days_to_report, reports_per_day }
-import ./game { Game, Report, Score, Tally }
+import ./game { Game, MatchGame, Report, Score, Tally }
 import ./office
 import ./players
+import ./results { EnteredGame }
 import ./state { State }
 
-// A game from its reporter's side. One that has no `played_at` has just been played.
+// A game from its reporter's side. One that has no `played_at` has just been played. A single game
+// has `i_won` and any scores, and a match has `games` in their place.
 pub data NewGame {
   opponent_id: Text,
-  i_won: Bool,
+  best_of: Int = 1,
+  i_won: Bool? = none,
   my_score: Tally? = none,
   their_score: Tally? = none,
+  games: List<EnteredGame> = [],
   played_at: Moment? = none,
   is_another_game: Bool = false,
 }
@@ -36,14 +41,20 @@ export mutation add(edit db: State, edit tx: Tx, new_game: NewGame) -> Text {
   check_daily_limit(db, tx.user_id, tx.now)
   check_opponent(db, tx.user_id, new_game.opponent_id)
   check_time(played_at, tx.now)
+  best_of = BestOf.of(new_game.best_of)
+    else fail calls.invalid("A match is a best of 3, 5 or 7.", field: "best_of")
+
+  (reporter_won, score, games) = checked_result(new_game, best_of)
   report = Report {
     reporter_id: tx.user_id,
     opponent_id: new_game.opponent_id,
-    reporter_won: new_game.i_won,
-    score: checked_score(new_game),
+    reporter_won,
+    score,
     played_at,
     week: office.week_of(db, played_at),
     reported_at: tx.now,
+    best_of,
+    games,
   }
 
   check_slot_is_free(db, report)
@@ -86,17 +97,21 @@ fn check_time(played_at: Moment, now: Moment) {
   }
 }
 
-fn checked_score(new_game: NewGame) -> Score? {
-  if new_game.my_score is none and new_game.their_score is none { return none }
-  (some(mine), some(theirs)) = (new_game.my_score, new_game.their_score)
-    else fail calls.invalid("Enter both scores, or neither.", field: "my_score")
-
-  (winner, loser) = if new_game.i_won { (mine, theirs) } else { (theirs, mine) }
-  if winner <= loser {
-    fail calls.invalid("The winner needs the higher score.", field: "my_score")
+// Returns whether the reporter won, a single game's score, and a match's games.
+fn checked_result(new_game: NewGame, best_of: BestOf) -> (Bool, Score?, List<MatchGame>) {
+  NewGame { i_won, my_score, their_score, .. } = new_game
+  single = EnteredGame { i_won, my_score, their_score }
+  if best_of == 1 and new_game.games.is_empty() {
+    game = results.checked_game(single, index: none)
+    return (game.reporter_won, game.score, [])
   }
 
-  Score { winner, loser }
+  if best_of == 1 or single != (EnteredGame {}) {
+    fail calls.invalid("Give either a single game's result, or a match's length and games.")
+  }
+
+  games = results.checked_match(best_of, new_game.games)
+  (games[games.size - 1].reporter_won, none, games)
 }
 
 fn check_slot_is_free(db: State, report: Report) {
@@ -149,7 +164,7 @@ spec fn is_fit_to_save(new_game: NewGame, db: State, reporter_id: Str, now: Mome
   new_game.opponent_id != reporter_id
     and db.players.row(new_game.opponent_id)?.has_left == false
     and now - 24h * 14 <= played_at <= now
-    and has_fitting_score(new_game)
+    and has_fitting_result(new_game)
     and db.reports_that_day(reporter_id, now) < 100
     and every id: Text {
       if db.games.row(id) is some(other)
@@ -160,21 +175,27 @@ spec fn is_fit_to_save(new_game: NewGame, db: State, reporter_id: Str, now: Mome
     }
 }
 
-spec fn has_fitting_score(new_game: NewGame) -> Bool {
-  match (new_game.my_score, new_game.their_score) {
-    (none, none) => true
-    (some(mine), some(theirs)) => if new_game.i_won { mine > theirs } else { theirs > mine }
-    else => false
+spec fn has_fitting_result(new_game: NewGame) -> Bool {
+  NewGame { best_of, i_won, my_score, their_score, games, .. } = new_game
+  if best_of == 1 {
+    return games.is_empty() and results.is_fit(EnteredGame { i_won, my_score, their_score })
   }
+
+  i_won is none
+    and my_score is none
+    and their_score is none
+    and results.is_whole_match(best_of, games)
 }
 
+// The store's rule says who has won a match, given its games.
 spec fn says_the_same(report: Report, new_game: NewGame, now: Moment) -> Bool {
-  NewGame { opponent_id, i_won, my_score, their_score, played_at, .. } = new_game
+  NewGame { opponent_id, best_of, i_won, my_score, their_score, games, played_at, .. } = new_game
+  single = MatchGame { reporter_won: report.reporter_won, score: report.score }
   report.opponent_id == opponent_id
-    and report.reporter_won == i_won
     and report.played_at == (played_at else now)
-    and report.score?.winner == (if i_won { my_score } else { their_score })
-    and report.score?.loser == (if i_won { their_score } else { my_score })
+    and report.best_of == best_of
+    and (best_of > 1 or results.is_as_entered(single, EnteredGame { i_won, my_score, their_score }))
+    and results.are_as_entered(report.games, games)
 }
 
 // Its two players have no other standing report within three hours of it.

@@ -2,7 +2,7 @@ import tasks
 import test_tabs { css }
 import server/scenarios { anonymous, kill, start, wait }
 import ./games
-import ./helpers { Colleague, colleague, utc }
+import ./helpers { Colleague, colleague, entered, match_against, utc }
 import ./main { play }
 
 with scenarios
@@ -24,6 +24,32 @@ test "a report needs a colleague, a score that fits its winner, and an account" 
     expect answer(ann, NewGame { ..win, i_won: false }) == "The winner needs the higher score."
     expect anonymous().send(Server.reports.add(win)) fails e and e.kind is :signed_out
     expect answer(ann, win) == "saved"
+  })
+}
+
+test "a match that's refused saves nothing, and one that's accepted is one report" {
+  play(() => {
+    (ann, bo) = (colleague("Ann"), colleague("Bo"))
+    for games in ["", "W", "W, L", "W, W, L", "W, W, W", "W, L, L, W", "W, W 100-3"] {
+      expect ann.reports(match_against(bo, 3, games)) fails e and e.kind is :invalid
+    }
+
+    for best_of in [-3, 0, 2, 4, 9] {
+      expect answer(ann, match_against(bo, best_of, "W, W, W")) == "A match is a best of 3, 5 or 7."
+    }
+
+    won = match_against(bo, 3, "W 11-7, W")
+    for mixed in [
+      NewGame { ..won, i_won: false },
+      NewGame { ..won, my_score: 2, their_score: 0 },
+      NewGame { opponent_id: bo.id, i_won: true, games: entered("W") },
+    ] {
+      expect answer(ann, mixed).starts_with("Give either a single game's result")
+    }
+
+    expect answer(ann, NewGame { opponent_id: bo.id }) == "Say who won."
+    expect ann.client.send(Server.games.my_open()) == []
+    expect answer(ann, won) == "saved" and bo.client.send(Server.games.to_do()).to_answer == 1
   })
 }
 
@@ -112,6 +138,17 @@ test "someone can report 100 games in a day, and no more until the next" {
     expect answer(bo, NewGame { ..win, opponent_id: ann.id }) == "saved"
     wait(15h)
     expect answer(ann, win) == "saved"
+  })
+}
+
+test "a match is one report toward the day's limit" {
+  set_time_limit(2m)
+  play(() => {
+    (ann, bo) = (colleague("Ann"), colleague("Bo"))
+    for i in 0..99 { _ = ann.reports_win(bo, utc("03-01 05:00") - 3h * i) }
+    longest = match_against(bo, 7, "W, L, W, L, W, L, W")
+    expect answer(ann, longest) == "saved"
+    expect answer(ann, longest) == "You can only report 100 games in a day. Try again tomorrow."
   })
 }
 

@@ -125,6 +125,10 @@ pub State is saved_state.Stored {
     kept_in_its_week = tx.keeps_rule("a new report is in the week that it was played", in_its_week)
     proved require kept_in_its_week
 
+    is_possible = games.all_new_values(before.games, game => game.report, could_have_been_played)
+    kept_is_possible = tx.keeps_rule("a match could have been played", is_possible)
+    proved require kept_is_possible
+
     within_limit = games.all_new_values(
       before.games,
       game => game.report,
@@ -239,6 +243,24 @@ pub proof fn a_new_server_has_no_game_twice() { claim State {}.has_no_game_twice
 fn has_right_week(report: Report, time_zone: Str) -> Bool {
   tzdata.load(time_zone) is some(zone)
     and report.week == zone.to_local(report.played_at).date.monday()
+}
+
+// This doesn't call matches.is_decided, so that a slip there breaks the rule.
+fn could_have_been_played(report: Report) -> Bool {
+  Report { reporter_won, score, best_of, games, .. } = report
+  it_takes = match best_of {
+    3 => 2
+    5 => 3
+    7 => 4
+    else => return best_of == 1 and games.is_empty()
+  }
+
+  by_reporter = games.count(game => game.reporter_won)
+  by_winner = if reporter_won { by_reporter } else { games.size - by_reporter }
+  games.last()?.reporter_won == reporter_won
+    and by_winner == it_takes
+    and games.size - by_winner < it_takes
+    and score is none
 }
 
 // Nothing leads back to an earlier status, so a game can only start to count once.

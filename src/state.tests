@@ -2,6 +2,7 @@
 // would notice if a rule were weakened or removed.
 
 import time
+import ./game { MatchGame, Score }
 
 const now = Moment.epoch()
 
@@ -93,6 +94,28 @@ test "a new report is in the week that it was played, by the office's clocks" {
         == (day == right_day)
     }
   }
+}
+
+// Returns whether Cy may save this. Each W or L is a game that Cy won or lost.
+fn may_save(best_of: Int, letters: Str, reporter_won: Bool, score: Score? = none) -> Bool {
+  games = letters.bytes.map(letter => MatchGame { reporter_won: letter == 'W', score: none })
+  report = Report { ..report_by("cy", "bo"), reporter_won, score, best_of, games }
+  is_allowed("cy", db => db.games.put("2", Game { report }))
+}
+
+test "a match could have been played" {
+  for (best_of, letters, won) in [(3, "LWW", true), (5, "WWLLL", false), (7, "WWWW", true)] {
+    expect may_save(best_of, letters, won)
+    expect not may_save(best_of, letters, not won)
+    expect not may_save(best_of, letters, won, Score { winner: 11, loser: 7 })
+  }
+
+  for letters in ["", "W", "LW", "WWL", "WWW", "WLLW"] {
+    expect not may_save(3, letters, true) and not may_save(3, letters, false)
+  }
+
+  expect not may_save(5, "WW", true) and not may_save(7, "WWW", true)
+  expect not may_save(1, "W", true)
 }
 
 test "a new game's id comes after every earlier one" {

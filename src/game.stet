@@ -3,9 +3,15 @@
 // it's decided and rated as one.
 import time { Date }
 import ../share/matches { BestOf }
+import ../share/scoreline { Scoreline }
 
 pub type Tally = Int where 0 <= it <= 99, "Enter a number from 0 to 99."
 pub data Score { winner: Tally, loser: Tally } where winner > loser
+
+// One player's points, and then the other's.
+pub fn Score.from_side(self, has_won: Bool) -> (Int, Int) {
+  if has_won { (@winner, @loser) } else { (@loser, @winner) }
+}
 
 // In `score`, the winner is this game's, and not the match's.
 pub data MatchGame { reporter_won: Bool, score: Score? }
@@ -62,6 +68,14 @@ pub fn Game.loser_id(self) -> Text { @other_player(@winner_id()) }
 
 pub fn Game.score(self) -> Score? {
   if @status is :overturned { none } else { @report.score }
+}
+
+pub fn Game.scoreline(self) -> Scoreline {
+  Report { reporter_won, score, best_of, games, .. } = @report
+  if @status is :overturned { return Scoreline { best_of, figures: none } }
+  if best_of == 1 { return Scoreline { best_of, figures: score?.from_side(has_won: true) } }
+  won = games.count(game => game.reporter_won == reporter_won)
+  Scoreline { best_of, figures: (won, games.size - won) }
 }
 
 pub type Action = confirm | reject | withdraw | overturn | throw_out

@@ -2,8 +2,9 @@
 import fields
 import extra/data_table { Query, ServerPage }
 import server/backend { Now, User }
+import ../share/scoreline { Scoreline }
 import ./access { Part }
-import ./game { Action, Game, Score, Status }
+import ./game { Action, Game, Status }
 import ./history { History, PricedGame }
 import ./ledger
 import ./players
@@ -13,13 +14,17 @@ import ./state { State }
 // `rating` is the one that they had before the game.
 pub data Side { id: Text, name: Text, rating: Int, is_me: Bool }
 
+// The winner here is the match's, and their `points` come first.
+pub data ShownMatchGame { went_to_winner: Bool, points: (Int, Int)? }
+
 // If it doesn't count, `points` is what it would pay.
 pub data ShownGame {
   key id: Text,
   status: Status,
   winner: Side,
   loser: Side,
-  score: Score?,
+  scoreline: Scoreline,
+  games: List<ShownMatchGame>,
   played_at: Moment,
   reported_at: Moment,
   reporter: Text,
@@ -127,7 +132,8 @@ fn shown(db: State, user: User, priced: PricedGame) -> ShownGame {
   claim db.players.row(result.winner.id)?.name == result.winner.name
     and db.players.row(result.loser.id)?.name == result.loser.name
   claim result.played_at == priced.game.report.played_at
-  claim priced.game.status is :overturned or result.score == priced.game.report.score
+  claim ledger.is_scoreline_of(result.scoreline, priced.game)
+  claim are_games_of(result.games, priced.game)
 
   PricedGame { id, game, price } = priced
   ShownGame {
@@ -135,7 +141,8 @@ fn shown(db: State, user: User, priced: PricedGame) -> ShownGame {
     status: game.status,
     winner: side(db, user, game.winner_id(), price.winner_rating),
     loser: side(db, user, game.loser_id(), price.loser_rating),
-    score: game.score(),
+    scoreline: game.scoreline(),
+    games: match_games(game),
     played_at: game.report.played_at,
     reported_at: game.report.reported_at,
     reporter: players.name_of(db, game.report.reporter_id),
@@ -148,6 +155,27 @@ fn shown(db: State, user: User, priced: PricedGame) -> ShownGame {
 
 fn side(db: State, user: User, id: Str, rating: Int) -> Side {
   Side { id, name: players.name_of(db, id), rating, is_me: id == user.id }
+}
+
+fn match_games(game: Game) -> List<ShownMatchGame> {
+  if game.status is :overturned { return [] }
+  game.report.games.map(played => {
+    went_to_winner = played.reporter_won == game.report.reporter_won
+    ShownMatchGame { went_to_winner, points: played.score?.from_side(has_won: went_to_winner) }
+  })
+}
+
+// ## What may be shown
+
+spec fn are_games_of(listed: [ShownMatchGame], game: Game) -> Bool {
+  if game.status is :overturned { return listed.is_empty() }
+  listed.size == game.report.games.size and every i, played in game.report.games {
+    ShownMatchGame { went_to_winner, points } = listed[i]
+    taker = if played.reporter_won { game.report.reporter_id } else { game.report.opponent_id }
+    went_to_winner == (taker == ledger.winner(game))
+      and played.score?.winner == (if went_to_winner { points?.0 } else { points?.1 })
+      and played.score?.loser == (if went_to_winner { points?.1 } else { points?.0 })
+  }
 }
 
 // access.stet says the same in its own way, so that one slip can't loosen both.

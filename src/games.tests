@@ -1,6 +1,6 @@
 import test_tabs { css }
 import server/scenarios
-import ./helpers { colleague, organizer, rows, utc }
+import ./helpers { colleague, match_against, organizer, rows, utc }
 import ./main { play }
 import ./reports { NewGame }
 
@@ -73,5 +73,47 @@ test "an unconfirmed game's screen shows what it would pay, until it's withdrawn
     tab.click("Withdraw: You beat Cy")
     tab.click("Withdraw")
     expect tab.is_visible("This game doesn't count.")
+  })
+}
+
+test "a match's games are shown wherever it can be confirmed, with its winner's points first"
+    with test_tabs {
+  play(() => {
+    (ann, bo, olga) = (colleague("Ann"), colleague("Bo"), organizer("Olga"))
+    id = ann.reports(match_against(bo, 5, "W 11-9, L 7-11, L, L 12-14"))
+    if each(false, true) { bo.decides(id, :reject) }
+
+    tab = bo.client.open_tab("/")
+    for address in ["/", "/games/{id}"] {
+      tab.visit(address)
+      expect tab.is_visible("Confirm: You beat Ann 3–1 in a best of 5")
+      expect tab.texts(css(".match-games li"))
+        == ["Game 1 Ann won 9–11", "Game 2 You won 11–7", "Game 3 You won", "Game 4 You won 14–12"]
+    }
+
+    _ = ann.reports_win(bo)  // so that the desk asks first
+    desk = olga.client.open_tab("/desk")
+    desk.click("Confirm: Bo beat Ann 3–1 in a best of 5")
+    for place in [".summary", "dialog"] {
+      expect desk.texts(css("{place} .match-games li"))
+        == ["Game 1 Ann won 9–11", "Game 2 Bo won 11–7", "Game 3 Bo won", "Game 4 Bo won 14–12"]
+    }
+  })
+}
+
+test "an overturned match shows its length, but no tally or games" with test_tabs {
+  play(() => {
+    (ann, bo, olga) = (colleague("Ann"), colleague("Bo"), organizer("Olga"))
+    id = ann.reports(match_against(bo, 3, "W 11-3, W 11-4", utc("03-01 08:00")))
+    bo.decides(id, :reject)
+    tab = ann.client.open_tab("/games")
+    expect rows(tab) == ["You beat Bo 2–0 in a best of 3 | Mar 1, 2027, 8:00 AM | Rejected"]
+
+    olga.decides(id, :overturn)
+    tab.reload()
+    expect rows(tab) == ["Bo beat you in a best of 3 | Mar 1, 2027, 8:00 AM | 16"]
+    tab.visit("/games/{id}")
+    expect tab.texts(css("h1")) == ["Bo beat you in a best of 3"]
+    expect tab.count(css(".match-games")) == 0 and colleague("Cy").sees(id).games == []
   })
 }

@@ -1,7 +1,8 @@
 // The words in which claims about ratings are written. They follow NOTES.md and call none of the
 // code's helpers, so that a slip in one of those breaks a proof. None of this ever runs.
 import time { Date }
-import ./game { Game }
+import ../share/scoreline { Scoreline }
+import ./game { Game, Report }
 import ./history { PricedGame }
 
 pub spec fn counts(game: Game) -> Bool { game.status is :confirmed | :overturned }
@@ -21,6 +22,19 @@ pub spec fn loser(game: Game) -> Text {
 pub spec fn has_won(game: Game, id: Str) -> Bool { counts(game) and id == winner(game) }
 pub spec fn has_lost(game: Game, id: Str) -> Bool { counts(game) and id == loser(game) }
 pub spec fn has_played(game: Game, id: Str) -> Bool { has_won(game, id) or has_lost(game, id) }
+
+pub spec fn is_scoreline_of(scoreline: Scoreline, game: Game) -> Bool {
+  Report { score, best_of, games, .. } = game.report
+  (won, lost) = (games.count(it => it.reporter_won), games.count(it => not it.reporter_won))
+  if scoreline.best_of != best_of { return false }
+  if game.status is :overturned { return scoreline.figures is none }
+  if best_of == 1 {
+    return scoreline.figures?.0 == score?.winner and scoreline.figures?.1 == score?.loser
+  }
+
+  scoreline.figures is some(tally)
+    and tally == (if game.report.reporter_won { (won, lost) } else { (lost, won) })
+}
 
 pub spec fn games_of(games: [PricedGame], id: Str) -> [PricedGame] {
   games.filter(priced => has_played(priced.game, id))

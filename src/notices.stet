@@ -2,8 +2,10 @@
 // they need to know that it's now up to them to report the game.
 import server/backend { Now, User }
 import ../share/reporting { days_to_report }
+import ../share/scoreline { Scoreline }
 import ./access
-import ./game { Game, Report, Score }
+import ./game { Game, Report }
+import ./ledger
 import ./players
 import ./reports
 import ./state { State }
@@ -14,7 +16,7 @@ pub data Notice {
   reporter_id: Text,
   reporter: Text,
   reporter_won: Bool,
-  score: Score?,
+  scoreline: Scoreline,
   played_at: Moment,
   report_by: Moment,
 }
@@ -26,7 +28,7 @@ export query mine(user: User, db: State, now: Now) -> List<Notice> {
     db.games.row(notice.id) is some(game)
       and game.report.opponent_id == user.id
       and is_left_unreported(game, db, now)
-      and tells_of(notice, game.report, db)
+      and tells_of(notice, game, db)
   }
 
   // Whoever rejected such a report is told.
@@ -64,14 +66,22 @@ export query mine(user: User, db: State, now: Now) -> List<Notice> {
     }
   }
 
-  notices = due.map(((id, game)) => Notice(db, id, game.report))
+  notices = due.map(((id, game)) => Notice(db, id, game))
   notices.sorted_by(notice => notice.report_by)
 }
 
-fn Notice.new(db: State, id: Str, report: Report) -> Notice {
-  Report { reporter_id, reporter_won, score, played_at, .. } = report
+fn Notice.new(db: State, id: Str, game: Game) -> Notice {
+  Report { reporter_id, reporter_won, played_at, .. } = game.report
   reporter = players.name_of(db, reporter_id)
-  Notice { id, reporter_id, reporter, reporter_won, score, played_at, report_by: deadline(report) }
+  Notice {
+    id,
+    reporter_id,
+    reporter,
+    reporter_won,
+    scoreline: game.scoreline(),
+    played_at,
+    report_by: deadline(game.report),
+  }
 }
 
 fn deadline(report: Report) -> Moment { report.played_at + 24h * days_to_report }
@@ -84,11 +94,12 @@ spec fn is_left_unreported(game: Game, db: State, now: Moment) -> Bool {
     and reports.stands_alone(game, db)
 }
 
-spec fn tells_of(notice: Notice, report: Report, db: State) -> Bool {
+spec fn tells_of(notice: Notice, game: Game, db: State) -> Bool {
+  report = game.report
   notice.reporter_id == report.reporter_id
     and db.players.row(report.reporter_id)?.name == notice.reporter
     and notice.reporter_won == report.reporter_won
-    and notice.score == report.score
+    and ledger.is_scoreline_of(notice.scoreline, game)
     and notice.played_at == report.played_at
     and notice.report_by == report.played_at + 24h * 14
 }

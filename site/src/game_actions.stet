@@ -5,7 +5,8 @@ import widgets/toasts
 import ../../src/decisions { Case }
 import ../../src/game { Action, Reason }
 import ../../src/games { ShownGame }
-import ./game_words { headline }
+import ./game_words { headline, noun }
+import ./match_games { MatchGames }
 import ./parts { DuplicateWarning }
 
 pub view GameActions(game: ShownGame, actions: List<Action>) {
@@ -21,7 +22,7 @@ pub view GameActions(game: ShownGame, actions: List<Action>) {
       return
     }
 
-    toasts.show(outcome(action))
+    toasts.show(outcome(action, noun(game)))
     if @asking == action { @asking = none }
   }
 
@@ -45,6 +46,7 @@ pub view GameActions(game: ShownGame, actions: List<Action>) {
       <form on.submit={await decide(action, form)}>
         <h2>"{label(action)} “{headline(game)}”?"</h2>
         <p class="muted">{consequence(action, game)}</p>
+        if action is :confirm { <MatchGames game={game}/> }
         if action is not :confirm | :withdraw {
           <label>
             "Reason"
@@ -83,10 +85,12 @@ fn consequence(action: Action, game: ShownGame) -> Text {
   }
 }
 
-table outcome(action: Action) -> Str {
-  :confirm   => "Confirmed. The game now counts."
-  :reject    => "Rejected. An organizer will settle it."
-  :withdraw  => "Your report has been withdrawn."
-  :overturn  => "Overturned. The game now counts for the other player."
-  :throw_out => "The game has been thrown out."
+fn outcome(action: Action, what: Str) -> Text {
+  match action {
+    :confirm => "Confirmed. The {what} now counts."
+    :reject => "Rejected. An organizer will settle it."
+    :withdraw => "Your report has been withdrawn."
+    :overturn => "Overturned. The {what} now counts for the other player."
+    :throw_out => "The {what} has been thrown out."
+  }
 }

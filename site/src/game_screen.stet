@@ -3,8 +3,9 @@ import locale
 import ../../share/points
 import ../../src/games { GameStory, ShownGame, Side }
 import ./game_actions { GameActions }
-import ./game_words { StatusBadge, headline, status_label }
+import ./game_words { StatusBadge, headline, noun, status_label }
 import ./layout { Shell }
+import ./match_games { MatchGames }
 import ./parts { Change, PlayerLink }
 
 view GameScreen(id: Text) at "/games/{id}" in Shell {
@@ -17,8 +18,9 @@ view GameScreen(id: Text) at "/games/{id}" in Shell {
       <hgroup><h1>{headline(@game)}</h1><p>{locale.date_time(@game.played_at, :full)}</p></hgroup>
       <StatusBadge status={@game.status}/>
     </header>
+    <MatchGames game={@game}/>
     if @game.status is :withdrawn | :thrown_out {
-      <p class="empty">"This game doesn't count."</p>
+      <p class="empty">"This {noun(@game)} doesn't count."</p>
     } else {
       <Working game={@game}/>
     }
@@ -54,7 +56,7 @@ fn explanation(game: ShownGame) -> Text {
   in_full =
     "Beating someone rated {rated} pays {Int(points.in_full(gap)).with_noun("point", "points")}."
   if game.rematches == 0 {
-    return "{in_full} It's their first game that week, so it pays in full."
+    return "{in_full} It's their first {noun(game)} that week, so it pays in full."
   }
 
   times = match game.rematches {

@@ -1,17 +1,16 @@
 // How a game is put into words.
-import ../../src/game { Score, Status }
+import ../../share/matches
+import ../../src/game { Status }
 import ../../src/games { ShownGame }
 
 // Such as "Ann beat you 11–7".
 pub fn headline(game: ShownGame) -> Text {
   winner = if game.winner.is_me { "You" } else { game.winner.name }
   loser = if game.loser.is_me { "you" } else { game.loser.name }
-  with_score("{winner} beat {loser}", game.score)
+  game.scoreline.in_words(winner, loser)
 }
 
-pub fn with_score(words: Str, score: Score?) -> Text {
-  if score is some(given) { "{words} {given.winner}–{given.loser}" } else { words }
-}
+pub fn noun(game: ShownGame) -> Literal { matches.noun(game.scoreline.best_of) }
 
 pub view StatusBadge(status: Status) {
   <span

@@ -8,4 +8,4 @@ li {
 .summary { display: grid; flex: 1 1 18rem; justify-items: start; gap: 0.15rem; overflow-wrap: anywhere }
 .summary a { color: inherit; font-weight: 650; text-decoration: none }
 .summary a:hover { text-decoration: underline }
-.summary p { margin: 0.25rem 0 0 }
+.summary p, .summary :global(.match-games) { margin: 0.25rem 0 0 }

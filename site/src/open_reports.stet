@@ -3,6 +3,7 @@ import locale
 import ../../src/games { GameStory }
 import ./game_actions { GameActions }
 import ./game_words { headline }
+import ./match_games { MatchGames }
 
 // This draws nothing if there are none.
 pub view OpenReports(title: Str, stories: List<GameStory>, is_urgent: Bool = false, ...section) {
@@ -24,6 +25,7 @@ view OpenReport(story: GameStory) {
       <small class="muted">
         "{locale.date_time(game.played_at)} · worth {game.points.with_noun("point", "points")} · reported by {game.reporter}"
       </small>
+      <MatchGames game={game}/>
       for decision in story.decisions key decision.status {
         <p><span class="danger">"{decision.decider} rejected it: "</span>"“{decision.reason}”"</p>
       }

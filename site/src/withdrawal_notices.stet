@@ -1,7 +1,6 @@
 // Tells someone that a report they rejected has been withdrawn, so that nobody will settle it.
 import locale
 import ../../src/notices { Notice }
-import ./game_words { with_score }
 
 // This draws nothing if there are none.
 pub view WithdrawalNotices(notices: List<Notice>) {
@@ -16,10 +15,11 @@ pub view WithdrawalNotices(notices: List<Notice>) {
 
 view WithdrawalNotice(notice: Notice) {
   name = notice.reporter
-  reported = with_score(
-    if notice.reporter_won { "{name} beat you" } else { "You beat {name}" },
-    notice.score,
-  )
+  reported = if notice.reporter_won {
+    notice.scoreline.in_words(name, "you")
+  } else {
+    notice.scoreline.in_words("You", name)
+  }
 
   <li>
     <div>

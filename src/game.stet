@@ -1,6 +1,6 @@
 // A game as it's saved: what was reported, and what has been decided about it. What it paid isn't
-// saved, since that changes if an earlier game is confirmed later. A whole match is one Game too, so
-// it's decided and rated as one.
+// saved, since that changes if an earlier game is confirmed later. A whole match is one Game too,
+// so it's decided and rated as one.
 import time { Date }
 import ../share/matches { BestOf }
 import ../share/scoreline { Scoreline }
@@ -16,8 +16,9 @@ pub fn Score.from_side(self, has_won: Bool) -> (Int, Int) {
 // In `score`, the winner is this game's, and not the match's.
 pub data MatchGame { reporter_won: Bool, score: Score? }
 
-// `week` is the Monday of the week that it was played in, by the office's clocks. Only a single game
-// can have a `score`, and only a match has `games`. A match was played at the time that it ended.
+// `week` is the Monday of the week that it was played in, by the office's clocks. Only a single
+// game can have a `score`, and only a match has `games`. A match was played at the time that it
+// ended.
 pub data Report {
   reporter_id: Text,
   opponent_id: Text,
@@ -73,7 +74,10 @@ pub fn Game.score(self) -> Score? {
 pub fn Game.scoreline(self) -> Scoreline {
   Report { reporter_won, score, best_of, games, .. } = @report
   if @status is :overturned { return Scoreline { best_of, figures: none } }
-  if best_of == 1 { return Scoreline { best_of, figures: score?.from_side(has_won: true) } }
+  if best_of == 1 {
+    return Scoreline { best_of, figures: score?.from_side(has_won: true) }
+  }
+
   won = games.count(game => game.reporter_won == reporter_won)
   Scoreline { best_of, figures: (won, games.size - won) }
 }

@@ -252,3 +252,71 @@ test "a report that's changed in any way after a warning is asked about afresh" 
     expect ann.client.send(Server.games.my_open()).size == 4
   })
 }
+
+test "a match takes one tap for each game, and outlasts a reload or a lost reply" with test_tabs {
+  play(() => {
+    (ann, bo) = (colleague("Ann"), colleague("Bo"))
+    tab = ann.client.open_tab("/report?against={bo.id}")
+    expect tab.is_checked("Single game")
+    tab.click("I lost")  // This is left behind with the single game.
+    tab.click("Best of 3")
+    for i, result in ["lost", "won", "won"] {
+      expect tab.count(css(".game")) == i + 1
+      tab.click("I {result} game {i + 1}")
+    }
+
+    expect tab.count(css(".game")) == 3 and tab.is_visible("You won 2 and lost 1.")
+    tab.type("Your score in game 1", "9")
+    tab.type("Their score in game 1", "11")
+    if each(false, true) { tab.reload() }
+    tab.set_network(each(:ok, :lost_reply(1)))
+    tab.click("Send report")
+    wait(45s)
+    expect tab.texts(css("#pending a, .match-games li")) == [
+      "You beat Bo 2–1 in a best of 3",
+      "Game 1 Bo won 9–11",
+      "Game 2 You won",
+      "Game 3 You won",
+    ]
+    expect tab.is_visible("1 unconfirmed")
+  })
+}
+
+test "the form says what's wrong with a match, and keeps what was entered" with test_tabs {
+  play(() => {
+    (ann, bo) = (colleague("Ann"), colleague("Bo"))
+    tab = ann.client.open_tab("/report?against={bo.id}")
+    for target in ["Best of 5", "I won game 1", "I won game 2", "I lost game 3", "Send report"] {
+      tab.click(target)
+    }
+
+    expect tab.texts(css(".field-error"))
+      == ["This match isn't finished. A best of 5 ends when someone has won 3 games."]
+
+    tab.click("Best of 3")
+    for (mine, theirs, problem) in [
+      ("7", "11", "Game 2: The winner needs the higher score."),
+      ("100", "3", "Game 2: Enter a number from 0 to 99."),
+      ("11-3", "", "Game 2: Enter a number from 0 to 99."),
+      ("11", "", "Game 2: Enter both scores, or neither."),
+      ("11", "7", "Game 3: The match was already over."),
+    ] {
+      tab.type("Your score in game 2", mine)
+      tab.type("Their score in game 2", theirs)
+      tab.click("Send report")
+      expect tab.texts(css(".game[aria-label='{problem[..6]}'] .field-error")) == [problem]
+      expect tab.value("Your score in game 2") == mine and tab.is_checked("I lost game 3")
+    }
+
+    // The later games move up, with their scores.
+    tab.click("Remove game 1")
+    tab.type("Your score in game 3", "11")
+    tab.type("Their score in game 3", "2")
+    tab.click("Send report")
+    expect tab.texts(css(".game[aria-label='Game 3'] .field-error")) == ["Game 3: Say who won."]
+    tab.click("I won game 3")
+    tab.click("Send report")
+    expect tab.texts(css(".match-games li"))
+      == ["Game 1 You won 11–7", "Game 2 Bo won", "Game 3 You won 11–2"]
+  })
+}

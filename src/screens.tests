@@ -80,3 +80,18 @@ test "every screen fits a phone, even with the longest name that's allowed" {
     expect too_wide == []
   })
 }
+
+test "a best of 7 can be entered on a small phone, with buttons that fit a finger" {
+  play(() => {
+    (ann, bo) = (colleague("Ann"), colleague("Bo"))
+    tab = ann.client.open_tab("/report?against={bo.id}")
+    tab.resize(320, 640)
+    tab.click("Best of 7")
+    for number in 1..=7 { tab.click("I {["lost", "won"][number % 2]} game {number}") }
+    expect not tab.overflows_horizontally(css("html"))
+    boxes = tab.bounding_boxes(css(".choice, .game > input"))
+    expect boxes.size == 32 and boxes.all(box => box.width >= 44.0 and box.height >= 44.0)
+    tab.click("Send report")
+    expect tab.texts(css("#pending a")) == ["You beat Bo 4–3 in a best of 7"]
+  })
+}

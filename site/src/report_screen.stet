@@ -1,13 +1,16 @@
-// The form for reporting a game.
+// The form for reporting a single game or a match.
 import router
 import text_search
 import widgets/combobox { Option, SearchableSelect }
 import widgets/toasts
+import ../../share/matches { BestOf }
 import ../../share/reporting { days_to_report }
 import ../../src/players
 import ../../src/reports { NewGame }
+import ../../src/results { EnteredGame }
 import ./layout { Field, Shell }
 import ./parts { DuplicateWarning }
+import ./result_fields { ResultFields }
 
 // What the server said about a report that looked like a duplicate.
 data Warning { about: NewGame, message: Text }
@@ -15,11 +18,16 @@ data Warning { about: NewGame, message: Text }
 view ReportScreen(against: Text = "") at "/report" in Shell {
   live colleagues = await Server.players.colleagues()
   live options = @colleagues.map(colleague => Option { value: colleague.id, label: colleague.name })
+  var best_of: BestOf = 1
+  live noun = matches.noun(@best_of)
   var warning: Warning? = none
 
   fn send(entered: NewGame) {
+    // An unfinished match ends with a blank row, which isn't a game.
+    games = entered.games.filter(game => game != (EnteredGame {}))
+
     // The tick only answers the warning about this very report.
-    report = NewGame { ..entered, is_another_game: false }
+    report = NewGame { ..entered, games, is_another_game: false }
     is_another_game = entered.is_another_game and @warning?.about == report
     _ = await Server.reports.add(NewGame { ..report, is_another_game }) catch refusal {
       if refusal.code != "duplicate" { fail refusal }
@@ -31,16 +39,16 @@ view ReportScreen(against: Text = "") at "/report" in Shell {
     router.push("/")
   }
 
-  <title>"Report a game"</title>
+  <title>"Report a {@noun}"</title>
   <main class="flow form-screen">
     <header>
-      <hgroup><h1>"Report a game"</h1><p>"It counts once your opponent confirms it."</p></hgroup>
+      <hgroup><h1>"Report a {@noun}"</h1><p>"It counts once your opponent confirms it."</p></hgroup>
     </header>
     // allow(unchecked-edit): it only suggests an opponent and a time, and replaces nothing.
     <form class="card" on.submit={await send(form)}>
       <OpponentField options={@options} initial_id={against}/>
-      <ResultFields/>
-      <TimeField/>
+      <ResultFields best_of={edit @best_of}/>
+      <TimeField label={if @best_of == 1 { "Played at" } else { "Ended at" }}/>
       <DuplicateWarning warning={@warning?.message} key={@warning}/>
       <footer>
         <button class="primary">"Send report"</button>
@@ -69,24 +77,8 @@ view OpponentField(options: List<Option>, initial_id: Str) {
   </div>
 }
 
-view ResultFields() {
-  <fieldset name="i_won">
-    <legend>"Result"</legend>
-    <div class="pair">
-      <label class="result"><input type="radio" name="i_won" value="true" required/> "I won"</label>
-      <label class="result">
-        <input type="radio" name="i_won" value="false" required/> "I lost"
-      </label>
-    </div>
-  </fieldset>
-  <div class="pair">
-    <Field label="Your score" name="my_score" inputmode="numeric" placeholder="Optional"/>
-    <Field label="Their score" name="their_score" inputmode="numeric" placeholder="Optional"/>
-  </div>
-}
-
 // "Just now" goes by the server's clock, since the device's may be wrong.
-view TimeField() {
+view TimeField(label: Str) {
   var is_just_now = true
   var opened_at = Moment.from_ms(Clock.now().ms() / 60_000 * 60_000)  // to the minute
 
@@ -95,7 +87,7 @@ view TimeField() {
       <input type="checkbox" role="switch" checked={edit @is_just_now}/> "We played just now"
     </label>
     if not @is_just_now {
-      <Field label="Played at" name="played_at" type="datetime-local" value={@opened_at} required/>
+      <Field label={label} name="played_at" type="datetime-local" value={@opened_at} required/>
       <small class="muted">
         "Up to {days_to_report} days ago. Ratings follow the order that games were played in."
       </small>

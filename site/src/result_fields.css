@@ -1,0 +1,26 @@
+.pair { display: grid; grid-template-columns: 1fr 1fr; gap: 0.75rem; width: 100% }
+
+.result {
+  width: auto; padding: 0.9rem 1rem; border: 1px solid var(--input); border-radius: var(--radius);
+  font-weight: 600; cursor: pointer;
+}
+.result:has(:checked) { border-color: var(--primary); background: var(--accent) }
+
+/* A radio button that's drawn as a plain button, to leave room on a phone. */
+.choice {
+  position: relative; display: flex; align-items: center; justify-content: center; width: auto; min-height: 2.75rem; padding: 0 0.2rem;
+  border: 1px solid var(--input); border-radius: var(--radius); font-weight: 600; text-align: center; cursor: pointer;
+}
+.choice input { position: absolute; inset: 0; width: 100%; height: 100%; margin: 0; opacity: 0; cursor: inherit }
+.choice:has(:checked) { border-color: var(--primary); background: var(--primary); color: var(--primary-foreground) }
+.choice:has(:focus-visible) { outline: 2px solid var(--primary-text); outline-offset: 2px }
+@media (forced-colors: active) { .choice:has(:checked) { border-width: 4px } }
+
+.lengths { display: grid; grid-template-columns: repeat(4, auto); gap: 0.35rem; width: 100% }
+
+.game { display: grid; grid-template-columns: 0.8rem repeat(4, minmax(0, 1fr)) 2rem; align-items: center; gap: 0.35rem; width: 100% }
+.game > input { width: 100%; min-width: 0; min-height: 2.75rem; padding-inline: 0; text-align: center }
+.game > button { width: 100%; min-width: 0; min-height: 2.75rem }
+.game > :global(.field-error) { grid-column: 2 / -1; order: 1 }
+
+output { font-weight: 600 }

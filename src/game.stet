@@ -82,6 +82,17 @@ pub fn Game.scoreline(self) -> Scoreline {
   Scoreline { best_of, figures: (won, games.size - won) }
 }
 
+// How many games a player is credited with, if this counts. An overturned match has none.
+pub fn Game.games_won_by(self, id: Str) -> Int {
+  if @report.best_of == 1 {
+    return if id == @winner_id() { 1 } else { 0 }
+  }
+
+  if @status is :overturned { return 0 }
+  is_reporter = id == @report.reporter_id
+  @report.games.count(game => game.reporter_won == is_reporter)
+}
+
 pub type Action = confirm | reject | withdraw | overturn | throw_out
 
 pub type Reason = Text where it.char_count() <= 500, "Keep the reason to 500 characters."

@@ -4,7 +4,7 @@ import test_tabs { BrowserTab, css }
 import time
 import server/scenarios { TestClient, wait }
 import ./account { joined }
-import ./careers
+import ./careers { Career }
 import ./decisions { Case }
 import ./game { Action }
 import ./games { ShownGame }
@@ -33,7 +33,8 @@ pub fn utc(text: Str) -> Moment {
 
 pub fn wait_until(moment: Moment) { wait(moment - Clock.now()) }
 
-pub fn Colleague.rating(self) -> Int { @client.send(Server.careers.one(@id)).standing.rating }
+pub fn Colleague.career(self) -> Career { @client.send(Server.careers.one(@id)) }
+pub fn Colleague.rating(self) -> Int { @career().standing.rating }
 
 // Returns the game's id. With no time, it has just been played.
 pub fn Colleague.reports_win(self, loser: Colleague, played_at: Moment? = none) -> Text {

@@ -1,9 +1,10 @@
 import random
 import time
 import server/backend
+import ../share/matches { BestOf }
 import ./careers
-import ./game { Report, Status }
-import ./model { Model, Reported, Seated, day_zero }
+import ./game { MatchGame, Report, Status }
+import ./model { Model, Reported, Seated, day_zero, random_wins }
 import ./opponents
 import ./rankings
 import ./state { Player }
@@ -13,7 +14,14 @@ type Step = Int where 1 <= it <= 3
 type Day = Int where 0 <= it <= 15
 
 // Four players and sixteen moments make for many rematches and ties.
-data Drawn { reporter: Seat, step: Step, reporter_won: Bool, day: Day, status: Status }
+data Drawn {
+  reporter: Seat,
+  step: Step,
+  reporter_won: Bool,
+  best_of: BestOf,
+  day: Day,
+  status: Status,
+}
 
 // It's the day of the latest game, so that this week has some.
 fn model_of(drawn: [Drawn], on_break: Int?, left: Int?) -> Model {
@@ -24,14 +32,17 @@ fn model_of(drawn: [Drawn], on_break: Int?, left: Int?) -> Model {
     has_left: left == seat,
   })
 
+  var rng = random.new(u32(drawn.size))
   games = List.filled_by(drawn.size, i => {
-    Drawn { reporter, step, reporter_won, day, status } = drawn[i]
+    Drawn { reporter, step, reporter_won, best_of, day, status } = drawn[i]
     Reported {
       id: i.zero_pad(6),
       reporter,
       opponent: (reporter + step) % 4,
       reporter_won,
       day,
+      best_of,
+      wins: random_wins(edit rng, best_of, reporter_won),
       status,
     }
   })
@@ -57,6 +68,8 @@ fn saved(model: Model) -> State {
       played_at,
       week: time.date(played_at).monday(),
       reported_at: played_at,
+      best_of: game.best_of,
+      games: game.wins.map(reporter_won => MatchGame { reporter_won, score: none }),
     }
 
     db.games.insert(game.id, Game { report, status: game.status })
@@ -93,6 +106,7 @@ test "a busy season's figures are those of the slow model" (seed: u32) {
     reporter: rng.below(4),
     step: 1 + rng.below(3),
     reporter_won: rng.below(2) == 0,
+    best_of: [1, 1, 3, 5, 7][rng.below(5)],
     day: rng.below(14),
     status: if rng.below(2) == 0 { :confirmed } else { Status.all[rng.below(Status.all.size)] },
   })

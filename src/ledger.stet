@@ -61,6 +61,30 @@ pub spec fn wins_over(games: [PricedGame], id: Str, other_id: Str) -> Int {
   games.count(priced => has_won(priced.game, id) and has_lost(priced.game, other_id))
 }
 
+// The games in one report that a player has won, or else lost: a single game that counts, or those
+// of a confirmed match.
+pub spec fn games_in(game: Game, id: Str, are_won: Bool) -> Int {
+  Report { reporter_id, best_of, games, .. } = game.report
+  if not has_played(game, id) { return 0 }
+  if best_of == 1 {
+    return if has_won(game, id) == are_won { 1 } else { 0 }
+  }
+
+  if game.status is not :confirmed { return 0 }
+  went_to_reporter = (id == reporter_id) == are_won
+  games.count(it => it.reporter_won == went_to_reporter)
+}
+
+pub spec fn games_in_all(games: [PricedGame], id: Str, are_won: Bool) -> Int {
+  games.sum(priced => games_in(priced.game, id, are_won))
+}
+
+pub spec fn games_against(games: [PricedGame], id: Str, other_id: Str, are_won: Bool) -> Int {
+  games.sum(priced => {
+    if is_between(priced.game, id, other_id) { games_in(priced.game, id, are_won) } else { 0 }
+  })
+}
+
 pub spec fn gain_from(games: [PricedGame], id: Str, other_id: Str) -> Int {
   games.sum(priced => if is_between(priced.game, id, other_id) { gain(priced, id) } else { 0 })
 }

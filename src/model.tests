@@ -1,6 +1,7 @@
 // A slow model of every figure that people see. It follows the words of NOTES.md, and shares only
 // types with the code that it checks. A player is known by their seat, which is their place in
 // `people`.
+import random { Rng }
 import time { Date }
 import ./careers { Career, Rival }
 import ./game { Status }
@@ -12,13 +13,16 @@ pub const day_zero = Date { year: 2027, month: 3, day: 1 }
 
 pub data Seated { id: Text, name: Text, is_on_break: Bool = false, has_left: Bool = false }
 
-// All of a day's games are played at the same moment.
+// All of a day's games are played at the same moment. For a match, `wins` says whether its reporter
+// won each of its games.
 pub data Reported {
   id: Text,
   reporter: Int,
   opponent: Int,
   reporter_won: Bool,
   day: Int,
+  best_of: Int = 1,
+  wins: List<Bool> = [],
   status: Status = :waiting,
   was_rejected: Bool = false,
 }
@@ -27,11 +31,20 @@ pub fn Reported.is_between(self, one: Int, other: Int) -> Bool {
   (@reporter, @opponent) == (one, other) or (@reporter, @opponent) == (other, one)
 }
 
+// Returns the `wins` of a random match that has this length and winner.
+pub fn random_wins(edit rng: Rng, best_of: Int, reporter_won: Bool) -> List<Bool> {
+  if best_of == 1 { return [] }
+  it_takes = (best_of + 1) / 2
+  var wins = List.filled(it_takes, reporter_won)
+  for _ in 0..rng.below(it_takes) { wins.insert(rng.below(wins.size), not reporter_won) }
+  wins
+}
+
 // `people` are in the order of their names, and `games` in the order reported.
 pub data Model { people: List<Seated>, games: List<Reported> = [], today: Int = 0 }
 
-// A game that counts.
-pub data Paid { id: Text, winner: Int, loser: Int, week: Int, points: Int }
+// A game or a match that counts. `game_winners` has a seat for each game that goes on the record.
+pub data Paid { id: Text, winner: Int, loser: Int, week: Int, points: Int, game_winners: List<Int> }
 
 fn week_of(day: Int) -> Int { day.floor_div(7) }
 fn Paid.has(self, seat: Int) -> Bool { @winner == seat or @loser == seat }
@@ -58,7 +71,13 @@ pub fn Model.paid(self) -> List<Paid> {
       if earlier.week == week and earlier.has(winner) and earlier.has(loser) { points = points / 2 }
     }
 
-    paid.push(Paid { id: game.id, winner, loser, week, points })
+    game_winners: List<Int> = match (game.best_of, game.status) {
+      (1, _) => [winner]
+      (_, :confirmed) => game.wins.map(won => if won { game.reporter } else { game.opponent })
+      else => []
+    }
+
+    paid.push(Paid { id: game.id, winner, loser, week, points, game_winners })
   }
 
   paid
@@ -151,12 +170,16 @@ pub fn Model.career(self, seat: Int) -> Career {
       name: @people[other].name,
       wins: between.count(it => it.winner == seat),
       losses: between.count(it => it.loser == seat),
+      games_won: between.flat_map(it => it.game_winners).count(it => it == seat),
+      games_lost: between.flat_map(it => it.game_winners).count(it => it == other),
       points: net(between, seat),
     })
   }
 
   Career {
     standing: @standing(paid, seat),
+    games_won: played.flat_map(it => it.game_winners).count(it => it == seat),
+    games_lost: played.flat_map(it => it.game_winners).count(it => it != seat),
     ratings: List.filled_by(played.size + 1, count => 1000 + net(played[..count], seat)),
     rivals: rivals.sorted_by(it => -(it.wins + it.losses)),
   }

@@ -11,12 +11,13 @@ import ./game { Action, Status }
 import ./games { ToDo }
 import ./helpers { Colleague, colleague, organizer }
 import ./main { play }
-import ./model { Model, Reported, Seated, day_zero }
+import ./model { Model, Reported, Seated, day_zero, random_wins }
 import ./opponents
 import ./people
 import ./players { Profile }
 import ./rankings
 import ./reports { NewGame }
+import ./results { EnteredGame }
 
 const names: List<Text> = ["Ann", "Bo", "Olga", "Omar"]
 
@@ -50,10 +51,14 @@ fn Season.report(edit self) {
       and it.status is not :withdrawn | :thrown_out
   })
 
+  best_of = [1, 1, 3, 5, 7][@rng.below(5)]
+  wins = random_wins(edit @rng, best_of, reporter_won)
   client = @colleagues[reporter].client
   call = Server.reports.add(NewGame {
     opponent_id: @colleagues[opponent].id,
-    i_won: reporter_won,
+    best_of,
+    i_won: if best_of == 1 { reporter_won } else { none },
+    games: wins.map(i_won => EnteredGame { i_won }),
     played_at: day_zero.start_of_day() + 24h * day + 8h,
     is_another_game: true,
   })
@@ -63,7 +68,8 @@ fn Season.report(edit self) {
     return
   }
 
-  @model.games.push(Reported { id: client.send(call), reporter, opponent, reporter_won, day })
+  id = client.send(call)
+  @model.games.push(Reported { id, reporter, opponent, reporter_won, day, best_of, wins })
   if @rng.below(2) == 0 { @decide(opponent, @model.games.size - 1, :confirm) }
 }
 

@@ -19,6 +19,9 @@ view PlayerScreen(id: Text) at "/players/{id}" in Shell {
       <hgroup>
         <h1>{@standing.name}</h1>
         <p>"Won {@standing.wins}, lost {@standing.losses}"</p>
+        <p>
+          "Games, including those in matches: {@career.games_won} won, {@career.games_lost} lost"
+        </p>
       </hgroup>
       if @standing.has_left {
         <span class="badge">"Has left"</span>
@@ -43,6 +46,7 @@ view RivalsTable(rivals: List<Rival>) {
     column("name", "Against"),
     column("wins", "Won"),
     column("losses", "Lost"),
+    column("games_won", "Games"),
     column("points", "Points"),
   ]
   live table =
@@ -52,6 +56,7 @@ view RivalsTable(rivals: List<Rival>) {
     view cell(rival, field) {
       match field {
         "name" => <PlayerLink id={rival.id} name={rival.name}/>
+        "games_won" => "{rival.games_won}–{rival.games_lost}"
         "points" => <Change points={rival.points}/>
         else => "{@table.cell_text(rival, field)}"
       }

@@ -23,7 +23,7 @@ pub view RatingChart(ratings: List<Int>) {
       <span class="ball" style.top="{depth(latest, lowest, highest)}%"></span>
     </div>
     <figcaption class="muted">
-      "Over {games.with_noun("game", "games")}. The dashed line is {starting_rating}, where everyone starts."
+      "Over {games.with_noun("result", "results")}. The dashed line is {starting_rating}, where everyone starts."
     </figcaption>
   </figure>
 }

@@ -185,7 +185,7 @@ test "a game that its opponent rejected and then reported properly doesn't count
     (ann, bo, olga) = (colleague("Ann"), colleague("Bo"), organizer("Olga"))
     mistaken = ann.reports_win(bo)
     bo.decides(mistaken, :reject, "I won that one")
-    proper = bo.client.send(Server.reports.add(NewGame { opponent_id: ann.id, i_won: true }))
+    proper = bo.reports_win(ann)
     ann.decides(proper, :confirm)
 
     expect olga.decides(mistaken, :overturn) fails e and e.code == "duplicate"
@@ -199,7 +199,7 @@ fn report_twice(ann: Colleague, bo: Colleague) -> Text {
   win = NewGame { opponent_id: bo.id, i_won: true, my_score: 11, their_score: 7 }
   loss = NewGame { opponent_id: ann.id, i_won: false, my_score: 8, their_score: 11 }
   hers = ann.client.send(Server.reports.add(NewGame { ..win, played_at: utc("03-01 12:00") }))
-  his = bo.client.send(Server.reports.add(NewGame { ..loss, played_at: utc("03-01 12:02") }))
+  his = bo.reports(NewGame { ..loss, played_at: utc("03-01 12:02"), is_another_game: true })
   ann.decides(his, :confirm)
   hers
 }

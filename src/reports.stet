@@ -4,6 +4,7 @@ import server/backend { Tx }
 import ../share/matches { BestOf }
 import ../share/reporting { days_to_report, reports_per_day }
 import ./game { Game, MatchGame, Report, Score, Tally }
+import ./ledger
 import ./office
 import ./players
 import ./results { EnteredGame }
@@ -29,7 +30,11 @@ const duplicate_window = 3h
 export mutation add(edit db: State, edit tx: Tx, new_game: NewGame) -> Text {
   spec is_fit = is_fit_to_save(new_game, old db, old tx.user_id, old tx.now)
   claim if succeeds { is_fit }
-  claim if is_fit and new_game.is_another_game { succeeds }
+  claim if is_fit {
+    succeeds
+      == (new_game.is_another_game
+        or not is_owed_a_warning(new_game, old db, old tx.user_id, old tx.now))
+  }
 
   // What's saved is what was sent.
   claim if succeeds { db.games.differs_only_at(old db.games, result) }
@@ -128,7 +133,7 @@ fn check_slot_is_free(db: State, report: Report) {
 fn check_not_duplicate(db: State, reported: Game) {
   Report { reporter_id, opponent_id, .. } = reported.report
   nearby = standing_near(db, reported.report)
-  twin = nearby.first_where(other => have_same_result(reported, other)) else return
+  twin = nearby.first_where(other => may_be_the_same(reported, other)) else return
   who = if twin.report.reporter_id == reporter_id {
     "You have"
   } else {
@@ -150,6 +155,15 @@ pub fn stands_near(other: Game, report: Report) -> Bool {
     and played_at - duplicate_window <= other.report.played_at <= played_at + duplicate_window
     and other.has_player(reporter_id)
     and other.has_player(opponent_id)
+}
+
+// A game may be from the other's match, and two people may remember it differently. So the results
+// only tell one reporter's single games apart.
+fn may_be_the_same(one: Game, other: Game) -> Bool {
+  one.report.best_of > 1
+    or other.report.best_of > 1
+    or one.report.reporter_id != other.report.reporter_id
+    or have_same_result(one, other)
 }
 
 fn have_same_result(one: Game, other: Game) -> Bool {
@@ -196,6 +210,31 @@ spec fn says_the_same(report: Report, new_game: NewGame, now: Moment) -> Bool {
     and report.best_of == best_of
     and (best_of > 1 or results.is_as_entered(single, EnteredGame { i_won, my_score, their_score }))
     and results.are_as_entered(report.games, games)
+}
+
+spec fn is_owed_a_warning(new_game: NewGame, db: State, reporter_id: Str, now: Moment) -> Bool {
+  played_at = new_game.played_at else now
+  any id: Text {
+    db.games.row(id) is some(other)
+      and other.status is not :withdrawn | :thrown_out
+      and other.has_player(reporter_id)
+      and other.has_player(new_game.opponent_id)
+      and played_at - 3h <= other.report.played_at <= played_at + 3h
+      and not is_plainly_different(new_game, reporter_id, other)
+  }
+}
+
+spec fn is_plainly_different(new_game: NewGame, reporter_id: Str, other: Game) -> Bool {
+  NewGame { best_of, i_won, my_score, their_score, .. } = new_game
+  has_other_score = (my_score, their_score, other.report.score)
+      is (some(mine), some(theirs), some(score))
+    and other.status is not :overturned
+    and (max(mine, theirs) != score.winner or min(mine, theirs) != score.loser)
+
+  best_of == 1
+    and other.report.best_of == 1
+    and other.report.reporter_id == reporter_id
+    and (has_other_score or i_won != (ledger.winner(other) == reporter_id))
 }
 
 // Its two players have no other standing report within three hours of it.

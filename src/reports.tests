@@ -2,7 +2,7 @@ import tasks
 import test_tabs { css }
 import server/scenarios { anonymous, kill, start, wait }
 import ./games
-import ./helpers { Colleague, colleague, entered, match_against, utc }
+import ./helpers { Colleague, colleague, entered, match_against, utc, wait_until }
 import ./main { play }
 
 with scenarios
@@ -78,7 +78,10 @@ test "a second report of what looks like the same game has to say that it's anot
     expect answer(bo, NewGame { ..loss, played_at: utc("03-01 05:00") }).starts_with("Ann has")
 
     expect answer(bo, NewGame { ..loss, played_at: utc("03-01 04:59") }) == "saved"
-    expect answer(bo, NewGame { ..loss, i_won: true, played_at: utc("03-01 08:10") }) == "saved"
+    expect answer(bo, NewGame { ..loss, i_won: true, played_at: utc("03-01 08:10") })
+      .starts_with("Ann has")
+    expect answer(ann, NewGame { ..loss, opponent_id: bo.id, played_at: utc("03-01 08:10") })
+      == "saved"
     expect answer(ann, NewGame { ..win, their_score: 9, played_at: utc("03-01 08:20") }) == "saved"
     expect answer(bo, NewGame { ..loss, is_another_game: true }) == "saved"
   })
@@ -97,6 +100,76 @@ test "a duplicate may be up to three hours either side of a report that has no s
     for gap in [3h + 1ms, -3h - 1ms] {
       expect answer(bo, NewGame { ..loss, played_at: first + gap }) == "saved"
     }
+  })
+}
+
+// Ann's 11–7 win at noon.
+fn noon_win(bo: Colleague) -> NewGame {
+  NewGame {
+    opponent_id: bo.id,
+    i_won: true,
+    my_score: 11,
+    their_score: 7,
+    played_at: utc("03-01 12:00"),
+  }
+}
+
+test "a match, or the other player's report, is warned of whatever its result" {
+  play(() => {
+    (ann, bo) = (colleague("Ann"), colleague("Bo"))
+    wait_until(utc("03-01 16:00"))
+    _ = ann.reports(noon_win(bo))
+    loss = NewGame { opponent_id: ann.id, i_won: false, my_score: 8, their_score: 11 }
+    (reporter, report) = [
+      (ann, match_against(bo, 3, "W, W", utc("03-01 12:20"))),
+      (bo, NewGame { ..loss, played_at: utc("03-01 12:02") }),
+      (bo, match_against(ann, 5, "W, W, W", utc("03-01 15:00"))),
+    ][each(0..3)]
+
+    expect reporter.reports(report) fails e and e.code == "duplicate"
+    expect answer(reporter, NewGame { ..report, is_another_game: true }) == "saved"
+  })
+}
+
+test "there's no warning after three hours, of a withdrawn report, or of one's own other score" {
+  play(() => {
+    (ann, bo) = (colleague("Ann"), colleague("Bo"))
+    wait_until(utc("03-01 16:00"))
+    hers = ann.reports(noon_win(bo))
+    told = match each("later", "withdrawn", "other score") {
+      "later" => answer(bo, match_against(ann, 5, "W, W, W", utc("03-01 15:01")))
+      "withdrawn" => {
+        ann.decides(hers, :withdraw)
+        answer(bo, match_against(ann, 5, "W, W, W", utc("03-01 15:00")))
+      }
+      else => answer(ann, NewGame { ..noon_win(bo), their_score: 9, played_at: utc("03-01 12:10") })
+    }
+
+    expect told == "saved"
+  })
+}
+
+test "a single game is warned of beside the same reporter's match" {
+  play(() => {
+    (ann, bo) = (colleague("Ann"), colleague("Bo"))
+    wait_until(utc("03-01 16:00"))
+    _ = ann.reports(match_against(bo, 3, each("W 11-7, W", "L, L"), utc("03-01 12:00")))
+    single = NewGame { ..noon_win(bo), their_score: 9, played_at: utc("03-01 12:10") }
+    expect ann.reports(single) fails e and e.code == "duplicate"
+  })
+}
+
+test "if one player reports a match as the other reports a game from it, one is warned" {
+  play(() => {
+    (ann, bo) = (colleague("Ann"), colleague("Bo"))
+    sent = [
+      (ann, match_against(bo, 3, "L, W, W", utc("02-28 12:20"))),
+      (bo, NewGame { opponent_id: ann.id, i_won: true, played_at: utc("02-28 12:00") }),
+    ]
+    simulate(only: [], () => {
+      answers = tasks.map_index(2, i => answer(sent[i].0, sent[i].1))
+      expect answers.has("saved") and answers.any(text => text.contains("has already reported"))
+    })
   })
 }
 

@@ -58,7 +58,7 @@ pub view GameActions(game: ShownGame, actions: List<Action>) {
             ></textarea>
           </label>
         }
-        <DuplicateWarning warning={@duplicate_warning}/>
+        <DuplicateWarning warning={@duplicate_warning} noun={noun(game)}/>
         <footer>
           <button class="danger">{label(action)}</button>
           <button type="button" on.click={@asking = none}>"Cancel"</button>

@@ -34,11 +34,11 @@ pub view Form(wins: List<Bool>) {
 }
 
 // A form's `is_another_game`, which can only be ticked once the server has given a warning.
-pub view DuplicateWarning(warning: Text?) {
+pub view DuplicateWarning(warning: Text?, noun: Str) {
   <fieldset name="is_another_game">
     if warning is some(message) {
       <p class="alert warning" role="alert">{message}</p>
-      <label><input type="checkbox" name="is_another_game"/> "This is a different game"</label>
+      <label><input type="checkbox" name="is_another_game"/> "This is a different {noun}"</label>
     }
   </fieldset>
 }

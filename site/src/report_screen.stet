@@ -49,7 +49,7 @@ view ReportScreen(against: Text = "") at "/report" in Shell {
       <OpponentField options={@options} initial_id={against}/>
       <ResultFields best_of={edit @best_of}/>
       <TimeField label={if @best_of == 1 { "Played at" } else { "Ended at" }}/>
-      <DuplicateWarning warning={@warning?.message} key={@warning}/>
+      <DuplicateWarning warning={@warning?.message} noun={@noun} key={@warning}/>
       <footer>
         <button class="primary">"Send report"</button>
         <button type="button" on.click={router.push("/")}>"Cancel"</button>

@@ -6,10 +6,10 @@ import server/private_rows { Private }
 import ./access
 import ./game { Action, Decision, Game, Reason, Report, Status }
 import ./ledger
-import ./players
 import ./reports { stands_alone }
 import ./roles { Role }
 import ./state { State }
+import ./warnings
 
 // What someone saw when they decided. A report is never edited, so only its status can be stale.
 pub data Case { id: Text, status: Status }
@@ -80,7 +80,9 @@ export mutation decide(
 
   status = outcome(action)
   is_referee = access.part_in(saved, tx.user_id, tx.role) is :referee
-  if is_referee and status.counts() and not is_another_game { check_not_reported_again(db, saved) }
+  if is_referee and status.counts() and not is_another_game {
+    check_not_reported_again(db, saved, tx.user_id)
+  }
 
   db.games.put(id, Game { ..saved, status })
   decision = Decision { status, decider_id: tx.user_id, at: tx.now, reason }
@@ -89,17 +91,11 @@ export mutation decide(
 
 // Someone who doesn't confirm a report may have sent their own, which the organizer may not know
 // of. Its winner or its score can differ, so those say nothing about whether it's the same game.
-fn check_not_reported_again(db: State, game: Game) {
+fn check_not_reported_again(db: State, game: Game, organizer_id: Str) {
   claim if succeeds { stands_alone(game, db) }
 
   others = reports.standing_near(db, game.report).filter(other => other != game)
-  nearest =
-    others.min_by(other => (other.report.played_at - game.report.played_at).ms().abs()) else return
-
-  winner = players.name_of(db, nearest.winner_id())
-  fail calls.invalid(
-    "These two have another report from about that time, in which {winner} won. If it's the same game, throw one of them out."
-  ).with_code("duplicate")
+  warnings.check_none(db, others, game.report, organizer_id)
 }
 
 fn needs_reason(action: Action) -> Bool { action is :reject | :overturn | :throw_out }

@@ -383,7 +383,7 @@ test "the desk asks before it lets a game that may have been reported again coun
     desk.click("{label}: Ann beat Bo")
     if status is :overturned { desk.type("Reason", "I was watching") }
     desk.click(label)
-    expect desk.has_text(css("dialog .alert"), "in which Bo won.")
+    expect desk.has_text(css("dialog .alert"), "by Bo: Bo beat Ann, played Mar 1, 2027, 9:00 AM.")
     expect olga.sees(id).status is :rejected
 
     desk.click("This is a different game")
@@ -399,7 +399,11 @@ test "the desk confirms an unanswered twin once it's said to be a different game
     desk = olga.client.open_tab("/desk")
     desk.click("Confirm: Ann beat Bo 11–7")
     desk.click("Confirm")
-    expect desk.has_text(css("dialog .alert"), "in which Ann won.") and ann.rating() == 1016
+    expect desk.has_text(
+      css("dialog .alert"),
+      "by Bo: Ann beat Bo 11–8, played Mar 1, 2027, 12:02 PM.",
+    )
+    expect ann.rating() == 1016
 
     desk.click("This is a different game")
     desk.click("Confirm")

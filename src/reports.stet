@@ -9,6 +9,7 @@ import ./office
 import ./players
 import ./results { EnteredGame }
 import ./state { State }
+import ./warnings
 
 // A game from its reporter's side. One that has no `played_at` has just been played. A single game
 // has `i_won` and any scores, and a match has `games` in their place.
@@ -131,19 +132,11 @@ fn check_slot_is_free(db: State, report: Report) {
 
 // Both players may think that it's their job to report, and the game would then count twice.
 fn check_not_duplicate(db: State, reported: Game) {
-  Report { reporter_id, opponent_id, .. } = reported.report
-  nearby = standing_near(db, reported.report)
-  twin = nearby.first_where(other => may_be_the_same(reported, other)) else return
-  who = if twin.report.reporter_id == reporter_id {
-    "You have"
-  } else {
-    "{players.name_of(db, opponent_id)} has"
-  }
-
-  fail calls.invalid("{who} already reported a game like this one.").with_code("duplicate")
+  alike = standing_near(db, reported.report).filter(other => may_be_the_same(reported, other))
+  warnings.check_none(db, alike, reported.report, reported.report.reporter_id)
 }
 
-// The same two players' standing reports that may be about the same game.
+// The same two players' standing reports that may be about the same game, in the order reported.
 pub fn standing_near(db: State, report: Report) -> List<Game> {
   played = db.games.all_with_key(it => it.player, report.reporter_id).values()
   played.filter(other => stands_near(other, report))

@@ -73,8 +73,10 @@ test "a second report of what looks like the same game has to say that it's anot
     win = NewGame { opponent_id: bo.id, i_won: true, my_score: 11, their_score: 7 }
     loss = NewGame { opponent_id: ann.id, i_won: false }
     expect answer(ann, NewGame { ..win, played_at: utc("03-01 08:00") }) == "saved"
-    expect answer(ann, win) == "You have already reported a game like this one."
-    expect answer(bo, loss) == "Ann has already reported a game like this one."
+    expect answer(ann, win)
+      == "You have already reported a game from about that time: You beat Bo 11–7, played {utc("03-01 08:00")}."
+    expect answer(bo, loss)
+      == "Ann has already reported a game from about that time: Ann beat you 11–7, played {utc("03-01 08:00")}."
     expect answer(bo, NewGame { ..loss, played_at: utc("03-01 05:00") }).starts_with("Ann has")
 
     expect answer(bo, NewGame { ..loss, played_at: utc("03-01 04:59") }) == "saved"
@@ -126,7 +128,14 @@ test "a match, or the other player's report, is warned of whatever its result" {
       (bo, match_against(ann, 5, "W, W, W", utc("03-01 15:00"))),
     ][each(0..3)]
 
-    expect reporter.reports(report) fails e and e.code == "duplicate"
+    (who, result) = if reporter.id == ann.id {
+      ("You have", "You beat Bo")
+    } else {
+      ("Ann has", "Ann beat you")
+    }
+
+    expect answer(reporter, report)
+      == "{who} already reported a game from about that time: {result} 11–7, played {utc("03-01 12:00")}."
     expect answer(reporter, NewGame { ..report, is_another_game: true }) == "saved"
   })
 }
@@ -277,7 +286,9 @@ test "the form asks before it saves what looks like a duplicate" with test_tabs 
     tab.type("Opponent", "Ann")
     tab.click("I lost")
     tab.click("Send report")
-    expect tab.is_visible("Ann has already reported a game like this one.")
+    expect tab.is_visible(
+      "Ann has already reported a game from about that time: Ann beat you, played Mar 1, 2027, 9:00 AM."
+    )
     tab.click("This is a different game")
     tab.click("Send report")
     expect tab.is_visible("2 unconfirmed")
@@ -294,7 +305,9 @@ test "saying that one game is different doesn't let a duplicate of another throu
     tab.click("This is a different game")
     tab.type("Opponent", "Cy")
     tab.click("Send report")
-    expect tab.is_visible("Cy has already reported a game like this one.")
+    expect tab.is_visible(
+      "Cy has already reported a game from about that time: Cy beat you, played Mar 1, 2027, 9:00 AM."
+    )
   })
 }
 

@@ -7,7 +7,7 @@ import ../../src/game { Action, Reason }
 import ../../src/games { ShownGame }
 import ./game_words { headline, noun }
 import ./match_games { MatchGames }
-import ./parts { DuplicateWarning }
+import ./parts { DuplicateWarning, warning_in }
 
 pub view GameActions(game: ShownGame, actions: List<Action>) {
   live decision = calls.deciding_on(Case { id: game.id, status: game.status })
@@ -18,7 +18,7 @@ pub view GameActions(game: ShownGame, actions: List<Action>) {
     await Server.decisions.decide(@decision.seen, action, reason, is_another_game) catch refusal {
       if refusal.code != "duplicate" { fail refusal }
       @asking = action
-      @duplicate_warning = refusal.message
+      @duplicate_warning = warning_in(refusal)
       return
     }
 

@@ -9,7 +9,7 @@ import ../../src/players
 import ../../src/reports { NewGame }
 import ../../src/results { EnteredGame }
 import ./layout { Field, Shell }
-import ./parts { DuplicateWarning }
+import ./parts { DuplicateWarning, warning_in }
 import ./result_fields { ResultFields }
 
 // What the server said about a report that looked like a duplicate.
@@ -31,7 +31,7 @@ view ReportScreen(against: Text = "") at "/report" in Shell {
     is_another_game = entered.is_another_game and @warning?.about == report
     _ = await Server.reports.add(NewGame { ..report, is_another_game }) catch refusal {
       if refusal.code != "duplicate" { fail refusal }
-      @warning = Warning { about: report, message: refusal.message }
+      @warning = Warning { about: report, message: warning_in(refusal) }
       return
     }
 

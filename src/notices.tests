@@ -1,6 +1,6 @@
 import test_tabs { css }
 import server/scenarios { kill, start, wait }
-import ./helpers { colleague, dropped_win, organizer, utc, wait_until }
+import ./helpers { colleague, dropped_win, match_against, organizer, utc, wait_until }
 import ./main { play }
 import ./reports { NewGame }
 
@@ -89,12 +89,44 @@ test "the notice leads to reporting the game, and then goes" with test_tabs {
     tab = bo.client.open_tab("/")
     tab.click("Report your game against Ann")
     tab.click("I won")
-    tab.click("We played just now")
+    expect tab.is_checked("Single game") and tab.value("Played at") == "2027-03-01T12:00"
     tab.type("Played at", "2027-03-01T12:05")
     tab.click("Send report")
     expect tab.texts(css("#pending a")) == ["You beat Ann"] and tab.count(css("#withdrawn")) == 0
 
     ann.client.open_tab("/").click("Confirm: Bo beat you")
     expect bo.rating() == 1016 and bo.notice_ids() == []
+  })
+}
+
+test "a notice's link fills in the opponent, length and minute, so the match keeps its week"
+    with test_tabs {
+  play(() => {
+    (ann, bo, _) = (colleague("Ann"), colleague("Bo"), colleague("Al"))
+    wait_until(utc("03-01 13:00"))
+    id = ann.reports(match_against(bo, 5, "W, L, W, W", utc("03-01 12:00") + each(0s, 59s)))
+    bo.decides(id, :reject)
+    ann.decides(id, :withdraw)
+
+    wait_until(utc("03-09 09:00"))
+    tab = bo.client.open_tab("/")
+    expect tab.has_text(css("#withdrawn"), "“Ann beat you 3–1 in a best of 5”")
+
+    // What he has left in another report doesn't come back in this one.
+    tab.click("Report a game against Al")
+    tab.click("I won")
+    tab.type("Your score", "11")
+    tab.click("Play")
+
+    tab.click("Report your match against Ann")
+    expect tab.value("Opponent") == "Ann" and tab.is_checked("Best of 5")
+    expect tab.value("Ended at") == "2027-03-01T12:00"
+    expect tab.is_visible("You won 0 and lost 0 so far.")
+    for i, result in ["lost", "won", "lost", "won", "won"] { tab.click("I {result} game {i + 1}") }
+    tab.click("Send report")
+    expect tab.address() == "/" and tab.count(css("#withdrawn")) == 0
+
+    ann.client.open_tab("/").click("Confirm: Bo beat you 3–2 in a best of 5")
+    expect bo.rating() == 1016 and bo.career().standing.week_change == 0
   })
 }

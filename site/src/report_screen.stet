@@ -15,11 +15,16 @@ import ./result_fields { ResultFields }
 // What the server said about a report that looked like a duplicate.
 data Warning { about: NewGame, message: Text }
 
-view ReportScreen(against: Text = "") at "/report" in Shell {
+// A link can suggest an opponent, a length and a time.
+view ReportScreen(
+  against: Text = "",
+  best_of: BestOf = 1,
+  at: Moment? = none,
+) at "/report" in Shell {
   live colleagues = await Server.players.colleagues()
   live options = @colleagues.map(colleague => Option { value: colleague.id, label: colleague.name })
-  var best_of: BestOf = 1
-  live noun = matches.noun(@best_of)
+  var length = best_of
+  live noun = matches.noun(@length)
   var warning: Warning? = none
 
   fn send(entered: NewGame) {
@@ -44,11 +49,11 @@ view ReportScreen(against: Text = "") at "/report" in Shell {
     <header>
       <hgroup><h1>"Report a {@noun}"</h1><p>"It counts once your opponent confirms it."</p></hgroup>
     </header>
-    // allow(unchecked-edit): it only suggests an opponent and a time, and replaces nothing.
+    // allow(unchecked-edit): it only suggests some entries, and replaces nothing.
     <form class="card" on.submit={await send(form)}>
       <OpponentField options={@options} initial_id={against}/>
-      <ResultFields best_of={edit @best_of}/>
-      <TimeField label={if @best_of == 1 { "Played at" } else { "Ended at" }}/>
+      <ResultFields best_of={edit @length}/>
+      <TimeField label={if @length == 1 { "Played at" } else { "Ended at" }} suggested={at}/>
       <DuplicateWarning warning={@warning?.message} noun={@noun} key={@warning}/>
       <footer>
         <button class="primary">"Send report"</button>
@@ -78,16 +83,16 @@ view OpponentField(options: List<Option>, initial_id: Str) {
 }
 
 // "Just now" goes by the server's clock, since the device's may be wrong.
-view TimeField(label: Str) {
-  var is_just_now = true
-  var opened_at = Moment.from_ms(Clock.now().ms() / 60_000 * 60_000)  // to the minute
+view TimeField(label: Str, suggested: Moment?) {
+  var is_just_now = suggested is none
+  var minute = Moment.from_ms((suggested else Clock.now()).ms() / 60_000 * 60_000)
 
   <fieldset name="played_at">
     <label>
       <input type="checkbox" role="switch" checked={edit @is_just_now}/> "We played just now"
     </label>
     if not @is_just_now {
-      <Field label={label} name="played_at" type="datetime-local" value={@opened_at} required/>
+      <Field label={label} name="played_at" type="datetime-local" value={@minute} required/>
       <small class="muted">
         "Up to {days_to_report} days ago. Ratings follow the order that games were played in."
       </small>

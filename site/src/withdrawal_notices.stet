@@ -1,5 +1,6 @@
 // Tells someone that a report they rejected has been withdrawn, so that nobody will settle it.
 import locale
+import ../../share/matches
 import ../../src/notices { Notice }
 
 // This draws nothing if there are none.
@@ -14,7 +15,8 @@ pub view WithdrawalNotices(notices: List<Notice>) {
 }
 
 view WithdrawalNotice(notice: Notice) {
-  name = notice.reporter
+  (name, best_of) = (notice.reporter, notice.scoreline.best_of)
+  noun = matches.noun(best_of)
   reported = if notice.reporter_won {
     notice.scoreline.in_words(name, "you")
   } else {
@@ -25,9 +27,11 @@ view WithdrawalNotice(notice: Notice) {
     <div>
       <p>"{name} withdrew the report “{reported}”, played {locale.date_time(notice.played_at)}."</p>
       <p class="muted">
-        "You have until {locale.date_time(notice.report_by)} to report that game yourself."
+        "You have until {locale.date_time(notice.report_by)} to report that {noun} yourself."
       </p>
-      <a href="/report?against={notice.reporter_id}">"Report your game against {name}"</a>
+      <a href="/report?against={notice.reporter_id}&best_of={best_of}&at={notice.played_at}">
+        "Report your {noun} against {name}"
+      </a>
     </div>
   </li>
 }

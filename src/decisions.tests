@@ -355,7 +355,7 @@ test "a rejected report goes to the organizer's desk, and is settled there" with
     tab.click("Reject: Ann beat you")
     tab.type("Reason", "I won that one")
     tab.click("Reject")
-    expect tab.texts(css("#pending p")) == ["Bo rejected it: “I won that one”"]
+    expect tab.texts(css("#pending p")) == ["You rejected it: “I won that one”"]
     expect tab.count(css(".to-do")) == 0
     tab.visit("/desk")
     expect tab.is_visible("That's only for organizers.")

@@ -2,6 +2,7 @@ import test_tabs { css }
 import server/scenarios
 import ./helpers { colleague, match_against, organizer, rows, utc }
 import ./main { play }
+import ./opponents
 import ./reports { NewGame }
 
 with scenarios
@@ -115,5 +116,45 @@ test "an overturned match shows its length, but no tally or games" with test_tab
     tab.visit("/games/{id}")
     expect tab.texts(css("h1")) == ["Bo beat you in a best of 3"]
     expect tab.count(css(".match-games")) == 0 and colleague("Cy").sees(id).games == []
+  })
+}
+
+test "open reports call the reader you, and say whom they're waiting for" with test_tabs {
+  play(() => {
+    (ann, bo, olga) = (colleague("Ann"), colleague("Bo"), organizer("Olga"))
+    bo.decides(ann.reports(match_against(bo, 5, "W, L, W, W")), :reject, "No")
+    for (reader, address, reporter, lines) in [
+      (ann, "/", "you", "Bo rejected it: “No” | Waiting for an organizer"),
+      (bo, "/", "Ann", "You rejected it: “No” | Waiting for an organizer"),
+      (olga, "/desk", "Ann", "Bo rejected it: “No”"),
+    ] {
+      tab = reader.client.open_tab(address)
+      expect tab.has_text(css(".summary small"), "reported by {reporter}")
+      expect tab.texts(css(".summary p, .summary .status")).join(" | ") == lines
+    }
+  })
+}
+
+test "a match waits for its opponent in private, and then counts as one win" with test_tabs {
+  play(() => {
+    (ann, bo, cy) = (colleague("Ann"), colleague("Bo"), colleague("Cy"))
+    id = ann.reports(match_against(bo, 3, "L 9-11, W 11-7, W 11-8"))
+    expect ann.client.open_tab("/").texts(css("#pending .status")) == ["Waiting for Bo"]
+    expect cy.sees(id) fails e and e.kind is :not_found
+    expect cy.client.open_tab("/players/{ann.id}").is_visible("No games yet.")
+    expect ann.career().games_won == 0
+
+    tab = bo.client.open_tab("/")
+    expect tab.texts(css(".to-do")) == ["1"] and tab.count(css(".summary .status")) == 0
+    expect tab.texts(css("#to-answer a, #to-answer strong"))
+      == ["Ann beat you 2–1 in a best of 3", "9–11", "11–7", "11–8"]
+    tab.click("Confirm: Ann beat you 2–1 in a best of 3")
+    expect tab.is_visible("Confirmed. The match now counts.")
+
+    (hers, against_bo) = (ann.career(), ann.client.send(Server.opponents.outlook()).opponents[1])
+    expect (ann.rating(), bo.rating()) == (1016, 984)
+    expect (hers.standing.wins, hers.standing.losses) == (1, 0)
+    expect (hers.games_won, hers.games_lost) == (2, 1)
+    expect (against_bo.gain, against_bo.loss) == (7, 8)
   })
 }

@@ -9,3 +9,4 @@ li {
 .summary a { color: inherit; font-weight: 650; text-decoration: none }
 .summary a:hover { text-decoration: underline }
 .summary p, .summary :global(.match-games) { margin: 0.25rem 0 0 }
+.summary .status { white-space: normal }

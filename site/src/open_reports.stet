@@ -1,6 +1,6 @@
 // A list of reports that are still to be confirmed or settled.
 import locale
-import ../../src/games { GameStory }
+import ../../src/games { GameStory, ShownGame }
 import ./game_actions { GameActions }
 import ./game_words { headline }
 import ./match_games { MatchGames }
@@ -18,18 +18,31 @@ pub view OpenReports(title: Str, stories: List<GameStory>, is_urgent: Bool = fal
 
 view OpenReport(story: GameStory) {
   game = story.game
+  reporter = if game.my_part is :reporter { "you" } else { game.reporter }
 
   <li tabindex="-1">
     <div class="summary">
       <a href="/games/{game.id}">{headline(game)}</a>
       <small class="muted">
-        "{locale.date_time(game.played_at)} · worth {game.points.with_noun("point", "points")} · reported by {game.reporter}"
+        "{locale.date_time(game.played_at)} · worth {game.points.with_noun("point", "points")} · reported by {reporter}"
       </small>
       <MatchGames game={game}/>
+      // The only decision that leaves a report open is its opponent's rejection.
       for decision in story.decisions key decision.status {
-        <p><span class="danger">"{decision.decider} rejected it: "</span>"“{decision.reason}”"</p>
+        decider = if game.my_part is :opponent { "You" } else { decision.decider }
+        <p><span class="danger">"{decider} rejected it: "</span>"“{decision.reason}”"</p>
       }
+      if awaited(game) is some(whom) { <span class="status warning">"Waiting for {whom}"</span> }
     </div>
     <GameActions game={game} actions={story.actions}/>
   </li>
+}
+
+// Whom one of its players is waiting for, unless it's up to them.
+fn awaited(game: ShownGame) -> Text? {
+  match (game.my_part, game.status) {
+    (:reporter, :waiting) => game.opponent
+    (:reporter | :opponent, :rejected) => "an organizer"
+    else => none
+  }
 }

@@ -32,3 +32,12 @@ test "a player can't set the time zone, and nobody can set one that doesn't exis
       and e.message == "Choose a time zone from the list."
   })
 }
+
+test "the rules explain matches" with test_tabs {
+  play(() => {
+    tab = colleague("Ann").client.open_tab("/rules")
+    for words in ["2, 3 or 4 games", "what a single game would", "one meeting", "one win or loss"] {
+      expect tab.has_text(css("#matches"), words)
+    }
+  })
+}

@@ -28,6 +28,18 @@ view RulesScreen() at "/rules" in Shell {
     <section>
       <h2>"What a win pays, from your 1st game together that week to your 6th"</h2><PayTable/>
     </section>
+    <section id="matches">
+      <h2>"Matches"</h2>
+      <p>
+        "A best of 3, 5 or 7 ends when someone has won 2, 3 or 4 games. Report it once, with who won each game and any scores. It's confirmed, rejected or settled whole, and its time is when it ended."
+      </p>
+      <p>
+        "A match pays just what a single game would, however its games went. It's one meeting for the halving, so matches and single games halve each other."
+      </p>
+      <p>
+        "It's one win or loss on your record, and its games go toward your games won and lost. If an organizer overturns it, it counts for the other player, without its games."
+      </p>
+    </section>
     <section>
       <h2>"Why did an old game's points change?"</h2>
       <p>

@@ -5,7 +5,7 @@ import server/two_worlds
 import ./account { joined, signed_in }
 import ./decisions { Case }
 import ./games
-import ./helpers { Colleague, colleague, dropped_win, organizer, utc }
+import ./helpers { Colleague, colleague, dropped_win, match_against, organizer, utc }
 import ./main { play }
 import ./people { invited }
 import ./reports { NewGame }
@@ -34,6 +34,7 @@ test "only organizers can tell what a member's email address is" with scenarios 
   set_time_limit(5m)
   two_worlds.run(play, worlds => {
     (admin, (bo, _)) = (signed_in("admin"), invited("bo"))
+    report_against(bo, admin.send(Server.players.me()).id)
     _ = worlds.secretly_either(
       owner: admin,
       outsiders: [bo, anonymous()],
@@ -59,6 +60,20 @@ test "an onlooker can't tell that a game has been reported" with scenarios {
     },
     except: ["POST /_calls/account/sign_in"],
   )
+}
+
+test "an onlooker can't tell how an unconfirmed match went" with scenarios {
+  set_time_limit(5m)
+  two_worlds.run(play, worlds => {
+    (ann, bo, cy) = (colleague("ann"), colleague("bo"), colleague("cy"))
+    _ = ann.beats(bo, utc("02-28 12:00"))  // so that they're rivals
+    _ = worlds.secretly_either(
+      owner: ann.client,
+      outsiders: [cy.client, anonymous()],
+      () => ann.client.post_call(Server.reports.add(match_against(bo, 3, "W, L, W"))),
+      () => ann.client.post_call(Server.reports.add(match_against(bo, 5, "L, L, L"))),
+    )
+  })
 }
 
 test "an onlooker can't tell why a game was rejected, even once it counts" with scenarios {

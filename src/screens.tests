@@ -1,7 +1,7 @@
 // What has to be true of every screen.
 import test_tabs { BrowserTab, css }
 import server/scenarios
-import ./helpers { colleague, organizer, utc }
+import ./helpers { colleague, match_against, organizer, utc }
 import ./main { play }
 
 with scenarios, test_tabs
@@ -17,6 +17,11 @@ test "Play leads back to the first screen" {
 // Gives every screen something to show. Returns an organizer's tab, and the screens' addresses.
 fn open_busy_office(anns_name: Str = "Ann") -> (BrowserTab, List<Text>) {
   (ann, bo, olga) = (colleague(anns_name), colleague("Bo"), organizer("Olga"))
+  longest = "W 99-97, L 97-99, W 99-97, L 97-99, W 99-97, L 97-99, W 99-97"
+  olga.decides(ann.reports(match_against(olga, 7, longest, utc("02-26 12:00"))), :confirm)
+  _ = ann.reports(match_against(bo, 7, longest, utc("02-27 12:00")))
+  open_match = ann.reports(match_against(olga, 7, longest, utc("02-27 12:00")))
+  _ = olga.reports_win(ann)
   (counted, rejected) = (ann.beats(olga), ann.reports_win(bo))
   bo.decides(rejected, :reject)
   _ = bo.beats(olga)
@@ -27,7 +32,8 @@ fn open_busy_office(anns_name: Str = "Ann") -> (BrowserTab, List<Text>) {
 
   addresses: List<Text> = [
     "/", "/report", "/rankings", "/games", "/games/{counted}", "/games/{rejected}",
-    "/players/{ann.id}", "/rules", "/desk", "/people", "/account", "/forgot-password", "/reset",
+    "/games/{open_match}", "/players/{ann.id}", "/players/{olga.id}", "/rules", "/desk", "/people",
+    "/account", "/forgot-password", "/reset",
   ]
 
   (olga.client.open_tab("/"), addresses)
@@ -61,7 +67,7 @@ test "clicking and typing at random never makes a screen panic" {
   set_time_limit(5m)
   play(() => {
     (tab, _) = open_busy_office()
-    tab.visit(each("/", "/report", "/desk", "/games"))
+    tab.visit(each("/", "/report", "/report?best_of=5", "/desk", "/games"))
     tab.run_random_steps(25)
   })
 }

@@ -82,6 +82,17 @@ test "a match is in the week in which it ended" {
   })
 }
 
+test "all of a rival's figures are in view on a phone" with test_tabs {
+  play(() => {
+    (ann, bo) = (colleague("Annabella"), colleague("Bo"))
+    _ = ann.beats(bo)
+    tab = bo.client.open_tab("/players/{bo.id}")
+    tab.resize(360, 800)
+    cells = tab.bounding_boxes(css(".columns tbody tr > *"))
+    expect cells.size == 5 and cells.all(cell => cell.x + cell.width <= 360.0)
+  })
+}
+
 test "a player may have no games, or not exist" with test_tabs {
   play(() => {
     ann = colleague("Ann")

@@ -47,12 +47,12 @@ view RivalsTable(rivals: List<Rival>) {
     column("wins", "Won"),
     column("losses", "Lost"),
     column("games_won", "Games"),
-    column("points", "Points"),
+    column("points", "Points", cell_class: "card-top"),
   ]
   live table =
     data_table.table(rivals, rival => rival.id, @columns, @query, on.query: @query = value)
 
-  <data_table.Table table={@table} label="Head to head" cards={false}>
+  <data_table.Table table={@table} label="Head to head">
     view cell(rival, field) {
       match field {
         "name" => <PlayerLink id={rival.id} name={rival.name}/>

@@ -1,7 +1,7 @@
 // Harms that no run of games may do to a player. These are worded from the players' side, and don't
 // say how points are worked out.
 import time { Date }
-import ./game { Game }
+import ./game { Game, Report }
 import ./history { History, PricedGame, is_priced_after }
 import ./ledger
 import ./ratings { Win }
@@ -12,6 +12,21 @@ pub proof fn only_the_games_that_count_matter(one: History, other: History, id: 
   claim one.ratings.rating(id) == other.ratings.rating(id)
 
   same_games_leave_the_same(one.games, other.games)
+}
+
+// Nobody gains or loses by playing a match, or by how its games went. Put a single game with the
+// same winner and time in each match's place, and every rating is the same after every game.
+pub proof fn a_match_moves_what_a_single_game_would(
+  real: History,
+  singles: History,
+  count: Size,
+  id: Text,
+) {
+  require count <= real.games.size == singles.games.size
+  require every i, priced in real.games { is_single_for(singles.games[i].game, priced.game) }
+  claim ledger.rating(real.games[..count], id) == ledger.rating(singles.games[..count], id)
+
+  singles_leave_the_same(real.games[..count], singles.games[..count])
 }
 
 // Nobody is misled by a stake. If that game is the next to count, it moves just what was quoted.
@@ -46,6 +61,11 @@ spec fn counted(games: [PricedGame]) -> [Game] {
   games.filter(priced => ledger.counts(priced.game)).map(priced => priced.game)
 }
 
+spec fn is_single_for(single: Game, game: Game) -> Bool {
+  single.status == game.status
+    and single.report == (Report { ..game.report, best_of: 1, games: [] })
+}
+
 spec fn moved(games: [PricedGame], week: Date, one_id: Str, other_id: Str) -> Int {
   games.sum(priced => {
     if priced.game.report.week == week and ledger.is_between(priced.game, one_id, other_id) {
@@ -78,6 +98,20 @@ proof fn same_games_leave_the_same(one: [PricedGame], other: [PricedGame]) {
     same_games_leave_the_same(one, other[..other.size - 1])
   } else if one.size > 0 and other.size > 0 {
     same_games_leave_the_same(one[..one.size - 1], other[..other.size - 1])
+  }
+}
+
+proof fn singles_leave_the_same(real: [PricedGame], singles: [PricedGame]) {
+  require are_priced(real) and are_priced(singles) and real.size == singles.size
+  require every i, priced in real { is_single_for(singles[i].game, priced.game) }
+  claim every id: Text { ledger.rating(real, id) == ledger.rating(singles, id) }
+  claim every win: Win {
+    ledger.meetings(real, win.week, win.winner_id, win.loser_id)
+      == ledger.meetings(singles, win.week, win.winner_id, win.loser_id)
+  }
+
+  if real.size > 0 {
+    singles_leave_the_same(real[..real.size - 1], singles[..singles.size - 1])
   }
 }
 

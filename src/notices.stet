@@ -71,6 +71,8 @@ export query mine(user: User, db: State, now: Now) -> List<Notice> {
 }
 
 fn Notice.new(db: State, id: Str, game: Game) -> Notice {
+  claim result.id == id and tells_of(result, game, db)
+
   Report { reporter_id, reporter_won, played_at, .. } = game.report
   reporter = players.name_of(db, reporter_id)
   Notice {

@@ -14,6 +14,10 @@ pub fn checked_match(best_of: BestOf, entered: [EnteredGame]) -> List<MatchGame>
 
   var games = List<MatchGame>()
   for index, next in entered {
+    invariant are_as_entered(games, entered[..index])
+    invariant games.count(it => it.reporter_won) == entered[..index].count(it => it.i_won == true)
+    invariant index == 0 or not is_decided(best_of, games[..index - 1])
+
     if is_decided(best_of, games) { fail refusal("The match was already over.", "i_won", index) }
 
     games.push(checked_game(next, index))

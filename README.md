@@ -1,6 +1,6 @@
 # Office Table Tennis
 
-A rating list for coworkers, written in Stet. You report a game, your opponent confirms it, and the winner takes points from the loser, more for an upset. Each rematch that week is worth half as much, so climbing means finding new opponents. The first screen shows what's at stake against each colleague, and an organizer settles rejected reports. NOTES.md has all the rules.
+A rating list for coworkers, written in Stet. You report a single game or a best of 3, 5 or 7, your opponent confirms it, and the winner takes points from the loser, more for an upset. Each rematch that week is worth half as much, so climbing means finding new opponents. The first screen shows what's at stake against each colleague, and an organizer settles rejected reports. NOTES.md has all the rules.
 
     ADMIN_EMAIL=you@example.com ADMIN_PASSWORD=… stet run --watch    # serves it at http://127.0.0.1:8081
     stet prove --thorough && stet test --thorough --scripts
@@ -21,9 +21,12 @@ These follow from rules that the owner has chosen.
 - **An unanswered report can be withdrawn at any age.** So reject a wrong report, even if it repeats one that you've already rejected.
 
 ## What's proved
+A match is one report, so what's said here of a game goes for a whole match too.
+
 For every change that the server can save (src/state.stet and src/game.stet):
 - A game starts as an unconfirmed report in its reporter's own name, against someone else, at a time that isn't in the future.
 - A new report's week is the one that it says it was played in, by the office's time zone as it's set then.
+- A new match could have been played: it's a best of 3, 5 or 7, its reported winner won its last game and exactly as many as it takes, and the loser won fewer.
 - Two people never have two standing reports for the same moment. A new server has none, and no change adds one.
 - Nobody goes over the limit of 100 reports a day. Counting a day's reports is only tested.
 - Only the named opponent, or an organizer who didn't play, can confirm it. Only the opponent can reject it, only the reporter can withdraw it, and only such an organizer can overturn it or throw it out.
@@ -31,15 +34,16 @@ For every change that the server can save (src/state.stet and src/game.stet):
 - A report is never edited, deleted or taken back to an earlier status.
 - Each decision adds one record, with the new status, who decided and when. Nothing else adds one, and none is ever changed or removed.
 
-For reporting and deciding (src/reports.stet and src/decisions.stet):
-- A report is refused unless its opponent is here, its score fits its winner, it's at most 14 days old, the pair's moment is free and its reporter is within the day's limit. One that meets those, and says that it's a different game, is accepted. What's saved is what was sent.
+For reporting and deciding (reports, results and decisions.stet in src/):
+- A report is refused unless its opponent is here, each score fits its game's winner, a match ends with its deciding game, it's at most 14 days old, the pair's moment is free and its reporter is within the day's limit. What's saved is what was sent, with a match's games and scores in order.
+- One that meets those is accepted if it says that it's a different game. If it doesn't, it's refused just when the pair have a standing report within three hours, other than where both are one reporter's single games, with different winners or scores.
 - A decision changes only the game that the person saw, and only if its status is still the one they saw. It does what was asked: a confirmed game counts for the reported winner, an overturned one for the other player, and no other counts.
 - The opponent can always confirm an open report that they've seen. An organizer who didn't play can always settle a rejected one, if they give a reason and say that it's a different game.
 - A reporter can always withdraw an unanswered report that they've seen, and a rejected one just while its game is at most 168 hours old.
 - An organizer can't make other people's report count, answered or not, while its players have another standing within three hours of it, unless they say that it's a different game. Only `decide` can record a decision, so no other route gets around that.
 
 For the notice of a withdrawal (src/notices.stet):
-- It only goes to a withdrawn report's opponent, and gives its reporter, winner, score and time, and the moment 14 days after that.
+- It only goes to a withdrawn report's opponent, and gives its reporter, winner, length, score or tally, and time, and the moment 14 days after that.
 - It's only sent until that moment, and while the two have no standing report within three hours. Within those bounds, it's always sent to someone who is found to have rejected the report. Finding that in the record is only tested.
 
 For the ratings that the queries use (share/points.stet, and ratings, history and fairness.stet in src/):
@@ -47,14 +51,16 @@ For the ratings that the queries use (share/points.stet, and ratings, history an
 - A rating is 1000, plus what was won and lost in the confirmed and overturned games. No other report has any effect on it.
 - The winner gains exactly the whole points that the loser gives up, and nobody else's rating moves.
 - Each game is priced from the ratings that the earlier games left, and from how many of those that count were the same pair's that week.
+- A match moves just what a single game would. Put one with the same winner and time in each match's place, and everyone's rating is the same after every game.
 - A bigger upset never pays less, and the favorite never stands to gain more than they could lose.
 - At the same ratings, each rematch pays half as much as the game before, rounded down. All of a pair's games in one week pay at most 57 points.
 
 For the figures that the server sends (rankings, opponents, careers and games.stet in src/):
 - The rankings have everyone who has a game that counts and hasn't left, best first. A rank is one more than the number of them who are rated higher.
 - A player's rating, wins, losses and points this week are those of their games. So are their rating line, and their record against each opponent or rival who is listed. The line ends at their rating, and the rivals' points add up to what they've gained.
+- A player's games won and lost, in all and against each rival who is listed, are those of their single games that count and their confirmed matches.
 - The opponents are everyone else who hasn't left and isn't taking a break. If a game against one is the next to count that week, it moves just the stake shown.
-- The function that prepares a game for the page gives it its real winner, names, time, points and earlier ratings, and its reported score unless it was overturned, and knows which player is the reader. It's only ever given a game that counts, unless the reader played in it or is an organizer.
+- The function that prepares a game for the page gives it its real winner, names, time, length, points and earlier ratings, and knows which player is the reader. It gives the reported score, or a match's tally and each game's winner and score with the match winner's points first, and none of those if it was overturned. It's only ever given a game that counts, unless the reader played in it or is an organizer.
 
 One function alone can give out what was written about a game, and only to the game's players and the organizers. One other looks inside a record, for the store's rule, and its answer doesn't depend on what was written (src/access.stet).
 
@@ -76,7 +82,8 @@ The store refuses a change that breaks one of these, and tests try to:
 - That the amounts are Elo's.
 - A player's form, their count of opponents this week, the order of opponents, rivals and equally rated players, and which games are in each list and to-do count.
 - Which buttons people are offered, that they can do the rest of what they're allowed to, and that a reason is asked for and saved.
-- The warning to someone who reports a duplicate.
+- Which report a warning of a duplicate is about, and what it says of it. Which game a refusal names, and why.
+- That games from before there were matches open as single games. test/before_matches has data that the earlier build saved in a test.
 - That a new name doesn't look like someone else's.
 - That an onlooker can't tell by any other way that a report exists or what became of it, or see anyone's email address.
 - All that the screens show, that their links work, and that they fit a phone.
@@ -85,11 +92,11 @@ The store refuses a change that breaks one of these, and tests try to:
 A slow model (src/model.tests) works out each game's points, the rankings, the stakes and the careers. The queries are compared with it on generated games (src/history.tests), and so is the real server, through random seasons with refusals, ties and power cuts (src/season.tests). Those check who gets a notice too.
 
 ## The code
-src/ is the server, site/ is the page, and both use share/. Start at src/game.stet and src/state.stet. Claims about ratings are written in the words of src/ledger.stet. Run `stet accept` after changing a saved type.
+src/ is the server, site/ is the page, and both use share/. Start at src/game.stet and src/state.stet. A `Game` there is one report, of a single game or a whole match. Claims about ratings are written in the words of src/ledger.stet. Run `stet accept` after changing a saved type.
 
 Ratings aren't saved. Each query works them out from the games, which took about 3 ms for 2,000 games and 20 ms for 20,000. A tab that's showing something that depends on the time, as the first screen, a game and the desk do, asks every two seconds, so this suits an office and not a federation.
 
-The page uses Stet's look, data tables, combobox, menus, dialog, toasts, icons and avatars. Open reports, notices and the podium are plain lists, since they have no columns to compare. It leaves out tabs, since each screen has an address; tooltips and shortcuts, since it's meant for a phone beside the table; and relative times, since an opponent confirms a game's exact time. The time zone is a plain select, since it's set once. Stet has no chart here, so the rating line is our own SVG.
+The page uses Stet's look, data tables, combobox, menus, dialog, toasts, icons and avatars. Open reports, notices, a match's games and the podium are plain lists, since they have no columns to sort or compare. A match's length is chosen with radio buttons, since it's a form's field. It leaves out tabs, since each screen has an address; tooltips and shortcuts, since it's meant for a phone beside the table; and relative times, since an opponent confirms a game's exact time. The time zone is a plain select, since it's set once. Stet has no chart here, so the rating line is our own SVG.
 
 ## Putting it online
 Stet's pages are experimental, and `stet doc KNOWN.pages` lists their known bugs.
@@ -100,3 +107,5 @@ For a hosting service, run `stet release --verify --target x86_64-linux-gnu` and
 - DATA is the folder that it saves in, which has to be on a disk that lasts. After the first start, set DATA_THERE=1, so that it won't start empty if that disk is missing. Back it up with `out/backup --from FOLDER --to NEW_FOLDER`, and never with cp.
 - ADMIN_EMAIL and ADMIN_PASSWORD add an admin. Use an address that's yours, since its mail can reset the password. If no admin can sign in, a new address adds another.
 - SMTP is the mail relay's HOST:PORT, and SMTP_LOGIN is user:password@HOST if it needs a login. MAIL_FROM is the sender's address, and SITE_URL is where a mail's links lead.
+
+Back up before you upgrade from a release that has no matches, since that won't start on data that has one.

@@ -1,32 +1,34 @@
 # Notes
 
 ## Open questions
-None.
+- Should a correction of a rejected report be as easy to withdraw as any unanswered report? Its reporter could then get around rule 12 by correcting and withdrawing, so for now it keeps the rejected report's limit, and its notice.
 
 ## Rules that always hold
 A report is of a single game or of a match. What these notes say of a game goes for a whole match too, unless they say "single game" or speak of a match's games.
 
 1. Only the named opponent or an organizer can confirm a game, and nobody confirms their own report.
-2. Only the named opponent can reject a report, and only its reporter can withdraw it.
+2. Only the named opponent can reject a report, and only its reporter can withdraw or correct it.
 3. Only an organizer who didn't play can give a rejected game to the other player, or throw a game out.
 4. A game counts once, and only once it's confirmed. Two people never have two standing reports for the same moment.
 5. You can only report a game that you played, against someone else, at a time that has passed.
-6. A report is never edited or deleted, so what's confirmed is what was reported. Each decision about it is recorded for good, with who made it and when.
+6. A report is never edited or deleted, so what's confirmed is what was reported. A correction is a new report, which replaces it. Each decision about it is recorded for good, with who made it and when.
 7. The winner gains exactly the whole points that the loser gives up, and nobody else's rating moves.
 8. The bigger the upset, the more it pays, and winning never costs points.
 9. The amount halves with each rematch that week. A game's week is the one that it was played in.
 10. Ratings follow the order in which games were played, whatever order they were confirmed in.
 11. The stake shown against an opponent is what a game against them would move, if it were played and confirmed now.
-12. Once I've rejected a report, either I have at least 7 days after its withdrawal to report the game myself, or it stays open until I confirm it or an organizer settles it.
+12. Once I've rejected a report, either I have at least 7 days after its withdrawal to report the game myself, or it stays open until I confirm it or an organizer settles it. That holds however it's corrected in between.
 13. An organizer never makes other people's report count beside another standing report of theirs within three hours, without saying that it's a different game.
 14. Every saved match could have been played: its reported winner won its last game and exactly as many as it takes, and the loser won fewer.
 15. A match counts whole and once, or not at all. It moves just the points that a single game with that winner and time would, however its games went.
+16. However often I correct my report, that game counts once at most.
+17. A correction that's refused leaves my report just as it was.
 
 ### Who may see and do what
 | Who | Sees | Does |
 |-|-|-|
 | A visitor | Nothing | Joins, or signs in |
-| A player | The rankings, their own stakes, every game that counts, and all about their own games | Reports games, answers reports that name them, withdraws their own, and edits their profile |
+| A player | The rankings, their own stakes, every game that counts, and all about their own games | Reports games, answers reports that name them, withdraws or corrects their own, and edits their profile |
 | An organizer | Also every report, what was written about it, and email addresses | Also decides other people's games, sets the office's time zone, and invites and disables players |
 | An admin | The same | Also gives out roles |
 
@@ -37,14 +39,14 @@ A report that doesn't count, and anything written about a game, is seen only by 
 - Every game between two people is a rematch after their first that week, whoever won. It's priced from the ratings as they then stand, and halved once for each earlier game between the two that counts that week. Halving rounds down, and reaches 0.
 - A week runs from Monday to Sunday in the office's time zone, which is UTC until an organizer sets it. Changing it doesn't move games that were already reported to another week.
 - "Just now" is the time on the server's clock, even if that has been set back.
-- Games played at the same moment count in the order in which they were reported.
+- Games played at the same moment count in the order in which they were reported. A correction was reported when it was sent.
 - A game has to be reported within 14 days. A report never expires, and an organizer can decide one that nobody answers.
 - A game from a past week needs only its opponent's word, like any other.
-- Nobody can report more than 100 games in a day, by UTC. Reports that were withdrawn or thrown out count toward that.
+- Nobody can report more than 100 games in a day, by UTC. Each correction counts toward that, and so do reports that were withdrawn, replaced or thrown out.
 - A score is optional and doesn't affect the points. The winner's has to be the higher, and neither is over 99.
 - A report is of a single game, which is the default, or of a best of 3, 5 or 7. For a match, the reporter gives who won each game, in order, and any of their scores. Those decide the winner.
 - A match ends when someone has won 2, 3 or 4 games. One that's unfinished, or has a game after the deciding one, is refused. The refusal names the first game that's at fault, if one is, and the form keeps what was entered.
-- The form asks for a match's next game until it's decided. A game stays until its reporter removes it, even if a correction or a shorter length ends the match before it. A reload keeps the games, but may not once one has been corrected or removed.
+- The form asks for a match's next game until it's decided. A game stays until its reporter removes it, even if a changed result or a shorter length ends the match before it. A reload keeps the games, but may not once one has been changed or removed.
 - A match has one time, when it ended. It's one report for the day's limit and the counts of open reports, one meeting for the halving, and one win or loss in a player's record, form and rating line.
 - A match is always shown with its length and tally. Its own screen, and anywhere it can be confirmed, also give each game's winner and any score, with the match winner's points first.
 - A player's screen gives their games won and lost, in all and against each rival. Those are the single games that count, overturned or not, and the games of confirmed matches.
@@ -54,9 +56,14 @@ A report that doesn't count, and anything written about a game, is seen only by 
 - Both of those warnings give the other report's reporter, result and time. If it was overturned, they say so, and give the result that counts. Of several that call for a warning, it's the nearest in time, and then the first reported.
 - The lists of open reports call the reader "you". Each under "Waiting for someone else" names its opponent while it's unanswered, and "an organizer" once it's rejected. The record on a game's own screen gives everyone's name.
 - Rejecting a report, giving it to the other player and throwing it out each need a reason.
-- A report that nobody has answered can be withdrawn at any age. A rejected one can be only while its game is at most 7 days (168 hours) old, counted from when it was played. After that Withdraw isn't offered, and is refused with a message that an organizer has to settle it.
+- The reporter of an open report, unanswered or rejected, is offered Correct on their first screen and on the report's own. It opens the form with all that was reported, and anything but the opponent can be changed. A time that's left alone stays exactly as it was.
+- A correction is checked as a report made now would be, but is never taken for a duplicate of the report that it corrects. So it's refused if its time is over 14 days old, even if that was left alone, and its week goes by the time zone as it's set now. One that changes nothing is refused.
+- A correction starts unanswered, even if the report was rejected, and the lists of open reports say that it was corrected. The report that it corrects is then "Replaced" for good. That stays in the lists of games, as a withdrawn one does, and the two link to each other for those who may see both.
+- If a correction arrives while its opponent or an organizer has the report in a list on their screen, their next press on it is stopped, so that they don't decide on a result that they haven't read.
+- A report can be withdrawn at any age if neither it nor a report that it corrects was rejected. Otherwise it can be only while its game is at most 7 days (168 hours) old, by its own time and by the time in each of those that was rejected. After that Withdraw isn't offered, and is refused with the reason.
 - At any age, a rejected report can be confirmed by the opponent, or settled in any of the three ways by an organizer who didn't play.
 - When a rejected report is withdrawn, the player who rejected it is told on their first screen, below the opponents. The notice gives the report, who withdrew it, and the last date and time for reporting that game, with a link to the form, which then has that report's opponent, length and time, rounded down to the minute, and no result. It adds to no to-do count, and nobody else sees it.
+- If a rejected report is corrected and the last correction is withdrawn, the notice is the one that withdrawing the rejected report would have given. If several of one game's reports were rejected, each time that they gave has one notice, of the last.
 - A notice shows whenever its game is at most 14 days old and the two have no standing report within three hours of it, so it comes back if such a report is withdrawn or thrown out. Each report has its own, the earliest deadline first. It shows even while its reporter's account is disabled, though no new game can then name them.
 - A game that's given to the other player counts without its score, and a match with its length but no tally or games. If it's then thrown out, it's shown as it was reported.
 - An organizer can throw out a game that already counts, and later games are then priced again. A game that's withdrawn or thrown out stays so, but can be reported afresh within its 14 days.

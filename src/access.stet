@@ -114,6 +114,15 @@ table wrong_time(status: Status, action: Action) -> Literal? {
   :confirmed or :overturned | _          => "This game already counts."
   :withdrawn                | _          => "This report has been withdrawn."
   :thrown_out               | _          => "This game has been thrown out."
+  :replaced                 | _          => "This report has been replaced by a correction."
+}
+
+fn refusal_to_correct(part: Part, game: Game) -> Text? {
+  if part is not :reporter { return "Only its reporter can correct a report." }
+  if game.status is :rejected { return "This report has been rejected." }
+
+  // Like a withdrawal, it needs a report that's still open.
+  try wrong_time(game.status, :withdraw)
 }
 
 // The page offers just these.
@@ -131,9 +140,21 @@ pub fn has_to_settle(user: User, game: Game) -> Bool {
 
 // Returns the game if the caller may take this action on it.
 pub fn game_to_decide(db: State, tx: Tx, id: Str, action: Action) -> Game {
-  game = db.games.get(id) else fail no_such_game()
-  caller = part_in(game, tx.user_id, tx.role)
-  if not is_visible(game, caller) { fail no_such_game() }
+  (game, caller) = visible_game(db, id, tx.user_id, tx.role)
   if refusal(action, caller, game, tx.now) is some(reason) { fail calls.forbidden(reason) }
   game
+}
+
+// Returns the game if the caller may correct its report.
+pub fn game_to_correct(db: State, id: Str, user_id: Str, rank: Int) -> Game {
+  (game, caller) = visible_game(db, id, user_id, rank)
+  if refusal_to_correct(caller, game) is some(reason) { fail calls.forbidden(reason) }
+  game
+}
+
+fn visible_game(db: State, id: Str, user_id: Str, rank: Int) -> (Game, Part) {
+  game = db.games.get(id) else fail no_such_game()
+  caller = part_in(game, user_id, rank)
+  if not is_visible(game, caller) { fail no_such_game() }
+  (game, caller)
 }

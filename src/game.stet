@@ -16,6 +16,10 @@ pub fn Score.from_side(self, has_won: Bool) -> (Int, Int) {
 // In `score`, the winner is this game's, and not the match's.
 pub data MatchGame { reporter_won: Bool, score: Score? }
 
+// A report is never edited, so a correction is a new one that says which it replaces. `first_id` is
+// the report that was corrected first, which all of that game's corrections share.
+pub data Correction { replaces_id: Text, first_id: Text }
+
 // `week` is the Monday of the week that it was played in, by the office's clocks. Only a single
 // game can have a `score`, and only a match has `games`. A match was played at the time that it
 // ended.
@@ -29,6 +33,7 @@ pub data Report {
   reported_at: Moment,
   best_of: BestOf = 1,
   games: List<MatchGame> = [],
+  correction: Correction? = none,
 } where reporter_id != opponent_id and played_at <= reported_at
 
 // The store's rules leave this to Report's `where`.
@@ -36,8 +41,9 @@ pub proof fn a_report_is_of_a_past_game_against_someone_else(report: Report) {
   claim report.played_at <= report.reported_at and report.opponent_id != report.reporter_id
 }
 
-// A game that's `overturned` counts, but for the player who was reported to have lost it.
-pub type Status = waiting | rejected | confirmed | overturned | withdrawn | thrown_out
+// A game that's `overturned` counts, but for the player who was reported to have lost it. A
+// report is `replaced` once its reporter has corrected it.
+pub type Status = waiting | rejected | confirmed | overturned | withdrawn | thrown_out | replaced
 
 pub fn Status.counts(self) -> Bool { self is :confirmed | :overturned }
 pub fn Status.is_open(self) -> Bool { self is :waiting | :rejected }
@@ -46,6 +52,9 @@ pub fn Status.is_open(self) -> Bool { self is :waiting | :rejected }
 pub fn Status.is_standing(self) -> Bool { @counts() or @is_open() }
 
 pub data Game { report: Report, status: Status = :waiting }
+
+// The id that a report shares with its corrections, given its own.
+pub fn Game.first_id(self, id: Str) -> Text { @report.correction?.first_id else id }
 
 pub fn Game.has_player(self, id: Str) -> Bool {
   id == @report.reporter_id or id == @report.opponent_id

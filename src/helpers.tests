@@ -5,8 +5,9 @@ import time
 import server/scenarios { TestClient, wait }
 import ./account { joined }
 import ./careers { Career }
+import ./corrections
 import ./decisions { Case }
-import ./game { Action }
+import ./game { Action, Tally }
 import ./games { ShownGame }
 import ./notices
 import ./people { invited }
@@ -51,6 +52,18 @@ pub fn entered(games: Str) -> List<EnteredGame> {
   })
 }
 
+// A single game, such as "W 11-7".
+pub fn game_against(opponent: Colleague, result: Str, played_at: Moment? = none) -> NewGame {
+  EnteredGame { i_won, my_score, their_score } = entered(result)[0]
+  NewGame {
+    opponent_id: opponent.id,
+    i_won,
+    my_score: Tally.of(my_score else -1),
+    their_score: Tally.of(their_score else -1),
+    played_at,
+  }
+}
+
 pub fn match_against(
   opponent: Colleague,
   best_of: Int,
@@ -63,6 +76,11 @@ pub fn match_against(
 // Returns the report's id.
 pub fn Colleague.reports(self, new_game: NewGame) -> Text {
   @client.send(Server.reports.add(new_game))
+}
+
+// Returns the correction's id. With no time, it keeps the one that was reported.
+pub fn Colleague.corrects(self, id: Str, new_game: NewGame) -> Text {
+  @client.send(Server.corrections.correct(id, new_game, new_game.played_at is none))
 }
 
 pub fn Colleague.sees(self, id: Str) -> ShownGame { @client.send(Server.games.one(id)).game }

@@ -13,6 +13,7 @@ import server/http
 import server/private_rows
 import server/saved_state
 import ./access
+import ./corrections
 import ./decisions
 import ./fairness  // so that it's proved
 import ./people
@@ -24,8 +25,9 @@ import ./state { database }
 claim never uses private_rows.read_as except [access.decisions, access.is_record_of]
 claim never uses private_rows.Private.read_for_index
 
-// The store refuses a new status that has no new record, so decide's claims cover every decision.
-claim never uses private_rows.Private.new except [decisions.decide]
+// The store refuses a new status that has no new record, so the claims of these two cover every
+// decision.
+claim never uses private_rows.Private.new except [decisions.decide, corrections.correct]
 
 fn main() {
   system.private_file_modes()  // so that this machine's other users can't read what it saves

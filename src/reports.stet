@@ -43,6 +43,15 @@ export mutation add(edit db: State, edit tx: Tx, new_game: NewGame) -> Text {
     db.games.row(result) is some(saved) and says_the_same(saved.report, new_game, old tx.now)
   }
 
+  report = checked_report(db, tx, new_game)
+  check_against_others(db, report, new_game.is_another_game)
+
+  id = tx.new_id()
+  db.games.insert(id, Game { report })
+  id
+}
+
+pub fn checked_report(db: State, tx: Tx, new_game: NewGame) -> Report {
   played_at = new_game.played_at else tx.now
   check_daily_limit(db, tx.user_id, tx.now)
   check_opponent(db, tx.user_id, new_game.opponent_id)
@@ -51,7 +60,7 @@ export mutation add(edit db: State, edit tx: Tx, new_game: NewGame) -> Text {
     else fail calls.invalid("A match is a best of 3, 5 or 7.", field: "best_of")
 
   (reporter_won, score, games) = checked_result(new_game, best_of)
-  report = Report {
+  Report {
     reporter_id: tx.user_id,
     opponent_id: new_game.opponent_id,
     reporter_won,
@@ -62,13 +71,17 @@ export mutation add(edit db: State, edit tx: Tx, new_game: NewGame) -> Text {
     best_of,
     games,
   }
+}
 
-  check_slot_is_free(db, report)
-  if not new_game.is_another_game { check_not_duplicate(db, Game { report }) }
-
-  id = tx.new_id()
-  db.games.insert(id, Game { report })
-  id
+// A correction isn't checked against the report that it's `replacing`.
+pub fn check_against_others(
+  db: State,
+  report: Report,
+  is_another_game: Bool,
+  replacing: Game? = none,
+) {
+  check_slot_is_free(db, report, replacing)
+  if not is_another_game { check_not_duplicate(db, Game { report }, replacing) }
 }
 
 fn check_daily_limit(db: State, reporter_id: Str, now: Moment) {
@@ -120,9 +133,9 @@ fn checked_result(new_game: NewGame, best_of: BestOf) -> (Bool, Score?, List<Mat
   (games[games.size - 1].reporter_won, none, games)
 }
 
-fn check_slot_is_free(db: State, report: Report) {
+fn check_slot_is_free(db: State, report: Report, replacing: Game?) {
   slot = (report.reporter_id, report.opponent_id, report.played_at)
-  if db.games.find(it => it.slot, slot) is not none {
+  if db.games.all_with_key(it => it.slot, slot).values().any(other => other != replacing) {
     fail calls.invalid(
       "You two already have a game at that time. If this is another, give it its own time.",
       field: "played_at",
@@ -131,8 +144,9 @@ fn check_slot_is_free(db: State, report: Report) {
 }
 
 // Both players may think that it's their job to report, and the game would then count twice.
-fn check_not_duplicate(db: State, reported: Game) {
-  alike = standing_near(db, reported.report).filter(other => may_be_the_same(reported, other))
+fn check_not_duplicate(db: State, reported: Game, replacing: Game?) {
+  alike = standing_near(db, reported.report)
+    .filter(other => other != replacing and may_be_the_same(reported, other))
   warnings.check_none(db, alike, reported.report, reported.report.reporter_id)
 }
 
@@ -177,7 +191,7 @@ spec fn is_fit_to_save(new_game: NewGame, db: State, reporter_id: Str, now: Mome
       if db.games.row(id) is some(other)
           and other.has_player(reporter_id)
           and other.has_player(new_game.opponent_id) {
-        other.report.played_at != played_at or other.status is :withdrawn | :thrown_out
+        other.report.played_at != played_at or other.status is :withdrawn | :thrown_out | :replaced
       }
     }
 }
@@ -209,7 +223,7 @@ spec fn is_owed_a_warning(new_game: NewGame, db: State, reporter_id: Str, now: M
   played_at = new_game.played_at else now
   any id: Text {
     db.games.row(id) is some(other)
-      and other.status is not :withdrawn | :thrown_out
+      and other.status is not :withdrawn | :thrown_out | :replaced
       and other.has_player(reporter_id)
       and other.has_player(new_game.opponent_id)
       and played_at - 3h <= other.report.played_at <= played_at + 3h
@@ -237,7 +251,7 @@ pub spec fn stands_alone(game: Game, db: State) -> Bool {
         and other.has_player(game.report.reporter_id)
         and other.has_player(game.report.opponent_id)
         and game.report.played_at - 3h <= other.report.played_at <= game.report.played_at + 3h {
-      other == game or other.status is :withdrawn | :thrown_out
+      other == game or other.status is :withdrawn | :thrown_out | :replaced
     }
   }
 }

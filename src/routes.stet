@@ -4,6 +4,7 @@ import server/http
 import ./account
 import ./account_mail
 import ./careers
+import ./corrections
 import ./decisions
 import ./games
 import ./notices
@@ -26,6 +27,7 @@ pub fn config() -> http.Config {
 pub fn add(edit router: backend.Router) {
   account.add_routes(edit router)
   careers.add_routes(edit router)
+  corrections.add_routes(edit router)
   decisions.add_routes(edit router)
   games.add_routes(edit router)
   notices.add_routes(edit router)

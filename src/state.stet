@@ -32,15 +32,19 @@ pub data GameIndexes {
   open: store.Index<Moment>,
   slot: store.Index<(Text, Text, Moment)>,
   reporter_and_day: store.Index<(Text, Date)>,
+  latest: store.Index<Text>,
 }
 
 pub GameIndexes is store.Indexes<Text, Game> {
-  fn add_keys(edit self, _id: Text, game: Game) {
+  fn add_keys(edit self, id: Text, game: Game) {
     Report { reporter_id, opponent_id, played_at, reported_at, .. } = game.report
     @player.add(reporter_id)
     @player.add(opponent_id)
     @reporter_and_day.add((reporter_id, time.date(reported_at)))
     if game.status.is_open() { @open.add(played_at) }
+
+    // Of a report and its corrections, just one hasn't been replaced.
+    if game.status is not :replaced { @latest.add_unique(game.first_id(id)) }
 
     // Two people have one standing report for a moment, whichever of them made it.
     if game.status.is_standing() {
@@ -158,6 +162,30 @@ pub State is saved_state.Stored {
       tx.keeps_rule("a report is never edited, deleted or reopened", only_moves_on)
     proved require kept_only_moves_on
 
+    replaces_a_report = games.all_changes(before.games, (_, old_game, new_game) => {
+      game = new_game else return true
+      replaced_id = game.report.correction?.replaces_id else return true
+      old_game is not none
+        or (before.games.get(replaced_id) is some(was)
+          and was.status is :waiting | :rejected
+          and games.get(replaced_id)?.status == :replaced
+          and carries_on_from(game.report, replaced_id, was))
+    })
+
+    kept_replaces_a_report =
+      tx.keeps_rule("a correction replaces an open report of the same players", replaces_a_report)
+    proved require kept_replaces_a_report
+
+    has_its_correction = games.all_changes(before.games, (id, old_game, new_game) => {
+      game = newly_decided(old_game, new_game) else return true
+      game.status is not :replaced
+        or games.find(it => it.latest, game.first_id(id))?.1.report.correction?.replaces_id == id
+    })
+
+    kept_has_its_correction =
+      tx.keeps_rule("a report is only replaced by its correction", has_its_correction)
+    proved require kept_has_its_correction
+
     right_decider = games.all_changes(before.games, (_, old_game, new_game) => {
       game = newly_decided(old_game, new_game) else return true
       may_have_decided(game, user_id, is_organizer)
@@ -230,8 +258,8 @@ spec fn State.has_no_game_twice(self) -> Bool {
 }
 
 spec fn stand_for_one_game(one: Game, other: Game) -> Bool {
-  one.status is not :withdrawn | :thrown_out
-    and other.status is not :withdrawn | :thrown_out
+  one.status is not :withdrawn | :thrown_out | :replaced
+    and other.status is not :withdrawn | :thrown_out | :replaced
     and one.report.played_at == other.report.played_at
     and one.has_player(other.report.reporter_id)
     and one.has_player(other.report.opponent_id)
@@ -263,9 +291,15 @@ fn could_have_been_played(report: Report) -> Bool {
     and score is none
 }
 
+fn carries_on_from(report: Report, replaced_id: Str, was: Game) -> Bool {
+  report.reporter_id == was.report.reporter_id
+    and report.opponent_id == was.report.opponent_id
+    and report.correction?.first_id == was.first_id(replaced_id)
+}
+
 // Nothing leads back to an earlier status, so a game can only start to count once.
 table can_follow(earlier: Status, later: Status) -> Bool {
-  :waiting                  | :rejected                               => true
+  :waiting                  | :rejected or :replaced                  => true
   :waiting or :rejected     | :confirmed or :withdrawn or :thrown_out => true
   :rejected                 | :overturned                             => true
   :confirmed or :overturned | :thrown_out                             => true
@@ -285,7 +319,7 @@ fn may_have_decided(game: Game, user_id: Str, is_organizer: Bool) -> Bool {
     :waiting => false
     :confirmed => is_opponent or is_referee
     :rejected => is_opponent
-    :withdrawn => user_id == game.report.reporter_id
+    :withdrawn | :replaced => user_id == game.report.reporter_id
     :overturned | :thrown_out => is_referee
   }
 }

@@ -2,7 +2,7 @@
 // would notice if a rule were weakened or removed.
 
 import time
-import ./game { MatchGame, Score }
+import ./game { Correction, MatchGame, Score }
 
 const now = Moment.epoch()
 
@@ -56,6 +56,14 @@ fn set_status(edit db: State, status: Status) {
 fn force(edit db: State, decider_id: Str, status: Status) {
   set_status(edit db, status)
   record(edit db, "later", decision_by(decider_id, status))
+  if status is :replaced { db.games.put("2", Game { report: correction_of_1() }) }
+}
+
+fn correction_of_1() -> Report {
+  Report {
+    ..report_by("ann", "bo", now - 1h),
+    correction: Correction { replaces_id: "1", first_id: "1" },
+  }
 }
 
 fn who_may(from: Status, to: Status, role: Role = :player) -> List<Str> {
@@ -140,10 +148,38 @@ test "a report is never edited or deleted" {
   expect not is_allowed(user_id, db => db.games.remove("1"))
 }
 
+// Returns whether Ann may replace game 1 with this.
+fn may_replace(report: Report) -> Bool {
+  is_allowed("ann", db => {
+    force(edit db, "ann", :replaced)
+    db.games.put("2", Game { report })
+  })
+}
+
+test "a correction replaces an open report of the same players" {
+  right = correction_of_1()
+  expect may_replace(right) and not may_replace(Report { ..right, opponent_id: "cy" })
+  expect not is_allowed("ann", each(Status.all), db => db.games.put("2", Game { report: right }))
+}
+
+test "a report is only replaced by its correction" {
+  right = correction_of_1()
+  expect not may_replace(Report { ..right, correction: none })
+  stray = Correction { ..(right.correction else never), first_id: "0" }
+  expect not may_replace(Report { ..right, correction: stray })
+}
+
+test "the store refuses a second report of one game that hasn't been replaced" {
+  status = each(Status.all)
+  var db = State {}
+  set_status(edit db, status)
+  expect db.games.has_conflict("2", Game { report: correction_of_1() }) == (status is not :replaced)
+}
+
 test "a game is only decided by someone who may" {
   expect who_may(each(:waiting, :rejected), :confirmed) == ["bo", "olga"]
   expect who_may(:waiting, :rejected) == ["bo"]
-  expect who_may(:waiting, :withdrawn) == ["ann"]
+  expect who_may(:waiting, each(:withdrawn, :replaced)) == ["ann"]
   expect who_may(:rejected, :overturned) == ["olga"]
   expect who_may(:confirmed, :thrown_out) == ["olga"]
 }
@@ -167,13 +203,14 @@ test "a game is never reopened" {
   for to in Status.all {
     expect to is :withdrawn or who_may(:withdrawn, to).is_empty()
     expect to is :thrown_out or who_may(:thrown_out, to).is_empty()
+    expect to is :replaced or who_may(:replaced, to).is_empty()
     expect to is :confirmed | :thrown_out or who_may(:confirmed, to).is_empty()
   }
 }
 
 test "each status can be followed by just these" {
   steps: [(Status, List<Status>)] = [
-    (:waiting, [:rejected, :confirmed, :withdrawn, :thrown_out]),
+    (:waiting, [:rejected, :confirmed, :withdrawn, :thrown_out, :replaced]),
     (:rejected, [:confirmed, :overturned, :withdrawn, :thrown_out]),
     (:confirmed, [:thrown_out]),
     (:overturned, [:thrown_out]),
@@ -228,7 +265,7 @@ test "the store refuses a pair's second standing report for one moment" {
   status = each(Status.all)
   var db = State {}
   set_status(edit db, status)
-  stands = status is not :withdrawn | :thrown_out
+  stands = status is not :withdrawn | :thrown_out | :replaced
   for (report, is_refused) in [
     (report_by("ann", "bo"), stands),
     (report_by("bo", "ann"), stands),

@@ -21,6 +21,8 @@ view GameScreen(id: Text) at "/games/{id}" in Shell {
     <MatchGames game={@game}/>
     if @game.status is :withdrawn | :thrown_out {
       <p class="empty">"This {noun(@game)} doesn't count."</p>
+    } else if @game.status is :replaced {
+      <p class="empty">"This report has been replaced by a correction."</p>
     } else {
       <Working game={@game}/>
     }

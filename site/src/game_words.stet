@@ -30,4 +30,5 @@ pub table status_label(status: Status) -> Str {
   :overturned => "Overturned"
   :withdrawn  => "Withdrawn"
   :thrown_out => "Thrown out"
+  :replaced   => "Replaced"
 }

@@ -1,0 +1,49 @@
+// Correcting an open report. The correction is a new report, so it's checked, answered and rated as
+// any other, and the one that it replaces never counts.
+import calls
+import server/backend { Tx }
+import server/private_rows { Private }
+import ./access
+import ./game { Correction, Decision, Game, Report }
+import ./reports { NewGame }
+import ./state { State }
+
+// Returns the correction's id. With `keeps_time`, the reported time takes the place of
+// `new_game.played_at`, since a page can't send it back as exactly as it was saved.
+export mutation correct(
+  edit db: State,
+  edit tx: Tx,
+  id: Text,
+  new_game: NewGame,
+  keeps_time: Bool,
+) -> Text {
+  was = access.game_to_correct(db, id, tx.user_id, tx.role)
+  if new_game.opponent_id != was.report.opponent_id {
+    fail calls.invalid("A correction can't change the opponent.")
+  }
+
+  played_at: Moment? = if keeps_time { was.report.played_at } else { new_game.played_at }
+  report = Report {
+    ..reports.checked_report(db, tx, NewGame { ..new_game, played_at }),
+    correction: Correction { replaces_id: id, first_id: was.first_id(id) },
+  }
+
+  check_changed(was.report, report)
+  reports.check_against_others(db, report, new_game.is_another_game, replacing: was)
+
+  db.games.put(id, Game { ..was, status: :replaced })
+  decision = Decision { status: :replaced, decider_id: tx.user_id, at: tx.now, reason: "" }
+  db.decisions.insert((id, tx.new_id()), Private(id, decision))
+
+  new_id = tx.new_id()
+  db.games.insert(new_id, Game { report })
+  new_id
+}
+
+fn check_changed(was: Report, report: Report) {
+  if (was.reporter_won, was.score, was.best_of, was.played_at)
+        == (report.reporter_won, report.score, report.best_of, report.played_at)
+      and was.games == report.games {
+    fail calls.invalid("You haven't changed anything.")
+  }
+}

@@ -1,0 +1,204 @@
+import tasks
+import server/scenarios { anonymous, kill, start, wait }
+import ./games
+import ./helpers { Colleague, colleague, game_against, match_against, organizer, utc, wait_until }
+import ./main { play }
+
+with scenarios
+
+// Returns what they're told, or "saved".
+fn answer(person: Colleague, id: Str, new_game: NewGame) -> Text {
+  _ = person.corrects(id, new_game) catch refusal { return refusal.message }
+  "saved"
+}
+
+fn open_ids(person: Colleague) -> List<Text> {
+  person.client.send(Server.games.my_open()).map(story => story.game.id)
+}
+
+test "of a report and its corrections, only the last can be confirmed" {
+  play(() => {
+    (ann, bo, olga) = (colleague("Ann"), colleague("Bo"), organizer("Olga"))
+    first = ann.reports(game_against(bo, "W 11-7"))
+    second = ann.corrects(first, game_against(bo, "W 11-8"))
+    last = ann.corrects(second, game_against(bo, "W 11-7", utc("02-27 12:00")))
+    kill()
+    start([])
+
+    expect open_ids(bo) == [last] and bo.client.send(Server.games.to_do()).to_answer == 1
+    for id in [first, second] {
+      for person in [bo, olga] {
+        expect person.decides(id, :confirm) fails e
+          and e.message == "This report has been replaced by a correction."
+      }
+    }
+
+    bo.decides(last, :confirm)
+    expect ann.rating() == 1016 and ann.career().standing.wins == 1
+  })
+}
+
+test "a correction's week goes by its time" {
+  play(() => {
+    (ann, bo) = (colleague("Ann"), colleague("Bo"))
+    wait_until(utc("03-08 09:00"))
+    _ = ann.beats(bo, utc("03-07 12:00"))
+    id = ann.reports(game_against(bo, "W"))
+    expect ann.sees(id).points == 15
+
+    corrected = ann.corrects(id, game_against(bo, "W", utc("03-07 18:00")))
+    expect ann.sees(corrected).points == 7
+    bo.decides(corrected, :confirm)
+    expect ann.rating() == 1023
+  })
+}
+
+test "in a tie, a correction was reported when it was sent" {
+  play(() => {
+    (ann, bo, cy) = (colleague("Ann"), colleague("Bo"), colleague("Cy"))
+    id = ann.reports(game_against(bo, "W 11-7", utc("03-01 08:00")))
+    _ = cy.beats(ann, utc("03-01 08:00"))
+    bo.decides(ann.corrects(id, game_against(bo, "W 11-9")), :confirm)
+    expect (cy.rating(), ann.rating(), bo.rating()) == (1016, 1001, 983)
+  })
+}
+
+test "a correction is refused as a report would be, and the report stays as it was" {
+  play(() => {
+    (ann, bo, cy) = (colleague("Ann"), colleague("Bo"), colleague("Cy"))
+    played_at = utc("03-01 08:00")
+    id = ann.reports(game_against(bo, "W 11-7", played_at))
+    before = bo.client.send(Server.games.my_open())
+    for (new_game, expected) in [
+      (game_against(bo, "W 11-7"), "You haven't changed anything."),
+      (game_against(bo, "W 11-7", played_at), "You haven't changed anything."),
+      (game_against(cy, "W 11-9"), "A correction can't change the opponent."),
+      (game_against(bo, "W 7-11"), "The winner needs the higher score."),
+      (game_against(bo, "W 11-7", played_at + 24h), "That time hasn't come yet."),
+      (game_against(bo, "W", played_at - 24h * 15), "A game has to be reported within 14 days."),
+      (
+        match_against(bo, 3, "W, L"),
+        "This match isn't finished. A best of 3 ends when someone has won 2 games.",
+      ),
+    ] {
+      expect answer(ann, id, new_game) == expected
+    }
+
+    wait(24h * 14)
+    expect answer(ann, id, game_against(bo, "W 11-9"))
+      == "A game has to be reported within 14 days."
+    expect bo.client.send(Server.games.my_open()) == before
+  })
+}
+
+test "any one change to a match is a correction" {
+  play(() => {
+    (ann, bo) = (colleague("Ann"), colleague("Bo"))
+    id = ann.reports(match_against(bo, 3, "W 11-5, L, W"))
+    expect answer(ann, id, match_against(bo, 3, "W 11-5, L, W")) == "You haven't changed anything."
+    games = each("W 11-6, L, W", "W, L, W", "L, W 11-5, W")
+    expect answer(ann, id, match_against(bo, 3, games)) == "saved"
+  })
+}
+
+test "each correction is one of the day's 100 reports" {
+  set_time_limit(2m)
+  play(() => {
+    (ann, bo) = (colleague("Ann"), colleague("Bo"))
+    var id = ann.reports(game_against(bo, "W 11-6"))
+    for i in 0..99 { id = ann.corrects(id, game_against(bo, "W 11-{7 + i % 2}")) }
+    expect answer(ann, id, game_against(bo, "W 11-9"))
+      == "You can only report 100 games in a day. Try again tomorrow."
+    expect open_ids(bo) == [id] and bo.sees(id).scoreline.figures == (11, 7)
+
+    wait(15h)
+    expect answer(ann, id, game_against(bo, "W 11-9")) == "saved"
+  })
+}
+
+test "a correction is checked against the pair's other reports" {
+  play(() => {
+    (ann, bo) = (colleague("Ann"), colleague("Bo"))
+    wait_until(utc("03-01 17:00"))
+    id = ann.reports(game_against(bo, "W", utc("03-01 12:00")))
+    his = bo.reports(game_against(ann, "W", utc("03-01 16:00")))
+    clash = NewGame { ..game_against(bo, "W", utc("03-01 16:00")), is_another_game: true }
+    expect answer(ann, id, clash).starts_with("You two already have a game at that time.")
+
+    near = game_against(bo, "W", utc("03-01 14:00"))
+    expect answer(ann, id, near)
+      == "Bo has already reported a game from about that time: Bo beat you, played {utc("03-01 16:00")}."
+    expect open_ids(bo) == [id, his]
+
+    corrected = ann.corrects(id, NewGame { ..near, is_another_game: true })
+    expect open_ids(bo) == [corrected, his]
+  })
+}
+
+test "only its reporter can correct a report, and only while it's open" {
+  play(() => {
+    (ann, bo, olga) = (colleague("Ann"), colleague("Bo"), organizer("Olga"))
+    (id, loss) = (ann.reports_win(bo), game_against(bo, "L"))
+    for other in [bo, olga] {
+      expect answer(other, id, loss) == "Only its reporter can correct a report."
+    }
+
+    expect answer(colleague("Cy"), id, loss) == "There's no such game."
+    expect anonymous().send(Server.corrections.correct(id, loss, true)) fails e
+      and e.kind is :signed_out
+
+    (fate, expected) = each(
+      ("confirmed", "This game already counts."),
+      ("overturned", "This game already counts."),
+      ("withdrawn", "This report has been withdrawn."),
+      ("thrown out", "This game has been thrown out."),
+      ("replaced", "This report has been replaced by a correction."),
+    )
+    match fate {
+      "confirmed" => bo.decides(id, :confirm)
+      "overturned" => {
+        bo.decides(id, :reject)
+        olga.decides(id, :overturn)
+      }
+      "withdrawn" => ann.decides(id, :withdraw)
+      "thrown out" => olga.decides(id, :throw_out)
+      else => _ = ann.corrects(id, game_against(bo, "W 11-9"))
+    }
+
+    expect answer(ann, id, loss) == expected
+  })
+}
+
+test "of two corrections and a confirmation that are sent at once, just one is saved" {
+  play(() => {
+    (ann, bo) = (colleague("Ann"), colleague("Bo"))
+    id = ann.reports_win(bo, utc("02-25 12:00"))
+    simulate(only: [], () => {
+      answers = tasks.map_index(3, i => {
+        if i < 2 {
+          return answer(ann, id, game_against(bo, "W", utc("02-2{6 + i} 12:00")))
+        }
+
+        bo.decides(id, :confirm) catch refusal { return refusal.message }
+        "saved"
+      })
+
+      expect answers.count(text => text == "saved") == 1
+      for open in open_ids(bo) { bo.decides(open, :confirm) }
+      expect ann.career().standing.wins == 1
+    })
+  })
+}
+
+test "a correction is saved whole and once, through a crash and a retry" {
+  set_time_limit(2m)
+  play(() => {
+    (ann, bo) = (colleague("Ann"), colleague("Bo"))
+    id = ann.reports_win(bo, utc("02-25 12:00"))
+    same_call = ann.client.with_header("idempotency-key", "correct")
+    correcting = Server.corrections.correct(id, game_against(bo, "L"), true)
+    _ = simulate(() => same_call.post_call(correcting))
+    expect open_ids(bo).size == 1
+    expect [same_call.send(correcting)] == open_ids(bo)
+  })
+}

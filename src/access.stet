@@ -84,13 +84,19 @@ pub proof fn checking_a_record_tells_nothing_of_its_reason(
 fn refusal(action: Action, part: Part, game: Game, now: Moment) -> Text? {
   if wrong_person(action, part) is some(reason) { return reason }
   if wrong_time(game.status, action) is some(reason) { return reason }
-  if action is :withdraw
-      and game.status is :rejected
-      and game.report.played_at < now - 24h * days_to_withdraw {
-    return "This report was rejected and its game is over {days_to_withdraw} days old, so an organizer has to settle it."
-  }
+  if action is :withdraw { too_late_to_withdraw(game, now) } else { none }
+}
 
-  none
+// Whoever rejected a report needs time to report the game themselves, however it has been corrected
+// since. Either time may be the true one.
+fn too_late_to_withdraw(game: Game, now: Moment) -> Text? {
+  earliest = min(try game.rejected_time(), game.report.played_at)
+  if earliest >= now - 24h * days_to_withdraw { return none }
+  if game.report.correction?.rejected_time is none {
+    "This report was rejected and its game is over {days_to_withdraw} days old, so an organizer has to settle it."
+  } else {
+    "This corrects a rejected report of a game that's over {days_to_withdraw} days old, so your opponent or an organizer has to decide it."
+  }
 }
 
 // In these tables, the first row that matches wins.
@@ -119,7 +125,6 @@ table wrong_time(status: Status, action: Action) -> Literal? {
 
 fn refusal_to_correct(part: Part, game: Game) -> Text? {
   if part is not :reporter { return "Only its reporter can correct a report." }
-  if game.status is :rejected { return "This report has been rejected." }
 
   // Like a withdrawal, it needs a report that's still open.
   try wrong_time(game.status, :withdraw)

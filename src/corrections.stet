@@ -25,7 +25,11 @@ export mutation correct(
   played_at: Moment? = if keeps_time { was.report.played_at } else { new_game.played_at }
   report = Report {
     ..reports.checked_report(db, tx, NewGame { ..new_game, played_at }),
-    correction: Correction { replaces_id: id, first_id: was.first_id(id) },
+    correction: Correction {
+      replaces_id: id,
+      first_id: was.first_id(id),
+      rejected_time: was.rejected_time(),
+    },
   }
 
   check_changed(was.report, report)

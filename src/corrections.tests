@@ -169,6 +169,72 @@ test "only its reporter can correct a report, and only while it's open" {
   })
 }
 
+test "a rejected report's correction goes back to its opponent, who can reject it again" {
+  play(() => {
+    (ann, bo, olga) = (colleague("Ann"), colleague("Bo"), organizer("Olga"))
+    id = ann.reports_win(bo)
+    bo.decides(id, :reject)
+    corrected = ann.corrects(id, game_against(bo, "L"))
+    expect olga.client.send(Server.games.to_do()).to_settle == 0
+    expect bo.client.send(Server.games.to_do()).to_answer == 1
+    expect olga.decides(id, :overturn) fails e and e.kind is :forbidden
+
+    bo.decides(corrected, :reject)
+    expect olga.client.send(Server.games.to_do()).to_settle == 1
+    olga.decides(corrected, :overturn)
+    expect ann.rating() == 1016 and ann.career().standing.wins == 1
+  })
+}
+
+fn may_withdraw(person: Colleague, id: Str) -> Bool {
+  person.client.send(Server.games.one(id)).actions.has(:withdraw)
+}
+
+test "correcting a rejected report is no way to make its game vanish" {
+  play(() => {
+    (ann, bo) = (colleague("Ann"), colleague("Bo"))
+    var id = ann.reports_win(bo, utc("03-01 08:00"))
+    bo.decides(id, :reject)
+
+    // She gives it a recent time, which a withdrawal would otherwise go by.
+    wait_until(utc("03-21 08:00"))
+    id = ann.corrects(id, game_against(bo, "W", utc("03-20 08:00")))
+    if each(false, true) { id = ann.corrects(id, game_against(bo, "W 11-9")) }
+    if each(false, true) { bo.decides(id, :reject) }
+
+    expect not may_withdraw(ann, id)
+    expect ann.decides(id, :withdraw) fails e
+      and e.message.starts_with("This corrects a rejected report of a game that's over 7 days old")
+    expect open_ids(bo) == [id]
+  })
+}
+
+test "a rejected report's correction can be withdrawn while both their times are within 7 days" {
+  play(() => {
+    (ann, bo) = (colleague("Ann"), colleague("Bo"))
+    (older, newer) = (utc("02-25 12:00"), utc("02-28 12:00"))
+    (reported, corrected) = each((older, newer), (newer, older))
+    rejected = ann.reports_win(bo, reported)
+    bo.decides(rejected, :reject)
+    id = ann.corrects(rejected, game_against(bo, "W", corrected))
+
+    wait_until(older + 168h - 1s)
+    expect may_withdraw(ann, id)
+    wait(2s)
+    expect not may_withdraw(ann, id)
+  })
+}
+
+test "the correction of a report that nobody rejected can be withdrawn at any age" {
+  play(() => {
+    (ann, bo) = (colleague("Ann"), colleague("Bo"))
+    id = ann.corrects(ann.reports_win(bo), game_against(bo, "L"))
+    wait(24h * 20)
+    ann.decides(id, :withdraw)
+    expect open_ids(bo) == []
+  })
+}
+
 test "of two corrections and a confirmation that are sent at once, just one is saved" {
   play(() => {
     (ann, bo) = (colleague("Ann"), colleague("Bo"))

@@ -39,14 +39,15 @@ export mutation decide(
     succeeds
   }
 
-  // Its reporter can withdraw an unanswered report at any age, and a rejected one just while its
-  // game is at most 168 hours old.
+  // Its reporter can withdraw a report at any age if nobody has rejected it, or one that it
+  // corrects. Otherwise they can just while its game is at most 168 hours old, by each of the times
+  // given.
   claim if action is :withdraw
       and was is some(own)
       and own.status == seen.value.status
       and own.status is :waiting | :rejected
       and own.report.reporter_id == old tx.user_id {
-    succeeds == (own.status is :waiting or old tx.now <= own.report.played_at + 168h)
+    succeeds == is_in_time_to_withdraw(own, old tx.now)
   }
 
   // An organizer who didn't play can always settle a rejected report, in any of the three ways.
@@ -109,6 +110,14 @@ table outcome(action: Action) -> Status {
 }
 
 // ## What a decision has to be
+
+spec fn is_in_time_to_withdraw(game: Game, now: Moment) -> Bool {
+  is_recent = now <= game.report.played_at + 168h
+  match game.report.correction?.rejected_time {
+    none => game.status is :waiting or is_recent
+    some(rejected_time) => is_recent and now <= rejected_time + 168h
+  }
+}
 
 spec fn is_as_asked(game: Game, action: Action) -> Bool {
   Report { reporter_id, opponent_id, reporter_won, .. } = game.report

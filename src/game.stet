@@ -17,8 +17,9 @@ pub fn Score.from_side(self, has_won: Bool) -> (Int, Int) {
 pub data MatchGame { reporter_won: Bool, score: Score? }
 
 // A report is never edited, so a correction is a new one that says which it replaces. `first_id` is
-// the report that was corrected first, which all of that game's corrections share.
-pub data Correction { replaces_id: Text, first_id: Text }
+// the report that was corrected first, which all of that game's corrections share. If any of the
+// earlier ones was rejected, `rejected_time` is the earliest time of play that those gave.
+pub data Correction { replaces_id: Text, first_id: Text, rejected_time: Moment? = none }
 
 // `week` is the Monday of the week that it was played in, by the office's clocks. Only a single
 // game can have a `score`, and only a match has `games`. A match was played at the time that it
@@ -55,6 +56,13 @@ pub data Game { report: Report, status: Status = :waiting }
 
 // The id that a report shares with its corrections, given its own.
 pub fn Game.first_id(self, id: Str) -> Text { @report.correction?.first_id else id }
+
+// The earliest time of play in a report of this game that was rejected, if this one is open.
+pub fn Game.rejected_time(self) -> Moment? {
+  earlier = @report.correction?.rejected_time
+  if @status is not :rejected { return earlier }
+  min(@report.played_at, earlier else @report.played_at)
+}
 
 pub fn Game.has_player(self, id: Str) -> Bool {
   id == @report.reporter_id or id == @report.opponent_id

@@ -9,7 +9,7 @@ import server/saved_state
 import server/store
 import ../share/reporting { days_to_report, reports_per_day }
 import ./access
-import ./game { Decision, Game, Report, Status }
+import ./game { Correction, Decision, Game, Report, Status }
 import ./roles { Role }
 
 // A form shows the message that follows each `where`.
@@ -198,13 +198,27 @@ pub State is saved_state.Stored {
     // it still protects the opponent if either limit is changed.
     leaves_a_week = games.all_changes(before.games, (_, old_game, new_game) => {
       game = new_game else return true
-      was_dropped_in_dispute = old_game?.status == :rejected and game.status is :withdrawn
-      not was_dropped_in_dispute or tx.now + 24h * 7 <= game.report.played_at + 24h * days_to_report
+      if game.status is not :withdrawn or old_game?.status == :withdrawn { return true }
+      rejected_time = game.report.correction?.rejected_time
+      (old_game?.status != :rejected and rejected_time is none)
+        or (has_a_week_left(game.report.played_at, tx.now)
+          and has_a_week_left(rejected_time else game.report.played_at, tx.now))
     })
 
     kept_leaves_a_week =
       tx.keeps_rule("withdrawing a rejected report leaves 7 days to report the game", leaves_a_week)
     proved require kept_leaves_a_week
+
+    stays_in_dispute = games.all_changes(before.games, (_, old_game, new_game) => {
+      correction = new_game?.report.correction else return true
+      old_game is not none
+        or (before.games.get(correction.replaces_id) is some(was)
+          and keeps_dispute(correction, was))
+    })
+
+    kept_stays_in_dispute =
+      tx.keeps_rule("a correction doesn't forget a rejection", stays_in_dispute)
+    proved require kept_stays_in_dispute
 
     is_recorded = games.all_changes(before.games, (id, old_game, new_game) => {
       newly_decided(old_game, new_game) is none
@@ -297,9 +311,23 @@ fn carries_on_from(report: Report, replaced_id: Str, was: Game) -> Bool {
     and report.correction?.first_id == was.first_id(replaced_id)
 }
 
+fn has_a_week_left(played_at: Moment, now: Moment) -> Bool {
+  now + 24h * 7 <= played_at + 24h * days_to_report
+}
+
+// This doesn't call Game.rejected_time, so that a slip there breaks the rule.
+fn keeps_dispute(correction: Correction, was: Game) -> Bool {
+  carried = was.report.correction?.rejected_time
+  is_now_earliest =
+    was.status is :rejected and not (carried is some(earlier) and earlier < was.report.played_at)
+
+  correction.rejected_time == (if is_now_earliest { some(was.report.played_at) } else { carried })
+}
+
 // Nothing leads back to an earlier status, so a game can only start to count once.
 table can_follow(earlier: Status, later: Status) -> Bool {
-  :waiting                  | :rejected or :replaced                  => true
+  :waiting                  | :rejected                               => true
+  :waiting or :rejected     | :replaced                               => true
   :waiting or :rejected     | :confirmed or :withdrawn or :thrown_out => true
   :rejected                 | :overturned                             => true
   :confirmed or :overturned | :thrown_out                             => true

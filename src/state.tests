@@ -27,11 +27,12 @@ fn is_allowed(
   role: Role = :player,
   time_zone: Str = "UTC",
   at: Moment = now,
+  report: Report? = none,
   make_edit: fn(edit State),
 ) -> Bool {
   var before = State { time_zone }
   for id in ["ann", "bo", "cy", "olga"] { before.players.put(id, Player { name: id }) }
-  before.games.put("1", Game { report: report_by("ann", "bo"), status })
+  before.games.put("1", Game { report: report else report_by("ann", "bo"), status })
   record(edit before, "earlier", decision_by("bo", status))
 
   rank = if user_id == "olga" { Role.organizer.rank() } else { role.rank() }
@@ -50,19 +51,23 @@ fn record(edit db: State, id: Str, decision: Decision, owner: Str = "1") {
 }
 
 fn set_status(edit db: State, status: Status) {
-  db.games.put("1", Game { report: report_by("ann", "bo"), status })
+  report = db.games.get("1")?.report else report_by("ann", "bo")
+  db.games.put("1", Game { report, status })
 }
 
 fn force(edit db: State, decider_id: Str, status: Status) {
+  rejected_time = db.games.get("1")?.rejected_time()
   set_status(edit db, status)
   record(edit db, "later", decision_by(decider_id, status))
-  if status is :replaced { db.games.put("2", Game { report: correction_of_1() }) }
+  if status is :replaced {
+    db.games.put("2", Game { report: correction_of_1(rejected_time) })
+  }
 }
 
-fn correction_of_1() -> Report {
+fn correction_of_1(rejected_time: Moment? = none) -> Report {
   Report {
     ..report_by("ann", "bo", now - 1h),
-    correction: Correction { replaces_id: "1", first_id: "1" },
+    correction: Correction { replaces_id: "1", first_id: "1", rejected_time },
   }
 }
 
@@ -199,6 +204,45 @@ test "withdrawing a rejected report leaves 7 days to report the game" {
   expect is_withdrawn == (status is :waiting or age <= 168h)
 }
 
+// Ann's game 1, if it's itself a correction.
+fn corrected_report(played_at: Moment, rejected_time: Moment?) -> Report {
+  Report {
+    ..report_by("ann", "bo", played_at),
+    correction: Correction { replaces_id: "0", first_id: "0", rejected_time },
+  }
+}
+
+test "so does withdrawing its correction, by either one's time" {
+  (age, rejected_age) = (each(0h, 168h, 168h + 1ms), each(0h, 168h, 168h + 1ms))
+  report = corrected_report(now - age, now - rejected_age)
+  status = each(Status.waiting, Status.rejected)
+  expect is_allowed("ann", status, report: report, db => force(edit db, "ann", :withdrawn))
+    == (max(age, rejected_age) <= 168h)
+}
+
+test "a correction doesn't forget a rejection" {
+  (early, own, late) = (now - 9h, now - 5h, now - 2h)
+  cases: [(Status, Moment?, Moment?)] = [
+    (:waiting, none, none),
+    (:waiting, late, late),
+    (:rejected, none, own),
+    (:rejected, early, early),
+    (:rejected, late, own),
+  ]
+  times: [Moment?] = [none, early, own, late]
+  for (status, carried, right) in cases {
+    for rejected_time in times {
+      correction = Correction { replaces_id: "1", first_id: "0", rejected_time }
+      is_saved = is_allowed("ann", status, report: corrected_report(own, carried), db => {
+        force(edit db, "ann", :replaced)
+        db.games.put("2", Game { report: Report { ..correction_of_1(), correction } })
+      })
+
+      expect is_saved == (rejected_time == right)
+    }
+  }
+}
+
 test "a game is never reopened" {
   for to in Status.all {
     expect to is :withdrawn or who_may(:withdrawn, to).is_empty()
@@ -211,7 +255,7 @@ test "a game is never reopened" {
 test "each status can be followed by just these" {
   steps: [(Status, List<Status>)] = [
     (:waiting, [:rejected, :confirmed, :withdrawn, :thrown_out, :replaced]),
-    (:rejected, [:confirmed, :overturned, :withdrawn, :thrown_out]),
+    (:rejected, [:confirmed, :overturned, :withdrawn, :thrown_out, :replaced]),
     (:confirmed, [:thrown_out]),
     (:overturned, [:thrown_out]),
   ]

@@ -1,5 +1,5 @@
 // Someone who rejects a report is told that an organizer will settle it. If it's withdrawn instead,
-// they need to know that it's now up to them to report the game.
+// or its correction is, they need to know that it's now up to them to report the game.
 import server/backend { Now, User }
 import ../share/reporting { days_to_report }
 import ../share/scoreline { Scoreline }
@@ -27,15 +27,16 @@ export query mine(user: User, db: State, now: Now) -> List<Notice> {
   claim succeeds and every notice in result {
     db.games.row(notice.id) is some(game)
       and game.report.opponent_id == user.id
-      and is_left_unreported(game, db, now)
+      and is_left_unreported(notice.id, game, db, now)
       and tells_of(notice, game, db)
   }
 
-  // Whoever rejected such a report is told.
+  // Whoever rejected such a report is told, unless a later correction's notice would say the same.
   claim succeeds and every id: Text {
     if db.games.row(id) is some(game)
-        and is_left_unreported(game, db, now)
-        and access.has_rejected(db, user, id) {
+        and is_left_unreported(id, game, db, now)
+        and access.has_rejected(db, user, id)
+        and not has_later_twin(id, game, db, user) {
       result.any(notice => notice.id == id)
     }
   }
@@ -46,10 +47,11 @@ export query mine(user: User, db: State, now: Now) -> List<Notice> {
   }
 
   due = played.filter(((id, game)) => {
-    game.status is :withdrawn
-      and now <= deadline(game.report)
+    now <= deadline(game.report)
+      and ends_withdrawn(db, id, game)
       and access.has_rejected(db, user, id)
       and not played.any(((_, other)) => reports.stands_near(other, game.report))
+      and not is_rejected_again(db, user, played, id, game)
   })
 
   prove every id: Text {
@@ -61,13 +63,30 @@ export query mine(user: User, db: State, now: Now) -> List<Notice> {
   prove every id: Text {
     if db.games.row(id) is some(game)
         and access.has_rejected(db, user, id)
-        and is_left_unreported(game, db, now) {
+        and is_left_unreported(id, game, db, now)
+        and not has_later_twin(id, game, db, user) {
       due.has((id, game))
     }
   }
 
   notices = due.map(((id, game)) => Notice(db, id, game))
   notices.sorted_by(notice => notice.report_by)
+}
+
+fn ends_withdrawn(db: State, id: Str, game: Game) -> Bool {
+  game.status is :withdrawn
+    or (game.status is :replaced and db.latest_of(id, game)?.1.status == :withdrawn)
+}
+
+// One notice is enough for a game that was rejected at the same time, before and after a
+// correction.
+fn is_rejected_again(db: State, user: User, played: [(Text, Game)], id: Str, game: Game) -> Bool {
+  game.status is :replaced and played.any(((other_id, other)) => {
+    other.report.played_at == game.report.played_at
+      and other_id > id
+      and other.first_id(other_id) == game.first_id(id)
+      and access.has_rejected(db, user, other_id)
+  })
 }
 
 fn Notice.new(db: State, id: Str, game: Game) -> Notice {
@@ -90,10 +109,22 @@ fn deadline(report: Report) -> Moment { report.played_at + 24h * days_to_report 
 
 // ## What a notice has to be
 
-spec fn is_left_unreported(game: Game, db: State, now: Moment) -> Bool {
-  game.status is :withdrawn
+spec fn is_left_unreported(id: Str, game: Game, db: State, now: Moment) -> Bool {
+  (game.status is :withdrawn
+      or (game.status is :replaced and db.latest_of(id, game)?.1.status == :withdrawn))
     and now <= game.report.played_at + 24h * 14
     and reports.stands_alone(game, db)
+}
+
+// It was replaced, and the user also rejected a later correction that gave the same time.
+spec fn has_later_twin(id: Str, game: Game, db: State, user: User) -> Bool {
+  game.status is :replaced and any later_id: Text {
+    db.games.row(later_id) is some(later)
+      and later_id > id
+      and later.first_id(later_id) == game.first_id(id)
+      and later.report.played_at == game.report.played_at
+      and access.has_rejected(db, user, later_id)
+  }
 }
 
 spec fn tells_of(notice: Notice, game: Game, db: State) -> Bool {

@@ -1,6 +1,6 @@
 import test_tabs { css }
 import server/scenarios { kill, start, wait }
-import ./helpers { colleague, dropped_win, match_against, organizer, utc, wait_until }
+import ./helpers { colleague, dropped_win, game_against, match_against, organizer, utc, wait_until }
 import ./main { play }
 import ./reports { NewGame }
 
@@ -43,6 +43,54 @@ test "a notice is hidden just while the same pair have a standing report within 
     expect bo.notice_ids().is_empty() == is_hidden
     olga.decides(again, :throw_out)
     expect bo.notice_ids() == [id]
+  })
+}
+
+test "a rejected report has its notice once its last correction is withdrawn, and not before" {
+  play(() => {
+    (ann, bo, olga) = (colleague("Ann"), colleague("Bo"), organizer("Olga"))
+    first = ann.reports_win(bo, utc("02-27 12:00"))
+    rejected = ann.corrects(first, game_against(bo, "W 11-7"))
+    bo.decides(rejected, :reject)
+
+    // She moves it beside another of their games, which mustn't hide the notice.
+    _ = bo.beats(ann, utc("02-28 12:00"))
+    moved = NewGame { ..game_against(bo, "W", utc("02-28 12:30")), is_another_game: true }
+    last = ann.corrects(ann.corrects(rejected, moved), NewGame { ..moved, i_won: false })
+    expect bo.notice_ids() == []
+
+    fate = each("withdrawn", "confirmed", "thrown out")
+    match fate {
+      "withdrawn" => ann.decides(last, :withdraw)
+      "confirmed" => bo.decides(last, :confirm)
+      else => olga.decides(last, :throw_out)
+    }
+
+    expect bo.notice_ids() == if fate == "withdrawn" { [rejected] } else { [] }
+    expect ann.notice_ids() == []
+  })
+}
+
+test "a game that was rejected twice has one notice for each time that was given" {
+  play(() => {
+    (ann, bo) = (colleague("Ann"), colleague("Bo"))
+    first = ann.reports_win(bo, utc("02-27 12:00"))
+    bo.decides(first, :reject)
+    is_moved = each(false, true)
+    played_at = utc(if is_moved { "02-28 12:00" } else { "02-27 12:00" })
+    second = ann.corrects(first, game_against(bo, "W 11-9", played_at))
+    bo.decides(second, :reject)
+    last = if each(false, true) { ann.corrects(second, game_against(bo, "L")) } else { second }
+    ann.decides(last, :withdraw)
+    expect bo.notice_ids() == if is_moved { [first, second] } else { [second] }
+  })
+}
+
+test "there's no notice of a withdrawn correction if nothing was rejected" {
+  play(() => {
+    (ann, bo) = (colleague("Ann"), colleague("Bo"))
+    ann.decides(ann.corrects(ann.reports_win(bo), game_against(bo, "L")), :withdraw)
+    expect bo.notice_ids() == []
   })
 }
 

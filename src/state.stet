@@ -72,6 +72,11 @@ pub fn State.reports_that_day(self, reporter_id: Str, at: Moment) -> Int {
   @games.count_by(it => it.reporter_and_day, (reporter_id, time.date(at)))
 }
 
+// The last of a report's corrections and its id, or else the report itself.
+pub fn State.latest_of(self, id: Str, game: Game) -> (Text, Game)? {
+  @games.find(it => it.latest, game.first_id(id))
+}
+
 pub const database = saved_state.Database<State>.new()
 
 // Users sign in with an email address that they've shown is theirs. Their session is in a cookie.
@@ -179,7 +184,7 @@ pub State is saved_state.Stored {
     has_its_correction = games.all_changes(before.games, (id, old_game, new_game) => {
       game = newly_decided(old_game, new_game) else return true
       game.status is not :replaced
-        or games.find(it => it.latest, game.first_id(id))?.1.report.correction?.replaces_id == id
+        or after.latest_of(id, game)?.1.report.correction?.replaces_id == id
     })
 
     kept_has_its_correction =

@@ -135,6 +135,10 @@ pub fn actions(user: User, game: Game, now: Moment) -> List<Action> {
   Action.all.filter(action => refusal(action, part_in(game, user.id, user.role), game, now) is none)
 }
 
+pub fn may_correct(user: User, game: Game) -> Bool {
+  refusal_to_correct(part_in(game, user.id, user.role), game) is none
+}
+
 pub fn has_to_answer(user: User, game: Game) -> Bool {
   game.status is :waiting and part_in(game, user.id, user.role) is :opponent
 }

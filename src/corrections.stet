@@ -1,12 +1,34 @@
 // Correcting an open report. The correction is a new report, so it's checked, answered and rated as
 // any other, and the one that it replaces never counts.
 import calls
-import server/backend { Tx }
+import server/backend { Tx, User }
 import server/private_rows { Private }
 import ./access
 import ./game { Correction, Decision, Game, Report }
+import ./players
 import ./reports { NewGame }
+import ./results
 import ./state { State }
+
+// What the form starts with. `opponent` is their name.
+pub data Reported { opponent: Text, entries: NewGame }
+
+export query reported(user: User, db: State, id: Text) -> Reported {
+  report = access.game_to_correct(db, id, user.id, user.role).report
+  Report { opponent_id, reporter_won, score, best_of, played_at, .. } = report
+  points = score?.from_side(has_won: reporter_won)
+  entries = NewGame {
+    opponent_id,
+    best_of,
+    i_won: if best_of == 1 { reporter_won } else { none },
+    my_score: points?.0,
+    their_score: points?.1,
+    games: report.games.map(results.as_entered),
+    played_at,
+  }
+
+  Reported { opponent: players.name_of(db, opponent_id), entries }
+}
 
 // Returns the correction's id. With `keeps_time`, the reported time takes the place of
 // `new_game.played_at`, since a page can't send it back as exactly as it was saved.

@@ -1,5 +1,7 @@
 import tasks
+import test_tabs { BrowserTab, css, open_blank_tab }
 import server/scenarios { anonymous, kill, start, wait }
+import ./account { sign_in_by_form }
 import ./games
 import ./helpers { Colleague, colleague, game_against, match_against, organizer, utc, wait_until }
 import ./main { play }
@@ -166,6 +168,8 @@ test "only its reporter can correct a report, and only while it's open" {
     }
 
     expect answer(ann, id, loss) == expected
+    expect not ann.client.send(Server.games.one(id)).may_correct
+    expect ann.client.send(Server.corrections.reported(id)) fails e and e.message == expected
   })
 }
 
@@ -266,5 +270,233 @@ test "a correction is saved whole and once, through a crash and a retry" {
     _ = simulate(() => same_call.post_call(correcting))
     expect open_ids(bo).size == 1
     expect [same_call.send(correcting)] == open_ids(bo)
+  })
+}
+
+// ## Through the page
+
+test "a score is corrected twice, and its opponent has just the last to answer" with test_tabs {
+  play(() => {
+    (ann, bo, cy) = (colleague("Ann"), colleague("Bo"), colleague("Cy"))
+    wait_until(utc("03-01 12:30"))
+    _ = ann.reports(game_against(bo, "W 11-7", utc("03-01 12:00")))
+    tab = ann.client.open_tab("/")
+    for theirs in [7, 8] {
+      tab.click("Correct: You beat Bo 11–{theirs}")
+      expect tab.is_checked("Single game") and tab.is_checked("I won")
+      expect ["Opponent", "Your score", "Their score", "Played at"].map(label => tab.value(label))
+        == ["Bo", "11", "{theirs}", "2027-03-01T12:00"]
+      expect tab.attribute("Opponent", "readonly") is not none
+      tab.type("Their score", "{theirs + 1}")
+      tab.click("Send correction")
+      expect tab.address() == "/" and tab.is_visible("Corrected. Now it's up to your opponent.")
+    }
+
+    expect cy.client.open_tab("/games").is_visible("No games yet.")
+    his = bo.client.open_tab("/")
+    expect his.texts(css(".to-do")) == ["1"]
+    expect his.texts(css(".summary > a")) == ["Ann beat you 11–9"]
+    his.click("Confirm: Ann beat you 11–9")
+    expect ann.rating() == 1016 and ann.career().standing.wins == 1
+  })
+}
+
+test "a match's games are filled in, and it can be made longer" with test_tabs {
+  play(() => {
+    (ann, bo) = (colleague("Ann"), colleague("Bo"))
+    id = ann.reports(match_against(bo, 3, "W 11-5, W 11-6"))
+    tab = ann.client.open_tab("/games/{id}")
+    tab.click("Correct: You beat Bo 2–0 in a best of 3")
+    expect tab.is_checked("Best of 3") and tab.count(css(".game")) == 2
+    for number in 1..=2 {
+      expect tab.is_checked("I won game {number}")
+      expect tab.value("Your score in game {number}") == "11"
+      expect tab.value("Their score in game {number}") == "{4 + number}"
+    }
+
+    tab.click("Best of 5")
+    for number in 3..=5 { tab.click("I lost game {number}") }
+    tab.click("Send correction")
+
+    his = bo.client.open_tab("/")
+    expect his.texts(css(".match-games strong")) == ["5–11", "6–11"]
+    his.click("Confirm: You beat Ann 3–2 in a best of 5")
+    expect (bo.rating(), bo.career().games_won, bo.career().games_lost) == (1016, 3, 2)
+  })
+}
+
+test "a match's games can be changed and removed, and it can become a single game" with test_tabs {
+  play(() => {
+    (ann, bo) = (colleague("Ann"), colleague("Bo"))
+    id = ann.reports(match_against(bo, 5, "L 9-11, W, W 11-3, L 4-11, W"))
+    tab = ann.client.open_tab("/games/{id}/correct")
+    for target in ["Best of 3", "Remove game 2", "I lost game 4", "Remove game 4"] {
+      tab.click(target)
+    }
+
+    tab.click("Send correction")
+    expect tab.texts(css(".match-games li"))
+      == ["Game 1 Bo won 11–9", "Game 2 You won 3–11", "Game 3 Bo won 11–4"]
+
+    tab.click("Correct: Bo beat you 2–1 in a best of 3")
+    for target in ["Single game", "I lost", "Send correction"] { tab.click(target) }
+    expect tab.texts(css(".summary > a")) == ["Bo beat you"]
+  })
+}
+
+test "a rejected report is corrected, and leaves the desk, whatever the network does"
+    with test_tabs {
+  play(() => {
+    (ann, bo, olga) = (colleague("Ann"), colleague("Bo"), organizer("Olga"))
+    wait_until(utc("03-01 14:00"))
+    bo.decides(ann.reports_win(bo, utc("03-01 12:00")), :reject)
+    (tab, desk) = (ann.client.open_tab("/"), olga.client.open_tab("/desk"))
+    expect desk.texts(css(".to-do")) == ["1"]
+
+    tab.click("Correct: You beat Bo")
+    tab.click("I lost")
+    tab.set_network(each(:ok, :lost_request(1), :lost_reply(1), :repeat(5s)))
+    tab.click("Send correction")
+    expect tab.texts(css("h1")) != ["This report has been replaced by a correction."]
+    wait(45s)
+    expect tab.texts(css("#pending .status")) == ["Waiting for Bo"]
+    expect desk.is_visible("There's nothing to settle.") and desk.count(css(".to-do")) == 0
+
+    his = bo.client.open_tab("/")
+    expect his.texts(css(".to-do")) == ["1"] and his.count(css("#withdrawn")) == 0
+    his.click("Confirm: You beat Ann")
+    expect bo.rating() == 1016
+  })
+}
+
+test "a time that's left alone keeps its seconds, and so its place in the order" with test_tabs {
+  play(() => {
+    (ann, bo, cy) = (colleague("Ann"), colleague("Bo"), colleague("Cy"))
+    wait_until(utc("03-01 12:00") + 40s)
+    _ = cy.beats(ann, utc("03-01 12:00") + 20s)
+    id = ann.reports(game_against(bo, "W 11-7"))
+
+    wait_until(utc("03-01 12:30"))
+    tab = ann.client.open_tab("/games/{id}/correct")
+    tab.type("Their score", "9")
+    tab.click("Send correction")
+    corrected = open_ids(bo)[0]
+    bo.decides(corrected, :confirm)
+    expect bo.sees(corrected).played_at == bo.sees(id).played_at
+    expect (cy.rating(), ann.rating(), bo.rating()) == (1016, 1001, 983)
+  })
+}
+
+test "a time that's left alone stays, even in the hour that comes twice" with test_tabs {
+  play(() => {
+    wait_until(utc("10-31 09:00"))
+    (ann, bo, tab) = (colleague("Ann"), colleague("Bo"), open_blank_tab())
+    played_at = utc(each("10-31 00:30", "10-31 01:30")) + 40s
+    id = ann.reports_win(bo, played_at)
+    tab.set_time_zone("Europe/Berlin")
+    tab.visit("/games/{id}/correct")
+    sign_in_by_form(tab, "Ann", "a-password")
+    expect tab.value("Played at") == "2027-10-31T02:30"
+    tab.click("I lost")
+    tab.click("Send correction")
+    corrected = bo.sees(open_ids(bo)[0])
+    expect corrected.winner.name == "Bo" and corrected.played_at == played_at
+  })
+}
+
+test "a time can be corrected to just now" with test_tabs {
+  play(() => {
+    (ann, bo) = (colleague("Ann"), colleague("Bo"))
+    tab = ann.client.open_tab("/games/{ann.reports_win(bo, utc("02-27 12:00"))}/correct")
+    tab.click("We played just now")
+    tab.click("Send correction")
+    corrected = bo.sees(open_ids(bo)[0])
+    expect corrected.played_at == corrected.reported_at
+  })
+}
+
+fn problems(tab: BrowserTab) -> List<Text> {
+  tab.click("Send correction")
+  tab.texts(css(".field-error, .form-error"))
+}
+
+test "the form says why a correction is refused, and keeps what was entered" with test_tabs {
+  set_time_limit(2m)
+  play(() => {
+    (ann, bo, cy) = (colleague("Ann"), colleague("Bo"), colleague("Cy"))
+    id = ann.reports(game_against(bo, "W 11-7"))
+    tab = ann.client.open_tab("/games/{id}/correct")
+    expect problems(tab) == ["You haven't changed anything."]
+
+    tab.type("Your score", "7")
+    tab.type("Their score", "11")
+    expect problems(tab) == ["The winner needs the higher score."]
+    expect (tab.value("Your score"), tab.value("Their score")) == ("7", "11")
+
+    tab.type("Your score", "11")
+    tab.type("Their score", "9")
+    for (played_at, problem) in [
+      ("2027-03-02T09:00", "That time hasn't come yet."),
+      ("2027-02-14T09:00", "A game has to be reported within 14 days."),
+    ] {
+      tab.type("Played at", played_at)
+      expect problems(tab) == [problem] and tab.value("Played at") == played_at
+    }
+
+    tab.type("Played at", "2027-03-01T09:00")
+    for target in ["Best of 3", "I won game 1", "I lost game 2"] { tab.click(target) }
+    expect problems(tab)
+      == ["This match isn't finished. A best of 3 ends when someone has won 2 games."]
+    expect tab.is_checked("I won game 1") and tab.is_checked("I lost game 2")
+
+    tab.click("Single game")
+    tab.type("Their score", "9")
+    for i in 0..99 { _ = ann.reports_win(cy, utc("03-01 05:00") - 3h * i) }
+    expect problems(tab) == ["You can only report 100 games in a day. Try again tomorrow."]
+    expect tab.value("Their score") == "9"
+    expect bo.client.open_tab("/").texts(css("#to-answer a")) == ["Ann beat you 11–7"]
+  })
+}
+
+test "the form asks before it moves a report beside another" with test_tabs {
+  play(() => {
+    (ann, bo) = (colleague("Ann"), colleague("Bo"))
+    wait_until(utc("03-01 17:00"))
+    id = ann.reports_win(bo, utc("03-01 12:00"))
+    _ = bo.reports_win(ann, utc("03-01 16:00"))
+    tab = ann.client.open_tab("/games/{id}/correct")
+    tab.type("Played at", "2027-03-01T16:00")
+    expect problems(tab)
+      == ["You two already have a game at that time. If this is another, give it its own time."]
+
+    tab.type("Played at", "2027-03-01T14:00")
+    tab.click("Send correction")
+    expect tab.is_visible(
+      "Bo has already reported a game from about that time: Bo beat you, played Mar 1, 2027, 4:00 PM."
+    )
+    tab.click("This is a different game")
+    tab.click("Send correction")
+    expect tab.has_text(css("#pending small"), "Mar 1, 2027, 2:00 PM")
+  })
+}
+
+test "nobody else is offered Correct, or gets its form" with test_tabs {
+  set_time_limit(2m)
+  play(() => {
+    (ann, bo, olga) = (colleague("Ann"), colleague("Bo"), organizer("Olga"))
+    id = ann.reports_win(bo)
+    if each(false, true) { bo.decides(id, :reject) }
+    for (person, refusal) in [
+      (bo, "Only its reporter can correct a report."),
+      (olga, "Only its reporter can correct a report."),
+      (colleague("Cy"), "There's no such game."),
+    ] {
+      tab = person.client.open_tab("/games/{id}/correct")
+      expect tab.texts(css("h1")) == [refusal]
+      for address in ["/", "/desk", "/games/{id}"] {
+        tab.visit(address)
+        expect not tab.screen().contains("Correct")
+      }
+    }
   })
 }

@@ -9,7 +9,7 @@ pub type Tally = Int where 0 <= it <= 99, "Enter a number from 0 to 99."
 pub data Score { winner: Tally, loser: Tally } where winner > loser
 
 // One player's points, and then the other's.
-pub fn Score.from_side(self, has_won: Bool) -> (Int, Int) {
+pub fn Score.from_side(self, has_won: Bool) -> (Tally, Tally) {
   if has_won { (@winner, @loser) } else { (@loser, @winner) }
 }
 

@@ -40,7 +40,12 @@ pub data ShownDecision { status: Status, decider: Text, at: Moment, reason: Text
 
 // `actions` depend on the time, and a page asks every two seconds for a query that takes `now`. So
 // they aren't in ShownGame, which the lists of games use too.
-pub data GameStory { game: ShownGame, decisions: List<ShownDecision>, actions: List<Action> }
+pub data GameStory {
+  game: ShownGame,
+  decisions: List<ShownDecision>,
+  actions: List<Action>,
+  may_correct: Bool,
+}
 
 export query one(user: User, db: State, now: Now, id: Text) -> GameStory {
   claim if succeeds { result.game.id == id }
@@ -110,6 +115,7 @@ fn story(db: State, user: User, now: Moment, priced: PricedGame) -> GameStory {
     game: shown(db, user, priced),
     decisions,
     actions: access.actions(user, priced.game, now),
+    may_correct: access.may_correct(user, priced.game),
   }
 }
 

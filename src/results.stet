@@ -55,6 +55,12 @@ pub fn checked_game(entered: EnteredGame, index: Size?) -> MatchGame {
   MatchGame { reporter_won, score: Score { winner, loser } }
 }
 
+// What its reporter entered for a game that has been saved.
+pub fn as_entered(game: MatchGame) -> EnteredGame {
+  points = game.score?.from_side(has_won: game.reporter_won)
+  EnteredGame { i_won: game.reporter_won, my_score: points?.0, their_score: points?.1 }
+}
+
 fn checked_points(entered: Int?, field: Str, index: Size?) -> Tally {
   points = entered else fail refusal("Enter both scores, or neither.", "my_score", index)
   Tally.of(points) else fail refusal("Enter a number from 0 to 99.", field, index)

@@ -1,5 +1,6 @@
 // The buttons for deciding a game. The server says which of them someone gets.
 import calls
+import router
 import widgets/dialog
 import widgets/toasts
 import ../../src/decisions { Case }
@@ -9,7 +10,7 @@ import ./game_words { headline, noun }
 import ./match_games { MatchGames }
 import ./parts { DuplicateWarning, warning_in }
 
-pub view GameActions(game: ShownGame, actions: List<Action>) {
+pub view GameActions(game: ShownGame, actions: List<Action>, may_correct: Bool) {
   live decision = calls.deciding_on(Case { id: game.id, status: game.status })
   var asking: Action? = none
   var duplicate_warning: Text? = none
@@ -27,6 +28,14 @@ pub view GameActions(game: ShownGame, actions: List<Action>) {
   }
 
   <div class="row">
+    if may_correct {
+      <button
+        aria-label="Correct: {headline(game)}"
+        on.click={router.push("/games/{game.id}/correct")}
+      >
+        "Correct"
+      </button>
+    }
     for action in actions key action {
       <button
         class.primary={action is :confirm and game.my_part is :opponent and game.status is :waiting}

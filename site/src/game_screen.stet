@@ -27,7 +27,7 @@ view GameScreen(id: Text) at "/games/{id}" in Shell {
       <Working game={@game}/>
     }
     if @game.my_part is not :onlooker { <Record story={@story}/> }
-    <GameActions game={@game} actions={@story.actions}/>
+    <GameActions game={@game} actions={@story.actions} may_correct={@story.may_correct}/>
   </main>
 }
 

@@ -34,7 +34,7 @@ view OpenReport(story: GameStory) {
       }
       if awaited(game) is some(whom) { <span class="status warning">"Waiting for {whom}"</span> }
     </div>
-    <GameActions game={game} actions={story.actions}/>
+    <GameActions game={game} actions={story.actions} may_correct={story.may_correct}/>
   </li>
 }
 

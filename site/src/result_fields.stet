@@ -1,11 +1,13 @@
 // The part of the report form that says what was played, and who won.
 import icons { Icon }
 import ../../share/matches { BestOf }
+import ../../src/reports { NewGame }
+import ../../src/results { EnteredGame }
 import ./layout { Field }
 
 const lengths: List<BestOf> = [1, 3, 5, 7]
 
-pub view ResultFields(edit best_of: BestOf) {
+pub view ResultFields(edit best_of: BestOf, initial: NewGame) {
   <fieldset name="best_of">
     <legend>"What you played"</legend>
     <div class="lengths">
@@ -23,31 +25,51 @@ pub view ResultFields(edit best_of: BestOf) {
       }
     </div>
   </fieldset>
-  if @best_of == 1 { <SingleGameFields/> } else { <MatchFields best_of={@best_of}/> }
+  if @best_of == 1 {
+    <SingleGameFields initial={initial}/>
+  } else {
+    <MatchFields best_of={@best_of} initial={initial.games}/>
+  }
 }
 
-view SingleGameFields() {
+view SingleGameFields(initial: NewGame) {
   <fieldset name="i_won">
     <legend>"Result"</legend>
     <div class="pair">
-      <label class="result"><input type="radio" name="i_won" value="true" required/> "I won"</label>
       <label class="result">
-        <input type="radio" name="i_won" value="false" required/> "I lost"
+        <input type="radio" name="i_won" value="true" checked={initial.i_won == true} required/>
+        "I won"
+      </label>
+      <label class="result">
+        <input type="radio" name="i_won" value="false" checked={initial.i_won == false} required/>
+        "I lost"
       </label>
     </div>
   </fieldset>
   <div class="pair">
-    <Field label="Your score" name="my_score" inputmode="numeric" placeholder="Optional"/>
-    <Field label="Their score" name="their_score" inputmode="numeric" placeholder="Optional"/>
+    <Field
+      label="Your score"
+      name="my_score"
+      value={initial.my_score}
+      inputmode="numeric"
+      placeholder="Optional"
+    />
+    <Field
+      label="Their score"
+      name="their_score"
+      value={initial.their_score}
+      inputmode="numeric"
+      placeholder="Optional"
+    />
   </div>
 }
 
 // Until the match is decided, there's a blank row for its next game. A game that has been entered
-// stays until it's removed, even if a correction ends the match before it.
-view MatchFields(best_of: BestOf) {
+// stays until it's removed, even if a changed result ends the match before it.
+view MatchFields(best_of: BestOf, initial: List<EnteredGame>) {
   // Each row that has been answered has a W or an L, or a dash once it's removed. If this were a
   // list, the page wouldn't put the entries back after a reload (stet doc WEB.typing).
-  var letters = ""
+  var letters = initial.map(game => if game.i_won == true { "W" } else { "L" }).join("")
   live won = @letters.bytes.count(letter => letter == 'W')
   live lost = @letters.bytes.count(letter => letter == 'L')
   live is_decided = matches.is_decided(best_of, @won, @lost)
@@ -66,6 +88,7 @@ view MatchFields(best_of: BestOf) {
       <GameFields
         row={row}
         number={i + 1}
+        initial={initial.get(row) else EnteredGame {}}
         is_blank={row == @letters.size}
         on.choose={mark(row, if value { "W" } else { "L" })}
         on.remove={mark(row, "-")}
@@ -75,7 +98,14 @@ view MatchFields(best_of: BestOf) {
   </fieldset>
 }
 
-view GameFields(row: Int, number: Int, is_blank: Bool, on.choose: Bool, on.remove) {
+view GameFields(
+  row: Int,
+  number: Int,
+  initial: EnteredGame,
+  is_blank: Bool,
+  on.choose: Bool,
+  on.remove,
+) {
   <div class="game" role="group" aria-label="Game {number}">
     <b aria-hidden="true">"{number}"</b>
     for i_won in [true, false] key i_won {
@@ -85,14 +115,27 @@ view GameFields(row: Int, number: Int, is_blank: Bool, on.choose: Bool, on.remov
           type="radio"
           name="games[{row}].i_won"
           value="{i_won}"
+          checked={initial.i_won == i_won}
           aria-label="{words} game {number}"
           on.change={on.choose(i_won)}
         />
         {words}
       </label>
     }
-    <PointsField name="games[{row}].my_score" whose="Your" placeholder="You" number={number}/>
-    <PointsField name="games[{row}].their_score" whose="Their" placeholder="Them" number={number}/>
+    <PointsField
+      name="games[{row}].my_score"
+      value={initial.my_score}
+      whose="Your"
+      placeholder="You"
+      number={number}
+    />
+    <PointsField
+      name="games[{row}].their_score"
+      value={initial.their_score}
+      whose="Their"
+      placeholder="Them"
+      number={number}
+    />
     if not is_blank {
       <button
         type="button"

@@ -30,6 +30,11 @@ pub fn may_see(user: User, game: Game) -> Bool {
   is_visible(game, part_in(game, user.id, user.role))
 }
 
+// A report that has been replaced doesn't count, even if its correction does.
+pub fn may_see_versions(user: User, game: Game) -> Bool {
+  part_in(game, user.id, user.role) is not :onlooker
+}
+
 fn is_visible(game: Game, to: Part) -> Bool { game.status.counts() or to is not :onlooker }
 
 // A game that's hidden gets this too, so that nobody can tell that it exists.

@@ -1,6 +1,6 @@
 import tasks
 import test_tabs { BrowserTab, css, open_blank_tab }
-import server/scenarios { anonymous, kill, start, wait }
+import server/scenarios { anonymous, becomes_true, kill, start, wait }
 import ./account { sign_in_by_form }
 import ./games
 import ./helpers { Colleague, colleague, game_against, match_against, organizer, utc, wait_until }
@@ -498,5 +498,62 @@ test "nobody else is offered Correct, or gets its form" with test_tabs {
         expect not tab.screen().contains("Correct")
       }
     }
+  })
+}
+
+test "a report and its correction link to each other, but not for an onlooker" with test_tabs {
+  play(() => {
+    (ann, bo, cy) = (colleague("Ann"), colleague("Bo"), colleague("Cy"))
+    first = ann.reports(game_against(bo, "W 11-7"))
+    bo.decides(first, :reject, "It was 11–9")
+    second = ann.corrects(first, game_against(bo, "W 11-8"))
+    last = ann.corrects(second, game_against(bo, "W 11-9"))
+    tab = bo.client.open_tab("/")
+    expect tab.has_text(css("#to-answer small"), "corrected by Ann")
+
+    tab.visit("/games/{first}")
+    expect tab.texts(css("main header .badge")) == ["Replaced"]
+      and tab.count(css("main button")) == 0
+    expect tab.texts(css("#record li > div"))
+      == ["Reported by Ann", "Rejected by Bo “It was 11–9”", "Replaced by Ann"]
+    tab.click("a correction")
+    tab.click("Confirm: Ann beat you 11–9")
+    tab.click("an earlier report")
+    expect tab.texts(css("h1")) == ["Ann beat you 11–8"]
+
+    expect cy.client.send(Server.games.one(last)).versions == games.Versions { first_id: last }
+    for id in [first, second] { expect cy.sees(id) fails e and e.kind is :not_found }
+  })
+}
+
+test "nobody confirms a correction that has just taken the place of what they read" with test_tabs {
+  play(() => {
+    (ann, bo, olga) = (colleague("Ann"), colleague("Bo"), organizer("Olga"))
+    id = ann.reports(game_against(bo, "L"))
+    (tab, confirm) = if each(true, false) {
+      (bo.client.open_tab("/"), "Confirm: Ann beat you")
+    } else {
+      (olga.client.open_tab("/desk"), "Confirm: Ann beat Bo")
+    }
+
+    _ = ann.corrects(id, game_against(bo, "W"))
+    wait(3s)
+    tab.click(confirm)
+    expect ann.rating() == 1000
+    tab.click(confirm)
+    expect ann.rating() == 1016
+  })
+}
+
+test "someone who confirms a report as it's corrected is told so" with test_tabs {
+  play(() => {
+    (ann, bo) = (colleague("Ann"), colleague("Bo"))
+    id = ann.reports(game_against(bo, "L"))
+    tab = bo.client.open_tab("/")
+    tab.set_network(:late_request(2s))
+    tab.click("Confirm: You beat Ann")
+    corrected = ann.corrects(id, game_against(bo, "W"))
+    expect becomes_true(5s, () => tab.is_visible("This report has been replaced by a correction."))
+    expect open_ids(bo) == [corrected] and bo.rating() == 1000
   })
 }

@@ -38,6 +38,11 @@ pub ShownGame is fields.Fields
 
 pub data ShownDecision { status: Status, decider: Text, at: Moment, reason: Text }
 
+// How a report stands to the others of its game. `first_id` is the same for all of them,
+// `previous_id` is the one that it corrects, and `latest_id` is the last correction, if it has been
+// replaced.
+pub data Versions { first_id: Text, previous_id: Text? = none, latest_id: Text? = none }
+
 // `actions` depend on the time, and a page asks every two seconds for a query that takes `now`. So
 // they aren't in ShownGame, which the lists of games use too.
 pub data GameStory {
@@ -45,6 +50,7 @@ pub data GameStory {
   decisions: List<ShownDecision>,
   actions: List<Action>,
   may_correct: Bool,
+  versions: Versions,
 }
 
 export query one(user: User, db: State, now: Now, id: Text) -> GameStory {
@@ -116,6 +122,21 @@ fn story(db: State, user: User, now: Moment, priced: PricedGame) -> GameStory {
     decisions,
     actions: access.actions(user, priced.game, now),
     may_correct: access.may_correct(user, priced.game),
+    versions: versions(db, user, priced.id, priced.game),
+  }
+}
+
+fn versions(db: State, user: User, id: Str, game: Game) -> Versions {
+  // An onlooker isn't told that a game had earlier reports, since those don't count.
+  claim result == (Versions { first_id: id })
+    or game.has_player(user.id)
+    or user.role >= Role.organizer.rank()
+
+  if not access.may_see_versions(user, game) { return Versions { first_id: id } }
+  Versions {
+    first_id: game.first_id(id),
+    previous_id: game.report.correction?.replaces_id,
+    latest_id: if game.status is :replaced { db.latest_of(id, game)?.0 } else { none },
   }
 }
 

@@ -21,8 +21,12 @@ view GameScreen(id: Text) at "/games/{id}" in Shell {
     <MatchGames game={@game}/>
     if @game.status is :withdrawn | :thrown_out {
       <p class="empty">"This {noun(@game)} doesn't count."</p>
-    } else if @game.status is :replaced {
-      <p class="empty">"This report has been replaced by a correction."</p>
+    } else if @story.versions.latest_id is some(latest_id) {
+      <p class="empty">
+        <span>
+          "This report has been replaced by " <a href="/games/{latest_id}">"a correction"</a> "."
+        </span>
+      </p>
     } else {
       <Working game={@game}/>
     }
@@ -83,6 +87,9 @@ view Record(story: GameStory) {
         />
       }
     </ol>
+    if story.versions.previous_id is some(previous_id) {
+      <p class="muted">"It corrects " <a href="/games/{previous_id}">"an earlier report"</a> "."</p>
+    }
   </section>
 }
 

@@ -11,7 +11,8 @@ pub view OpenReports(title: Str, stories: List<GameStory>, is_urgent: Bool = fal
   <section ...>
     <h2>{title}</h2>
     <ul class.urgent={is_urgent}>
-      for story in stories key story.game.id { <OpenReport story={story}/> }
+      // A correction takes over its report's row, so that a press meant for the old one is stopped.
+      for story in stories key story.versions.first_id { <OpenReport story={story}/> }
     </ul>
   </section>
 }
@@ -19,12 +20,13 @@ pub view OpenReports(title: Str, stories: List<GameStory>, is_urgent: Bool = fal
 view OpenReport(story: GameStory) {
   game = story.game
   reporter = if game.my_part is :reporter { "you" } else { game.reporter }
+  reported = if story.versions.previous_id is none { "reported" } else { "corrected" }
 
   <li tabindex="-1">
     <div class="summary">
       <a href="/games/{game.id}">{headline(game)}</a>
       <small class="muted">
-        "{locale.date_time(game.played_at)} · worth {game.points.with_noun("point", "points")} · reported by {reporter}"
+        "{locale.date_time(game.played_at)} · worth {game.points.with_noun("point", "points")} · {reported} by {reporter}"
       </small>
       <MatchGames game={game}/>
       // The only decision that leaves a report open is its opponent's rejection.

@@ -101,3 +101,15 @@ test "a best of 7 can be entered on a small phone, with buttons that fit a finge
     expect tab.texts(css("#pending a")) == ["You beat Bo 4–3 in a best of 7"]
   })
 }
+
+test "a match's points are typed under headings, on a phone too" {
+  play(() => {
+    tab = colleague("Ann").client.open_tab("/report?best_of=3")
+    tab.resize(each(320, 1200), 800)
+    expect tab.texts(css(".headings span")) == ["Your score", "Their score"]
+    fields = tab.bounding_boxes(css(".game > input"))
+    for i, heading in tab.bounding_boxes(css(".headings span")) {
+      expect (heading.x - fields[i].x).abs() < 1.0 and heading.y < fields[i].y
+    }
+  })
+}

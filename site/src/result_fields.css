@@ -18,8 +18,16 @@
 
 .lengths { display: grid; grid-template-columns: repeat(4, auto); gap: 0.35rem; width: 100% }
 
-.game { display: grid; grid-template-columns: 0.8rem repeat(4, minmax(0, 1fr)) 2rem; align-items: center; gap: 0.35rem; width: 100% }
-.game > input { width: 100%; min-width: 0; min-height: 2.75rem; padding-inline: 0; text-align: center }
+.game, .headings { display: grid; grid-template-columns: 0.8rem repeat(4, minmax(0, 1fr)) 2rem; align-items: center; gap: 0.35rem; width: 100% }
+.headings { align-items: end; margin-bottom: -0.25rem; font-size: 0.75rem; line-height: 1.15; text-align: center }
+.headings > :first-child { grid-column: 4 }
+
+/* A line to write on, so that it isn't taken for another button. */
+.game > input {
+  width: 100%; min-width: 0; min-height: 2.75rem; padding-inline: 0; text-align: center;
+  border-width: 0 0 2px; border-radius: 0; background: var(--muted); box-shadow: none;
+}
+.game > input::placeholder { font-size: 0.75rem; font-style: italic }
 .game > button { width: 100%; min-width: 0; min-height: 2.75rem }
 .game > :global(.field-error) { grid-column: 2 / -1; order: 1 }
 

@@ -83,7 +83,8 @@ view MatchFields(best_of: BestOf, initial: List<EnteredGame>) {
 
   <fieldset name="games">
     <legend>"The games, in order"</legend>
-    <small class="muted">"Scores are optional."</small>
+    <small class="muted">"Choose who won each game. Type its points too, if you like."</small>
+    <div class="headings" aria-hidden="true"><span>"Your score"</span><span>"Their score"</span></div>
     for i, row in @rows key row {
       <GameFields
         row={row}
@@ -126,14 +127,12 @@ view GameFields(
       name="games[{row}].my_score"
       value={initial.my_score}
       whose="Your"
-      placeholder="You"
       number={number}
     />
     <PointsField
       name="games[{row}].their_score"
       value={initial.their_score}
       whose="Their"
-      placeholder="Them"
       number={number}
     />
     if not is_blank {
@@ -157,6 +156,7 @@ view PointsField(whose: Str, number: Int, ...input) {
   <input
     aria-label="{whose} score in game {number}"
     inputmode="numeric"
+    placeholder="0–99"
     on.input={@is_number = value.trim().bytes.all(byte => byte.is_digit() or byte > 127)}
     form-problem={if not @is_number { "Game {number}: Enter a number from 0 to 99." }}
     ...

@@ -41,3 +41,12 @@ test "the rules explain matches" with test_tabs {
     }
   })
 }
+
+test "the rules say how to correct a report" with test_tabs {
+  play(() => {
+    tab = colleague("Ann").client.open_tab("/rules")
+    for words in ["unanswered or rejected, choose Correct", "not the opponent", "within 7 days"] {
+      expect tab.has_text(css("#correcting"), words)
+    }
+  })
+}

@@ -2,7 +2,7 @@
 import fields
 import extra/data_table { column }
 import ../../share/points { starting_rating }
-import ../../share/reporting { days_to_report }
+import ../../share/reporting { days_to_report, days_to_withdraw }
 import ../../src/office
 import ./layout { Shell }
 
@@ -38,6 +38,18 @@ view RulesScreen() at "/rules" in Shell {
       </p>
       <p>
         "It's one win or loss on your record, and its games go toward your games won and lost. If an organizer overturns it, it counts for the other player, without its games."
+      </p>
+    </section>
+    <section id="correcting">
+      <h2>"Correcting a report"</h2>
+      <p>
+        "While your report is unanswered or rejected, choose Correct on your first screen or on the report's own. You can change the result, scores, length, games and time, but not the opponent."
+      </p>
+      <p>
+        "A correction is checked like a new report, so its time has to be within {days_to_report} days. It replaces the old one, and your opponent confirms or rejects it as usual."
+      </p>
+      <p>
+        "Once a report has been rejected, you can only withdraw it, or any correction of it, within {days_to_withdraw} days of the game."
       </p>
     </section>
     <section>

@@ -14,7 +14,7 @@ pub const day_zero = Date { year: 2027, month: 3, day: 1 }
 pub data Seated { id: Text, name: Text, is_on_break: Bool = false, has_left: Bool = false }
 
 // All of a day's games are played at the same moment. For a match, `wins` says whether its reporter
-// won each of its games.
+// won each of its games. A correction has the id of the report that it `corrects`.
 pub data Reported {
   id: Text,
   reporter: Int,
@@ -25,7 +25,10 @@ pub data Reported {
   wins: List<Bool> = [],
   status: Status = :waiting,
   was_rejected: Bool = false,
+  corrects: Text? = none,
 }
+
+pub fn Reported.is_standing(self) -> Bool { @status is not :withdrawn | :thrown_out | :replaced }
 
 pub fn Reported.is_between(self, one: Int, other: Int) -> Bool {
   (@reporter, @opponent) == (one, other) or (@reporter, @opponent) == (other, one)
@@ -42,6 +45,12 @@ pub fn random_wins(edit rng: Rng, best_of: Int, reporter_won: Bool) -> List<Bool
 
 // `people` are in the order of their names, and `games` in the order reported.
 pub data Model { people: List<Seated>, games: List<Reported> = [], today: Int = 0 }
+
+// A report, after all those that it corrects.
+pub fn Model.up_to(self, game: Reported) -> List<Reported> {
+  earlier = @games.first_where(it => it.id == game.corrects) else return [game]
+  @up_to(earlier) + [game]
+}
 
 // A game or a match that counts. `game_winners` has a seat for each game that goes on the record.
 pub data Paid { id: Text, winner: Int, loser: Int, week: Int, points: Int, game_winners: List<Int> }

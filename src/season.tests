@@ -6,6 +6,7 @@ import extra/data_table { Query }
 import server/scenarios { power_loss, start, wait }
 import ./account { signed_in }
 import ./careers
+import ./corrections
 import ./decisions { Case }
 import ./game { Action, Status }
 import ./games { ToDo }
@@ -40,48 +41,72 @@ fn Season.someone_here(edit self) -> Int {
 }
 
 // Games are played at 08:00 and reported after 09:00, so one from 14 days ago is too late.
-fn Season.report(edit self) {
-  reporter = @someone_here()
-  (opponent, reporter_won) = ((reporter + 1 + @rng.below(3)) % 4, @rng.below(2) == 0)
-  days_ago = [-1, 0, 0, 0, 1, 1, 2, 3, 13, 14][@rng.below(10)]
-  day = @model.today - days_ago
+fn Season.report(edit self, correcting: Reported? = none) {
+  reporter = correcting?.reporter else @someone_here()
+  opponent = correcting?.opponent else (reporter + 1 + @rng.below(3)) % 4
+  reporter_won = @rng.below(2) == 0
+  kept_day = if @rng.below(2) == 0 { correcting?.day } else { none }
+  day = kept_day else @model.today - [-1, 0, 0, 0, 1, 1, 2, 3, 13, 14][@rng.below(10)]
   is_taken = @model.games.any(it => {
-    it.day == day
-      and it.is_between(reporter, opponent)
-      and it.status is not :withdrawn | :thrown_out
+    it.day == day and it.is_between(reporter, opponent) and it.is_standing() and it != correcting
   })
 
   best_of = [1, 1, 3, 5, 7][@rng.below(5)]
   wins = random_wins(edit @rng, best_of, reporter_won)
   client = @colleagues[reporter].client
-  call = Server.reports.add(NewGame {
+  new_game = NewGame {
     opponent_id: @colleagues[opponent].id,
     best_of,
     i_won: if best_of == 1 { reporter_won } else { none },
     games: wins.map(i_won => EnteredGame { i_won }),
-    played_at: day_zero.start_of_day() + 24h * day + 8h,
+    played_at: if kept_day is none { day_zero.start_of_day() + 24h * day + 8h } else { none },
     is_another_game: true,
-  })
+  }
 
-  if is_taken or days_ago is not 0..=13 or @model.people[opponent].has_left {
+  call = match correcting {
+    some(was) => Server.corrections.correct(was.id, new_game, kept_day is not none)
+    none => Server.reports.add(new_game)
+  }
+
+  if correcting?.status is some(status) and status is not :waiting | :rejected {
+    expect client.send(call) fails e and e.kind is :forbidden
+    return
+  }
+
+  is_unchanged = correcting is some(was)
+    and (was.day, was.reporter_won) == (day, reporter_won)
+    and was.wins == wins
+
+  if is_taken
+      or is_unchanged
+      or @model.today - day is not 0..=13
+      or @model.people[opponent].has_left {
     expect client.send(call) fails e and e.kind is :invalid
     return
   }
 
   id = client.send(call)
-  @model.games.push(Reported { id, reporter, opponent, reporter_won, day, best_of, wins })
-  if @rng.below(2) == 0 { @decide(opponent, @model.games.size - 1, :confirm) }
+  corrects = correcting?.id
+  for edit game in @model.games {
+    if game.id == corrects { game.status = :replaced }
+  }
+
+  @model.games.push(Reported { id, reporter, opponent, reporter_won, day, best_of, wins, corrects })
+  if correcting is none and @rng.below(2) == 0 {
+    @decide(opponent, @model.games.size - 1, :confirm)
+  }
 }
 
 // NOTES.md's rules for deciding. Returns none if the action has to be refused. It's after 09:00, so
 // a game from 7 days ago is over 168 hours old.
-fn status_after(game: Reported, seat: Int, action: Action, today: Int) -> Status? {
+fn status_after(game: Reported, seat: Int, action: Action, model: Model) -> Status? {
+  rejected = model.up_to(game).filter(it => it.was_rejected)
+  is_in_time = rejected.is_empty() or (rejected + [game]).all(it => model.today - it.day < 7)
   is_referee = is_organizer(seat) and seat != game.reporter and seat != game.opponent
   match (action, game.status) {
     (:confirm, :waiting | :rejected) if seat == game.opponent or is_referee => :confirmed
     (:reject, :waiting) if seat == game.opponent => :rejected
-    (:withdraw, :waiting) if seat == game.reporter => :withdrawn
-    (:withdraw, :rejected) if seat == game.reporter and today - game.day < 7 => :withdrawn
+    (:withdraw, :waiting | :rejected) if seat == game.reporter and is_in_time => :withdrawn
     (:overturn, :rejected) if is_referee => :overturned
     (:throw_out, :waiting | :rejected | :confirmed | :overturned) if is_referee => :thrown_out
     else => none
@@ -89,10 +114,11 @@ fn status_after(game: Reported, seat: Int, action: Action, today: Int) -> Status
 }
 
 fn Season.decide(edit self, seat: Int, index: Int, action: Action) {
+  expected = status_after(@model.games[index], seat, action, @model)
   edit game = @model.games[index]
   call =
     Server.decisions.decide(Seen.of(Case { id: game.id, status: game.status }), action, "Because.")
-  if status_after(game, seat, action, @model.today) is some(status) {
+  if expected is some(status) {
     @colleagues[seat].client.send(call)
     game.status = status
     if status is :rejected { game.was_rejected = true }
@@ -109,13 +135,20 @@ fn may_see(game: Reported, seat: Int) -> Bool {
     or seat == game.opponent
 }
 
-// The opponent may reject a game and its reporter may back down, and then anyone tries anything.
+// The opponent may reject a game and its reporter may correct it or back down, and then anyone
+// tries anything.
 fn Season.argue(edit self) {
   if @model.games.is_empty() { return }
-  index = @rng.below(@model.games.size)
+  var index = @rng.below(@model.games.size)
   (reporter, opponent) = (@model.games[index].reporter, @model.games[index].opponent)
-  if @rng.below(2) == 0 and not @model.people[opponent].has_left {
-    @decide(opponent, index, :reject)
+  for _ in 0..3 {
+    if @rng.below(2) == 0 and not @model.people[opponent].has_left {
+      @decide(opponent, index, :reject)
+    }
+
+    if @rng.below(2) == 0 or @model.people[reporter].has_left { break }
+    @report(correcting: copy @model.games[index])
+    if @model.games.last()?.corrects == @model.games[index].id { index = @model.games.size - 1 }
   }
 
   if @rng.below(3) == 0 and not @model.people[reporter].has_left {
@@ -144,6 +177,17 @@ fn Season.disable_or_enable(edit self, seat: Int) {
   if not person.has_left { @colleagues[seat].client = signed_in(person.name) }
 }
 
+fn Season.let_three_days_pass(edit self) {
+  wait(24h * 3)
+  @model.today += 3
+
+  // A session lasts for 30 days.
+  if @model.today % 27 != 0 { return }
+  for seat, person in @model.people {
+    if not person.has_left { @colleagues[seat].client = signed_in(person.name) }
+  }
+}
+
 fn Season.take_a_step(edit self) {
   match @rng.below(20) {
     0..=9 => @report()
@@ -154,10 +198,7 @@ fn Season.take_a_step(edit self) {
       power_loss()
       start([])
     }
-    else => {
-      wait(24h * 3)
-      @model.today += 3
-    }
+    else => @let_three_days_pass()
   }
 }
 
@@ -191,11 +232,15 @@ fn Season.expect_open_reports_for(self, seat: Int) {
 }
 
 fn Season.expect_notices_for(self, seat: Int) {
-  standing = @model.games.filter(it => it.status is not :withdrawn | :thrown_out)
+  standing = @model.games.filter(it => it.is_standing())
+  dropped = @model.games.filter(it => it.status is :withdrawn).flat_map(last => {
+    rejected = @model.up_to(last).filter(it => it.was_rejected)
+    rejected.filter(game => rejected.last_where(it => it.day == game.day) == game)
+  })
+
   due = @model.games.filter(game => {
     game.opponent == seat
-      and game.was_rejected
-      and game.status is :withdrawn
+      and dropped.has(game)
       and @model.today - game.day < 14
       and not standing.any(it => it.day == game.day and it.is_between(game.reporter, seat))
   })

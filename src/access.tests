@@ -3,9 +3,10 @@ import server/access_test { Customer }
 import server/scenarios { TestClient, anonymous }
 import server/two_worlds
 import ./account { joined, signed_in }
+import ./corrections
 import ./decisions { Case }
 import ./games
-import ./helpers { Colleague, colleague, dropped_win, match_against, organizer, utc }
+import ./helpers { Colleague, colleague, dropped_win, game_against, match_against, organizer, utc }
 import ./main { play }
 import ./people { invited }
 import ./reports { NewGame }
@@ -76,6 +77,20 @@ test "an onlooker can't tell how an unconfirmed match went" with scenarios {
   })
 }
 
+test "an onlooker can't tell how a report was corrected" with scenarios {
+  set_time_limit(5m)
+  two_worlds.run(play, worlds => {
+    (ann, bo, cy) = (colleague("ann"), colleague("bo"), colleague("cy"))
+    id = ann.reports_win(bo)
+    _ = worlds.secretly_either(
+      owner: ann.client,
+      outsiders: [cy.client, anonymous()],
+      () => ann.client.post_call(Server.corrections.correct(id, game_against(bo, "L"), true)),
+      () => ann.client.post_call(Server.corrections.correct(id, game_against(bo, "W 11-9"), false)),
+    )
+  })
+}
+
 test "an onlooker can't tell why a game was rejected, even once it counts" with scenarios {
   set_time_limit(5m)
   two_worlds.run(play, worlds => {
@@ -136,10 +151,12 @@ fn set_up_users(name: Str) -> Customer {
   }
 }
 
-// Leaves one report withdrawn, and one waiting.
+// Leaves one report withdrawn, one replaced, and its correction waiting.
 fn report_against(user: TestClient, opponent_id: Str) {
   win = NewGame { opponent_id, i_won: true, my_score: 11, their_score: 7 }
   id = user.send(Server.reports.add(win))
   user.send(Server.decisions.decide(Seen.of(Case { id, status: :waiting }), :withdraw))
-  _ = user.send(Server.games.one(user.send(Server.reports.add(win))))
+  slip = user.send(Server.reports.add(win))
+  corrected = user.send(Server.corrections.correct(slip, NewGame { ..win, their_score: 9 }, true))
+  _ = (user.send(Server.games.one(corrected)), user.send(Server.corrections.reported(corrected)))
 }

@@ -5,6 +5,7 @@ import ./account { sign_in_by_form }
 import ./games
 import ./helpers { Colleague, colleague, game_against, match_against, organizer, utc, wait_until }
 import ./main { play }
+import ./people
 
 with scenarios
 
@@ -170,6 +171,22 @@ test "only its reporter can correct a report, and only while it's open" {
     expect answer(ann, id, loss) == expected
     expect not ann.client.send(Server.games.one(id)).may_correct
     expect ann.client.send(Server.corrections.reported(id)) fails e and e.message == expected
+  })
+}
+
+test "a report can't be corrected while either player's account is disabled" {
+  play(() => {
+    (ann, bo, olga) = (colleague("Ann"), colleague("Bo"), organizer("Olga"))
+    id = ann.reports_win(bo)
+    (leaver, refusal) = if each(true, false) {
+      (bo, "Bo has left.")
+    } else {
+      (ann, "Please sign in.")
+    }
+
+    olga.client.send(Server.people.set_disabled(leaver.id, true))
+    expect answer(ann, id, game_against(bo, "L")) == refusal
+    expect olga.sees(id).status is :waiting
   })
 }
 

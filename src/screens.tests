@@ -29,11 +29,14 @@ fn open_busy_office(anns_name: Str = "Ann") -> (BrowserTab, List<Text>) {
   withdrawn = ann.reports_win(olga, utc("02-28 12:00"))
   olga.decides(withdrawn, :reject)
   ann.decides(withdrawn, :withdraw)
+  replaced = olga.reports_win(ann, utc("02-25 12:00"))
+  corrected = olga.corrects(replaced, match_against(ann, 7, longest))
 
   addresses: List<Text> = [
     "/", "/report", "/rankings", "/games", "/games/{counted}", "/games/{rejected}",
     "/games/{open_match}", "/players/{ann.id}", "/players/{olga.id}", "/rules", "/desk", "/people",
-    "/account", "/forgot-password", "/reset",
+    "/account", "/forgot-password", "/reset", "/games/{replaced}", "/games/{corrected}",
+    "/games/{corrected}/correct",
   ]
 
   (olga.client.open_tab("/"), addresses)
@@ -66,8 +69,9 @@ test "each item in the navigation leads to its screen, and is then the current o
 test "clicking and typing at random never makes a screen panic" {
   set_time_limit(5m)
   play(() => {
-    (tab, _) = open_busy_office()
-    tab.visit(each("/", "/report", "/report?best_of=5", "/desk", "/games"))
+    (tab, addresses) = open_busy_office()
+    correction_form = addresses.first_where(it => it.ends_with("/correct")) else never
+    tab.visit(each("/", "/report", "/report?best_of=5", "/desk", "/games", correction_form))
     tab.run_random_steps(25)
   })
 }

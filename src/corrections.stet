@@ -6,7 +6,7 @@ import server/private_rows { Private }
 import ./access
 import ./game { Correction, Decision, Game, Report }
 import ./players
-import ./reports { NewGame }
+import ./reports { NewGame, is_acceptable, says_the_same }
 import ./results
 import ./state { State }
 
@@ -14,6 +14,13 @@ import ./state { State }
 pub data Reported { opponent: Text, entries: NewGame }
 
 export query reported(user: User, db: State, id: Text) -> Reported {
+  claim if succeeds {
+    db.games.row(id) is some(game)
+      and game.report.reporter_id == user.id
+      and result.entries.played_at is some(played_at)
+      and says_the_same(game.report, result.entries, played_at)
+  }
+
   report = access.game_to_correct(db, id, user.id, user.role).report
   Report { opponent_id, reporter_won, score, best_of, played_at, .. } = report
   points = score?.from_side(has_won: reporter_won)
@@ -39,6 +46,45 @@ export mutation correct(
   new_game: NewGame,
   keeps_time: Bool,
 ) -> Text {
+  // A refusal changes nothing.
+  claim if fails { identical(db, old db) }
+
+  // It's accepted just when it's of the caller's own open report, changes something other than the
+  // opponent, and would be accepted as a report if that one weren't there.
+  claim succeeds
+    == ((old db).games.row(id) is some(own)
+      and own.report.reporter_id == old tx.user_id
+      and own.status is :waiting | :rejected
+      and new_game.opponent_id == own.report.opponent_id
+      and is_acceptable(meant(new_game, keeps_time, own), old db, old tx.user_id, old tx.now, own))
+
+  // What was sent is saved as an unanswered report, in the old one's place.
+  claim if succeeds {
+    (old db).games.row(id) is some(own)
+      and db.games.row(id) == (Game { report: own.report, status: :replaced })
+      and (old db).games.row(result) is none
+      and db.games.row(result) is some(saved)
+      and saved.status is :waiting
+      and saved.report.correction?.replaces_id == id
+      and says_the_same(saved.report, meant(new_game, keeps_time, own), old tx.now)
+  }
+
+  // No other report changes, so a correction never makes anything count.
+  claim if succeeds {
+    every other_id: Text {
+      other_id == id or other_id == result or db.games.row(other_id) == (old db).games.row(other_id)
+    }
+  }
+
+  // All that it adds to the record is who replaced the report, and when.
+  claim if succeeds {
+    every key: (Text, Text) {
+      if db.decisions.row(key) is some(stored) and (old db).decisions.row(key) != stored {
+        key.0 == id and access.is_record_of(stored, id, :replaced, old tx.user_id, old tx.now)
+      }
+    }
+  }
+
   was = access.game_to_correct(db, id, tx.user_id, tx.role)
   if new_game.opponent_id != was.report.opponent_id {
     fail calls.invalid("A correction can't change the opponent.")
@@ -46,16 +92,13 @@ export mutation correct(
 
   played_at: Moment? = if keeps_time { was.report.played_at } else { new_game.played_at }
   report = Report {
-    ..reports.checked_report(db, tx, NewGame { ..new_game, played_at }),
+    ..reports.checked_report(db, tx, NewGame { ..new_game, played_at }, replacing: was),
     correction: Correction {
       replaces_id: id,
       first_id: was.first_id(id),
       rejected_time: was.rejected_time(),
     },
   }
-
-  check_changed(was.report, report)
-  reports.check_against_others(db, report, new_game.is_another_game, replacing: was)
 
   db.games.put(id, Game { ..was, status: :replaced })
   decision = Decision { status: :replaced, decider_id: tx.user_id, at: tx.now, reason: "" }
@@ -66,10 +109,8 @@ export mutation correct(
   new_id
 }
 
-fn check_changed(was: Report, report: Report) {
-  if (was.reporter_won, was.score, was.best_of, was.played_at)
-        == (report.reporter_won, report.score, report.best_of, report.played_at)
-      and was.games == report.games {
-    fail calls.invalid("You haven't changed anything.")
-  }
+// ## What a correction has to be
+
+spec fn meant(new_game: NewGame, keeps_time: Bool, was: Game) -> NewGame {
+  if keeps_time { NewGame { ..new_game, played_at: was.report.played_at } } else { new_game }
 }

@@ -6,7 +6,8 @@ import ./history { History, PricedGame, is_priced_after }
 import ./ledger
 import ./ratings { Win }
 
-// Nobody's rating can be moved by a report that's waiting, rejected, withdrawn or thrown out.
+// Nobody's rating can be moved by a report that's waiting, rejected, withdrawn, replaced or thrown
+// out.
 pub proof fn only_the_games_that_count_matter(one: History, other: History, id: Text) {
   require counted(one.games) == counted(other.games)
   claim one.ratings.rating(id) == other.ratings.rating(id)

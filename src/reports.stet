@@ -29,12 +29,12 @@ const duplicate_window = 3h
 
 // Returns the new game's id.
 export mutation add(edit db: State, edit tx: Tx, new_game: NewGame) -> Text {
-  spec is_fit = is_fit_to_save(new_game, old db, old tx.user_id, old tx.now)
+  spec is_fit = is_fit_to_save(new_game, old db, old tx.user_id, old tx.now, none)
   claim if succeeds { is_fit }
   claim if is_fit {
     succeeds
       == (new_game.is_another_game
-        or not is_owed_a_warning(new_game, old db, old tx.user_id, old tx.now))
+        or not is_owed_a_warning(new_game, old db, old tx.user_id, old tx.now, none))
   }
 
   // What's saved is what was sent.
@@ -44,14 +44,17 @@ export mutation add(edit db: State, edit tx: Tx, new_game: NewGame) -> Text {
   }
 
   report = checked_report(db, tx, new_game)
-  check_against_others(db, report, new_game.is_another_game)
-
   id = tx.new_id()
   db.games.insert(id, Game { report })
   id
 }
 
-pub fn checked_report(db: State, tx: Tx, new_game: NewGame) -> Report {
+// A correction has to differ from the report that it's `replacing`, and isn't taken for its
+// duplicate.
+pub fn checked_report(db: State, tx: Tx, new_game: NewGame, replacing: Game? = none) -> Report {
+  claim succeeds == is_acceptable(new_game, db, tx.user_id, tx.now, replacing)
+  claim if succeeds { says_the_same(result, new_game, tx.now) }
+
   played_at = new_game.played_at else tx.now
   check_daily_limit(db, tx.user_id, tx.now)
   check_opponent(db, tx.user_id, new_game.opponent_id)
@@ -60,7 +63,7 @@ pub fn checked_report(db: State, tx: Tx, new_game: NewGame) -> Report {
     else fail calls.invalid("A match is a best of 3, 5 or 7.", field: "best_of")
 
   (reporter_won, score, games) = checked_result(new_game, best_of)
-  Report {
+  report = Report {
     reporter_id: tx.user_id,
     opponent_id: new_game.opponent_id,
     reporter_won,
@@ -71,17 +74,21 @@ pub fn checked_report(db: State, tx: Tx, new_game: NewGame) -> Report {
     best_of,
     games,
   }
+
+  proof warning_is_owed_for_what_is_alike(new_game, report, db, tx.now, replacing)
+  if replacing is some(was) { check_changed(was.report, report) }
+  check_slot_is_free(db, report, replacing)
+  if not new_game.is_another_game { check_not_duplicate(db, Game { report }, replacing) }
+  report
 }
 
-// A correction isn't checked against the report that it's `replacing`.
-pub fn check_against_others(
-  db: State,
-  report: Report,
-  is_another_game: Bool,
-  replacing: Game? = none,
-) {
-  check_slot_is_free(db, report, replacing)
-  if not is_another_game { check_not_duplicate(db, Game { report }, replacing) }
+fn check_changed(was: Report, report: Report) {
+  Report { opponent_id, reporter_won, score, played_at, best_of, games, .. } = report
+  is_unchanged = (was.opponent_id, was.played_at, was.best_of) == (opponent_id, played_at, best_of)
+    and was.games == games
+    and (best_of > 1 or (was.reporter_won, was.score) == (reporter_won, score))
+
+  if is_unchanged { fail calls.invalid("You haven't changed anything.") }
 }
 
 fn check_daily_limit(db: State, reporter_id: Str, now: Moment) {
@@ -145,9 +152,13 @@ fn check_slot_is_free(db: State, report: Report, replacing: Game?) {
 
 // Both players may think that it's their job to report, and the game would then count twice.
 fn check_not_duplicate(db: State, reported: Game, replacing: Game?) {
-  alike = standing_near(db, reported.report)
+  others = alike(db, reported, replacing)
+  warnings.check_none(db, others, reported.report, reported.report.reporter_id)
+}
+
+fn alike(db: State, reported: Game, replacing: Game?) -> List<Game> {
+  standing_near(db, reported.report)
     .filter(other => other != replacing and may_be_the_same(reported, other))
-  warnings.check_none(db, alike, reported.report, reported.report.reporter_id)
 }
 
 // The same two players' standing reports that may be about the same game, in the order reported.
@@ -180,7 +191,26 @@ fn have_same_result(one: Game, other: Game) -> Bool {
 
 // ## What a report has to be
 
-spec fn is_fit_to_save(new_game: NewGame, db: State, reporter_id: Str, now: Moment) -> Bool {
+pub spec fn is_acceptable(
+  new_game: NewGame,
+  db: State,
+  reporter_id: Str,
+  now: Moment,
+  replacing: Game?,
+) -> Bool {
+  is_fit_to_save(new_game, db, reporter_id, now, replacing)
+    and not (replacing is some(was) and says_the_same(was.report, new_game, now))
+    and (new_game.is_another_game
+      or not is_owed_a_warning(new_game, db, reporter_id, now, replacing))
+}
+
+spec fn is_fit_to_save(
+  new_game: NewGame,
+  db: State,
+  reporter_id: Str,
+  now: Moment,
+  replacing: Game?,
+) -> Bool {
   played_at = new_game.played_at else now
   new_game.opponent_id != reporter_id
     and db.players.row(new_game.opponent_id)?.has_left == false
@@ -189,6 +219,7 @@ spec fn is_fit_to_save(new_game: NewGame, db: State, reporter_id: Str, now: Mome
     and db.reports_that_day(reporter_id, now) < 100
     and every id: Text {
       if db.games.row(id) is some(other)
+          and other != replacing
           and other.has_player(reporter_id)
           and other.has_player(new_game.opponent_id) {
         other.report.played_at != played_at or other.status is :withdrawn | :thrown_out | :replaced
@@ -209,7 +240,7 @@ spec fn has_fitting_result(new_game: NewGame) -> Bool {
 }
 
 // The store's rule says who has won a match, given its games.
-spec fn says_the_same(report: Report, new_game: NewGame, now: Moment) -> Bool {
+pub spec fn says_the_same(report: Report, new_game: NewGame, now: Moment) -> Bool {
   NewGame { opponent_id, best_of, i_won, my_score, their_score, games, played_at, .. } = new_game
   single = MatchGame { reporter_won: report.reporter_won, score: report.score }
   report.opponent_id == opponent_id
@@ -219,15 +250,47 @@ spec fn says_the_same(report: Report, new_game: NewGame, now: Moment) -> Bool {
     and results.are_as_entered(report.games, games)
 }
 
-spec fn is_owed_a_warning(new_game: NewGame, db: State, reporter_id: Str, now: Moment) -> Bool {
+spec fn is_owed_a_warning(
+  new_game: NewGame,
+  db: State,
+  reporter_id: Str,
+  now: Moment,
+  replacing: Game?,
+) -> Bool {
   played_at = new_game.played_at else now
   any id: Text {
     db.games.row(id) is some(other)
+      and other != replacing
       and other.status is not :withdrawn | :thrown_out | :replaced
       and other.has_player(reporter_id)
       and other.has_player(new_game.opponent_id)
       and played_at - 3h <= other.report.played_at <= played_at + 3h
       and not is_plainly_different(new_game, reporter_id, other)
+  }
+}
+
+proof fn warning_is_owed_for_what_is_alike(
+  new_game: NewGame,
+  report: Report,
+  db: State,
+  now: Moment,
+  replacing: Game?,
+) {
+  require says_the_same(report, new_game, now) and has_fitting_result(new_game)
+  claim is_owed_a_warning(new_game, db, report.reporter_id, now, replacing)
+    == not alike(db, Game { report }, replacing).is_empty()
+
+  prove every id: Text {
+    if db.games.row(id) is some(other) and stands_near(other, report) {
+      standing_near(db, report).has(other)
+    }
+  }
+
+  prove every other: Game {
+    if stands_near(other, report) {
+      may_be_the_same(Game { report }, other)
+        != is_plainly_different(new_game, report.reporter_id, other)
+    }
   }
 }
 

@@ -10,6 +10,7 @@ import server/store
 import ../share/reporting { days_to_report, reports_per_day }
 import ./access
 import ./game { Correction, Decision, Game, Report, Status }
+import ./ledger
 import ./roles { Role }
 
 // A form shows the message that follows each `where`.
@@ -246,6 +247,9 @@ pub State is saved_state.Stored {
     // The `slot` index also refuses a second report, as the server runs and when it starts.
     if not tx.skips_proof {
       proved require if before.has_no_game_twice() { after.has_no_game_twice() }
+
+      // The `latest` index backs this up in the same way.
+      proved require if before.has_one_latest_report_each() { after.has_one_latest_report_each() }
     }
   }
 
@@ -284,7 +288,39 @@ spec fn stand_for_one_game(one: Game, other: Game) -> Bool {
     and one.has_player(other.report.opponent_id)
 }
 
-pub proof fn a_new_server_has_no_game_twice() { claim State {}.has_no_game_twice() }
+// Of a report and all its corrections, at most one hasn't been replaced.
+spec fn State.has_one_latest_report_each(self) -> Bool {
+  every one_id: Text {
+    if @games.row(one_id) is some(one) {
+      @games.row(origin(one_id, one)) is not none and every other_id: Text {
+        if @games.row(other_id) is some(other) and origin(one_id, one) == origin(other_id, other) {
+          one_id == other_id or one.status is :replaced or other.status is :replaced
+        }
+      }
+    }
+  }
+}
+
+pub proof fn a_new_server_has_no_game_twice() {
+  claim State {}.has_no_game_twice() and State {}.has_one_latest_report_each()
+}
+
+// However often a report is corrected, its game counts once at most.
+pub proof fn a_corrected_game_counts_once(db: State, one_id: Text, other_id: Text) {
+  require db.has_one_latest_report_each()
+  claim if db.games.row(one_id) is some(one)
+      and db.games.row(other_id) is some(other)
+      and origin(one_id, one) == origin(other_id, other)
+      and ledger.counts(one)
+      and ledger.counts(other) {
+    one_id == other_id
+  }
+}
+
+// This doesn't call Game.first_id, so that a slip there breaks a rule.
+fn origin(id: Str, game: Game) -> Text {
+  if game.report.correction is some(correction) { correction.first_id } else { id }
+}
 
 // This doesn't call office.week_of, so that a slip there breaks the rule.
 fn has_right_week(report: Report, time_zone: Str) -> Bool {
@@ -313,7 +349,7 @@ fn could_have_been_played(report: Report) -> Bool {
 fn carries_on_from(report: Report, replaced_id: Str, was: Game) -> Bool {
   report.reporter_id == was.report.reporter_id
     and report.opponent_id == was.report.opponent_id
-    and report.correction?.first_id == was.first_id(replaced_id)
+    and report.correction?.first_id == origin(replaced_id, was)
 }
 
 fn has_a_week_left(played_at: Moment, now: Moment) -> Bool {

@@ -84,7 +84,9 @@ view MatchFields(best_of: BestOf, initial: List<EnteredGame>) {
   <fieldset name="games">
     <legend>"The games, in order"</legend>
     <small class="muted">"Choose who won each game. Type its points too, if you like."</small>
-    <div class="headings" aria-hidden="true"><span>"Your score"</span><span>"Their score"</span></div>
+    <div class="headings" aria-hidden="true">
+      <span>"Your score"</span><span>"Their score"</span>
+    </div>
     for i, row in @rows key row {
       <GameFields
         row={row}

@@ -1,6 +1,6 @@
 # Office Table Tennis
 
-A rating list for coworkers, written in Stet. You report a single game or a best of 3, 5 or 7, your opponent confirms it, and the winner takes points from the loser, more for an upset. Each rematch that week is worth half as much, so climbing means finding new opponents. The first screen shows what's at stake against each colleague, and an organizer settles rejected reports. NOTES.md has all the rules.
+A rating list for coworkers, written in Stet. You report a single game or a best of 3, 5 or 7, your opponent confirms it, and the winner takes points from the loser, more for an upset. Each rematch that week is worth half as much, so climbing means finding new opponents. The first screen shows what's at stake against each colleague, a reporter can correct a report until it counts, and an organizer settles rejected reports. NOTES.md has all the rules.
 
     ADMIN_EMAIL=you@example.com ADMIN_PASSWORD=… stet run --watch    # serves it at http://127.0.0.1:8081
     stet prove --thorough && stet test --thorough --scripts
@@ -14,11 +14,13 @@ These follow from rules that the owner has chosen.
 - **A past week's game needs only its opponent's word.** Two people who agree can date rematches to the past two weeks, so that three wins pay 44 points and not 26. They can also confirm one game twice, or one that they never played. An organizer can throw those out, but isn't alerted.
 - **Changing the time zone moves no game.** If it's changed between two games near a week's edge, both can pay in full, though they're minutes apart.
 - **Organizers are trusted with accounts.** One can disable a higher-rated player, who then leaves the rankings, or play under a second account and settle its games. Anyone with two addresses can confirm their own wins.
-- **Organizers are ordinary players in their own games.** If there's only one, nobody can settle a rejected report of their game. Once it's too old to withdraw, it stays open until the opponent confirms it or there's another organizer.
+- **Organizers are ordinary players in their own games.** If there's only one, nobody can settle a rejected report of their game. Once it's too old to withdraw, it or its correction stays open until the opponent confirms it or there's another organizer.
 - **"Just now" is the server's clock.** If that's set back, a game is rated before ones that were really earlier, and can pay 16 where its stake was 8.
 - **Names may look alike across alphabets,** so "Ann" with a Cyrillic A can pass as Ann. An organizer can see their addresses, and disable one.
 - **Someone who has left keeps their name,** so a newcomer needs another. So does an invitee who was named in a report, if they're invited again at another address.
-- **An unanswered report can be withdrawn at any age.** So reject a wrong report, even if it repeats one that you've already rejected.
+- **An unanswered report can be withdrawn at any age,** unless it corrects a rejected one. So reject a wrong report, even if it repeats one that you've already rejected.
+- **Each correction takes a rejected report off the list to settle,** however little it changes. The opponent has to reject it again, though an organizer can confirm it or throw it out meanwhile.
+- **A correction can be rewritten into another game** between the same two, since its result and time can both change. If you confirm it, the report that you rejected is closed with no notice.
 
 ## What's proved
 A match is one report, so what's said here of a game goes for a whole match too.
@@ -29,22 +31,27 @@ For every change that the server can save (src/state.stet and src/game.stet):
 - A new match could have been played: it's a best of 3, 5 or 7, its reported winner won its last game and exactly as many as it takes, and the loser won fewer.
 - Two people never have two standing reports for the same moment. A new server has none, and no change adds one.
 - Nobody goes over the limit of 100 reports a day. Counting a day's reports is only tested.
-- Only the named opponent, or an organizer who didn't play, can confirm it. Only the opponent can reject it, only the reporter can withdraw it, and only such an organizer can overturn it or throw it out.
-- A rejected report is only withdrawn while at least 7 of the days for reporting its game are left. Otherwise it stays open until its opponent confirms it or an organizer settles it.
+- Only the named opponent, or an organizer who didn't play, can confirm it. Only the opponent can reject it, only the reporter can withdraw or correct it, and only such an organizer can overturn it or throw it out.
+- A rejected report, or any later correction of it, is only withdrawn while at least 7 of the days for reporting its game are left, by its own time and by the earliest that was rejected. Otherwise it or its correction stays open until its opponent confirms it or an organizer decides it.
+- A correction is a new report by the same reporter against the same opponent, which replaces an open one in the same change. No report is replaced in any other way.
+- Of a report and all its corrections, at most one hasn't been replaced, so that game counts once at most.
 - A report is never edited, deleted or taken back to an earlier status.
 - Each decision adds one record, with the new status, who decided and when. Nothing else adds one, and none is ever changed or removed.
 
-For reporting and deciding (reports, results and decisions.stet in src/):
+For reporting, correcting and deciding (reports, results, corrections and decisions.stet in src/):
 - A report is refused unless its opponent is here, each score fits its game's winner, a match ends with its deciding game, it's at most 14 days old, the pair's moment is free and its reporter is within the day's limit. What's saved is what was sent, with a match's games and scores in order.
 - One that meets those is accepted if it says that it's a different game. If it doesn't, it's refused just when the pair have a standing report within three hours, other than where both are one reporter's single games, with different winners or scores.
+- A correction is accepted just when it's of the caller's own open report, keeps the opponent, changes something, and would be accepted as a report if the old one weren't standing. What's saved is what was sent, with the old time exactly if the page asks to keep it. Telling that the time was left alone is only tested.
+- A correction that's refused changes nothing. One that's accepted changes no other report, and starts unanswered.
+- What the server sends to fill in the form is what was reported, and only goes to its reporter.
 - A decision changes only the game that the person saw, and only if its status is still the one they saw. It does what was asked: a confirmed game counts for the reported winner, an overturned one for the other player, and no other counts.
 - The opponent can always confirm an open report that they've seen. An organizer who didn't play can always settle a rejected one, if they give a reason and say that it's a different game.
-- A reporter can always withdraw an unanswered report that they've seen, and a rejected one just while its game is at most 168 hours old.
-- An organizer can't make other people's report count, answered or not, while its players have another standing within three hours of it, unless they say that it's a different game. Only `decide` can record a decision, so no other route gets around that.
+- A reporter can always withdraw a report that they've seen, if it's unanswered and corrects nothing that was rejected. They can withdraw any other open one just while its game is at most 168 hours old, by both of those times.
+- An organizer can't make other people's report count, answered or not, while its players have another standing within three hours of it, unless they say that it's a different game. Only `decide` and `correct` can record a decision, and `correct` makes nothing count, so no other route gets around that.
 
 For the notice of a withdrawal (src/notices.stet):
-- It only goes to a withdrawn report's opponent, and gives its reporter, winner, length, score or tally, and time, and the moment 14 days after that.
-- It's only sent until that moment, and while the two have no standing report within three hours. Within those bounds, it's always sent to someone who is found to have rejected the report. Finding that in the record is only tested.
+- It's of a report that was withdrawn, or whose last correction was. It only goes to that report's opponent, and gives its reporter, winner, length, score or tally, and time, and the moment 14 days after that.
+- It's only sent until that moment, and while the two have no standing report within three hours. Within those bounds, it's always sent to someone who is found to have rejected the report, unless they also rejected a later correction that gave the same time. Finding a rejection in the record, and a report's last correction, is only tested.
 
 For the ratings that the queries use (share/points.stet, and ratings, history and fairness.stet in src/):
 - Every saved game is gone through once, in the order played, and in the order of ids for a tie.
@@ -76,7 +83,7 @@ The store refuses a change that breaks one of these, and tests try to:
 - Only an organizer changes someone else's profile, or sets the time zone.
 - A new game's id comes after every earlier one. That's what makes ties count in the order reported.
 - A game's players exist, and a player who has games isn't removed.
-- No two people have the same name, capitals aside, which a unique index sees to. Another backs up the proof about two reports for one moment, and covers older rows too.
+- No two people have the same name, capitals aside, which a unique index sees to. Two more back up the proofs about two reports for one moment and about a report's corrections, and cover older rows too.
 
 ## What's only tested
 - That the amounts are Elo's.
@@ -84,15 +91,16 @@ The store refuses a change that breaks one of these, and tests try to:
 - Which buttons people are offered, that they can do the rest of what they're allowed to, and that a reason is asked for and saved.
 - Which report a warning of a duplicate is about, and what it says of it. Which game a refusal names, and why.
 - That games from before there were matches open as single games. test/before_matches has data that the earlier build saved in a test.
+- The links between a report and its corrections, and that a press is stopped if a correction has just arrived.
 - That a new name doesn't look like someone else's.
 - That an onlooker can't tell by any other way that a report exists or what became of it, or see anyone's email address.
 - All that the screens show, that their links work, and that they fit a phone.
 - People acting at once, stale screens, lost replies, crashes and restarts. Ties are tested through a restart, and with the clock set back.
 
-A slow model (src/model.tests) works out each game's points, the rankings, the stakes and the careers. The queries are compared with it on generated games (src/history.tests), and so is the real server, through random seasons with refusals, ties and power cuts (src/season.tests). Those check who gets a notice too.
+A slow model (src/model.tests) works out each game's points, the rankings, the stakes and the careers. The queries are compared with it on generated games (src/history.tests), and so is the real server, through random seasons with corrections, refusals, ties and power cuts (src/season.tests). Those check who gets a notice too.
 
 ## The code
-src/ is the server, site/ is the page, and both use share/. Start at src/game.stet and src/state.stet. A `Game` there is one report, of a single game or a whole match. Claims about ratings are written in the words of src/ledger.stet. Run `stet accept` after changing a saved type.
+src/ is the server, site/ is the page, and both use share/. Start at src/game.stet and src/state.stet. A `Game` there is one report, of a single game or a whole match, and a correction is another. Claims about ratings are written in the words of src/ledger.stet. Run `stet accept` after changing a saved type.
 
 Ratings aren't saved. Each query works them out from the games, which took about 3 ms for 2,000 games and 20 ms for 20,000. A tab that's showing something that depends on the time, as the first screen, a game and the desk do, asks every two seconds, so this suits an office and not a federation.
 
@@ -108,4 +116,4 @@ For a hosting service, run `stet release --verify --target x86_64-linux-gnu` and
 - ADMIN_EMAIL and ADMIN_PASSWORD add an admin. Use an address that's yours, since its mail can reset the password. If no admin can sign in, a new address adds another.
 - SMTP is the mail relay's HOST:PORT, and SMTP_LOGIN is user:password@HOST if it needs a login. MAIL_FROM is the sender's address, and SITE_URL is where a mail's links lead.
 
-Back up before you upgrade from a release that has no matches, since that won't start on data that has one.
+Back up before you upgrade from a release that has no matches or no corrections, since that won't start on the newer data.

@@ -23,38 +23,40 @@ These follow from rules that the owner has chosen.
 - **A correction can be rewritten into another game** between the same two, since its result and time can both change. If you confirm it, the report that you rejected is closed with no notice.
 
 ## What's proved
-A match is one report, so what's said here of a game goes for a whole match too.
+A match is one report, so what's said here of a game goes for a whole match too. A report is *open* while it's unanswered or rejected, and *standing* while it's open or counts.
 
 For every change that the server can save (src/state.stet and src/game.stet):
 - A game starts as an unconfirmed report in its reporter's own name, against someone else, at a time that isn't in the future.
 - A new report's week is the one that it says it was played in, by the office's time zone as it's set then.
 - A new match could have been played: it's a best of 3, 5 or 7, its reported winner won its last game and exactly as many as it takes, and the loser won fewer.
-- Two people never have two standing reports for the same moment. A new server has none, and no change adds one.
+- Two people never have two standing reports for the same moment.
 - Nobody goes over the limit of 100 reports a day. Counting a day's reports is only tested.
-- Only the named opponent, or an organizer who didn't play, can confirm it. Only the opponent can reject it, only the reporter can withdraw or correct it, and only such an organizer can overturn it or throw it out.
-- A rejected report, or any later correction of it, is only withdrawn while at least 7 of the days for reporting its game are left, by its own time and by the earliest that was rejected. Otherwise it or its correction stays open until its opponent confirms it or an organizer decides it.
+- Only the named opponent, or an organizer who didn't play, can confirm a report. Only the opponent can reject it, only the reporter can withdraw or correct it, and only such an organizer can overturn it or throw it out.
+- Withdrawing a rejected report, or any later correction of it, leaves at least 7 days to report the game. That holds for the time that it gives, and for the time in each version that was rejected. Until it's withdrawn, it or its correction stays open, unless its opponent confirms it or an organizer decides it.
 - A correction is a new report by the same reporter against the same opponent, which replaces an open one in the same change. No report is replaced in any other way.
-- Of a report and all its corrections, at most one hasn't been replaced, so that game counts once at most.
+- Of a report and all its corrections, at most one counts. Two separate reports of one game can both count, as Limits says.
 - A report is never edited, deleted or taken back to an earlier status.
 - Each decision adds one record, with the new status, who decided and when. Nothing else adds one, and none is ever changed or removed.
 
 For reporting, correcting and deciding (reports, results, corrections and decisions.stet in src/):
-- A report is refused unless its opponent is here, each score fits its game's winner, a match ends with its deciding game, it's at most 14 days old, the pair's moment is free and its reporter is within the day's limit. What's saved is what was sent, with a match's games and scores in order.
-- One that meets those is accepted if it says that it's a different game. If it doesn't, it's refused just when the pair have a standing report within three hours, other than where both are one reporter's single games, with different winners or scores.
+- A report is refused unless its opponent has an account and hasn't left, each score fits its game's winner, a match ends with its deciding game, it's at most 14 days old, the pair have no standing report for that moment, and its reporter is within the day's limit. What's saved is what was sent, with a match's games and scores in order.
+- A report that meets those is accepted, unless it looks like a duplicate and its reporter hasn't said that it's a different game. It looks like one if the pair have a standing report within three hours. The exception is two single games from one reporter, with different winners or scores.
 - A correction is accepted just when it's of the caller's own open report, keeps the opponent, changes something, and would be accepted as a report if the old one weren't standing. What's saved is what was sent, with the old time exactly if the page asks to keep it. Telling that the time was left alone is only tested.
 - A correction that's refused changes nothing. One that's accepted changes no other report, and starts unanswered.
-- What the server sends to fill in the form is what was reported, and only goes to its reporter.
-- A decision changes only the game that the person saw, and only if its status is still the one they saw. It does what was asked: a confirmed game counts for the reported winner, an overturned one for the other player, and no other counts.
-- The opponent can always confirm an open report that they've seen. An organizer who didn't play can always settle a rejected one, if they give a reason and say that it's a different game.
-- A reporter can always withdraw a report that they've seen, if it's unanswered and corrects nothing that was rejected. They can withdraw any other open one just while its game is at most 168 hours old, by both of those times.
-- An organizer can't make other people's report count, answered or not, while its players have another standing within three hours of it, unless they say that it's a different game. Only `decide` and `correct` can record a decision, and `correct` makes nothing count, so no other route gets around that.
+- What the server sends to fill in a correction's form is what was reported, and only goes to its reporter.
+- A decision changes only the report that the page names, and only if its status is still the one that the page had. It does what was asked: a confirmed game counts for the reported winner, an overturned one for the other player, and no other counts.
+- The opponent can always confirm an open report.
+- An organizer who didn't play can always settle a rejected report. That's proved for when they give a reason and say that it's a different game. The usual case, where no other report is near and they aren't asked, is only tested.
+- A reporter can withdraw an open report at any age if no version of it was rejected. Otherwise they can just while its game is at most 7 days (168 hours) old, by its own time and by each rejected version's.
+- An organizer can't make other people's report count, answered or not, while its players have another standing within three hours of it, unless they say that it's a different game. No route on the server gets around that.
 
 For the notice of a withdrawal (src/notices.stet):
 - It's of a report that was withdrawn, or whose last correction was. It only goes to that report's opponent, and gives its reporter, winner, length, score or tally, and time, and the moment 14 days after that.
-- It's only sent until that moment, and while the two have no standing report within three hours. Within those bounds, it's always sent to someone who is found to have rejected the report, unless they also rejected a later correction that gave the same time. Finding a rejection in the record, and a report's last correction, is only tested.
+- It's only sent until that moment, and while the two have no standing report within three hours of the game.
+- Within those bounds, it's always sent to whoever rejected the report, unless they also rejected a later correction that gave the same time. Finding who rejected it, and finding a report's last correction, are only tested.
 
 For the ratings that the queries use (share/points.stet, and ratings, history and fairness.stet in src/):
-- Every saved game is gone through once, in the order played, and in the order of ids for a tie.
+- Every saved game is gone through once, in the order played, and in the order of ids for a tie. The store checks that ids are in the order reported.
 - A rating is 1000, plus what was won and lost in the confirmed and overturned games. No other report has any effect on it.
 - The winner gains exactly the whole points that the loser gives up, and nobody else's rating moves.
 - Each game is priced from the ratings that the earlier games left, and from how many of those that count were the same pair's that week.
@@ -66,13 +68,18 @@ For the figures that the server sends (rankings, opponents, careers and games.st
 - The rankings have everyone who has a game that counts and hasn't left, best first. A rank is one more than the number of them who are rated higher.
 - A player's rating, wins, losses and points this week are those of their games. So are their rating line, and their record against each opponent or rival who is listed. The line ends at their rating, and the rivals' points add up to what they've gained.
 - A player's games won and lost, in all and against each rival who is listed, are those of their single games that count and their confirmed matches.
-- The opponents are everyone else who hasn't left and isn't taking a break. If a game against one is the next to count that week, it moves just the stake shown.
-- The function that prepares a game for the page gives it its real winner, names, time, length, points and earlier ratings, and knows which player is the reader. It gives the reported score, or a match's tally and each game's winner and score with the match winner's points first, and none of those if it was overturned. It's only ever given a game that counts, unless the reader played in it or is an organizer.
+- The opponents are everyone else who hasn't left and isn't taking a break.
+- A game moves just the stake shown, if it's played that week, after every game that counts. A game that's dated earlier can move another amount, and so can this one once an earlier game starts or stops counting.
+- The server prepares a game for the page with its real winner and loser, their names and earlier ratings, which of them is the reader, and its time, length and points.
+- It has the reported score, or a match's tally and each game's winner and score, with the match winner's points first. An overturned one has none of those.
+- A game that doesn't count is only prepared for its players and the organizers.
 
-One function alone can give out what was written about a game, and only to the game's players and the organizers. One other looks inside a record, for the store's rule, and its answer doesn't depend on what was written (src/access.stet).
+The reasons written about a game can only be read for its players and the organizers (src/access.stet).
 
 ### Where the proofs stop
-- They take Stet's store, sign-in and time zone data on trust, and say nothing of a call that panics. They end at a query's result, and don't reach the page.
+- They take Stet's store, sign-in and time zone data on trust, and say nothing of a call that panics.
+- They don't reach the page. So they don't show that someone had read the report that they decided on, or that "This is a different game" was ticked for the right one. REVIEWS.md has a case where each goes wrong.
+- Where something is "accepted", or someone "can always" do it, the store's own checks in the next section could still refuse it.
 - The rules about changes don't look back at rows that an earlier release saved.
 - They believe what players report, and can't tell that one person has two accounts.
 - A week is the one that's saved with a report, and the time is the server's. Limits, above, says what follows.
@@ -91,7 +98,7 @@ The store refuses a change that breaks one of these, and tests try to:
 - Which buttons people are offered, that they can do the rest of what they're allowed to, and that a reason is asked for and saved.
 - Which report a warning of a duplicate is about, and what it says of it. Which game a refusal names, and why.
 - That games from before there were matches open as single games. test/before_matches has data that the earlier build saved in a test.
-- The links between a report and its corrections, and that a press is stopped if a correction has just arrived.
+- The links between a report and its corrections, and that a press is stopped if an unanswered report has just been corrected.
 - That a new name doesn't look like someone else's.
 - That an onlooker can't tell by any other way that a report exists or what became of it, or see anyone's email address.
 - All that the screens show, that their links work, and that they fit a phone.

@@ -39,3 +39,42 @@ README.md or NOTES.md allows each of these. I tried them, and they could hurt a 
 - **The only organizer's rejected report is stuck after 7 days.** She can't withdraw it and nobody can settle it, unless the opponent gives in.
 - **Rematches can escape the halving.** Three wins dated to three weeks paid 44. A rematch five minutes later paid 15 after a change of time zone, and one whose stake was 7 paid 16 after the clock was set back.
 - **Accounts and names are trusted.** Olga disabled Bo, who was above her, and became first. Bo could call himself "Ann" with a Cyrillic A.
+
+## 2027-01-08, a second look (332828c)
+I looked where the review above didn't, in scenes and by driving the built server from Chromium with a mouse, keys and touch. I tried:
+- picking an opponent, changing the length, reloads, double taps, and rows that move under a finger
+- corrections from six time zones, and a zone that changes with the form open
+- joining while invited, being demoted or signed out mid-screen, Back after signing out, and names that look the same
+- upgrading data that the build before corrections saved, going back to that build, and a journal cut short
+- 200 players and 19,800 reports, where the eight queries that I timed took at most 30 ms, a restart took 0.2 s, and the points added up
+
+I found four more bugs, and no miscalculated rating, lost report or leak. The three above are still open, as the code hasn't changed. I didn't try `stet release`, a backup or a real mail relay. The players and times are as above.
+
+### Bugs
+
+**4. A player can take a name that's drawn just like a colleague's, like "You", or as nothing.**
+- Input: on his profile, Bo saves the name "Ann" followed by U+FFFC. U+FFFB there works too, and so does a hair space, U+200A, after the A. Others save "You" with U+200A after the Y, and U+FFF9 alone.
+- Right: each is refused. NOTES.md: "Nobody can take a name that differs from another's only in capitals, spacing, invisible characters or the width of its letters. Nor can a name be "You", show nothing, or have control characters." None of these uses another alphabet, which is the one exception that it gives.
+- What it did: it saved them all. In a picture, the list of opponents had four rows of "Ann", a "You" and a blank. With U+FFFC, the report form offered "Ann" twice. Cy picked the second and reported a loss, and Bo confirmed it. Bo then had 1016, and Ann 1000.
+
+**5. An organizer's "This is a different game" covers a report that arrives after she ticks it, so one game counts twice.** This is like bug 2, but nothing is corrected and no press is stopped.
+- Input: Ann has a confirmed win over Bo at 06:00. She reports another at 08:00, which Bo rejects. On the desk, Olga chooses Overturn, gives a reason, is warned of the 06:00 game, and ticks the box. With that dialog open, Bo reports the disputed game as his win at 08:01, and Ann confirms it. Five seconds later, Olga presses Overturn once.
+- Right: she's warned of Bo's report, which is now the nearest, and has to say that it's a different game (rule 13).
+- What it did: the dialog still told only of 06:00, and the report was overturned. Bo had two wins for one game.
+
+**6. A reload empties a match's form, if the opponent was picked in it.**
+- Input: Ann presses "Report a game" on her first screen, picks Bo, chooses Best of 3, and taps I won, I lost and I won. She changes and removes nothing, and reloads.
+- Right: the three games are still there. NOTES.md: "A reload keeps the games, but may not once one has been changed or removed."
+- What it did: it showed a blank form for a single game, with no opponent and no notice. If she has typed scores, the games still go, and a notice quotes just the numbers. They're kept if she came by the Report button in Bo's row.
+
+**7. Touching "Single game" erases a match's games, and silently undoes a correction's edits.**
+- Input: Ann enters a best of 5 as W 11–5, L, W, W. She presses "Single game", and then "Best of 5" again. From "Best of 3", the left arrow and then the right do the same.
+- Right: the four games are back. NOTES.md: "A game stays until its reporter removes it, even if a changed result or a shorter length ends the match before it."
+- What it did: it showed one blank row, and "You won 0 and lost 0 so far." In a correction the old games come back instead, so the form looks whole. Ann changed game 2 from 11–6 to 11–9, pressed "Single game" and "Best of 3", changed game 1, and sent it. It was saved with 11–6.
+
+### For the owner to decide
+README.md and NOTES.md allow each of these. I tried them, and they could hurt a player.
+- **The warning gives only the nearest report, which can hide the real twin.** Ann has a confirmed 11–2 win at 07:50. Bo rejects her 11–7 at 08:00, and reports it as his own 11–7 at 08:15, which she confirms. Olga overturns Ann's report, is told only of the 11–2, and rightly says that it's a different game. Bo then has two wins for one.
+- **A dispute about the day gets no warning.** Bo rejects Ann's win of 27 February, and reports it as his own on the 26th, which she confirms. Olga overturns Ann's report unasked, and Bo has 1023 from one game.
+- **A player's Confirm takes one tap, which they can't undo, and the rows move.** Bo tapped Confirm twice, 0.7 seconds apart, and the second tap confirmed Cy's report, which had moved up. A report with an earlier time also takes the top row's place as it arrives, and a tap one second later confirmed it. At 0.4 seconds, both were stopped.
+- **After 14 days, a score can only be corrected by giving a false time.** Ann reports a game on its 13th day, and Bo rejects it a day later with "It was 11–9". That correction is refused, but is accepted once she moves the game a week later.

@@ -1,7 +1,7 @@
-import test_tabs { css, open_blank_tab }
-import server/scenarios
+import test_tabs { BrowserTab, css, open_blank_tab }
+import server/scenarios { wait }
 import ./account { sign_in_by_form }
-import ./helpers { colleague, match_against, organizer, utc }
+import ./helpers { Colleague, colleague, game_against, match_against, organizer, utc, wait_until }
 import ./main { play }
 import ./reports { NewGame }
 
@@ -70,5 +70,101 @@ test "the form gives the time by the reader's clock, and asks again if a game ch
     tab.click("This is a different match")
     tab.click("Send report")
     expect tab.texts(css("#pending a")) == ["You beat Ann 2–1 in a best of 3"]
+  })
+}
+
+// ## An organizer's tick
+
+// Returns the id of a report that its opponent has confirmed, such as "W 11-7" at "08:00".
+fn confirmed(reporter: Colleague, opponent: Colleague, result: Str, at: Str) -> Text {
+  new_game = game_against(opponent, result, utc("03-01 {at}"))
+  id = reporter.reports(NewGame { ..new_game, is_another_game: true })
+  opponent.decides(id, :confirm)
+  id
+}
+
+fn listed(desk: BrowserTab) -> List<Text> { desk.texts(css("dialog .alert li")) }
+
+test "a tick doesn't cover a report that arrives after it, whether or not that's the nearest"
+    with test_tabs {
+  play(() => {
+    (ann, bo, olga) = (colleague("Ann"), colleague("Bo"), organizer("Olga"))
+    wait_until(utc("03-01 12:00"))
+    _ = confirmed(ann, bo, "W", "06:00")
+    id = ann.reports_win(bo, utc("03-01 08:00"))
+    bo.decides(id, :reject)
+    desk = olga.client.open_tab("/desk")
+    desk.click("Overturn: Ann beat Bo")
+    desk.type("Reason", "I was watching")
+    for target in ["Overturn", "This is a different game"] { desk.click(target) }
+
+    is_nearest = each(true, false)
+    _ = confirmed(bo, ann, "W", if is_nearest { "08:01" } else { "10:30" })
+    wait(5s)
+    desk.click("Overturn")
+    expect olga.sees(id).status is :rejected
+    hers = "Reported by Ann: Ann beat Bo, played Mar 1, 2027, 6:00 AM."
+    expect listed(desk)
+      == if is_nearest {
+        ["Reported by Bo: Bo beat Ann, played Mar 1, 2027, 8:01 AM.", hers]
+      } else {
+        [hers, "Reported by Bo: Bo beat Ann, played Mar 1, 2027, 10:30 AM."]
+      }
+
+    expect not desk.is_checked("This is a different game")
+    expect desk.value("Reason") == "I was watching"
+
+    for target in ["Cancel", "Throw out: Ann beat Bo"] { desk.click(target) }
+    desk.type("Reason", "Bo has reported it")
+    desk.click("Throw out")
+    expect (ann.rating(), bo.rating(), bo.career().standing.wins) == (1008, 992, 1)
+  })
+}
+
+test "a tick doesn't outlast a correction of the report" with test_tabs {
+  play(() => {
+    (ann, bo, olga) = (colleague("Ann"), colleague("Bo"), organizer("Olga"))
+    wait_until(utc("03-01 19:00"))
+    _ = (confirmed(ann, bo, "W 11-2", "08:00"), confirmed(ann, bo, "W 11-9", "18:00"))
+    id = ann.reports(game_against(bo, "W 11-7", utc("03-01 09:00")))
+    desk = olga.client.open_tab("/desk")
+    for target in ["Confirm: Ann beat Bo 11–7", "This is a different game"] { desk.click(target) }
+
+    _ = ann.corrects(id, game_against(bo, "W 11-7", utc("03-01 18:01")))
+    wait(each(0s, 3s))
+    for _ in 0..3 {
+      desk.click("Confirm")
+      expect ann.rating() == 1023 and ann.career().standing.wins == 2
+      expect not desk.is_checked("This is a different game")
+      expect desk.is_visible("Played Mar 1, 2027, 6:01 PM.")
+      expect listed(desk) == ["Reported by Ann: Ann beat Bo 11–9, played Mar 1, 2027, 6:00 PM."]
+    }
+
+    for target in ["This is a different game", "Confirm"] { desk.click(target) }
+    expect ann.rating() == 1026
+  })
+}
+
+test "a nearer rematch doesn't hide a twin, and one tick covers both" with test_tabs {
+  play(() => {
+    (ann, bo, olga) = (colleague("Ann"), colleague("Bo"), organizer("Olga"))
+    wait_until(utc("03-01 12:00"))
+    _ = confirmed(ann, bo, "W 11-2", "07:50")
+    id = ann.reports(game_against(bo, "W 11-7", utc("03-01 08:00")))
+    bo.decides(id, :reject)
+    _ = (confirmed(bo, ann, "W 11-7", "08:15"), confirmed(ann, bo, "W 11-3", "11:01"))
+
+    desk = olga.client.open_tab(if each(true, false) { "/desk" } else { "/games/{id}" })
+    desk.click("Overturn: Ann beat Bo 11–7")
+    desk.type("Reason", "I was watching")
+    desk.click("Overturn")
+    expect listed(desk) == [
+      "Reported by Ann: Ann beat Bo 11–2, played Mar 1, 2027, 7:50 AM.",
+      "Reported by Bo: Bo beat Ann 11–7, played Mar 1, 2027, 8:15 AM.",
+    ]
+    expect desk.is_visible("Played Mar 1, 2027, 8:00 AM.")
+
+    for target in ["This is a different game", "Overturn"] { desk.click(target) }
+    expect olga.sees(id).status is :overturned
   })
 }

@@ -168,3 +168,113 @@ test "a nearer rematch doesn't hide a twin, and one tick covers both" with test_
     expect olga.sees(id).status is :overturned
   })
 }
+
+// A time from 08:00 to 16:00, in half hours from noon.
+type Slot = Int where -8 <= it <= 8
+
+// What two players may do with their reports. A number picks one of those that stand.
+type Move = report(is_bos: Bool, Slot) | correct(which: u8, Slot) | withdraw(which: u8)
+
+data Stands { id: Text, is_bos: Bool, slot: Slot }
+
+// `decided` is the report that's before the organizer, and `others` are in the order reported.
+type Pair { ann: Colleague, bo: Colleague, decided: Stands, others: List<Stands> = [] }
+
+fn time_of(slot: Slot) -> Moment { utc("03-01 12:00") + 30m * slot }
+
+fn Pair.reporter_first(self, is_bos: Bool) -> (Colleague, Colleague) {
+  if is_bos { (@bo, @ann) } else { (@ann, @bo) }
+}
+
+fn Pair.corrected(self, was: Stands, slot: Slot) -> Stands {
+  (reporter, opponent) = @reporter_first(was.is_bos)
+  new_game = NewGame { ..game_against(opponent, "W", time_of(slot)), is_another_game: true }
+  Stands { ..was, id: reporter.corrects(was.id, new_game), slot }
+}
+
+fn Pair.make(edit self, move: Move) {
+  match move {
+    :report(_, slot) | :correct(_, slot) if (@others + [@decided]).any(it => it.slot == slot) => {}
+    :report(is_bos, slot) => {
+      (reporter, opponent) = @reporter_first(is_bos)
+      @others.push(Stands { id: reporter.reports_win(opponent, time_of(slot)), is_bos, slot })
+    }
+    :correct(which, slot) if which % 2 == 0 or @others.is_empty() => {
+      @decided = @corrected(@decided, slot)
+    }
+    :correct(which, slot) => {
+      was = @others.remove(Int(which / 2) % @others.size)
+      @others.push(@corrected(was, slot))
+    }
+    :withdraw(_) if @others.is_empty() => {}
+    :withdraw(which) => {
+      was = @others.remove(Int(which) % @others.size)
+      @reporter_first(was.is_bos).0.decides(was.id, :withdraw)
+    }
+  }
+}
+
+fn Pair.gap_to(self, other: Stands) -> Int { (other.slot - @decided.slot).abs() }
+
+fn Pair.near(self) -> List<Stands> {
+  @others.filter(other => @gap_to(other) <= 6).sorted_by(other => @gap_to(other))
+}
+
+fn clock_time(slot: Slot) -> Text {
+  (hour, minute) = ((24 + slot) / 2, (24 + slot) % 2 * 30)
+  "Mar 1, 2027, {(hour - 1) % 12 + 1}:{minute.zero_pad(2)} {if hour < 12 { "AM" } else { "PM" }}"
+}
+
+fn expect_warning_of(desk: BrowserTab, pair: Pair) {
+  expect not desk.is_checked("This is a different game")
+  expect desk.is_visible("Played {clock_time(pair.decided.slot)}.")
+  expect listed(desk) == pair.near().map(other => {
+    (winner, loser) = if other.is_bos { ("Bo", "Ann") } else { ("Ann", "Bo") }
+    "Reported by {winner}: {winner} beat {loser}, played {clock_time(other.slot)}."
+  })
+}
+
+test "whatever the players do, a report only counts beside those that its organizer was shown" (
+  before_tick: [Move; 3],
+  after_tick: [Move; 2],
+  has_page_heard: Bool,
+) with test_tabs {
+  set_time_limit(2m)
+  play(() => {
+    (ann, bo, olga) = (colleague("Ann"), colleague("Bo"), organizer("Olga"))
+    wait_until(utc("03-01 17:00"))
+    id = ann.reports_win(bo, time_of(0))
+    var pair = Pair { ann, bo, decided: Stands { id, is_bos: false, slot: 0 } }
+    for move in before_tick { pair.make(move) }
+    if pair.near().is_empty() {
+      pair.make(
+        :report(
+          true,
+          if pair.decided.slot > 0 { pair.decided.slot - 1 } else { pair.decided.slot + 1 },
+        )
+      )
+    }
+
+    desk = olga.client.open_tab("/desk")
+    desk.click(css("li:has(a[href='/games/{pair.decided.id}']) button", text: "Confirm"))
+    expect_warning_of(desk, pair)
+    desk.click("This is a different game")
+    (ticked_id, shown) = (copy pair.decided.id, pair.near())
+
+    for move in after_tick { pair.make(move) }
+    if has_page_heard { wait(3s) }
+    desk.click("Confirm")
+    is_covered = pair.decided.id == ticked_id and pair.near().all(other => shown.has(other))
+    expect (ann.career().standing.wins == 1) == is_covered
+    if is_covered or pair.near().is_empty() { return }
+
+    for _ in 0..3 {
+      expect_warning_of(desk, pair)
+      desk.click("Confirm")
+    }
+
+    expect ann.career().standing.wins == 0
+    for target in ["This is a different game", "Confirm"] { desk.click(target) }
+    expect olga.sees(pair.decided.id).status is :confirmed
+  })
+}

@@ -18,7 +18,7 @@ A report is of a single game or of a match. What these notes say of a game goes 
 10. Ratings follow the order in which games were played, whatever order they were confirmed in.
 11. The stake shown against an opponent is what a game against them would move, if it were played and confirmed now.
 12. Once I've rejected a report, either I have at least 7 days after its withdrawal to report the game myself, or it stays open until I confirm it or an organizer settles it. That holds however it's corrected in between.
-13. An organizer never makes other people's report count beside another standing report of theirs within three hours, without saying that it's a different game.
+13. An organizer never makes other people's report count beside another standing report of theirs within three hours, unless she was shown that one when she said that it's a different game.
 14. Every saved match could have been played: its reported winner won its last game and exactly as many as it takes, and the loser won fewer.
 15. A match counts whole and once, or not at all. It moves just the points that a single game with that winner and time would, however its games went.
 16. However often I correct my report, that game counts once at most.
@@ -53,7 +53,9 @@ A report that doesn't count, and anything written about a game, is seen only by 
 - Whatever was saved before there were matches is a single game.
 - A report looks like a duplicate if its players have a standing one within three hours of it, and either is a match or they have different reporters. Two single games from one reporter also need the same winner and no different score. It's only saved once the reporter says that it's a different one, and they're asked again if they change it.
 - If a report's players have any other standing report within three hours of it, whatever its winner or score, an organizer who didn't play has to say that it's a different game before they confirm or overturn it. That goes for unanswered and rejected reports alike. An opponent who confirms isn't asked, even if they're an organizer.
-- Both of those warnings give the other report's reporter, result and time. If it was overturned, they say so, and give the result that counts. Of several that call for a warning, it's the nearest in time, and then the first reported.
+- Both of those warnings give another report's reporter, result and time. If it was overturned, they say so, and give the result that counts. An organizer's lists every one, nearest in time first, and then first reported. A reporter's gives just the first of those that call for it.
+- An organizer's tick covers just the reports that were listed, for just that version of the report. If it has been corrected when she presses, or an unlisted report stands that near, nothing is decided. She's warned afresh of any that are near, with the box clear, and an open dialog keeps her reason. A report's own screen stays with that version, so there she's told that it was replaced, and is warned on the correction's.
+- The dialog for a decision gives the time of the report that's being decided.
 - The lists of open reports call the reader "you". Each under "Waiting for someone else" names its opponent while it's unanswered, and "an organizer" once it's rejected. The record on a game's own screen gives everyone's name.
 - Rejecting a report, giving it to the other player and throwing it out each need a reason.
 - The reporter of an open report, unanswered or rejected, is offered Correct on their first screen and on the report's own. It opens the form with all that was reported, and anything but the opponent can be changed. A time that's left alone stays exactly as it was.

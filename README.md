@@ -38,7 +38,7 @@ For every change that the server can save (src/state.stet and src/game.stet):
 - A report is never edited, deleted or taken back to an earlier status.
 - Each decision adds one record, with the new status, who decided and when. Nothing else adds one, and none is ever changed or removed.
 
-For reporting, correcting and deciding (reports, results, corrections and decisions.stet in src/):
+For reporting, correcting and deciding (reports, results, corrections, decisions and warnings.stet in src/):
 - A report is refused unless its opponent has an account and hasn't left, each score fits its game's winner, a match ends with its deciding game, it's at most 14 days old, the pair have no standing report for that moment, and its reporter is within the day's limit. What's saved is what was sent, with a match's games and scores in order.
 - A report that meets those is accepted, unless it looks like a duplicate and its reporter hasn't said that it's a different game. It looks like one if the pair have a standing report within three hours. The exception is two single games from one reporter, with different winners or scores.
 - A correction is accepted just when it's of the caller's own open report, keeps the opponent, changes something, and would be accepted as a report if the old one weren't standing. What's saved is what was sent, with the old time exactly if the page asks to keep it. Telling that the time was left alone is only tested.
@@ -46,9 +46,10 @@ For reporting, correcting and deciding (reports, results, corrections and decisi
 - What the server sends to fill in a correction's form is what was reported, and only goes to its reporter.
 - A decision changes only the report that the page names, and only if its status is still the one that the page had. It does what was asked: a confirmed game counts for the reported winner, an overturned one for the other player, and no other counts.
 - The opponent can always confirm an open report.
-- An organizer who didn't play can always settle a rejected report. That's proved for when they give a reason and say that it's a different game. The usual case, where no other report is near and they aren't asked, is only tested.
+- An organizer who didn't play can always settle a rejected report, if they give a reason. To make it count, their tick has to cover any other reports that are near.
 - A reporter can withdraw an open report at any age if no version of it was rejected. Otherwise they can just while its game is at most 7 days (168 hours) old, by its own time and by each rejected version's.
-- An organizer can't make other people's report count, answered or not, while its players have another standing within three hours of it, unless they say that it's a different game. No route on the server gets around that.
+- An organizer can't make other people's report count, answered or not, while its players have another standing within three hours of it, unless they send a tick that's for that very version and names each such report. No route on the server gets around that.
+- The warning that the server prepares for an organizer lists just those other reports, each with its reporter and time. Their order, and the words for their results, are only tested.
 
 For the notice of a withdrawal (src/notices.stet):
 - It's of a report that was withdrawn, or whose last correction was. It only goes to that report's opponent, and gives its reporter, winner, length, score or tally, and time, and the moment 14 days after that.
@@ -78,7 +79,7 @@ The reasons written about a game can only be read for its players and the organi
 
 ### Where the proofs stop
 - They take Stet's store, sign-in and time zone data on trust, and say nothing of a call that panics.
-- They don't reach the page. So they don't show that someone had read the report that they decided on, or that "This is a different game" was ticked for the right one. REVIEWS.md has a case where each goes wrong.
+- They don't reach the page. So they don't show that someone had read the report that they decided on, or that a tick names just the reports that were drawn beside its box. Those are only tested.
 - Where something is "accepted", or someone "can always" do it, the store's own checks in the next section could still refuse it.
 - The rules about changes don't look back at rows that an earlier release saved.
 - They believe what players report, and can't tell that one person has two accounts.
@@ -96,7 +97,7 @@ The store refuses a change that breaks one of these, and tests try to:
 - That the amounts are Elo's.
 - A player's form, their count of opponents this week, the order of opponents, rivals and equally rated players, and which games are in each list and to-do count.
 - Which buttons people are offered, that they can do the rest of what they're allowed to, and that a reason is asked for and saved.
-- Which report a warning of a duplicate is about, and what it says of it. Which game a refusal names, and why.
+- Which report a reporter's warning of a duplicate is about, and what it says of it. Which game a refusal names, and why.
 - That games from before there were matches open as single games. test/before_matches has data that the earlier build saved in a test.
 - The links between a report and its corrections, and that a press is stopped if an unanswered report has just been corrected.
 - That a new name doesn't look like someone else's.

@@ -11,6 +11,7 @@ import ./main { play }
 import ./people { invited }
 import ./reports { NewGame }
 import ./players
+import ./warnings { Tick }
 
 // This fails if a player can see or change what's another's, or use what's only for organizers. It
 // finds each export by itself, and what's meant to be shared is listed here.
@@ -26,6 +27,10 @@ test "each route keeps users apart" with scenarios {
     :shared("/_calls/rankings/list"),
     :shared_input("POST /_calls/games/list", "player_id"),
     :shared_input("POST /_calls/reports/add", "opponent_id"),
+
+    // A tick's ids are only compared, and never looked up.
+    :shared_input("POST /_calls/decisions/decide", "report_id"),
+    :shared_input("POST /_calls/decisions/decide", "listed_ids"),
   ])
 }
 
@@ -145,7 +150,10 @@ fn set_up_users(name: Str) -> Customer {
   Customer {
     people: [user],
     staff: [copy admin, copy organizer],  // They may see every user's data.
-    staff_only: ["/_calls/people/*", "/_calls/office/set_time_zone", "/_calls/games/to_referee"],
+    staff_only: [
+      "/_calls/people/*", "/_calls/office/set_time_zone", "/_calls/games/to_referee",
+      "/_calls/warnings/*",
+    ],
     refused: [(signed_out, "/_calls/players/me"), (organizer, only_for_admins)],
     leavers: [(leaver, admin.new_call(Server.people.set_disabled(leaver_id, true)))],
   }
@@ -155,7 +163,10 @@ fn set_up_users(name: Str) -> Customer {
 fn report_against(user: TestClient, opponent_id: Str) {
   win = NewGame { opponent_id, i_won: true, my_score: 11, their_score: 7 }
   id = user.send(Server.reports.add(win))
-  user.send(Server.decisions.decide(Seen.of(Case { id, status: :waiting }), :withdraw))
+
+  // A withdrawal needs no tick, but this shows the test what one looks like.
+  tick = Tick { report_id: id, listed_ids: [id, id] }
+  user.send(Server.decisions.decide(Seen.of(Case { id, status: :waiting }), :withdraw, "", tick))
   slip = user.send(Server.reports.add(win))
   corrected = user.send(Server.corrections.correct(slip, NewGame { ..win, their_score: 9 }, true))
   _ = (user.send(Server.games.one(corrected)), user.send(Server.corrections.reported(corrected)))

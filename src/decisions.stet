@@ -6,10 +6,9 @@ import server/private_rows { Private }
 import ./access
 import ./game { Action, Decision, Game, Reason, Report, Status }
 import ./ledger
-import ./reports { stands_alone }
 import ./roles { Role }
 import ./state { State }
-import ./warnings
+import ./warnings { Tick, covers_all_beside }
 
 // What someone saw when they decided. A report is never edited, so only its status can be stale.
 pub data Case { id: Text, status: Status }
@@ -20,7 +19,7 @@ export mutation decide(
   seen: Seen<Case>,
   action: Action,
   reason: Reason = "",
-  is_another_game: Bool = false,
+  tick: Tick? = none,
 ) {
   // It changes just the game that they were looking at, and only if that's as they saw it.
   spec was = (old db).games.row(seen.value.id)
@@ -50,7 +49,8 @@ export mutation decide(
     succeeds == is_in_time_to_withdraw(own, old tx.now)
   }
 
-  // An organizer who didn't play can always settle a rejected report, in any of the three ways.
+  // An organizer who didn't play can always settle a rejected report, in any of the three ways,
+  // once they've answered any warning.
   claim if action is :confirm | :overturn | :throw_out
       and was is some(rejected)
       and rejected.status is :rejected
@@ -58,18 +58,18 @@ export mutation decide(
       and old tx.role >= Role.organizer.rank()
       and not rejected.has_player(old tx.user_id)
       and not unicode.trim(reason).is_empty()
-      and is_another_game {
+      and (action is :throw_out or covers_all_beside(tick, seen.value.id, old db)) {
     succeeds
   }
 
-  // Nobody makes other people's report count beside another of theirs without being asked, whatever
-  // the action and whatever its status was.
+  // Nobody makes other people's report count beside another of theirs, unless their tick is for
+  // this very report and lists that one, whatever the action and whatever its status was.
   claim if succeeds
       and was is some(theirs)
       and not theirs.has_player(old tx.user_id)
       and db.games.row(seen.value.id) is some(settled)
       and ledger.counts(settled) {
-    is_another_game or stands_alone(theirs, old db)
+    covers_all_beside(tick, seen.value.id, old db)
   }
 
   id = seen.value.id
@@ -81,22 +81,11 @@ export mutation decide(
 
   status = outcome(action)
   is_referee = access.part_in(saved, tx.user_id, tx.role) is :referee
-  if is_referee and status.counts() and not is_another_game {
-    check_not_reported_again(db, saved, tx.user_id)
-  }
+  if is_referee and status.counts() { warnings.check_all_ticked(db, id, saved, tick) }
 
   db.games.put(id, Game { ..saved, status })
   decision = Decision { status, decider_id: tx.user_id, at: tx.now, reason }
   db.decisions.insert((id, tx.new_id()), Private(id, decision))
-}
-
-// Someone who doesn't confirm a report may have sent their own, which the organizer may not know
-// of. Its winner or its score can differ, so those say nothing about whether it's the same game.
-fn check_not_reported_again(db: State, game: Game, organizer_id: Str) {
-  claim if succeeds { stands_alone(game, db) }
-
-  others = reports.standing_near(db, game.report).filter(other => other != game)
-  warnings.check_none(db, others, game.report, organizer_id)
 }
 
 fn needs_reason(action: Action) -> Bool { action is :reject | :overturn | :throw_out }

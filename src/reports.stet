@@ -152,8 +152,7 @@ fn check_slot_is_free(db: State, report: Report, replacing: Game?) {
 
 // Both players may think that it's their job to report, and the game would then count twice.
 fn check_not_duplicate(db: State, reported: Game, replacing: Game?) {
-  others = alike(db, reported, replacing)
-  warnings.check_none(db, others, reported.report, reported.report.reporter_id)
+  warnings.check_none(db, alike(db, reported, replacing), reported.report)
 }
 
 fn alike(db: State, reported: Game, replacing: Game?) -> List<Game> {
@@ -162,7 +161,7 @@ fn alike(db: State, reported: Game, replacing: Game?) -> List<Game> {
 }
 
 // The same two players' standing reports that may be about the same game, in the order reported.
-pub fn standing_near(db: State, report: Report) -> List<Game> {
+fn standing_near(db: State, report: Report) -> List<Game> {
   played = db.games.all_with_key(it => it.player, report.reporter_id).values()
   played.filter(other => stands_near(other, report))
 }

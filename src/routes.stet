@@ -16,6 +16,7 @@ import ./rankings
 import ./reports
 import ./reset
 import ./state { database }
+import ./warnings
 
 pub fn config() -> http.Config {
   http.Config {
@@ -38,6 +39,7 @@ pub fn add(edit router: backend.Router) {
   rankings.add_routes(edit router)
   reports.add_routes(edit router)
   reset.add_routes(edit router)
+  warnings.add_routes(edit router)
   backend.add_sign_out(edit router, database)
   router.background(() => account_mail.send_codes(database))
   router.background(() => account_mail.send_links(database))

@@ -1,33 +1,110 @@
-// Tells a reporter or an organizer of another report that may be about the same game.
+// Tells a reporter or an organizer of other reports that may be about the same game.
 import calls
+import server/backend { User }
 import ../share/matches
+import ./access
 import ./game { Game, Report }
 import ./players
+import ./reports
 import ./state { State }
+
+// ## For a reporter
 
 // Fails with a warning if there are any `others`, which are in the order reported. It's about the
 // nearest in time, and the first of those.
-pub fn check_none(db: State, others: [Game], report: Report, reader_id: Str) {
+pub fn check_none(db: State, others: [Game], report: Report) {
   claim succeeds == others.is_empty()
 
-  nearest = others.min_by(other => (other.report.played_at - report.played_at).abs()) else return
-  fail calls.invalid(warning(db, nearest, reader_id)).with_code("duplicate")
+  nearest = others.min_by(other => gap(other.report, report)) else return
+  fail calls.invalid(warning(db, nearest, report.reporter_id)).with_code("duplicate")
 }
 
 // This has to end with the time, which the page then rewrites by the reader's clock.
 fn warning(db: State, other: Game, reader_id: Str) -> Text {
   Report { reporter_id, best_of, played_at, .. } = other.report
-  (reporter, noun) = (players.name_of(db, reporter_id), matches.noun(best_of))
-  opening = if reader_id == reporter_id {
-    "You have already reported a {noun} from about that time"
-  } else if other.has_player(reader_id) {
-    "{reporter} has already reported a {noun} from about that time"
-  } else {
-    "These two have another report from about that time. If it's the same {noun}, throw one of them out. It was reported by {reporter}"
+  who = if reader_id == reporter_id { "You have" } else { "{players.name_of(db, reporter_id)} has" }
+  "{who} already reported a {matches.noun(best_of)} from about that time: {result_of(db, other, reader_id)}, played {played_at}."
+}
+
+// ## For an organizer
+
+pub data NearReport { key id: Text, reporter: Text, result: Text, played_at: Moment }
+
+// The nearest of `others` comes first, and then the first reported.
+pub data Warning { report_id: Text, others: List<NearReport> }
+
+// An organizer's word that one report is of a different game from those in her warning of it.
+pub data Tick { report_id: Text, listed_ids: List<Text> }
+
+export query for_organizer(user: User, db: State, id: Text) -> Warning {
+  claim if succeeds { result.report_id == id }
+
+  // It lists just the reports that stand beside this one, each with its own reporter and time.
+  claim if succeeds {
+    every other_id: Text {
+      result.others.any(listed => listed.id == other_id) == stands_beside(other_id, id, db)
+    }
   }
 
-  "{opening}: {result_of(db, other, reader_id)}, played {played_at}."
+  claim if succeeds {
+    every listed in result.others {
+      db.games.row(listed.id) is some(other)
+        and listed.played_at == other.report.played_at
+        and db.players.row(other.report.reporter_id)?.name == listed.reporter
+    }
+  }
+
+  access.check_organizer(user)
+  game = db.games.get(id) else fail access.no_such_game()
+  nearest_first =
+    others_near(db, id, game).sorted_by(((_, other)) => gap(other.report, game.report))
+  others = nearest_first.map(((other_id, other)) => NearReport {
+    id: other_id,
+    reporter: players.name_of(db, other.report.reporter_id),
+    result: result_of(db, other, user.id),
+    played_at: other.report.played_at,
+  })
+
+  Warning { report_id: id, others }
 }
+
+// Someone who doesn't confirm a report may have sent their own, which the organizer may not know
+// of. Its winner or its score can differ, so those say nothing about whether it's the same game.
+pub fn check_all_ticked(db: State, id: Str, game: Game, tick: Tick?) {
+  proved require db.games.row(id) == game
+  claim succeeds == covers_all_beside(tick, id, db)
+
+  ticked_ids: [Text] = if tick is some(given) and given.report_id == id {
+    given.listed_ids
+  } else {
+    []
+  }
+
+  if others_near(db, id, game).any(((other_id, _)) => not ticked_ids.has(other_id)) {
+    fail calls.invalid("These two have another report from about that time.").with_code("duplicate")
+  }
+}
+
+// These are in the order reported.
+fn others_near(db: State, id: Str, game: Game) -> List<(Text, Game)> {
+  proved require db.games.row(id) == game
+  claim every (other_id, other) in result {
+    stands_beside(other_id, id, db) and db.games.row(other_id) == other
+  }
+
+  claim every other_id: Text {
+    if stands_beside(other_id, id, db) and db.games.row(other_id) is some(other) {
+      result.has((other_id, other))
+    }
+  }
+
+  played = db.games.all_with_key(it => it.player, game.report.reporter_id).to_list()
+  played.filter(((other_id, other)) => other_id != id and reports.stands_near(other, game.report))
+}
+
+// ## For both
+
+fn gap(one: Report, other: Report) -> Duration { (one.played_at - other.played_at).abs() }
 
 fn result_of(db: State, game: Game, reader_id: Str) -> Text {
   (winner_id, loser_id) = (game.winner_id(), game.loser_id())
@@ -35,4 +112,26 @@ fn result_of(db: State, game: Game, reader_id: Str) -> Text {
   loser = if loser_id == reader_id { "you" } else { players.name_of(db, loser_id) }
   words = game.scoreline().in_words(winner, loser)
   if game.status is :overturned { "{words} (as overturned)" } else { words }
+}
+
+// ## What a tick has to cover
+
+// If no other report stands beside this one, that takes no tick.
+pub spec fn covers_all_beside(tick: Tick?, id: Str, db: State) -> Bool {
+  every other_id: Text {
+    if stands_beside(other_id, id, db) {
+      tick is some(given) and given.report_id == id and given.listed_ids.has(other_id)
+    }
+  }
+}
+
+// It's another standing report of the same two players, within three hours.
+spec fn stands_beside(other_id: Str, id: Str, db: State) -> Bool {
+  other_id != id
+    and db.games.row(id) is some(game)
+    and db.games.row(other_id) is some(other)
+    and other.status is not :withdrawn | :thrown_out | :replaced
+    and other.has_player(game.report.reporter_id)
+    and other.has_player(game.report.opponent_id)
+    and game.report.played_at - 3h <= other.report.played_at <= game.report.played_at + 3h
 }

@@ -1,13 +1,15 @@
+import calls { Seen }
 import test_tabs { BrowserTab, css, open_blank_tab }
 import server/scenarios { wait }
 import ./account { sign_in_by_form }
+import ./decisions { Case }
 import ./helpers { Colleague, colleague, game_against, match_against, organizer, utc, wait_until }
 import ./main { play }
 import ./reports { NewGame }
 
 with scenarios
 
-test "both warnings are about the nearest report, and then the first reported" {
+test "both warnings go by the nearest report, and then the first reported" {
   play(() => {
     (ann, bo, olga) = (colleague("Ann"), colleague("Bo"), organizer("Olga"))
     (noon, gap) = (utc("02-28 12:00"), each(30m, -30m))
@@ -22,8 +24,13 @@ test "both warnings are about the nearest report, and then the first reported" {
         == "Bo has already reported a match from about that time: You beat Bo 2–1 in a best of 3, played {noon + gap}."
 
     id = ann.reports(NewGame { ..hers, is_another_game: true })
-    expect olga.decides(id, :confirm) fails e
-      and e.message.contains("by Bo: Ann beat Bo 2–1 in a best of 3, played {noon + gap}.")
+    expect olga.decides(id, :confirm) fails e and e.code == "duplicate"
+    others = olga.client.send(Server.warnings.for_organizer(id)).others
+    expect others.map(other => (other.reporter, other.result, other.played_at)) == [
+      ("Bo", "Ann beat Bo 2–1 in a best of 3", noon + gap),
+      ("Ann", "Ann beat Bo", noon - gap),
+      ("Ann", "Ann beat Bo", noon + 31m),
+    ]
   })
 }
 
@@ -40,12 +47,15 @@ test "a nearer report that doesn't call for a warning is passed over" {
 
 test "a warning of an overturned match says so, and gives no tally" {
   play(() => {
-    (ann, bo) = (colleague("Ann"), colleague("Bo"))
+    (ann, bo, olga) = (colleague("Ann"), colleague("Bo"), organizer("Olga"))
     id = ann.reports(match_against(bo, 3, "W, W"))
     bo.decides(id, :reject)
-    organizer("Olga").decides(id, :overturn)
+    olga.decides(id, :overturn)
     expect bo.reports(match_against(ann, 3, "W, W")) fails e
       and e.message.contains(": You beat Ann in a best of 3 (as overturned), played")
+
+    beside = olga.client.send(Server.warnings.for_organizer(bo.reports_win(ann))).others
+    expect beside.map(other => other.result) == ["Bo beat Ann in a best of 3 (as overturned)"]
   })
 }
 
@@ -276,5 +286,52 @@ test "whatever the players do, a report only counts beside those that its organi
     expect ann.career().standing.wins == 0
     for target in ["This is a different game", "Confirm"] { desk.click(target) }
     expect olga.sees(pair.decided.id).status is :confirmed
+  })
+}
+
+test "on a report's own screen, a correction takes the tick away and leaves the reason"
+    with test_tabs {
+  play(() => {
+    (ann, bo, olga) = (colleague("Ann"), colleague("Bo"), organizer("Olga"))
+    _ = confirmed(ann, bo, "W", "06:00")
+    id = ann.reports_win(bo, utc("03-01 08:00"))
+    bo.decides(id, :reject)
+    tab = olga.client.open_tab("/games/{id}")
+    tab.click("Overturn: Ann beat Bo")
+    tab.type("Reason", "I was watching")
+    for target in ["Overturn", "This is a different game"] { tab.click(target) }
+
+    corrected = ann.corrects(id, NewGame { ..game_against(bo, "W 11-7"), is_another_game: true })
+    for _ in 0..3 { tab.click("Overturn") }
+    expect tab.is_visible("This report has been replaced by a correction.")
+    expect not tab.is_visible("This is a different game")
+      and tab.value("Reason") == "I was watching"
+    expect olga.sees(corrected).status is :waiting
+  })
+}
+
+test "the server takes a tick only for its own report, and only an organizer gets the list" {
+  play(() => {
+    (ann, bo, olga) = (colleague("Ann"), colleague("Bo"), organizer("Olga"))
+    listed_ids: List<Text> = [confirmed(ann, bo, "W", "06:00"), confirmed(bo, ann, "W", "07:00")]
+    first = ann.reports_win(bo, utc("03-01 08:00"))
+    id = ann.corrects(first, NewGame { ..game_against(bo, "W 11-7"), is_another_game: true })
+    expect bo.client.send(Server.warnings.for_organizer(id)) fails e and e.kind is :forbidden
+
+    seen = Seen.of(Case { id, status: :waiting })
+    for tick in [
+      Tick { report_id: first, listed_ids },
+      Tick { report_id: id, listed_ids: listed_ids[1..] },
+    ] {
+      expect olga.client.send(Server.decisions.decide(seen, :confirm, "", tick)) fails e
+        and e.code == "duplicate"
+    }
+
+    olga.client.send(Server.decisions.decide(seen, :confirm, "", Tick {
+      report_id: id,
+      listed_ids,
+    }))
+
+    expect olga.sees(id).status is :confirmed
   })
 }

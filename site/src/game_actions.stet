@@ -1,25 +1,34 @@
 // The buttons for deciding a game. The server says which of them someone gets.
 import calls
+import locale
 import router
 import widgets/dialog
 import widgets/toasts
 import ../../src/decisions { Case }
 import ../../src/game { Action, Reason }
 import ../../src/games { ShownGame }
+import ../../src/warnings { Tick, Warning }
 import ./game_words { headline, noun }
 import ./match_games { MatchGames }
-import ./parts { DuplicateWarning, warning_in }
+import ./parts { DuplicateWarning }
 
 pub view GameActions(game: ShownGame, actions: List<Action>, may_correct: Bool) {
   live decision = calls.deciding_on(Case { id: game.id, status: game.status })
   var asking: Action? = none
-  var duplicate_warning: Text? = none
+  var warning: Warning? = none
+
+  task warn_afresh_of_a_correction {
+    restart on game.id
+
+    if @warning is not none { @warning = await Server.warnings.for_organizer(game.id) }
+  }
 
   fn decide(action: Action, reason: Reason = "", is_another_game: Bool = false) {
-    await Server.decisions.decide(@decision.seen, action, reason, is_another_game) catch refusal {
+    tick = if is_another_game { @warning.map(tick_for) } else { none }
+    await Server.decisions.decide(@decision.seen, action, reason, tick) catch refusal {
       if refusal.code != "duplicate" { fail refusal }
+      @warning = await Server.warnings.for_organizer(game.id)
       @asking = action
-      @duplicate_warning = warning_in(refusal)
       return
     }
 
@@ -41,7 +50,7 @@ pub view GameActions(game: ShownGame, actions: List<Action>, may_correct: Bool) 
         class.primary={action is :confirm and game.my_part is :opponent and game.status is :waiting}
         aria-label="{label(action)}: {headline(game)}"
         on.click={
-          @duplicate_warning = none
+          @warning = none
           if action is :confirm { await decide(action) } else { @asking = action }
         }
       >
@@ -54,6 +63,7 @@ pub view GameActions(game: ShownGame, actions: List<Action>, may_correct: Bool) 
       // allow(unchecked-edit): its fields start empty, and replace nothing.
       <form on.submit={await decide(action, form)}>
         <h2>"{label(action)} “{headline(game)}”?"</h2>
+        <p>"Played {locale.date_time(game.played_at)}."</p>
         <p class="muted">{consequence(action, game)}</p>
         if action is :confirm { <MatchGames game={game}/> }
         if action is not :confirm | :withdraw {
@@ -67,7 +77,7 @@ pub view GameActions(game: ShownGame, actions: List<Action>, may_correct: Bool) 
             ></textarea>
           </label>
         }
-        <DuplicateWarning warning={@duplicate_warning} noun={noun(game)}/>
+        if actions.has(action) { <NearReports warning={@warning} noun={noun(game)} key={@warning}/> }
         <footer>
           <button class="danger">{label(action)}</button>
           <button type="button" on.click={@asking = none}>"Cancel"</button>
@@ -75,6 +85,27 @@ pub view GameActions(game: ShownGame, actions: List<Action>, may_correct: Bool) 
       </form>
     </dialog.Dialog>
   }
+}
+
+view NearReports(warning: Warning?, noun: Str) {
+  others = warning?.others else []
+
+  <DuplicateWarning is_given={not others.is_empty()} noun={noun}>
+    if others.size == 1 {
+      "These two have another report from about that time. If it's the same {noun}, throw one of them out."
+    } else {
+      "These two have {others.size} other reports from about that time. If one is the same {noun}, throw out that one or this."
+    }
+    <ul>
+      for other in others {
+        <li>"Reported by {other.reporter}: {other.result}, played {locale.date_time(other.played_at)}."</li>
+      }
+    </ul>
+  </DuplicateWarning>
+}
+
+fn tick_for(warning: Warning) -> Tick {
+  Tick { report_id: warning.report_id, listed_ids: warning.others.map(other => other.id) }
 }
 
 table label(action: Action) -> Str {

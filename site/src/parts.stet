@@ -43,11 +43,12 @@ pub fn warning_in(refusal: CallError) -> Text {
   "{words} {locale.date_time(played_at)}."
 }
 
-// A form's `is_another_game`, which can only be ticked once the server has given a warning.
-pub view DuplicateWarning(warning: Text?, noun: Str) {
+// A form's `is_another_game`, which can only be ticked once the server has given a warning. Its
+// children are the warning's words.
+pub view DuplicateWarning(is_given: Bool, noun: Str, children: view()) {
   <fieldset name="is_another_game">
-    if warning is some(message) {
-      <p class="alert warning" role="alert">{message}</p>
+    if is_given {
+      <div class="alert warning" role="alert"><div>children()</div></div>
       <label><input type="checkbox" name="is_another_game"/> "This is a different {noun}"</label>
     }
   </fieldset>

@@ -90,7 +90,9 @@ view ReportForm(initial: NewGame, correcting_id: Text? = none, children: view())
         label={if @length == 1 { "Played at" } else { "Ended at" }}
         suggested={initial.played_at}
       />
-      <DuplicateWarning warning={@warning?.message} noun={@noun} key={@warning}/>
+      <DuplicateWarning is_given={@warning is not none} noun={@noun} key={@warning}>
+        {@warning?.message else ""}
+      </DuplicateWarning>
       <footer>
         <button class="primary">
           if correcting_id is none { "Send report" } else { "Send correction" }

@@ -562,6 +562,28 @@ test "nobody confirms a correction that has just taken the place of what they re
   })
 }
 
+test "nobody confirms a rejected report's correction unread, though it moves to another list"
+    with test_tabs {
+  play(() => {
+    (ann, bo, olga) = (colleague("Ann"), colleague("Bo"), organizer("Olga"))
+    id = ann.reports(game_against(bo, "L 7-11"))
+    bo.decides(id, :reject)
+    (tab, confirm) = if each(true, false) {
+      (bo.client.open_tab("/"), "Confirm: Ann beat you 11–7")
+    } else {
+      (olga.client.open_tab("/desk"), "Confirm: Ann beat Bo 11–7")
+    }
+
+    _ = ann.corrects(id, game_against(bo, "W 11-7"))
+    wait(3s)
+    if each(false, true) { tab.double_click(confirm) } else { tab.click(confirm) }
+    expect (ann.rating(), bo.rating()) == (1000, 1000)
+    expect tab.has_text(css("#notices"), "this has changed since you opened it")
+    tab.click(confirm)
+    expect ann.rating() == 1016
+  })
+}
+
 test "someone who confirms a report as it's corrected is told so" with test_tabs {
   play(() => {
     (ann, bo) = (colleague("Ann"), colleague("Bo"))

@@ -335,3 +335,32 @@ test "the server takes a tick only for its own report, and only an organizer get
     expect olga.sees(id).status is :confirmed
   })
 }
+
+test "a dialog keeps its reason when a correction takes its report off the list to settle"
+    with test_tabs {
+  play(() => {
+    (ann, bo, olga) = (colleague("Ann"), colleague("Bo"), organizer("Olga"))
+    _ = (confirmed(ann, bo, "W 11-2", "01:00"), confirmed(ann, bo, "W 11-9", "08:00"))
+    id = ann.reports(game_against(bo, "W 11-7", utc("03-01 02:00")))
+    bo.decides(id, :reject)
+    desk = olga.client.open_tab("/desk")
+    desk.click("Overturn: Ann beat Bo 11–7")
+    desk.type("Reason", "I was watching")
+    for target in ["Overturn", "This is a different game"] { desk.click(target) }
+
+    corrected = ann.corrects(id, game_against(bo, "W 11-7", utc("03-01 08:01")))
+    wait(3s)
+    for _ in 0..2 {
+      desk.click("Overturn")
+      expect desk.value("Reason") == "I was watching"
+        and not desk.is_checked("This is a different game")
+      expect listed(desk) == ["Reported by Ann: Ann beat Bo 11–9, played Mar 1, 2027, 8:00 AM."]
+    }
+
+    expect desk.is_visible("This report hasn't been rejected.")
+    bo.decides(corrected, :reject)
+    wait(3s)
+    for target in ["This is a different game", "Overturn"] { desk.click(target) }
+    expect olga.sees(corrected).status is :overturned
+  })
+}

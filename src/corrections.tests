@@ -596,3 +596,52 @@ test "someone who confirms a report as it's corrected is told so" with test_tabs
     expect open_ids(bo) == [corrected] and bo.rating() == 1000
   })
 }
+
+// What can happen while a report is in a list on someone's screen.
+type Meanwhile = correction | rejection | long_wait | decision_on_another
+
+fn press(tab: BrowserTab, id: Str, label: Str) {
+  if tab.count(css("dialog")) == 0 {
+    tab.click(css("li:has(a[href='/games/{id}']) button", text: label))
+  }
+
+  if tab.count(css("dialog textarea")) > 0 { tab.type("Reason", "I was watching") }
+  if tab.count(css("dialog")) > 0 { tab.click(css("dialog button", text: label)) }
+}
+
+test "whatever else happens, the first press after a correction decides nothing, and the next does" (
+  is_organizer: Bool,
+  starts_rejected: Bool,
+  earlier: Meanwhile,
+  later: [Meanwhile; 2],
+  button: u8,
+) with test_tabs {
+  set_time_limit(2m)
+  play(() => {
+    (ann, bo, olga) = (colleague("Ann"), colleague("Bo"), organizer("Olga"))
+    var id = ann.reports(game_against(bo, "W 11-0"))
+    if starts_rejected { bo.decides(id, :reject) }
+    others = List.filled_by(4, day => ann.reports_win(bo, utc("02-2{day} 12:00")))
+    (reader, address) = if is_organizer { (olga, "/desk") } else { (bo, "/") }
+    tab = reader.client.open_tab(address)
+
+    for i, event in [earlier, :correction, later[0], later[1]] {
+      match event {
+        :correction => id = ann.corrects(id, game_against(bo, "W 11-{i + 1}"))
+        :rejection => if bo.sees(id).status is :waiting { bo.decides(id, :reject) }
+        :long_wait => wait(11m)
+        :decision_on_another => press(tab, others[i], "Confirm")
+      }
+
+      wait(3s)
+    }
+
+    status = bo.sees(id).status
+    offered = tab.texts(css("li:has(a[href='/games/{id}']) button"))
+    label = offered[Int(button) % offered.size]
+    press(tab, id, label)
+    expect bo.sees(id).status == status
+    press(tab, id, label)
+    expect bo.sees(id).status != status
+  })
+}

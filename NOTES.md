@@ -23,6 +23,7 @@ A report is of a single game or of a match. What these notes say of a game goes 
 15. A match counts whole and once, or not at all. It moves just the points that a single game with that winner and time would, however its games went.
 16. However often I correct my report, that game counts once at most.
 17. A correction that's refused leaves my report just as it was.
+18. If a correction arrives while I have its report in a list on my screen, rejected or not, my next press never decides it.
 
 ### Who may see and do what
 | Who | Sees | Does |
@@ -61,7 +62,7 @@ A report that doesn't count, and anything written about a game, is seen only by 
 - The reporter of an open report, unanswered or rejected, is offered Correct on their first screen and on the report's own. It opens the form with all that was reported, and anything but the opponent can be changed. A time that's left alone stays exactly as it was.
 - A correction is checked as a report made now would be, but is never taken for a duplicate of the report that it corrects. So it's refused if its time is over 14 days old, even if that was left alone, and its week goes by the time zone as it's set now. One that changes nothing is refused.
 - A correction starts unanswered, even if the report was rejected, and the lists of open reports say that it was corrected. The report that it corrects is then "Replaced" for good. That stays in the lists of games, as a withdrawn one does, and the two link to each other for those who may see both.
-- If a correction arrives while its opponent or an organizer has the report in a list on their screen, their next press on it is stopped, so that they don't decide on a result that they haven't read.
+- A press that's stopped by a correction says that the report has changed, and the next one works. A rejection that someone else has just made stops a press in the same way, except on a button that it brought. A dialog stays open through either, with its reason.
 - An open report can be withdrawn at any age if neither it nor a report that it corrects was rejected. Otherwise it can be only while its game is at most 7 days (168 hours) old, by its own time and by the time in each of those that was rejected. After that Withdraw isn't offered, and is refused with the reason.
 - At any age, a rejected report can be confirmed by the opponent, or settled in any of the three ways by an organizer who didn't play.
 - When a rejected report is withdrawn, the player who rejected it is told on their first screen, below the opponents. The notice gives the report, who withdrew it, and the last date and time for reporting that game, with a link to the form, which then has that report's opponent, length and time, rounded down to the minute, and no result. It adds to no to-do count, and nobody else sees it.

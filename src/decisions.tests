@@ -5,7 +5,7 @@ import server/saved_state
 import server/scenarios { becomes_true, kill, start, wait }
 import ./account { join_by_form }
 import ./games
-import ./helpers { Colleague, colleague, organizer, utc, wait_until }
+import ./helpers { Colleague, colleague, game_against, organizer, utc, wait_until }
 import ./main { play }
 import ./reports { NewGame }
 
@@ -368,6 +368,46 @@ test "a rejected report goes to the organizer's desk, and is settled there" with
     desk.type("Reason", "I was watching")
     desk.click("Overturn")
     expect desk.is_visible("There's nothing to settle.") and ann.sees(id).winner.name == "Bo"
+  })
+}
+
+test "a rejection that has just come stops an organizer's Confirm, but not the Overturn that it brought"
+    with test_tabs {
+  play(() => {
+    (ann, bo, olga) = (colleague("Ann"), colleague("Bo"), organizer("Olga"))
+    id = ann.reports_win(bo)
+    tab = olga.client.open_tab(if each(true, false) { "/desk" } else { "/games/{id}" })
+    bo.decides(id, :reject)
+    wait(3s)
+    if each(true, false) {
+      tab.click("Confirm: Ann beat Bo")
+      expect olga.sees(id).status is :rejected
+      tab.click("Confirm: Ann beat Bo")
+      expect olga.sees(id).status is :confirmed
+    } else {
+      tab.click("Overturn: Ann beat Bo")
+      tab.type("Reason", "I was watching")
+      tab.click("Overturn")
+      expect olga.sees(id).status is :overturned
+    }
+  })
+}
+
+test "nobody is stopped by their own decision, unless a correction came with its answer"
+    with test_tabs {
+  play(() => {
+    (ann, bo) = (colleague("Ann"), colleague("Bo"))
+    id = ann.reports_win(bo)
+    tab = bo.client.open_tab("/")
+    tab.click("Reject: Ann beat you")
+    tab.type("Reason", "It was 11–9")
+    tab.set_network(:late_reply(2s))
+    tab.click("Reject")
+    is_corrected = each(false, true)
+    if is_corrected { _ = ann.corrects(id, game_against(bo, "W 11-2")) }
+    wait(5s)
+    tab.click(css("main button", text: "Confirm"))
+    expect ann.rating() == if is_corrected { 1000 } else { 1016 }
   })
 }
 

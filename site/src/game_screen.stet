@@ -2,7 +2,8 @@
 import locale
 import ../../share/points
 import ../../src/games { GameStory, ShownGame, Side }
-import ./game_actions { GameActions }
+import ./decider { decider }
+import ./game_actions { DecisionDialog, GameActions }
 import ./game_words { StatusBadge, headline, noun, status_label }
 import ./layout { Shell }
 import ./match_games { MatchGames }
@@ -11,6 +12,7 @@ import ./parts { Change, PlayerLink }
 view GameScreen(id: Text) at "/games/{id}" in Shell {
   live story = await Server.games.one(id)
   live game = @story.game
+  live deciding = decider([@story])
 
   <title>{headline(@game)}</title>
   <main class="flow narrow">
@@ -31,7 +33,8 @@ view GameScreen(id: Text) at "/games/{id}" in Shell {
       <Working game={@game}/>
     }
     if @game.my_part is not :onlooker { <Record story={@story}/> }
-    <GameActions game={@game} actions={@story.actions} may_correct={@story.may_correct}/>
+    <GameActions story={@story} deciding={@deciding}/>
+    <DecisionDialog deciding={@deciding}/>
   </main>
 }
 

@@ -1,23 +1,32 @@
 // A list of reports that are still to be confirmed or settled.
 import locale
 import ../../src/games { GameStory, ShownGame }
+import ./decider { decider }
 import ./game_actions { GameActions }
 import ./game_words { headline }
 import ./match_games { MatchGames }
 
 // This draws nothing if there are none.
-pub view OpenReports(title: Str, stories: List<GameStory>, is_urgent: Bool = false, ...section) {
+pub view OpenReports(
+  title: Str,
+  stories: List<GameStory>,
+  deciding: decider,
+  is_urgent: Bool = false,
+  ...section,
+) {
   if stories.is_empty() { return }
   <section ...>
     <h2>{title}</h2>
     <ul class.urgent={is_urgent}>
-      // A correction takes over its report's row, so that a press meant for the old one is stopped.
-      for story in stories key story.versions.first_id { <OpenReport story={story}/> }
+      // A correction takes over its report's row, and so keeps the focus.
+      for story in stories key story.versions.first_id {
+        <OpenReport story={story} deciding={deciding}/>
+      }
     </ul>
   </section>
 }
 
-view OpenReport(story: GameStory) {
+view OpenReport(story: GameStory, deciding: decider) {
   game = story.game
   reporter = if game.my_part is :reporter { "you" } else { game.reporter }
   reported = if story.versions.previous_id is none { "reported" } else { "corrected" }
@@ -36,7 +45,7 @@ view OpenReport(story: GameStory) {
       }
       if awaited(game) is some(whom) { <span class="status warning">"Waiting for {whom}"</span> }
     </div>
-    <GameActions game={game} actions={story.actions} may_correct={story.may_correct}/>
+    <GameActions story={story} deciding={deciding}/>
   </li>
 }
 

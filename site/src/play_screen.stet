@@ -5,6 +5,8 @@ import ../../src/games { GameStory }
 import ../../src/notices
 import ../../src/opponents
 import ../../src/players
+import ./decider { decider }
+import ./game_actions { DecisionDialog }
 import ./layout { Shell }
 import ./open_reports { OpenReports }
 import ./opponents_table { OpponentsTable }
@@ -16,6 +18,7 @@ view PlayScreen() at "/" in Shell {
   live profile = await Server.players.my_profile()
   live open = await Server.games.my_open()
   live withdrawn = await Server.notices.mine()
+  live deciding = decider(@open)
 
   <main class="flow">
     <header>
@@ -42,17 +45,20 @@ view PlayScreen() at "/" in Shell {
           id="to-answer"
           title="Is this right?"
           stories={@open.filter(needs_my_answer)}
+          deciding={@deciding}
           is_urgent={true}
         />
         <OpenReports
           id="pending"
           title="Waiting for someone else"
           stories={@open.filter(story => not needs_my_answer(story))}
+          deciding={@deciding}
         />
       </div>
     }
     <OpponentsTable opponents={@outlook.opponents}/>
     <WithdrawalNotices notices={@withdrawn}/>
+    <DecisionDialog deciding={@deciding}/>
   </main>
 }
 

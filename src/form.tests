@@ -1,8 +1,12 @@
 // What the report form keeps of what's entered in it.
 import test_tabs { BrowserTab, css }
 import server/scenarios
-import ./helpers { colleague, game_against, match_against }
+import ../share/matches { BestOf }
+import ./corrections
+import ./games
+import ./helpers { Colleague, colleague, game_against, match_against, utc }
 import ./main { play }
+import ./reports { NewGame }
 
 with scenarios, test_tabs
 
@@ -10,23 +14,25 @@ fn click_all(tab: BrowserTab, targets: [Str]) {
   for target in targets { tab.click(target) }
 }
 
-// A match's rows as the form has them, such as "W 11-5, L, ?". One that has no result is a "?".
+// The games as the form has them, such as "W 11-5, L, ?". One that has no result is a "?".
 fn games_in(tab: BrowserTab) -> Text {
+  if tab.is_checked("Single game") { return game_in(tab, "", "") }
   List
-    .filled_by(tab.count(css(".game")), i => {
-      game = "game {i + 1}"
-      letter = if tab.is_checked("I won {game}") {
-        "W"
-      } else if tab.is_checked("I lost {game}") {
-        "L"
-      } else {
-        "?"
-      }
-
-      score = "{tab.value("Your score in {game}")}-{tab.value("Their score in {game}")}"
-      if score == "-" { letter } else { "{letter} {score}" }
-    })
+    .filled_by(tab.count(css(".game")), i => game_in(tab, " game {i + 1}", " in game {i + 1}"))
     .join(", ")
+}
+
+fn game_in(tab: BrowserTab, which: Str, place: Str) -> Text {
+  letter = if tab.is_checked("I won{which}") {
+    "W"
+  } else if tab.is_checked("I lost{which}") {
+    "L"
+  } else {
+    "?"
+  }
+
+  score = "{tab.value("Your score{place}")}-{tab.value("Their score{place}")}"
+  if score == "-" { letter } else { "{letter} {score}" }
 }
 
 test "a match's games come back after a look at a single game, and aren't sent with one" {
@@ -61,5 +67,145 @@ test "a look at another length doesn't undo a correction's edits" {
     click_all(tab, ["Best of 3", "Single game"])
     expect tab.is_checked("I won")
       and (tab.value("Your score"), tab.value("Their score")) == ("11", "9")
+  })
+}
+
+// ## Beside a model of the form
+
+// A number picks one of the rows that are showing.
+type Step = length(BestOf) | result(row: u8, i_won: Bool) | score(row: u8, Points) | remove(row: u8)
+type Points = blank | mine_higher | theirs_higher | not_a_number
+
+table as_typed(points: Points) -> (Str, Str) {
+  :blank         => ("", "")
+  :mine_higher   => ("11", "5")
+  :theirs_higher => ("7", "11")
+  :not_a_number  => ("x", "3")
+}
+
+data Row { i_won: Bool? = none, points: Points = :blank }
+
+fn Row.is_fit(self) -> Bool {
+  (@i_won, @points) is (some(_), :blank)
+    | (some(true), :mine_higher)
+    | (some(false), :theirs_higher)
+}
+
+fn Row.in_brief(self) -> Text {
+  letter = if @i_won is some(i_won) {
+    if i_won { "W" } else { "L" }
+  } else {
+    "?"
+  }
+
+  (mine, theirs) = as_typed(@points)
+  if @points is :blank { letter } else { "{letter} {mine}-{theirs}" }
+}
+
+// All that has been entered. The last of `games` is the one that has no result yet.
+data Entered { best_of: BestOf = 1, single: Row = Row {}, games: List<Row> = [Row {}] }
+
+fn is_over(best_of: BestOf, games: [Row]) -> Bool {
+  [true, false].any(i_won => 2 * games.count(game => game.i_won == i_won) > best_of)
+}
+
+fn Entered.showing(self) -> List<Row> {
+  if @best_of == 1 { return [@single] }
+  if is_over(@best_of, @games) { @games[..@games.size - 1] } else { @games }
+}
+
+fn Entered.take_step(edit self, tab: BrowserTab, step: Step) {
+  match step {
+    :length(best_of) => {
+      tab.click(if best_of == 1 { "Single game" } else { "Best of {best_of}" })
+      @best_of = best_of
+    }
+    :result(row, i_won) => {
+      (i, words) = (Int(row) % @showing().size, if i_won { "I won" } else { "I lost" })
+      tab.click(if @best_of == 1 { words } else { "{words} game {i + 1}" })
+      edit game = if @best_of == 1 { @single } else { @games[i] }
+      game.i_won = i_won
+      if @games.last()?.i_won is not none { @games.push(Row {}) }
+    }
+    :score(row, points) => {
+      i = Int(row) % @showing().size
+      place = if @best_of == 1 { "" } else { " in game {i + 1}" }
+      tab.type("Your score{place}", as_typed(points).0)
+      tab.type("Their score{place}", as_typed(points).1)
+      edit game = if @best_of == 1 { @single } else { @games[i] }
+      game.points = points
+    }
+    :remove(row) => {
+      i = Int(row) % @showing().size
+      if @best_of == 1 or @games[i].i_won is none { return }
+      tab.click("Remove game {i + 1}")
+      _ = @games.remove(i)
+    }
+  }
+}
+
+fn Entered.expect_in(self, tab: BrowserTab) {
+  expect tab.value("Opponent") == "Bo"
+  expect tab.is_checked(if @best_of == 1 { "Single game" } else { "Best of {@best_of}" })
+  expect games_in(tab) == @showing().map(row => row.in_brief()).join(", ")
+}
+
+type WayIn = opponents_row | correcting_a_game | correcting_a_match
+
+// Returns the form's tab, and what it starts with.
+fn open_form(ann: Colleague, bo: Colleague, way_in: WayIn) -> (BrowserTab, Entered) {
+  first = Row { i_won: true, points: :mine_higher }
+  (reported, start) = match way_in {
+    :opponents_row => return (ann.client.open_tab("/report?against={bo.id}"), Entered {})
+    :correcting_a_game => (game_against(bo, "W 11-5"), Entered { single: first })
+    :correcting_a_match => (
+      match_against(bo, 3, "W 11-5, W"),
+      Entered { best_of: 3, games: [first, Row { i_won: true }, Row {}] },
+    )
+  }
+
+  id = ann.reports(NewGame { ..reported, played_at: utc("03-01 08:00") })
+  tab = ann.client.open_tab("/games/{id}/correct")
+  tab.click("We played just now")  // so that it's a correction, whatever else is done
+  (tab, start)
+}
+
+test "the form always shows what was last entered for its length, and sends just that" (
+  way_in: WayIn,
+  steps: [Step; 12],
+) {
+  set_time_limit(2m)
+  play(() => {
+    (ann, bo) = (colleague("Ann"), colleague("Bo"))
+    (tab, start) = open_form(ann, bo, way_in)
+    var form = start
+    for step in steps {
+      form.take_step(tab, step)
+      form.expect_in(tab)
+    }
+
+    while form.showing().last()?.i_won is none {
+      form.take_step(tab, :result(u8(form.showing().size - 1), true))
+    }
+
+    rows = form.showing()
+    tab.click(css("main button.primary"))
+    if not rows.all(row => row.is_fit()) or is_over(form.best_of, rows[..rows.size - 1]) {
+      expect tab.count(css(".field-error")) > 0
+      form.expect_in(tab)
+      return
+    }
+
+    [open] = ann.client.send(Server.games.my_open()) else panic("one report should be open")
+    saved = ann.client.send(Server.corrections.reported(open.game.id)).entries
+    brief = rows.map(row => row.in_brief()).join(", ")
+    expect NewGame { ..saved, played_at: none }
+      == if form.best_of == 1 {
+        game_against(bo, brief)
+      } else {
+        match_against(bo, form.best_of, brief)
+      }
+
+    expect tab.address() == "/" and open.game.played_at == open.game.reported_at
   })
 }

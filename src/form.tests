@@ -1,5 +1,5 @@
 // What the report form keeps of what's entered in it.
-import test_tabs { BrowserTab, css }
+import test_tabs { BrowserTab, css, role }
 import server/scenarios
 import ../share/matches { BestOf }
 import ./corrections
@@ -68,6 +68,34 @@ test "a look at another length doesn't undo a correction's edits" {
     expect tab.is_checked("I won")
       and (tab.value("Your score"), tab.value("Their score")) == ("11", "9")
   })
+}
+
+test "a reload keeps a match and the opponent who was picked, until it's sent" {
+  play(() => {
+    (ann, bo) = (colleague("Ann"), colleague("Bo"))
+    tab = ann.client.open_tab("/")
+    click_all(tab, ["Report a game", "Opponent"])
+    tab.type("Opponent", "B")
+    tab.click(role(:option, "Bo"))
+    click_all(tab, ["Best of 3", "I won game 1", "I lost game 2", "I won game 3"])
+    tab.type("Your score in game 1", "11")
+    tab.type("Their score in game 1", "5")
+    tab.reload()
+    expect tab.value("Opponent") == "Bo" and tab.is_checked("Best of 3")
+    expect games_in(tab) == "W 11-5, L, W"
+
+    tab.click("Send report")
+    expect bo.client.open_tab("/").texts(css("#to-answer a")) == ["Ann beat you 2–1 in a best of 3"]
+    tab.click("Report a game")
+    expect_blank(tab)
+  })
+}
+
+fn expect_blank(tab: BrowserTab) {
+  expect tab.value("Opponent") == "" and tab.is_checked("Single game") and games_in(tab) == "?"
+  expect tab.is_checked("We played just now")
+  tab.click("Best of 3")
+  expect games_in(tab) == "?"
 }
 
 // ## Beside a model of the form

@@ -101,7 +101,13 @@ fn expect_blank(tab: BrowserTab) {
 // ## Beside a model of the form
 
 // A number picks one of the rows that are showing.
-type Step = length(BestOf) | result(row: u8, i_won: Bool) | score(row: u8, Points) | remove(row: u8)
+type Step =
+  | length(BestOf)
+  | result(row: u8, i_won: Bool)
+  | score(row: u8, Points)
+  | remove(row: u8)
+  | reload
+
 type Points = blank | mine_higher | theirs_higher | not_a_number
 
 table as_typed(points: Points) -> (Str, Str) {
@@ -169,6 +175,7 @@ fn Entered.take_step(edit self, tab: BrowserTab, step: Step) {
       tab.click("Remove game {i + 1}")
       _ = @games.remove(i)
     }
+    :reload => tab.reload()
   }
 }
 
@@ -178,12 +185,18 @@ fn Entered.expect_in(self, tab: BrowserTab) {
   expect games_in(tab) == @showing().map(row => row.in_brief()).join(", ")
 }
 
-type WayIn = opponents_row | correcting_a_game | correcting_a_match
+type WayIn = picking | opponents_row | correcting_a_game | correcting_a_match
 
 // Returns the form's tab, and what it starts with.
 fn open_form(ann: Colleague, bo: Colleague, way_in: WayIn) -> (BrowserTab, Entered) {
   first = Row { i_won: true, points: :mine_higher }
   (reported, start) = match way_in {
+    :picking => {
+      tab = ann.client.open_tab("/report")
+      tab.type("Opponent", "B")
+      tab.press("enter")
+      return (tab, Entered {})
+    }
     :opponents_row => return (ann.client.open_tab("/report?against={bo.id}"), Entered {})
     :correcting_a_game => (game_against(bo, "W 11-5"), Entered { single: first })
     :correcting_a_match => (

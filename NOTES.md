@@ -24,6 +24,7 @@ A report is of a single game or of a match. What these notes say of a game goes 
 16. However often I correct my report, that game counts once at most.
 17. A correction that's refused leaves my report just as it was.
 18. If a correction arrives while I have its report in a list on my screen, rejected or not, my next press never decides it.
+19. Changing the length never loses or undoes anything that I entered.
 
 ### Who may see and do what
 | Who | Sees | Does |
@@ -47,7 +48,9 @@ A report that doesn't count, and anything written about a game, is seen only by 
 - A score is optional and doesn't affect the points. The winner's has to be the higher, and neither is over 99.
 - A report is of a single game, which is the default, or of a best of 3, 5 or 7. For a match, the reporter gives who won each game, in order, and any of their scores. Those decide the winner.
 - A match ends when someone has won 2, 3 or 4 games. One that's unfinished, or has a game after the deciding one, is refused. The refusal names the first game that's at fault, if one is, and the form keeps what was entered.
-- The form asks for a match's next game until it's decided. A game stays until its reporter removes it, even if a changed result or a shorter length ends the match before it. A reload keeps the games, but may not once one has been changed or removed.
+- The form asks for a match's next game until it's decided. A game stays until its reporter removes it, even if a changed result or a shorter length ends the match before it.
+- The form keeps a single game's result and scores apart from a match's games, and only checks and sends what belongs to the chosen length.
+- What's entered in the form stays on that device, for that account, through reloads and until it's sent, canceled or discarded. It comes back by itself, with a note, if the form is opened in the same way. A form that starts with another opponent, length or time only offers it.
 - A match has one time, when it ended. It's one report for the day's limit and the counts of open reports, one meeting for the halving, and one win or loss in a player's record, form and rating line.
 - A match is always shown with its length and tally. Its own screen, and anywhere it can be confirmed, also give each game's winner and any score, with the match winner's points first.
 - A player's screen gives their games won and lost, in all and against each rival. Those are the single games that count, overturned or not, and the games of confirmed matches.

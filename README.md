@@ -100,6 +100,7 @@ The store refuses a change that breaks one of these, and tests try to:
 - Which report a reporter's warning of a duplicate is about, and what it says of it. Which game a refusal names, and why.
 - That games from before there were matches open as single games. test/before_matches has data that the earlier build saved in a test.
 - The links between a report and its corrections, and that a press is stopped if a report has just been corrected or rejected.
+- That the report form keeps what was entered through other lengths and reloads, and sends just the chosen length's.
 - That a new name doesn't look like someone else's.
 - That an onlooker can't tell by any other way that a report exists or what became of it, or see anyone's email address.
 - All that the screens show, that their links work, and that they fit a phone.
@@ -112,7 +113,7 @@ src/ is the server, site/ is the page, and both use share/. Start at src/game.st
 
 Ratings aren't saved. Each query works them out from the games, which took about 3 ms for 2,000 games and 20 ms for 20,000. A tab that's showing something that depends on the time, as the first screen, a game and the desk do, asks every two seconds, so this suits an office and not a federation.
 
-The page uses Stet's look, data tables, combobox, menus, dialog, toasts, icons and avatars. Open reports, notices, a match's games and the podium are plain lists, since they have no columns to sort or compare. A match's length is chosen with radio buttons, since it's a form's field. It leaves out tabs, since each screen has an address; tooltips and shortcuts, since it's meant for a phone beside the table; and relative times, since an opponent confirms a game's exact time. The time zone is a plain select, since it's set once. It doesn't use `calls.deciding_on`, which lives in a row, since a report's row moves from list to list. site/src/decider.stet does that job for a whole screen. Stet has no chart here, so the rating line is our own SVG.
+The page uses Stet's look, data tables, combobox, menus, dialog, toasts, drafts, icons and avatars. Open reports, notices, a match's games and the podium are plain lists, since they have no columns to sort or compare. A match's length is chosen with radio buttons, since it's a form's field. It leaves out tabs, since each screen has an address; tooltips and shortcuts, since it's meant for a phone beside the table; and relative times, since an opponent confirms a game's exact time. The time zone is a plain select, since it's set once. It doesn't use `calls.deciding_on`, which lives in a row, since a report's row moves from list to list. site/src/decider.stet does that job for a whole screen. Stet has no chart here, so the rating line is our own SVG.
 
 ## Putting it online
 Stet's pages are experimental, and `stet doc KNOWN.pages` lists their known bugs.

@@ -1,11 +1,12 @@
 // What the report form keeps of what's entered in it.
 import test_tabs { BrowserTab, css, role }
-import server/scenarios
+import server/scenarios { wait }
 import ../share/matches { BestOf }
 import ./corrections
 import ./games
-import ./helpers { Colleague, colleague, game_against, match_against, utc }
+import ./helpers { Colleague, colleague, game_against, match_against, organizer, utc }
 import ./main { play }
+import ./people
 import ./reports { NewGame }
 
 with scenarios, test_tabs
@@ -88,6 +89,47 @@ test "a reload keeps a match and the opponent who was picked, until it's sent" {
     expect bo.client.open_tab("/").texts(css("#to-answer a")) == ["Ann beat you 2–1 in a best of 3"]
     tab.click("Report a game")
     expect_blank(tab)
+  })
+}
+
+test "a reload keeps a time that was typed, and Cancel forgets everything" {
+  play(() => {
+    (ann, _) = (colleague("Ann"), colleague("Bo"))
+    tab = ann.client.open_tab("/report")
+    tab.type("Opponent", "Bo")
+    click_all(tab, ["I won", "Best of 3", "I lost game 1", "We played just now"])
+    tab.type("Ended at", "2027-02-28T10:00")
+    wait(5m)
+    tab.reload()
+    expect tab.value("Ended at") == "2027-02-28T10:00"
+
+    click_all(tab, ["Cancel", "Report a game"])
+    expect_blank(tab)
+  })
+}
+
+test "games that were entered against one colleague are only offered on another's form" {
+  play(() => {
+    (ann, _, _) = (colleague("Ann"), colleague("Bo"), colleague("Cy"))
+    tab = ann.client.open_tab("/")
+    click_all(tab, ["Report a game against Bo", "Best of 3", "I won game 1"])
+    click_all(tab, ["Play", "Report a game against Cy"])
+    expect tab.value("Opponent") == "Cy" and tab.is_checked("Single game")
+
+    tab.click("Continue here")
+    expect tab.value("Opponent") == "Bo" and games_in(tab) == "W, ?"
+  })
+}
+
+test "an opponent who leaves while the form is open keeps their name in it" {
+  play(() => {
+    (ann, bo) = (colleague("Ann"), colleague("Bo"))
+    tab = ann.client.open_tab("/report?against={bo.id}")
+    tab.click("I won")
+    organizer("Olga").client.send(Server.people.set_disabled(bo.id, true))
+    wait(3s)
+    tab.click("Send report")
+    expect tab.value("Opponent") == "Bo" and tab.texts(css(".field-error")) == ["Bo has left."]
   })
 }
 

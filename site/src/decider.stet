@@ -21,7 +21,8 @@ fn Read.case_for(self, action: Action, current: Case) -> Case {
   if @case.id != current.id or @actions.has(action) { @case } else { current }
 }
 
-const changed = "That wasn't saved, because this has changed since you opened it. Please check it and try again."
+const changed =
+  "That wasn't saved, because this has changed since you opened it. Please check it and try again."
 
 // What the dialog is open for. It goes by `first_id`, so that it stays open through a correction.
 pub data Question { first_id: Text, action: Action }
@@ -79,7 +80,10 @@ pub helper decider(stories: List<GameStory>) {
     // after a mutation.
     // allow(unchecked-edit): this is what they had read before any refresh.
     await Server.decisions.decide(Seen.of(case), action, reason, tick) catch refusal {
-      if case != shown.case and refusal.kind is :forbidden | :invalid { fail calls.invalid(changed) }
+      if case != shown.case and refusal.kind is :forbidden | :invalid {
+        fail calls.invalid(changed)
+      }
+
       if refusal.code != "duplicate" { fail refusal }
       ask(story, action, await Server.warnings.for_organizer(story.game.id))
       return

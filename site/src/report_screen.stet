@@ -1,21 +1,29 @@
 // The form for reporting a single game or a match, and for correcting a report.
+import drafts
+import editing { Draft }
 import locale
 import router
 import text_search
-import widgets/combobox { Option, SearchableSelect }
+import widgets/combobox { Option, SelectField }
 import widgets/toasts
 import ../../share/matches { BestOf }
 import ../../share/reporting { days_to_report }
 import ../../src/corrections
+import ../../src/game { Tally }
 import ../../src/players
 import ../../src/reports { NewGame }
 import ../../src/results { EnteredGame }
+import ./entries { Entries, to_the_minute }
 import ./layout { Field, Shell }
 import ./parts { DuplicateWarning, warning_in }
 import ./result_fields { ResultFields }
 
 // What the server said about a report that looked like a duplicate.
 data Warning { about: NewGame, message: Text }
+
+// This is read from the named fields that are drawn, and not from the draft, so that just what
+// belongs to the chosen length is checked and sent.
+data DrawnResult { i_won: Bool?, my_score: Tally?, their_score: Tally?, games: List<EnteredGame> }
 
 // A link can suggest an opponent, a length and a time.
 view ReportScreen(
@@ -25,24 +33,27 @@ view ReportScreen(
 ) at "/report" in Shell {
   live colleagues = await Server.players.colleagues()
   live options = @colleagues.map(colleague => Option { value: colleague.id, label: colleague.name })
+  live opponent_id = if @options.any(option => option.value == against) { against } else { "" }
 
-  <ReportForm initial={NewGame { opponent_id: against, best_of, played_at: at }}>
-    <OpponentField options={@options} initial_id={against}/>
-  </ReportForm>
+  <ReportForm
+    initial={NewGame { opponent_id: @opponent_id, best_of, played_at: at }}
+    opponents={@options}
+  />
 }
 
 view CorrectionScreen(id: Text) at "/games/{id}/correct" in Shell {
   live reported = await Server.corrections.reported(id)
+  live opponent = Option { value: @reported.entries.opponent_id, label: @reported.opponent }
 
-  <ReportForm initial={@reported.entries} correcting_id={id}>
-    <Field label="Opponent" value={@reported.opponent} readonly/>
-    <input type="hidden" name="opponent_id" value={@reported.entries.opponent_id}/>
-  </ReportForm>
+  <ReportForm initial={@reported.entries} opponents={[@opponent]} correcting_id={id}/>
 }
 
-// Its children are the field for the opponent.
-view ReportForm(initial: NewGame, correcting_id: Text? = none, children: view()) {
-  var length = BestOf.of(initial.best_of) else panic("it's from an address or a saved report")
+view ReportForm(initial: NewGame, opponents: List<Option>, correcting_id: Text? = none) {
+  var draft = Draft<Entries>.blank().preset((edit start) => start.set(Entries(initial)))
+
+  // This is a var so that the field keeps their name if they leave while the form is open.
+  var suggested = opponents.first_where(option => option.value == initial.opponent_id)
+  live length = @draft.best_of.value() else panic("one length is always chosen")
   live noun = matches.noun(@length)
   live title = if correcting_id is none { "Report a {@noun}" } else { "Correct your report" }
   var warning: Warning? = none
@@ -59,22 +70,30 @@ view ReportForm(initial: NewGame, correcting_id: Text? = none, children: view())
     }
   }
 
-  fn send(entered: NewGame) {
-    // An unfinished match ends with a blank row, which isn't a game.
-    games = entered.games.filter(game => game != (EnteredGame {}))
+  // Returns false if there's a warning to answer.
+  fn send(entries: Entries, drawn: DrawnResult, is_another_game: Bool = false) -> Bool {
+    report = NewGame {
+      opponent_id: entries.opponent_id else panic("the field is required"),
+      best_of: entries.best_of,
+      i_won: drawn.i_won,
+      my_score: drawn.my_score,
+      their_score: drawn.their_score,
+      // An unfinished match ends with a blank row, which isn't a game.
+      games: drawn.games.filter(game => game != (EnteredGame {})),
+      played_at: entries.played_at,
+    }
 
     // The tick only answers the warning about this very report.
-    report = NewGame { ..entered, games, is_another_game: false }
-    is_another_game = entered.is_another_game and @warning?.about == report
-    await save(NewGame { ..report, is_another_game }) catch refusal {
+    is_ticked = is_another_game and @warning?.about == report
+    await save(NewGame { ..report, is_another_game: is_ticked }) catch refusal {
       if refusal.code != "duplicate" { fail refusal }
       @warning = Warning { about: report, message: warning_in(refusal) }
-      return
+      return false
     }
 
     done = if correcting_id is none { "Reported" } else { "Corrected" }
     toasts.show("{done}. Now it's up to your opponent.", kind: :success)
-    router.push("/")
+    true
   }
 
   <title>{@title}</title>
@@ -83,11 +102,27 @@ view ReportForm(initial: NewGame, correcting_id: Text? = none, children: view())
       <hgroup><h1>{@title}</h1><p>"It counts once your opponent confirms it."</p></hgroup>
     </header>
     // allow(unchecked-edit): a report is never edited, and the server refuses to correct one twice.
-    <form class="card" on.submit={await send(form)}>
-      children()
-      <ResultFields best_of={edit @length} initial={initial}/>
+    <form
+      class="card"
+      edits={edit @draft}
+      key={1}
+      on.submit={
+        if await send(form) {
+          form.reset()
+          router.push("/")
+        }
+      }
+    >
+      <div class="unsent"><drafts.Autosave name="report"/></div>
+      if correcting_id is none {
+        <OpponentField id={edit @draft.opponent_id} options={opponents} suggested={@suggested}/>
+      } else {
+        <Field label="Opponent" value={@suggested?.label} readonly/>
+      }
+      <ResultFields best_of={@length} draft={edit @draft}/>
       <TimeField
         label={if @length == 1 { "Played at" } else { "Ended at" }}
+        draft={edit @draft}
         suggested={initial.played_at}
       />
       <DuplicateWarning is_given={@warning is not none} noun={@noun} key={@warning}>
@@ -97,7 +132,15 @@ view ReportForm(initial: NewGame, correcting_id: Text? = none, children: view())
         <button class="primary">
           if correcting_id is none { "Send report" } else { "Send correction" }
         </button>
-        <button type="button" on.click={router.push("/")}>"Cancel"</button>
+        <button
+          type="button"
+          on.click={
+            form.reset()
+            router.push("/")
+          }
+        >
+          "Cancel"
+        </button>
       </footer>
     </form>
   </main>
@@ -108,16 +151,16 @@ fn reads_the_same(one: Moment?, other: Moment?) -> Bool {
   one.map(at => locale.date_time(at)) == other.map(at => locale.date_time(at))
 }
 
-view OpponentField(options: List<Option>, initial_id: Str) {
+view OpponentField(edit id: Draft<Text?>, options: List<Option>, suggested: Option?) {
   var search = ""
 
   <div class="opponent">
     <label>
       "Opponent"
-      <SearchableSelect
-        name="opponent_id"
+      <SelectField
+        value={edit @id}
         options={options.filter(option => text_search.contains(option.label, @search))}
-        initial={options.first_where(option => option.value == initial_id)}
+        saved={suggested}
         mode={:auto_highlight}
         on.search={@search = value}
         placeholder="Type a name"
@@ -128,16 +171,21 @@ view OpponentField(options: List<Option>, initial_id: Str) {
 }
 
 // "Just now" goes by the server's clock, since the device's may be wrong.
-view TimeField(label: Str, suggested: Moment?) {
-  var is_just_now = suggested is none
-  var minute = Moment.from_ms((suggested else Clock.now()).ms() / 60_000 * 60_000)
+view TimeField(label: Str, edit draft: Draft<Entries>, suggested: Moment?) {
+  var minute = to_the_minute(suggested else Clock.now())
 
   <fieldset name="played_at">
     <label>
-      <input type="checkbox" role="switch" checked={edit @is_just_now}/> "We played just now"
+      <input
+        type="checkbox"
+        role="switch"
+        checked={edit @draft.is_just_now}
+        on.change={@draft.played_at.set(if checked { none } else { @minute })}
+      />
+      "We played just now"
     </label>
-    if not @is_just_now {
-      <Field label={label} name="played_at" type="datetime-local" value={@minute} required/>
+    if @draft.is_just_now.value() == false {
+      <Field label={label} type="datetime-local" value={edit @draft.played_at} required/>
       <small class="muted">
         "Up to {days_to_report} days ago. Ratings follow the order that games were played in."
       </small>

@@ -1,10 +1,11 @@
 // Names that are written from right to left. A test can't see the order that letters are drawn in,
 // so these go by Unicode's rule that nothing inside an isolate moves what's around it.
 import calls { Edit }
-import test_tabs { css }
+import test_tabs { BrowserTab, css }
 import server/scenarios
-import ./helpers { Colleague, colleague, game_against, match_against, organizer }
+import ./helpers { Colleague, colleague, dropped_win, game_against, match_against, organizer, utc }
 import ./main { play }
+import ./people
 import ./players { Profile }
 
 with scenarios
@@ -49,5 +50,72 @@ test "a score isn't drawn backwards after a name in Hebrew or Arabic" with test_
     expect tab.has_text(css("#waiting a"), name)
     tab.visit("/games/{id}")
     expect tab.texts(css("h1")).map(outside_isolates) == [expected]
+  })
+}
+
+// These are the smallest elements that hold a whole sentence.
+const sentences = "main :not(:has(*), [aria-hidden], [aria-hidden] *), main :is(h1, h2, p, a:not(:has(*))), .alert, #record li > div"
+
+// A name may stand alone. Anywhere else, nothing outside an isolate may run from right to left.
+fn expect_in_order(tab: BrowserTab, names: [Text]) {
+  texts = tab.texts(css(sentences)) + [tab.title()]
+  expect texts.filter(text => not names.has(text) and runs_leftward(outside_isolates(text))) == []
+}
+
+fn runs_leftward(text: Str) -> Bool {
+  for c in text.chars {
+    if c is '\u{590}'..='\u{8ff}' | '\u{200f}' | '\u{1e900}'..='\u{1e95f}' { return true }
+  }
+
+  false
+}
+
+test "no name can reorder the words around it, on any screen, warning or notice" with test_tabs {
+  set_time_limit(2m)
+  play(() => {
+    (ann, bo, olga) = (colleague("Ann"), colleague("Bo"), organizer("Olga"))
+    names: List<Text> = each(["דני", "محمد", "Olga\u{200f}"], ["7 ٣", "Bo (בו) 2", "\u{1e900}"])
+    for i, person in [ann, bo, olga] { person.take_name(names[i]) }
+    counted = ann.reports(match_against(bo, 3, "W 11-5, L, W", utc("03-01 07:00")))
+    bo.decides(counted, :confirm)
+    rejected = bo.reports_win(ann, utc("03-01 08:00"))
+    ann.decides(rejected, :reject)
+    _ = (dropped_win(bo, ann, utc("02-27 12:00")), ann.reports_win(olga), olga.beats(bo))
+
+    desk = olga.client.open_tab("/desk")
+    desk.click(css("#rejected button", text: "Overturn"))
+    desk.type("Reason", "I was watching")
+    desk.click("Overturn")
+    expect desk.count(css("dialog .alert li")) == 1
+    expect_in_order(desk, names)
+    desk.click("Cancel")
+    for address in ["/", "/people", "/games/{rejected}"] {
+      desk.visit(address)
+      expect_in_order(desk, names)
+    }
+
+    tab = ann.client.open_tab("/")
+    expect tab.count(css("#withdrawn li")) == 1
+    for address in [
+      "/",
+      "/rankings",
+      "/games",
+      "/games/{counted}",
+      "/players/{bo.id}",
+      "/account",
+    ] {
+      tab.visit(address)
+      expect_in_order(tab, names)
+    }
+
+    tab.visit("/report?against={bo.id}&at={utc("03-01 08:10")}")
+    for target in ["I won", "Send report"] { tab.click(target) }
+    expect tab.count(css(".alert")) == 1
+    expect_in_order(tab, names)
+
+    olga.client.send(Server.people.set_disabled(bo.id, true))
+    tab.click("Send report")
+    expect tab.has_text(css(".field-error"), "has left.")
+    expect_in_order(tab, names)
   })
 }

@@ -78,5 +78,6 @@ A report that doesn't count, and anything written about a game, is seen only by 
 - Organizers are trusted with accounts, even if they play. In their own games they are ordinary players.
 - Someone whose account is disabled leaves the rankings, and no new game can name them. Their games still count, and they keep their name. So does an invitee who was named in a report, if their invitation is withdrawn.
 - Nobody can take a name that differs from another's only in capitals, spacing, invisible characters or the width of its letters. Nor can a name be "You", show nothing, or have control characters. Anyone may keep the name that they have. Names may look alike across alphabets.
+- Names may run from right to left. No name reorders the words or numbers around it, on any screen, warning or notice, so a result always reads from left to right as the winner, "beat", the loser and the score.
 - Anyone with a confirmed email address may join.
 - The first admin is called "Admin" and is taking a break, until they change their profile.

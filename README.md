@@ -102,6 +102,7 @@ The store refuses a change that breaks one of these, and tests try to:
 - The links between a report and its corrections, and that a press is stopped if a report has just been corrected or rejected.
 - That the report form keeps what was entered through other lengths and reloads, and sends just the chosen length's.
 - That a new name doesn't look like someone else's.
+- That a name which runs from right to left is isolated in each sentence, by share/direction.stet. No test sees the order that it's drawn in, which was checked in pictures.
 - That an onlooker can't tell by any other way that a report exists or what became of it, or see anyone's email address.
 - All that the screens show, that their links work, and that they fit a phone.
 - People acting at once, stale screens, lost replies, crashes and restarts. Ties are tested through a restart, and with the clock set back.

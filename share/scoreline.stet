@@ -1,4 +1,5 @@
 // A result in brief, as it's given wherever a game or a match appears.
+import ./direction { isolated }
 import ./matches { BestOf }
 
 // `figures` are a single game's score or a match's tally, with the winner's first.
@@ -8,5 +9,5 @@ pub data Scoreline { best_of: BestOf, figures: (Int, Int)? }
 pub fn Scoreline.in_words(self, winner: Str, loser: Str) -> Text {
   figures = if @figures is some((won, lost)) { " {won}–{lost}" } else { "" }
   length = if @best_of == 1 { "" } else { " in a best of {@best_of}" }
-  "{winner} beat {loser}{figures}{length}"
+  "{isolated(winner)} beat {isolated(loser)}{figures}{length}"
 }

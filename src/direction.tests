@@ -3,6 +3,7 @@
 import calls { Edit }
 import test_tabs { BrowserTab, css }
 import server/scenarios
+import ../share/direction { isolated }
 import ./helpers { Colleague, colleague, dropped_win, game_against, match_against, organizer, utc }
 import ./main { play }
 import ./people
@@ -28,6 +29,21 @@ fn outside_isolates(text: Str) -> Text {
 
   outside
 }
+
+const pieces: List<Text> = [
+  "Cy", "ד", "م", "7", " ", "\u{200f}", "\u{202e}", "\u{202c}", "\u{2067}", "\u{2068}", "\u{2069}",
+  "\u{2029}", "\n", "\u{85}",
+]
+
+// An earlier release may have saved a name that's now refused.
+test "no name gets out of its isolate, or keeps it open" (start: List<u8>, end: List<u8>) {
+  (before, after) = (start.map(piece).join(""), end.map(piece).join(""))
+  expect outside_isolates("beat {isolated("{before}ד{after}")} 11–7") == "beat <> 11–7"
+}
+
+fn piece(which: u8) -> Text { pieces[Int(which) % pieces.size] }
+
+expect isolated("Zoë O'Neil") == "Zoë O'Neil"
 
 fn Colleague.take_name(self, name: Str) {
   saved = @client.send(Server.players.my_profile())

@@ -1,6 +1,7 @@
 // Reporting a single game or a match.
 import calls
 import server/backend { Tx }
+import ../share/direction { isolated }
 import ../share/matches { BestOf }
 import ../share/reporting { days_to_report, reports_per_day }
 import ./game { Game, MatchGame, Report, Score, Tally }
@@ -106,7 +107,7 @@ fn check_opponent(db: State, reporter_id: Str, opponent_id: Str) {
     else fail calls.invalid("Choose a colleague from the list.", field: "opponent_id")
 
   if opponent.has_left {
-    fail calls.invalid("{opponent.name} has left.", field: "opponent_id")
+    fail calls.invalid("{isolated(opponent.name)} has left.", field: "opponent_id")
   }
 }
 

@@ -1,6 +1,7 @@
 // Tells a reporter or an organizer of other reports that may be about the same game.
 import calls
 import server/backend { User }
+import ../share/direction { isolated }
 import ../share/matches
 import ./access
 import ./game { Game, Report }
@@ -22,7 +23,8 @@ pub fn check_none(db: State, others: [Game], report: Report) {
 // This has to end with the time, which the page then rewrites by the reader's clock.
 fn warning(db: State, other: Game, reader_id: Str) -> Text {
   Report { reporter_id, best_of, played_at, .. } = other.report
-  who = if reader_id == reporter_id { "You have" } else { "{players.name_of(db, reporter_id)} has" }
+  reporter = isolated(players.name_of(db, reporter_id))
+  who = if reader_id == reporter_id { "You have" } else { "{reporter} has" }
   "{who} already reported a {matches.noun(best_of)} from about that time: {result_of(db, other, reader_id)}, played {played_at}."
 }
 

@@ -2,6 +2,7 @@
 import locale
 import router
 import widgets/dialog
+import ../../share/direction { isolated }
 import ../../src/game { Action }
 import ../../src/games { GameStory, ShownGame }
 import ../../src/warnings { Warning }
@@ -80,7 +81,7 @@ view NearReports(warning: Warning?, noun: Str) {
     <ul>
       for other in others {
         <li>
-          "Reported by {other.reporter}: {other.result}, played {locale.date_time(other.played_at)}."
+          "Reported by {isolated(other.reporter)}: {other.result}, played {locale.date_time(other.played_at)}."
         </li>
       }
     </ul>
@@ -99,7 +100,7 @@ fn consequence(action: Action, game: ShownGame) -> Text {
   match action {
     :confirm => "It will count as it was reported."
     :reject => "It won't count for now, and an organizer will settle it."
-    :overturn => "It will count as a win for {game.loser.name} instead."
+    :overturn => "It will count as a win for {isolated(game.loser.name)} instead."
     :withdraw | :throw_out => "It won't count for anyone. This can't be undone."
   }
 }

@@ -1,5 +1,6 @@
 // One game: how its points were worked out, and what has been decided about it.
 import locale
+import ../../share/direction { isolated }
 import ../../share/points
 import ../../src/games { GameStory, ShownGame, Side }
 import ./decider { decider }
@@ -81,10 +82,10 @@ view Record(story: GameStory) {
   <section id="record">
     <h2>"What happened"</h2>
     <ol class="list">
-      <Step what="Reported by {story.game.reporter}" at={story.game.reported_at}/>
+      <Step what="Reported by {isolated(story.game.reporter)}" at={story.game.reported_at}/>
       for decision in story.decisions key decision.status {
         <Step
-          what="{status_label(decision.status)} by {decision.decider}"
+          what="{status_label(decision.status)} by {isolated(decision.decider)}"
           at={decision.at}
           reason={decision.reason}
         />

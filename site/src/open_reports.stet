@@ -1,5 +1,6 @@
 // A list of reports that are still to be confirmed or settled.
 import locale
+import ../../share/direction { isolated }
 import ../../src/games { GameStory, ShownGame }
 import ./decider { decider }
 import ./game_actions { GameActions }
@@ -28,7 +29,7 @@ pub view OpenReports(
 
 view OpenReport(story: GameStory, deciding: decider) {
   game = story.game
-  reporter = if game.my_part is :reporter { "you" } else { game.reporter }
+  reporter = if game.my_part is :reporter { "you" } else { isolated(game.reporter) }
   reported = if story.versions.previous_id is none { "reported" } else { "corrected" }
 
   <li tabindex="-1">
@@ -40,7 +41,7 @@ view OpenReport(story: GameStory, deciding: decider) {
       <MatchGames game={game}/>
       // The only decision that leaves a report open is its opponent's rejection.
       for decision in story.decisions key decision.status {
-        decider = if game.my_part is :opponent { "You" } else { decision.decider }
+        decider = if game.my_part is :opponent { "You" } else { isolated(decision.decider) }
         <p><span class="danger">"{decider} rejected it: "</span>"“{decision.reason}”"</p>
       }
       if awaited(game) is some(whom) { <span class="status warning">"Waiting for {whom}"</span> }
@@ -52,7 +53,7 @@ view OpenReport(story: GameStory, deciding: decider) {
 // Whom one of its players is waiting for, unless it's up to them.
 fn awaited(game: ShownGame) -> Text? {
   match (game.my_part, game.status) {
-    (:reporter, :waiting) => game.opponent
+    (:reporter, :waiting) => isolated(game.opponent)
     (:reporter | :opponent, :rejected) => "an organizer"
     else => none
   }

@@ -1,6 +1,7 @@
 // The first screen: where you stand, what's waiting for you, and whom it would pay to play.
 import icons { Icon }
 import locale
+import ../../share/direction { isolated }
 import ../../src/games { GameStory }
 import ../../src/notices
 import ../../src/opponents
@@ -23,7 +24,7 @@ view PlayScreen() at "/" in Shell {
   <main class="flow">
     <header>
       <hgroup>
-        <h1>"Your serve, {@outlook.me.name}"</h1>
+        <h1>"Your serve, {isolated(@outlook.me.name)}"</h1>
         <p>
           "Week of {locale.date(@outlook.week, :month_and_day)}. Full stakes come back each Monday."
         </p>

@@ -1,5 +1,6 @@
 // Tells someone that a report they rejected has been withdrawn, so that nobody will settle it.
 import locale
+import ../../share/direction { isolated }
 import ../../share/matches
 import ../../src/notices { Notice }
 
@@ -25,12 +26,12 @@ view WithdrawalNotice(notice: Notice) {
 
   <li>
     <div>
-      <p>"{name} withdrew the report “{reported}”, played {locale.date_time(notice.played_at)}."</p>
+      <p>"{isolated(name)} withdrew the report “{reported}”, played {locale.date_time(notice.played_at)}."</p>
       <p class="muted">
         "You have until {locale.date_time(notice.report_by)} to report that {noun} yourself."
       </p>
       <a href="/report?against={notice.reporter_id}&best_of={best_of}&at={notice.played_at}">
-        "Report your {noun} against {name}"
+        "Report your {noun} against {isolated(name)}"
       </a>
     </div>
   </li>

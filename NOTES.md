@@ -1,7 +1,7 @@
 # Notes
 
 ## Open questions
-- Should a correction of a rejected report be as easy to withdraw as any unanswered report? Its reporter could then get around rule 12 by correcting and withdrawing, so for now it keeps the rejected report's limit, and its notice.
+None.
 
 ## Rules that always hold
 A report is of a single game or of a match. What these notes say of a game goes for a whole match too, unless they say "single game" or speak of a match's games.

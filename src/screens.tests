@@ -91,6 +91,21 @@ test "every screen fits a phone, even with the longest name that's allowed" {
   })
 }
 
+test "an organizer's long warning fits a phone, and can be answered there" {
+  set_time_limit(2m)
+  play(() => {
+    (ann, bo, olga) = (colleague("W".repeat(60)), colleague("Bo"), organizer("Olga"))
+    ids = List.filled_by(30, i => ann.reports_win(bo, utc("03-01 08:00") + 1m * i))
+    tab = olga.client.open_tab("/games/{ids[0]}")
+    tab.resize(390, 800)
+    tab.click(css("main button", text: "Confirm"))
+    expect tab.count(css("dialog li")) == 29 and not tab.overflows_horizontally(css("dialog"))
+    expect 0.0 < tab.bounding_box(css("dialog li:first-child")).y < 800.0
+    for target in ["This is a different game", "Confirm"] { tab.click(target) }
+    expect ann.rating() == 1016
+  })
+}
+
 test "a best of 7 can be entered on a small phone, with buttons that fit a finger" {
   play(() => {
     (ann, bo) = (colleague("Ann"), colleague("Bo"))

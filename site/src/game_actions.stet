@@ -43,8 +43,11 @@ pub view DecisionDialog(deciding: decider) {
   <dialog.Dialog aria-label={label(action)} on.close={deciding.close()} key={deciding.question}>
     // allow(unchecked-edit): its fields start empty, and replace nothing.
     <form on.submit={await deciding.decide(story, action, form)}>
-      <h2>"{label(action)} “{headline(game)}”?"</h2>
-      <p>"Played {locale.date_time(game.played_at)}."</p>
+      <hgroup>
+        // If the box had the focus, a long warning would open past its nearest reports.
+        <h2 tabindex="-1" autofocus={action is :confirm}>"{label(action)} “{headline(game)}”?"</h2>
+        <p>"Played {locale.date_time(game.played_at)}."</p>
+      </hgroup>
       <p class="muted">{consequence(action, game)}</p>
       if action is :confirm { <MatchGames game={game}/> }
       if action is not :confirm | :withdraw {

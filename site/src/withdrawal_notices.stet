@@ -26,7 +26,9 @@ view WithdrawalNotice(notice: Notice) {
 
   <li>
     <div>
-      <p>"{isolated(name)} withdrew the report “{reported}”, played {locale.date_time(notice.played_at)}."</p>
+      <p>
+        "{isolated(name)} withdrew the report “{reported}”, played {locale.date_time(notice.played_at)}."
+      </p>
       <p class="muted">
         "You have until {locale.date_time(notice.report_by)} to report that {noun} yourself."
       </p>

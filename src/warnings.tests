@@ -271,8 +271,11 @@ test "whatever the players do, a report only counts beside those that its organi
     desk.click("This is a different game")
     (ticked_id, shown) = (copy pair.decided.id, pair.near())
 
-    for move in after_tick { pair.make(move) }
-    if has_page_heard { wait(3s) }
+    for move in after_tick {
+      pair.make(move)
+      if has_page_heard { wait(3s) }
+    }
+
     desk.click("Confirm")
     is_covered = pair.decided.id == ticked_id and pair.near().all(other => shown.has(other))
     expect (ann.career().standing.wins == 1) == is_covered

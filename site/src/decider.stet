@@ -81,6 +81,11 @@ pub helper decider(stories: List<GameStory>) {
     // allow(unchecked-edit): this is what they had read before any refresh.
     await Server.decisions.decide(Seen.of(case), action, reason, tick) catch refusal {
       if case != shown.case and refusal.kind is :forbidden | :invalid {
+        // Other reports may have come or gone since the correction did.
+        if @warning?.report_id == story.game.id {
+          @warning = await Server.warnings.for_organizer(story.game.id)
+        }
+
         fail calls.invalid(changed)
       }
 

@@ -50,14 +50,14 @@ A report that doesn't count, and anything written about a game, is seen only by 
 - A match ends when someone has won 2, 3 or 4 games. One that's unfinished, or has a game after the deciding one, is refused. The refusal names the first game that's at fault, if one is, and the form keeps what was entered.
 - The form asks for a match's next game until it's decided. A game stays until its reporter removes it, even if a changed result or a shorter length ends the match before it.
 - The form keeps a single game's result and scores apart from a match's games, and only checks and sends what belongs to the chosen length.
-- What's entered in the form stays on that device, for that account, through reloads and until it's sent, canceled or discarded. It comes back by itself, with a note, if the form is opened in the same way. A form that starts with another opponent, length or time only offers it.
+- What's entered in the form stays on that device, for that account, through reloads and until it's sent, canceled, discarded or left for six months. It comes back by itself, with a note, if the form is opened in the same way. A form that starts with another opponent, length or time only offers it.
 - A match has one time, when it ended. It's one report for the day's limit and the counts of open reports, one meeting for the halving, and one win or loss in a player's record, form and rating line.
 - A match is always shown with its length and tally. Its own screen, and anywhere it can be confirmed, also give each game's winner and any score, with the match winner's points first.
 - A player's screen gives their games won and lost, in all and against each rival. Those are the single games that count, overturned or not, and the games of confirmed matches.
 - Whatever was saved before there were matches is a single game.
 - A report looks like a duplicate if its players have a standing one within three hours of it, and either is a match or they have different reporters. Two single games from one reporter also need the same winner and no different score. It's only saved once the reporter says that it's a different one, and they're asked again if they change it.
 - If a report's players have any other standing report within three hours of it, whatever its winner or score, an organizer who didn't play has to say that it's a different game before they confirm or overturn it. That goes for unanswered and rejected reports alike. An opponent who confirms isn't asked, even if they're an organizer.
-- Both of those warnings give another report's reporter, result and time. If it was overturned, they say so, and give the result that counts. An organizer's lists every one, nearest in time first, and then first reported. A reporter's gives just the first of those that call for it.
+- Both of those warnings give another report's reporter, result and time. If it was overturned, they say so, and give the result that counts. An organizer's lists every one, nearest in time first, and then first reported. A reporter's gives just one: of those that call for a warning, the first in that order.
 - An organizer's tick covers just the reports that were listed, for just that version of the report. If it has been corrected when she presses, or an unlisted report stands that near, nothing is decided. She's warned afresh of any that are near, with the box clear, and an open dialog keeps her reason. A report's own screen stays with that version, so there she's told that it was replaced, and is warned on the correction's.
 - The dialog for a decision gives the time of the report that's being decided.
 - The lists of open reports call the reader "you". Each under "Waiting for someone else" names its opponent while it's unanswered, and "an organizer" once it's rejected. The record on a game's own screen gives everyone's name.

@@ -16,7 +16,11 @@ These follow from rules that the owner has chosen.
 - **Organizers are trusted with accounts.** One can disable a higher-rated player, who then leaves the rankings, or play under a second account and settle its games. Anyone with two addresses can confirm their own wins.
 - **Organizers are ordinary players in their own games.** If there's only one, nobody can settle a rejected report of their game. Once it's too old to withdraw, it or its correction stays open until the opponent confirms it or there's another organizer.
 - **"Just now" is the server's clock.** If that's set back, a game is rated before ones that were really earlier, and can pay 16 where its stake was 8.
-- **Names may look alike across alphabets,** so "Ann" with a Cyrillic A can pass as Ann. An organizer can see their addresses, and disable one.
+- **Names may look alike.** "Ann" with a Cyrillic A can pass as Ann. A name with U+FFFC, U+FFF9, U+FFFB or a hair space can be drawn like a colleague's, like "You", or as nothing. An organizer can see their addresses, and disable one.
+- **A game can count twice with no warning,** if it's reported again with another score, or if the players give different days.
+- **A rematch within three hours hides the notice of a withdrawal.**
+- **Confirm takes one tap, which a player can't undo, and the rows can move.** Only an organizer can throw the game out.
+- **After 14 days, a score can't be corrected without a false time,** since a correction is checked as a new report.
 - **Someone who has left keeps their name,** so a newcomer needs another. So does an invitee who was named in a report, if they're invited again at another address.
 - **An unanswered report can be withdrawn at any age,** unless it corrects a rejected one. So reject a wrong report, even if it repeats one that you've already rejected.
 - **Each correction takes a rejected report off the list to settle,** however little it changes. The opponent has to reject it again, though an organizer can confirm it or throw it out meanwhile.

@@ -143,7 +143,7 @@ fn set_up_users(name: Str) -> Customer {
   report_against(user, leaver_id)
   _ = dropped_win(
     Colleague { client: organizer, id: organizer_id },
-    Colleague { client: user, id: user.send(Server.players.me()).id },
+    Colleague(user),
     utc("02-28 12:00"),
   )
 

@@ -3,17 +3,14 @@ import test_tabs { BrowserTab, css, open_blank_tab }
 import server/scenarios { anonymous, becomes_true, kill, start, wait }
 import ./account { sign_in_by_form }
 import ./games
-import ./helpers { Colleague, colleague, game_against, match_against, organizer, utc, wait_until }
+import ./helpers {
+  Colleague, answer, click_all, colleague, correcting, game_against, match_against, organizer, utc,
+  wait_until,
+}
 import ./main { play }
 import ./people
 
 with scenarios
-
-// Returns what they're told, or "saved".
-fn answer(person: Colleague, id: Str, new_game: NewGame) -> Text {
-  _ = person.corrects(id, new_game) catch refusal { return refusal.message }
-  "saved"
-}
 
 fn open_ids(person: Colleague) -> List<Text> {
   person.client.send(Server.games.my_open()).map(story => story.game.id)
@@ -84,11 +81,11 @@ test "a correction is refused as a report would be, and the report stays as it w
         "This match isn't finished. A best of 3 ends when someone has won 2 games.",
       ),
     ] {
-      expect answer(ann, id, new_game) == expected
+      expect answer(ann, correcting(id, new_game)) == expected
     }
 
     wait(24h * 14)
-    expect answer(ann, id, game_against(bo, "W 11-9"))
+    expect answer(ann, correcting(id, game_against(bo, "W 11-9")))
       == "A game has to be reported within 14 days."
     expect bo.client.send(Server.games.my_open()) == before
   })
@@ -98,9 +95,10 @@ test "any one change to a match is a correction" {
   play(() => {
     (ann, bo) = (colleague("Ann"), colleague("Bo"))
     id = ann.reports(match_against(bo, 3, "W 11-5, L, W"))
-    expect answer(ann, id, match_against(bo, 3, "W 11-5, L, W")) == "You haven't changed anything."
+    expect answer(ann, correcting(id, match_against(bo, 3, "W 11-5, L, W")))
+      == "You haven't changed anything."
     games = each("W 11-6, L, W", "W, L, W", "L, W 11-5, W")
-    expect answer(ann, id, match_against(bo, 3, games)) == "saved"
+    expect answer(ann, correcting(id, match_against(bo, 3, games))) == "saved"
   })
 }
 
@@ -110,12 +108,12 @@ test "each correction is one of the day's 100 reports" {
     (ann, bo) = (colleague("Ann"), colleague("Bo"))
     var id = ann.reports(game_against(bo, "W 11-6"))
     for i in 0..99 { id = ann.corrects(id, game_against(bo, "W 11-{7 + i % 2}")) }
-    expect answer(ann, id, game_against(bo, "W 11-9"))
+    expect answer(ann, correcting(id, game_against(bo, "W 11-9")))
       == "You can only report 100 games in a day. Try again tomorrow."
     expect open_ids(bo) == [id] and bo.sees(id).scoreline.figures == (11, 7)
 
     wait(15h)
-    expect answer(ann, id, game_against(bo, "W 11-9")) == "saved"
+    expect answer(ann, correcting(id, game_against(bo, "W 11-9"))) == "saved"
   })
 }
 
@@ -126,10 +124,11 @@ test "a correction is checked against the pair's other reports" {
     id = ann.reports(game_against(bo, "W", utc("03-01 12:00")))
     his = bo.reports(game_against(ann, "W", utc("03-01 16:00")))
     clash = NewGame { ..game_against(bo, "W", utc("03-01 16:00")), is_another_game: true }
-    expect answer(ann, id, clash).starts_with("You two already have a game at that time.")
+    expect answer(ann, correcting(id, clash))
+      .starts_with("You two already have a game at that time.")
 
     near = game_against(bo, "W", utc("03-01 14:00"))
-    expect answer(ann, id, near)
+    expect answer(ann, correcting(id, near))
       == "Bo has already reported a game from about that time: Bo beat you, played {utc("03-01 16:00")}."
     expect open_ids(bo) == [id, his]
 
@@ -143,10 +142,10 @@ test "only its reporter can correct a report, and only while it's open" {
     (ann, bo, olga) = (colleague("Ann"), colleague("Bo"), organizer("Olga"))
     (id, loss) = (ann.reports_win(bo), game_against(bo, "L"))
     for other in [bo, olga] {
-      expect answer(other, id, loss) == "Only its reporter can correct a report."
+      expect answer(other, correcting(id, loss)) == "Only its reporter can correct a report."
     }
 
-    expect answer(colleague("Cy"), id, loss) == "There's no such game."
+    expect answer(colleague("Cy"), correcting(id, loss)) == "There's no such game."
     expect anonymous().send(Server.corrections.correct(id, loss, true)) fails e
       and e.kind is :signed_out
 
@@ -168,7 +167,7 @@ test "only its reporter can correct a report, and only while it's open" {
       else => _ = ann.corrects(id, game_against(bo, "W 11-9"))
     }
 
-    expect answer(ann, id, loss) == expected
+    expect answer(ann, correcting(id, loss)) == expected
     expect not ann.client.send(Server.games.one(id)).may_correct
     expect ann.client.send(Server.corrections.reported(id)) fails e and e.message == expected
   })
@@ -185,7 +184,7 @@ test "a report can't be corrected while either player's account is disabled" {
     }
 
     olga.client.send(Server.people.set_disabled(leaver.id, true))
-    expect answer(ann, id, game_against(bo, "L")) == refusal
+    expect answer(ann, correcting(id, game_against(bo, "L"))) == refusal
     expect olga.sees(id).status is :waiting
   })
 }
@@ -263,7 +262,7 @@ test "of two corrections and a confirmation that are sent at once, just one is s
     simulate(only: [], () => {
       answers = tasks.map_index(3, i => {
         if i < 2 {
-          return answer(ann, id, game_against(bo, "W", utc("02-2{6 + i} 12:00")))
+          return answer(ann, correcting(id, game_against(bo, "W", utc("02-2{6 + i} 12:00"))))
         }
 
         bo.decides(id, :confirm) catch refusal { return refusal.message }
@@ -347,16 +346,14 @@ test "a match's games can be changed and removed, and it can become a single gam
     (ann, bo) = (colleague("Ann"), colleague("Bo"))
     id = ann.reports(match_against(bo, 5, "L 9-11, W, W 11-3, L 4-11, W"))
     tab = ann.client.open_tab("/games/{id}/correct")
-    for target in ["Best of 3", "Remove game 2", "I lost game 4", "Remove game 4"] {
-      tab.click(target)
-    }
+    click_all(tab, ["Best of 3", "Remove game 2", "I lost game 4", "Remove game 4"])
 
     tab.click("Send correction")
     expect tab.texts(css(".match-games li"))
       == ["Game 1 Bo won 11–9", "Game 2 You won 3–11", "Game 3 Bo won 11–4"]
 
     tab.click("Correct: Bo beat you 2–1 in a best of 3")
-    for target in ["Single game", "I lost", "Send correction"] { tab.click(target) }
+    click_all(tab, ["Single game", "I lost", "Send correction"])
     expect tab.texts(css(".summary > a")) == ["Bo beat you"]
   })
 }
@@ -461,7 +458,7 @@ test "the form says why a correction is refused, and keeps what was entered" wit
     }
 
     tab.type("Played at", "2027-03-01T09:00")
-    for target in ["Best of 3", "I won game 1", "I lost game 2"] { tab.click(target) }
+    click_all(tab, ["Best of 3", "I won game 1", "I lost game 2"])
     expect problems(tab)
       == ["This match isn't finished. A best of 3 ends when someone has won 2 games."]
     expect tab.is_checked("I won game 1") and tab.is_checked("I lost game 2")

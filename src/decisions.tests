@@ -5,21 +5,13 @@ import server/saved_state
 import server/scenarios { becomes_true, kill, start, wait }
 import ./account { join_by_form }
 import ./games
-import ./helpers { Colleague, colleague, game_against, organizer, utc, wait_until }
+import ./helpers {
+  Colleague, answer, colleague, deciding, game_against, organizer, utc, wait_until,
+}
 import ./main { play }
 import ./reports { NewGame }
 
 with scenarios
-
-fn deciding(id: Str, seen: Status, action: Action) -> calls.ExportCall<()> {
-  Server.decisions.decide(Seen.of(Case { id, status: seen }), action, "Because.")
-}
-
-// Returns what they're told, or "done".
-fn answer(person: Colleague, call: calls.ExportCall<()>) -> Text {
-  person.client.send(call) catch refusal { return refusal.message }
-  "done"
-}
 
 test "each person is offered just what they may do, and the server refuses the rest" {
   play(() => {
@@ -161,7 +153,7 @@ test "a rejected report that's too old to withdraw can still be confirmed or set
 
     (decider, action) =
       each((0, Action.confirm), (1, Action.confirm), (1, Action.overturn), (1, Action.throw_out))
-    expect answer([bo, olga][decider], deciding(id, :rejected, action)) == "done"
+    expect answer([bo, olga][decider], deciding(id, :rejected, action)) == "saved"
   })
 }
 
@@ -233,7 +225,7 @@ test "an organizer is only asked about the same pair's standing reports within t
     (gap, is_asked) = each((3h, true), (-3h, true), (3h + 1ms, false), (-3h - 1ms, false))
     _ = bo.reports_win(ann, played_at + gap)
     told = answer(olga, deciding(id, status, action))
-    expect told.starts_with(if is_asked { "These two have another report" } else { "done" })
+    expect told.starts_with(if is_asked { "These two have another report" } else { "saved" })
   })
 }
 
@@ -248,7 +240,7 @@ test "an organizer is warned of each of two unanswered reports, until one is wit
 
     bo.decides(his, :withdraw)
     _ = bo.reports_win(ann, utc("02-28 15:01"))
-    expect answer(olga, deciding(hers, :waiting, :confirm)) == "done"
+    expect answer(olga, deciding(hers, :waiting, :confirm)) == "saved"
   })
 }
 
@@ -276,7 +268,7 @@ test "a report that has been sent again can be dropped, or confirmed by its oppo
     (id, _) = (ann.reports_win(bo), bo.beats(ann))
     bo.decides(id, :reject)
     (decider, action) = each((0, Action.withdraw), (1, Action.confirm), (2, Action.throw_out))
-    expect answer([ann, bo, olga][decider], deciding(id, :rejected, action)) == "done"
+    expect answer([ann, bo, olga][decider], deciding(id, :rejected, action)) == "saved"
   })
 }
 
@@ -292,9 +284,9 @@ test "of four decisions that are made at once, just one is saved" {
     ]
     simulate(only: [], () => {
       answers = tasks.map_index(4, i => answer(tries[i].0, deciding(id, :waiting, tries[i].1)))
-      expect answers.count(text => text == "done") == 1
+      expect answers.count(text => text == "saved") == 1
       saved = ann.client.send(Server.games.one(id)).decisions.map(it => it.status)
-      expect saved == [outcome(tries[answers.find("done") else never].1)]
+      expect saved == [outcome(tries[answers.find("saved") else never].1)]
     })
   })
 }

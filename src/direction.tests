@@ -1,13 +1,13 @@
 // Names that are written from right to left. A test can't see the order that letters are drawn in,
 // so these go by Unicode's rule that nothing inside an isolate moves what's around it.
-import calls { Edit }
 import test_tabs { BrowserTab, css }
 import server/scenarios
 import ../share/direction { isolated }
-import ./helpers { Colleague, colleague, dropped_win, game_against, match_against, organizer, utc }
+import ./helpers {
+  Colleague, click_all, colleague, dropped_win, game_against, match_against, organizer, utc,
+}
 import ./main { play }
 import ./people
-import ./players { Profile }
 
 with scenarios
 
@@ -45,11 +45,6 @@ fn piece(which: u8) -> Text { pieces[Int(which) % pieces.size] }
 
 expect isolated("Zoë O'Neil") == "Zoë O'Neil"
 
-fn Colleague.take_name(self, name: Str) {
-  saved = @client.send(Server.players.my_profile())
-  _ = @client.send(Server.players.change_profile(Edit.of(saved, Profile { ..saved, name })))
-}
-
 test "a score isn't drawn backwards after a name in Hebrew or Arabic" with test_tabs {
   play(() => {
     (ann, loser, olga) = (colleague("Ann"), colleague("Bo"), organizer("Olga"))
@@ -58,7 +53,7 @@ test "a score isn't drawn backwards after a name in Hebrew or Arabic" with test_
       ("محمد", match_against(loser, 5, "W, L, W, W"), "Ann beat <> 3–1 in a best of 5"),
       ("Cy\u{200f}", match_against(loser, 5, "W, L, W, W"), "Ann beat <> 3–1 in a best of 5"),
     ][each(0..3)]
-    loser.take_name(name)
+    loser.takes_name(name)
     id = ann.reports(report)
 
     tab = olga.client.open_tab("/desk")
@@ -91,7 +86,7 @@ test "no name can reorder the words around it, on any screen, warning or notice"
   play(() => {
     (ann, bo, olga) = (colleague("Ann"), colleague("Bo"), organizer("Olga"))
     names: List<Text> = each(["דני", "محمد", "Olga\u{200f}"], ["7 ٣", "Bo (בו) 2", "\u{1e900}"])
-    for i, person in [ann, bo, olga] { person.take_name(names[i]) }
+    for i, person in [ann, bo, olga] { person.takes_name(names[i]) }
     counted = ann.reports(match_against(bo, 3, "W 11-5, L, W", utc("03-01 07:00")))
     bo.decides(counted, :confirm)
     rejected = bo.reports_win(ann, utc("03-01 08:00"))
@@ -125,7 +120,7 @@ test "no name can reorder the words around it, on any screen, warning or notice"
     }
 
     tab.visit("/report?against={bo.id}&at={utc("03-01 08:10")}")
-    for target in ["I won", "Send report"] { tab.click(target) }
+    click_all(tab, ["I won", "Send report"])
     expect tab.count(css(".alert")) == 1
     expect_in_order(tab, names)
 

@@ -4,16 +4,12 @@ import server/scenarios { wait }
 import ../share/matches { BestOf }
 import ./corrections
 import ./games
-import ./helpers { Colleague, colleague, game_against, match_against, organizer, utc }
+import ./helpers { Colleague, click_all, colleague, game_against, match_against, organizer, utc }
 import ./main { play }
 import ./people
 import ./reports { NewGame }
 
 with scenarios, test_tabs
-
-fn click_all(tab: BrowserTab, targets: [Str]) {
-  for target in targets { tab.click(target) }
-}
 
 // The games as the form has them, such as "W 11-5, L, ?". One that has no result is a "?".
 fn games_in(tab: BrowserTab) -> Text {

@@ -1,5 +1,5 @@
 // What the scenes share. A scene starts on Monday 2027-03-01, just after 09:00 UTC.
-import calls { Seen }
+import calls { Edit, ExportCall, Seen }
 import test_tabs { BrowserTab, css }
 import time
 import server/scenarios { TestClient, wait }
@@ -7,20 +7,22 @@ import ./account { joined }
 import ./careers { Career }
 import ./corrections
 import ./decisions { Case }
-import ./game { Action, Tally }
+import ./game { Action, Status, Tally }
 import ./games { ShownGame }
 import ./notices
 import ./people { invited }
-import ./players
+import ./players { Profile }
 import ./reports { NewGame }
 import ./results { EnteredGame }
 
 pub data Colleague { client: TestClient, id: Text }
 
-pub fn colleague(name: Str) -> Colleague {
-  client = joined(name)
+// Whoever a client is signed in as.
+pub fn Colleague.new(client: TestClient) -> Colleague {
   Colleague { id: client.send(Server.players.me()).id, client }
 }
+
+pub fn colleague(name: Str) -> Colleague { Colleague(joined(name)) }
 
 pub fn organizer(name: Str) -> Colleague {
   (client, id) = invited(name, :organizer)
@@ -36,6 +38,11 @@ pub fn wait_until(moment: Moment) { wait(moment - Clock.now()) }
 
 pub fn Colleague.career(self) -> Career { @client.send(Server.careers.one(@id)) }
 pub fn Colleague.rating(self) -> Int { @career().standing.rating }
+
+pub fn Colleague.takes_name(self, name: Str) {
+  saved = @client.send(Server.players.my_profile())
+  _ = @client.send(Server.players.change_profile(Edit.of(saved, Profile { ..saved, name })))
+}
 
 // Returns the game's id. With no time, it has just been played.
 pub fn Colleague.reports_win(self, loser: Colleague, played_at: Moment? = none) -> Text {
@@ -73,14 +80,29 @@ pub fn match_against(
   NewGame { opponent_id: opponent.id, best_of, games: entered(games), played_at }
 }
 
-// Returns the report's id.
-pub fn Colleague.reports(self, new_game: NewGame) -> Text {
-  @client.send(Server.reports.add(new_game))
+// Returns what someone is told if their call is refused, or else "saved".
+pub fn answer<T: Owned>(person: Colleague, call: ExportCall<T>) -> Text {
+  _ = person.client.send(call) catch refusal { return refusal.message }
+  "saved"
 }
 
-// Returns the correction's id. With no time, it keeps the one that was reported.
+pub fn adding(new_game: NewGame) -> ExportCall<Text> { Server.reports.add(new_game) }
+
+// With no time, it keeps the one that was reported.
+pub fn correcting(id: Str, new_game: NewGame) -> ExportCall<Text> {
+  Server.corrections.correct(id, new_game, new_game.played_at is none)
+}
+
+pub fn deciding(id: Str, seen: Status, action: Action) -> ExportCall<()> {
+  Server.decisions.decide(Seen.of(Case { id, status: seen }), action, "Because.")
+}
+
+// Returns the report's id.
+pub fn Colleague.reports(self, new_game: NewGame) -> Text { @client.send(adding(new_game)) }
+
+// Returns the correction's id.
 pub fn Colleague.corrects(self, id: Str, new_game: NewGame) -> Text {
-  @client.send(Server.corrections.correct(id, new_game, new_game.played_at is none))
+  @client.send(correcting(id, new_game))
 }
 
 pub fn Colleague.sees(self, id: Str) -> ShownGame { @client.send(Server.games.one(id)).game }
@@ -109,6 +131,10 @@ pub fn dropped_win(winner: Colleague, loser: Colleague, played_at: Moment) -> Te
   loser.decides(id, :reject)
   winner.decides(id, :withdraw)
   id
+}
+
+pub fn click_all(tab: BrowserTab, targets: [Str]) {
+  for target in targets { tab.click(target) }
 }
 
 // The text of each row of the screen's table.

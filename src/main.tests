@@ -4,7 +4,6 @@ import server/scenarios { kill, start, wait }
 import ./account { joined, signed_in }  // `joined` is here so that stet eval has it.
 import ./games
 import ./helpers { Colleague, match_against }
-import ./players
 
 // Starts the server and runs a scene.
 pub fn play(scene: fn()) { play_on([], scene) }
@@ -26,17 +25,12 @@ fn play_on(files: [(Str, [u8])], scene: fn()) {
 const old_journal_0: [u8] = embed "../test/before_matches/state.0"
 const old_journal_1: [u8] = embed "../test/before_matches/state.1"
 
-fn returning(name: Str) -> Colleague {
-  client = signed_in(name)
-  Colleague { id: client.send(Server.players.me()).id, client }
-}
-
 test "games from before there were matches stay single, and a new match outlasts a restart"
     with scenarios {
   play_on([("data/state.0", old_journal_0), ("data/state.1", old_journal_1)], () => {
     // Every scene draws the same idempotency keys, so the old ones have to expire first.
     wait(48h)
-    (ann, bo) = (returning("Ann"), returning("Bo"))
+    (ann, bo) = (Colleague(signed_in("Ann")), Colleague(signed_in("Bo")))
     expect (ann.rating(), bo.rating()) == (1023, 977)
     expect (ann.career().games_won, ann.career().games_lost) == (2, 0)
 

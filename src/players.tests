@@ -40,11 +40,11 @@ test "nobody gets another's name, by renaming, being invited or joining" with te
   play(() => {
     taken = "Someone already has that name. Add a surname or an initial."
     (ann, bo) = (colleague("Ann"), colleague("Bo"))
-    expect rename(bo, " ANN ") fails e and e.message == taken
+    expect bo.takes_name(" ANN ") fails e and e.message == taken
     expect signed_in("admin").send(Server.people.invite("ann", "a@example.com", :player)) fails e
       and e.message == taken
 
-    rename(ann, "Cy")
+    ann.takes_name("Cy")
     tab = open_tab("/")
     join_by_form(tab, "Cy")
     expect tab.is_visible(taken)
@@ -57,9 +57,9 @@ test "nobody gets another's name, by renaming, being invited or joining" with te
 test "nobody can pass as a colleague, or as whoever is reading" {
   play(() => {
     (ann, bo) = (colleague("Ann"), colleague("Bo"))
-    rename(ann, "Ann Lee")
+    ann.takes_name("Ann Lee")
     for name in ["Ann  Lee", "Ann Lee\u{200b}", "\u{202e}eeL nnA", "You"] {
-      expect rename(bo, name) fails e and e.kind is :invalid
+      expect bo.takes_name(name) fails e and e.kind is :invalid
     }
   })
 }
@@ -94,8 +94,8 @@ test "a name that's taken or reserved is refused, however it's disguised or aske
   name = disguised(disguised(if is_reserved { "You" } else { "Zoë Lo" }, one), other)
   play(() => {
     (ann, bo, since) = (colleague("Ann"), colleague("Bo"), checkpoint())
-    rename(ann, "Zoë Lo")
-    expect rename(bo, name) fails e and e.message.contains("name")
+    ann.takes_name("Zoë Lo")
+    expect bo.takes_name(name) fails e and e.message.contains("name")
 
     inviting = Server.people.invite(name, "cy@example.com", :player)
     expect signed_in("admin").send(inviting) fails e and e.message.contains("name")
@@ -104,9 +104,4 @@ test "a name that's taken or reserved is refused, however it's disguised or aske
     joining = Server.account.join(name, "di@example.com", "a-password", mailed_code("di", since))
     expect anonymous().send(joining) fails e and e.message.contains("name")
   })
-}
-
-fn rename(player: helpers.Colleague, name: UserName) {
-  saved = player.client.send(Server.players.my_profile())
-  _ = player.client.send(Server.players.change_profile(Edit.of(saved, Profile { ..saved, name })))
 }

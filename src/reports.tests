@@ -2,28 +2,29 @@ import tasks
 import test_tabs { css }
 import server/scenarios { anonymous, kill, start, wait }
 import ./games
-import ./helpers { Colleague, colleague, entered, match_against, utc, wait_until }
+import ./helpers {
+  Colleague, adding, answer, click_all, colleague, entered, match_against, utc, wait_until,
+}
 import ./main { play }
 
 with scenarios
-
-// Returns what the reporter is told, or "saved".
-fn answer(reporter: Colleague, new_game: NewGame) -> Text {
-  _ = reporter.client.send(Server.reports.add(new_game)) catch refusal { return refusal.message }
-  "saved"
-}
 
 test "a report needs a colleague, a score that fits its winner, and an account" {
   play(() => {
     (ann, bo) = (colleague("Ann"), colleague("Bo"))
     win = NewGame { opponent_id: bo.id, i_won: true, my_score: 11, their_score: 7 }
-    expect answer(ann, NewGame { ..win, opponent_id: ann.id }) == "You can't play against yourself."
-    expect answer(ann, NewGame { ..win, opponent_id: "x" }) == "Choose a colleague from the list."
-    expect answer(ann, NewGame { ..win, my_score: none }) == "Enter both scores, or neither."
-    expect answer(ann, NewGame { ..win, my_score: 7 }) == "The winner needs the higher score."
-    expect answer(ann, NewGame { ..win, i_won: false }) == "The winner needs the higher score."
+    expect answer(ann, adding(NewGame { ..win, opponent_id: ann.id }))
+      == "You can't play against yourself."
+    expect answer(ann, adding(NewGame { ..win, opponent_id: "x" }))
+      == "Choose a colleague from the list."
+    expect answer(ann, adding(NewGame { ..win, my_score: none }))
+      == "Enter both scores, or neither."
+    expect answer(ann, adding(NewGame { ..win, my_score: 7 }))
+      == "The winner needs the higher score."
+    expect answer(ann, adding(NewGame { ..win, i_won: false }))
+      == "The winner needs the higher score."
     expect anonymous().send(Server.reports.add(win)) fails e and e.kind is :signed_out
-    expect answer(ann, win) == "saved"
+    expect answer(ann, adding(win)) == "saved"
   })
 }
 
@@ -35,7 +36,8 @@ test "a match that's refused saves nothing, and one that's accepted is one repor
     }
 
     for best_of in [-3, 0, 2, 4, 9] {
-      expect answer(ann, match_against(bo, best_of, "W, W, W")) == "A match is a best of 3, 5 or 7."
+      expect answer(ann, adding(match_against(bo, best_of, "W, W, W")))
+        == "A match is a best of 3, 5 or 7."
     }
 
     won = match_against(bo, 3, "W 11-7, W")
@@ -44,12 +46,13 @@ test "a match that's refused saves nothing, and one that's accepted is one repor
       NewGame { ..won, my_score: 2, their_score: 0 },
       NewGame { opponent_id: bo.id, i_won: true, games: entered("W") },
     ] {
-      expect answer(ann, mixed).starts_with("Give either a single game's result")
+      expect answer(ann, adding(mixed)).starts_with("Give either a single game's result")
     }
 
-    expect answer(ann, NewGame { opponent_id: bo.id }) == "Say who won."
+    expect answer(ann, adding(NewGame { opponent_id: bo.id })) == "Say who won."
     expect ann.client.send(Server.games.my_open()) == []
-    expect answer(ann, won) == "saved" and bo.client.send(Server.games.to_do()).to_answer == 1
+    expect answer(ann, adding(won)) == "saved"
+      and bo.client.send(Server.games.to_do()).to_answer == 1
   })
 }
 
@@ -62,7 +65,7 @@ test "a game is reported after it's played, and within 14 days" {
       (utc("02-15 08:59"), "A game has to be reported within 14 days."),
       (utc("02-15 09:10"), "saved"),
     ] {
-      expect answer(ann, NewGame { opponent_id: bo.id, i_won: true, played_at }) == expected
+      expect answer(ann, adding(NewGame { opponent_id: bo.id, i_won: true, played_at })) == expected
     }
   })
 }
@@ -72,20 +75,26 @@ test "a second report of what looks like the same game has to say that it's anot
     (ann, bo) = (colleague("Ann"), colleague("Bo"))
     win = NewGame { opponent_id: bo.id, i_won: true, my_score: 11, their_score: 7 }
     loss = NewGame { opponent_id: ann.id, i_won: false }
-    expect answer(ann, NewGame { ..win, played_at: utc("03-01 08:00") }) == "saved"
-    expect answer(ann, win)
+    expect answer(ann, adding(NewGame { ..win, played_at: utc("03-01 08:00") })) == "saved"
+    expect answer(ann, adding(win))
       == "You have already reported a game from about that time: You beat Bo 11–7, played {utc("03-01 08:00")}."
-    expect answer(bo, loss)
+    expect answer(bo, adding(loss))
       == "Ann has already reported a game from about that time: Ann beat you 11–7, played {utc("03-01 08:00")}."
-    expect answer(bo, NewGame { ..loss, played_at: utc("03-01 05:00") }).starts_with("Ann has")
-
-    expect answer(bo, NewGame { ..loss, played_at: utc("03-01 04:59") }) == "saved"
-    expect answer(bo, NewGame { ..loss, i_won: true, played_at: utc("03-01 08:10") })
+    expect answer(bo, adding(NewGame { ..loss, played_at: utc("03-01 05:00") }))
       .starts_with("Ann has")
-    expect answer(ann, NewGame { ..loss, opponent_id: bo.id, played_at: utc("03-01 08:10") })
+
+    expect answer(bo, adding(NewGame { ..loss, played_at: utc("03-01 04:59") })) == "saved"
+    expect answer(bo, adding(NewGame { ..loss, i_won: true, played_at: utc("03-01 08:10") }))
+      .starts_with("Ann has")
+    expect answer(ann, adding(NewGame {
+      ..loss,
+      opponent_id: bo.id,
+      played_at: utc("03-01 08:10"),
+    })) == "saved"
+
+    expect answer(ann, adding(NewGame { ..win, their_score: 9, played_at: utc("03-01 08:20") }))
       == "saved"
-    expect answer(ann, NewGame { ..win, their_score: 9, played_at: utc("03-01 08:20") }) == "saved"
-    expect answer(bo, NewGame { ..loss, is_another_game: true }) == "saved"
+    expect answer(bo, adding(NewGame { ..loss, is_another_game: true })) == "saved"
   })
 }
 
@@ -96,11 +105,12 @@ test "a duplicate may be up to three hours either side of a report that has no s
     _ = ann.reports_win(bo, first)
     loss = NewGame { opponent_id: ann.id, i_won: false, my_score: 7, their_score: 11 }
     for gap in [3h, -3h] {
-      expect answer(bo, NewGame { ..loss, played_at: first + gap }).starts_with("Ann has already")
+      expect answer(bo, adding(NewGame { ..loss, played_at: first + gap }))
+        .starts_with("Ann has already")
     }
 
     for gap in [3h + 1ms, -3h - 1ms] {
-      expect answer(bo, NewGame { ..loss, played_at: first + gap }) == "saved"
+      expect answer(bo, adding(NewGame { ..loss, played_at: first + gap })) == "saved"
     }
   })
 }
@@ -134,9 +144,9 @@ test "a match, or the other player's report, is warned of whatever its result" {
       ("Ann has", "Ann beat you")
     }
 
-    expect answer(reporter, report)
+    expect answer(reporter, adding(report))
       == "{who} already reported a game from about that time: {result} 11–7, played {utc("03-01 12:00")}."
-    expect answer(reporter, NewGame { ..report, is_another_game: true }) == "saved"
+    expect answer(reporter, adding(NewGame { ..report, is_another_game: true })) == "saved"
   })
 }
 
@@ -146,12 +156,16 @@ test "there's no warning after three hours, of a withdrawn report, or of one's o
     wait_until(utc("03-01 16:00"))
     hers = ann.reports(noon_win(bo))
     told = match each("later", "withdrawn", "other score") {
-      "later" => answer(bo, match_against(ann, 5, "W, W, W", utc("03-01 15:01")))
+      "later" => answer(bo, adding(match_against(ann, 5, "W, W, W", utc("03-01 15:01"))))
       "withdrawn" => {
         ann.decides(hers, :withdraw)
-        answer(bo, match_against(ann, 5, "W, W, W", utc("03-01 15:00")))
+        answer(bo, adding(match_against(ann, 5, "W, W, W", utc("03-01 15:00"))))
       }
-      else => answer(ann, NewGame { ..noon_win(bo), their_score: 9, played_at: utc("03-01 12:10") })
+      else => answer(ann, adding(NewGame {
+        ..noon_win(bo),
+        their_score: 9,
+        played_at: utc("03-01 12:10"),
+      }))
     }
 
     expect told == "saved"
@@ -176,7 +190,7 @@ test "if one player reports a match as the other reports a game from it, one is 
       (bo, NewGame { opponent_id: ann.id, i_won: true, played_at: utc("02-28 12:00") }),
     ]
     simulate(only: [], () => {
-      answers = tasks.map_index(2, i => answer(sent[i].0, sent[i].1))
+      answers = tasks.map_index(2, i => answer(sent[i].0, adding(sent[i].1)))
       expect answers.has("saved") and answers.any(text => text.contains("has already reported"))
     })
   })
@@ -216,10 +230,10 @@ test "someone can report 100 games in a day, and no more until the next" {
     start([])
 
     win = NewGame { opponent_id: bo.id, i_won: true }
-    expect answer(ann, win) == "You can only report 100 games in a day. Try again tomorrow."
-    expect answer(bo, NewGame { ..win, opponent_id: ann.id }) == "saved"
+    expect answer(ann, adding(win)) == "You can only report 100 games in a day. Try again tomorrow."
+    expect answer(bo, adding(NewGame { ..win, opponent_id: ann.id })) == "saved"
     wait(15h)
-    expect answer(ann, win) == "saved"
+    expect answer(ann, adding(win)) == "saved"
   })
 }
 
@@ -229,8 +243,9 @@ test "a match is one report toward the day's limit" {
     (ann, bo) = (colleague("Ann"), colleague("Bo"))
     for i in 0..99 { _ = ann.reports_win(bo, utc("03-01 05:00") - 3h * i) }
     longest = match_against(bo, 7, "W, L, W, L, W, L, W")
-    expect answer(ann, longest) == "saved"
-    expect answer(ann, longest) == "You can only report 100 games in a day. Try again tomorrow."
+    expect answer(ann, adding(longest)) == "saved"
+    expect answer(ann, adding(longest))
+      == "You can only report 100 games in a day. Try again tomorrow."
   })
 }
 
@@ -240,12 +255,12 @@ test "if both players report a game at once, one report is saved" {
     simulate(only: [], () => {
       answers = tasks.map_index(2, i => {
         played_at = utc("03-01 08:00")
-        answer(pair[i], NewGame {
+        answer(pair[i], adding(NewGame {
           opponent_id: pair[1 - i].id,
           i_won: i == 0,
           played_at,
           is_another_game: true,
-        })
+        }))
       })
 
       expect answers.has("saved")
@@ -372,9 +387,7 @@ test "the form says what's wrong with a match, and keeps what was entered" with 
   play(() => {
     (ann, bo) = (colleague("Ann"), colleague("Bo"))
     tab = ann.client.open_tab("/report?against={bo.id}")
-    for target in ["Best of 5", "I won game 1", "I won game 2", "I lost game 3", "Send report"] {
-      tab.click(target)
-    }
+    click_all(tab, ["Best of 5", "I won game 1", "I won game 2", "I lost game 3", "Send report"])
 
     expect tab.texts(css(".field-error"))
       == ["This match isn't finished. A best of 5 ends when someone has won 3 games."]

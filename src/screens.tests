@@ -1,7 +1,7 @@
 // What has to be true of every screen.
 import test_tabs { BrowserTab, css }
 import server/scenarios
-import ./helpers { colleague, match_against, organizer, utc }
+import ./helpers { click_all, colleague, match_against, organizer, utc }
 import ./main { play }
 
 with scenarios, test_tabs
@@ -101,7 +101,7 @@ test "an organizer's long warning fits a phone, and can be answered there" {
     tab.click(css("main button", text: "Confirm"))
     expect tab.count(css("dialog li")) == 29 and not tab.overflows_horizontally(css("dialog"))
     expect 0.0 < tab.bounding_box(css("dialog li:first-child")).y < 800.0
-    for target in ["This is a different game", "Confirm"] { tab.click(target) }
+    click_all(tab, ["This is a different game", "Confirm"])
     expect ann.rating() == 1016
   })
 }

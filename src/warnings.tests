@@ -3,7 +3,9 @@ import test_tabs { BrowserTab, css, open_blank_tab }
 import server/scenarios { wait }
 import ./account { sign_in_by_form }
 import ./decisions { Case }
-import ./helpers { Colleague, colleague, game_against, match_against, organizer, utc, wait_until }
+import ./helpers {
+  Colleague, click_all, colleague, game_against, match_against, organizer, utc, wait_until,
+}
 import ./main { play }
 import ./reports { NewGame }
 
@@ -67,14 +69,12 @@ test "the form gives the time by the reader's clock, and asks again if a game ch
     tab.set_time_zone("Asia/Tokyo")
     tab.visit("/report?against={ann.id}")
     sign_in_by_form(tab, "Bo", "a-password")
-    for target in ["Best of 3", "I won game 1", "I won game 2", "Send report"] { tab.click(target) }
+    click_all(tab, ["Best of 3", "I won game 1", "I won game 2", "Send report"])
     expect tab.texts(css(".alert.warning")) == [
       "Ann has already reported a game from about that time: Ann beat you, played Mar 1, 2027, 5:00 PM.",
     ]
 
-    for target in ["This is a different match", "I lost game 2", "I won game 3", "Send report"] {
-      tab.click(target)
-    }
+    click_all(tab, ["This is a different match", "I lost game 2", "I won game 3", "Send report"])
 
     expect not tab.is_checked("This is a different match")
     tab.click("This is a different match")
@@ -106,7 +106,7 @@ test "a tick doesn't cover a report that arrives after it, whether or not that's
     desk = olga.client.open_tab("/desk")
     desk.click("Overturn: Ann beat Bo")
     desk.type("Reason", "I was watching")
-    for target in ["Overturn", "This is a different game"] { desk.click(target) }
+    click_all(desk, ["Overturn", "This is a different game"])
 
     is_nearest = each(true, false)
     _ = confirmed(bo, ann, "W", if is_nearest { "08:01" } else { "10:30" })
@@ -124,7 +124,7 @@ test "a tick doesn't cover a report that arrives after it, whether or not that's
     expect not desk.is_checked("This is a different game")
     expect desk.value("Reason") == "I was watching"
 
-    for target in ["Cancel", "Throw out: Ann beat Bo"] { desk.click(target) }
+    click_all(desk, ["Cancel", "Throw out: Ann beat Bo"])
     desk.type("Reason", "Bo has reported it")
     desk.click("Throw out")
     expect (ann.rating(), bo.rating(), bo.career().standing.wins) == (1008, 992, 1)
@@ -138,7 +138,7 @@ test "a tick doesn't outlast a correction of the report" with test_tabs {
     _ = (confirmed(ann, bo, "W 11-2", "08:00"), confirmed(ann, bo, "W 11-9", "18:00"))
     id = ann.reports(game_against(bo, "W 11-7", utc("03-01 09:00")))
     desk = olga.client.open_tab("/desk")
-    for target in ["Confirm: Ann beat Bo 11–7", "This is a different game"] { desk.click(target) }
+    click_all(desk, ["Confirm: Ann beat Bo 11–7", "This is a different game"])
 
     _ = ann.corrects(id, game_against(bo, "W 11-7", utc("03-01 18:01")))
     wait(each(0s, 3s))
@@ -150,7 +150,7 @@ test "a tick doesn't outlast a correction of the report" with test_tabs {
       expect listed(desk) == ["Reported by Ann: Ann beat Bo 11–9, played Mar 1, 2027, 6:00 PM."]
     }
 
-    for target in ["This is a different game", "Confirm"] { desk.click(target) }
+    click_all(desk, ["This is a different game", "Confirm"])
     expect ann.rating() == 1026
   })
 }
@@ -174,7 +174,7 @@ test "a nearer rematch doesn't hide a twin, and one tick covers both" with test_
     ]
     expect desk.is_visible("Played Mar 1, 2027, 8:00 AM.")
 
-    for target in ["This is a different game", "Overturn"] { desk.click(target) }
+    click_all(desk, ["This is a different game", "Overturn"])
     expect olga.sees(id).status is :overturned
   })
 }
@@ -287,7 +287,7 @@ test "whatever the players do, a report only counts beside those that its organi
     }
 
     expect ann.career().standing.wins == 0
-    for target in ["This is a different game", "Confirm"] { desk.click(target) }
+    click_all(desk, ["This is a different game", "Confirm"])
     expect olga.sees(pair.decided.id).status is :confirmed
   })
 }
@@ -302,7 +302,7 @@ test "on a report's own screen, a correction takes the tick away and leaves the 
     tab = olga.client.open_tab("/games/{id}")
     tab.click("Overturn: Ann beat Bo")
     tab.type("Reason", "I was watching")
-    for target in ["Overturn", "This is a different game"] { tab.click(target) }
+    click_all(tab, ["Overturn", "This is a different game"])
 
     corrected = ann.corrects(id, NewGame { ..game_against(bo, "W 11-7"), is_another_game: true })
     for _ in 0..3 { tab.click("Overturn") }
@@ -349,7 +349,7 @@ test "a dialog keeps its reason when a correction takes its report off the list 
     desk = olga.client.open_tab("/desk")
     desk.click("Overturn: Ann beat Bo 11–7")
     desk.type("Reason", "I was watching")
-    for target in ["Overturn", "This is a different game"] { desk.click(target) }
+    click_all(desk, ["Overturn", "This is a different game"])
 
     corrected = ann.corrects(id, game_against(bo, "W 11-7", utc("03-01 08:01")))
     wait(3s)
@@ -363,7 +363,7 @@ test "a dialog keeps its reason when a correction takes its report off the list 
     expect desk.is_visible("This report hasn't been rejected.")
     bo.decides(corrected, :reject)
     wait(3s)
-    for target in ["This is a different game", "Overturn"] { desk.click(target) }
+    click_all(desk, ["This is a different game", "Overturn"])
     expect olga.sees(corrected).status is :overturned
   })
 }

@@ -61,7 +61,7 @@ test "an onlooker can't tell that a game has been reported" with scenarios {
       _ = worlds.secretly(
         owner: ann.client,
         outsiders: [cy.client, anonymous()],
-        () => ann.client.post_call(Server.reports.add(NewGame { opponent_id: bo.id, i_won: true })),
+        () => ann.client.post_call(Server.reports.add(game_against(bo, "W"))),
       )
     },
     except: ["POST /_calls/account/sign_in"],

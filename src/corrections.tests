@@ -4,8 +4,8 @@ import server/scenarios { anonymous, becomes_true, kill, start, wait }
 import ./account { sign_in_by_form }
 import ./games
 import ./helpers {
-  Colleague, answer, click_all, colleague, correcting, game_against, match_against, organizer, utc,
-  wait_until,
+  Colleague, answer, click_all, colleague, correcting, game_against, match_against, organizer,
+  ticked, utc, wait_until,
 }
 import ./main { play }
 import ./people
@@ -123,7 +123,7 @@ test "a correction is checked against the pair's other reports" {
     wait_until(utc("03-01 17:00"))
     id = ann.reports(game_against(bo, "W", utc("03-01 12:00")))
     his = bo.reports(game_against(ann, "W", utc("03-01 16:00")))
-    clash = NewGame { ..game_against(bo, "W", utc("03-01 16:00")), is_another_game: true }
+    clash = ticked(game_against(bo, "W", utc("03-01 16:00")))
     expect answer(ann, correcting(id, clash))
       .starts_with("You two already have a game at that time.")
 
@@ -132,7 +132,7 @@ test "a correction is checked against the pair's other reports" {
       == "Bo has already reported a game from about that time: Bo beat you, played {utc("03-01 16:00")}."
     expect open_ids(bo) == [id, his]
 
-    corrected = ann.corrects(id, NewGame { ..near, is_another_game: true })
+    corrected = ann.corrects(id, ticked(near))
     expect open_ids(bo) == [corrected, his]
   })
 }

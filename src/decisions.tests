@@ -6,10 +6,9 @@ import server/scenarios { becomes_true, kill, start, wait }
 import ./account { join_by_form }
 import ./games
 import ./helpers {
-  Colleague, answer, colleague, deciding, game_against, organizer, utc, wait_until,
+  Colleague, answer, colleague, deciding, game_against, organizer, ticked, utc, wait_until,
 }
 import ./main { play }
-import ./reports { NewGame }
 
 with scenarios
 
@@ -188,10 +187,8 @@ test "a game that its opponent rejected and then reported properly doesn't count
 // Both report that Ann beat Bo, and she confirms his report. Returns hers, which is unanswered.
 fn report_twice(ann: Colleague, bo: Colleague) -> Text {
   wait_until(utc("03-01 13:00"))
-  win = NewGame { opponent_id: bo.id, i_won: true, my_score: 11, their_score: 7 }
-  loss = NewGame { opponent_id: ann.id, i_won: false, my_score: 8, their_score: 11 }
-  hers = ann.client.send(Server.reports.add(NewGame { ..win, played_at: utc("03-01 12:00") }))
-  his = bo.reports(NewGame { ..loss, played_at: utc("03-01 12:02"), is_another_game: true })
+  hers = ann.reports(game_against(bo, "W 11-7", utc("03-01 12:00")))
+  his = bo.reports(ticked(game_against(ann, "L 8-11", utc("03-01 12:02"))))
   ann.decides(his, :confirm)
   hers
 }
@@ -247,17 +244,9 @@ test "an organizer is warned of each of two unanswered reports, until one is wit
 test "an opponent who confirms isn't warned, even if they're an organizer" {
   play(() => {
     (ann, olga) = (colleague("Ann"), organizer("Olga"))
-    first = NewGame {
-      opponent_id: olga.id,
-      i_won: true,
-      my_score: 11,
-      their_score: 7,
-      played_at: utc("02-28 12:00"),
-    }
-
-    second = NewGame { ..first, their_score: 9, played_at: utc("02-28 12:10") }
-    ids = [first, second].map(win => ann.client.send(Server.reports.add(win)))
-    for id in ids { olga.decides(id, :confirm) }
+    first = ann.reports(game_against(olga, "W 11-7", utc("02-28 12:00")))
+    second = ann.reports(game_against(olga, "W 11-9", utc("02-28 12:10")))
+    for id in [first, second] { olga.decides(id, :confirm) }
     expect (ann.rating(), olga.rating()) == (1023, 977)
   })
 }

@@ -1,9 +1,8 @@
 import test_tabs { css }
 import server/scenarios
-import ./helpers { colleague, match_against, organizer, rows, utc }
+import ./helpers { colleague, game_against, match_against, organizer, rows, utc }
 import ./main { play }
 import ./opponents
-import ./reports { NewGame }
 
 with scenarios
 
@@ -43,8 +42,7 @@ test "a game's screen shows its working to all, and its record to its players" w
   play(() => {
     (ann, bo) = (colleague("Ann"), colleague("Bo"))
     _ = ann.beats(bo, utc("03-01 05:00"))
-    new_game = NewGame { opponent_id: bo.id, i_won: true, my_score: 11, their_score: 9 }
-    id = ann.client.send(Server.reports.add(new_game))
+    id = ann.reports(game_against(bo, "W 11-9"))
     bo.decides(id, :reject, "I won")
     organizer("Olga").decides(id, :overturn, "So he did")
 

@@ -46,8 +46,7 @@ pub fn Colleague.takes_name(self, name: Str) {
 
 // Returns the game's id. With no time, it has just been played.
 pub fn Colleague.reports_win(self, loser: Colleague, played_at: Moment? = none) -> Text {
-  new_game = NewGame { opponent_id: loser.id, i_won: true, played_at, is_another_game: true }
-  @client.send(Server.reports.add(new_game))
+  @reports(ticked(game_against(loser, "W", played_at)))
 }
 
 // Reads games from their reporter's side, such as "L 9-11, W, W 11-8".
@@ -79,6 +78,9 @@ pub fn match_against(
 ) -> NewGame {
   NewGame { opponent_id: opponent.id, best_of, games: entered(games), played_at }
 }
+
+// The same, with "This is a different game" ticked.
+pub fn ticked(new_game: NewGame) -> NewGame { NewGame { ..new_game, is_another_game: true } }
 
 // Returns what someone is told if their call is refused, or else "saved".
 pub fn answer<T: Owned>(person: Colleague, call: ExportCall<T>) -> Text {

@@ -1,6 +1,8 @@
 import test_tabs { css }
 import server/scenarios { kill, start, wait }
-import ./helpers { colleague, dropped_win, game_against, match_against, organizer, utc, wait_until }
+import ./helpers {
+  colleague, dropped_win, game_against, match_against, organizer, ticked, utc, wait_until,
+}
 import ./main { play }
 import ./reports { NewGame }
 
@@ -55,7 +57,7 @@ test "a rejected report has its notice once its last correction is withdrawn, an
 
     // She moves it beside another of their games, which mustn't hide the notice.
     _ = bo.beats(ann, utc("02-28 12:00"))
-    moved = NewGame { ..game_against(bo, "W", utc("02-28 12:30")), is_another_game: true }
+    moved = ticked(game_against(bo, "W", utc("02-28 12:30")))
     last = ann.corrects(ann.corrects(rejected, moved), NewGame { ..moved, i_won: false })
     expect bo.notice_ids() == []
 
@@ -100,11 +102,10 @@ test "the first screen gives the report and its deadline, until that has passed"
   play(() => {
     (ann, bo) = (colleague("Ann"), colleague("Bo"))
     wait_until(utc("03-01 13:00"))
-    played_at = utc("03-01 12:00")
-    win = NewGame { opponent_id: bo.id, i_won: true, my_score: 11, their_score: 7, played_at }
-    loss = NewGame { opponent_id: bo.id, i_won: false, played_at: utc("02-27 10:30") }
+    win = game_against(bo, "W 11-7", utc("03-01 12:00"))
+    loss = game_against(bo, "L", utc("02-27 10:30"))
     for new_game in [win, loss] {
-      id = ann.client.send(Server.reports.add(new_game))
+      id = ann.reports(new_game)
       bo.decides(id, :reject)
       ann.decides(id, :withdraw)
     }

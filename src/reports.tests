@@ -3,7 +3,8 @@ import test_tabs { css }
 import server/scenarios { anonymous, kill, start, wait }
 import ./games
 import ./helpers {
-  Colleague, adding, answer, click_all, colleague, entered, match_against, utc, wait_until,
+  Colleague, adding, answer, click_all, colleague, entered, game_against, match_against, ticked,
+  utc, wait_until,
 }
 import ./main { play }
 
@@ -12,18 +13,14 @@ with scenarios
 test "a report needs a colleague, a score that fits its winner, and an account" {
   play(() => {
     (ann, bo) = (colleague("Ann"), colleague("Bo"))
-    win = NewGame { opponent_id: bo.id, i_won: true, my_score: 11, their_score: 7 }
-    expect answer(ann, adding(NewGame { ..win, opponent_id: ann.id }))
-      == "You can't play against yourself."
+    win = game_against(bo, "W 11-7")
+    expect answer(ann, adding(game_against(ann, "W 11-7"))) == "You can't play against yourself."
     expect answer(ann, adding(NewGame { ..win, opponent_id: "x" }))
       == "Choose a colleague from the list."
-    expect answer(ann, adding(NewGame { ..win, my_score: none }))
-      == "Enter both scores, or neither."
-    expect answer(ann, adding(NewGame { ..win, my_score: 7 }))
-      == "The winner needs the higher score."
-    expect answer(ann, adding(NewGame { ..win, i_won: false }))
-      == "The winner needs the higher score."
-    expect anonymous().send(Server.reports.add(win)) fails e and e.kind is :signed_out
+    expect answer(ann, adding(game_against(bo, "W -7"))) == "Enter both scores, or neither."
+    expect answer(ann, adding(game_against(bo, "W 7-7"))) == "The winner needs the higher score."
+    expect answer(ann, adding(game_against(bo, "L 11-7"))) == "The winner needs the higher score."
+    expect anonymous().send(adding(win)) fails e and e.kind is :signed_out
     expect answer(ann, adding(win)) == "saved"
   })
 }
@@ -44,7 +41,7 @@ test "a match that's refused saves nothing, and one that's accepted is one repor
     for mixed in [
       NewGame { ..won, i_won: false },
       NewGame { ..won, my_score: 2, their_score: 0 },
-      NewGame { opponent_id: bo.id, i_won: true, games: entered("W") },
+      NewGame { ..game_against(bo, "W"), games: entered("W") },
     ] {
       expect answer(ann, adding(mixed)).starts_with("Give either a single game's result")
     }
@@ -65,7 +62,7 @@ test "a game is reported after it's played, and within 14 days" {
       (utc("02-15 08:59"), "A game has to be reported within 14 days."),
       (utc("02-15 09:10"), "saved"),
     ] {
-      expect answer(ann, adding(NewGame { opponent_id: bo.id, i_won: true, played_at })) == expected
+      expect answer(ann, adding(game_against(bo, "W", played_at))) == expected
     }
   })
 }
@@ -73,28 +70,20 @@ test "a game is reported after it's played, and within 14 days" {
 test "a second report of what looks like the same game has to say that it's another" {
   play(() => {
     (ann, bo) = (colleague("Ann"), colleague("Bo"))
-    win = NewGame { opponent_id: bo.id, i_won: true, my_score: 11, their_score: 7 }
-    loss = NewGame { opponent_id: ann.id, i_won: false }
-    expect answer(ann, adding(NewGame { ..win, played_at: utc("03-01 08:00") })) == "saved"
+    (win, loss) = (game_against(bo, "W 11-7"), game_against(ann, "L"))
+    expect answer(ann, adding(game_against(bo, "W 11-7", utc("03-01 08:00")))) == "saved"
     expect answer(ann, adding(win))
       == "You have already reported a game from about that time: You beat Bo 11–7, played {utc("03-01 08:00")}."
     expect answer(bo, adding(loss))
       == "Ann has already reported a game from about that time: Ann beat you 11–7, played {utc("03-01 08:00")}."
-    expect answer(bo, adding(NewGame { ..loss, played_at: utc("03-01 05:00") }))
-      .starts_with("Ann has")
+    expect answer(bo, adding(game_against(ann, "L", utc("03-01 05:00")))).starts_with("Ann has")
 
-    expect answer(bo, adding(NewGame { ..loss, played_at: utc("03-01 04:59") })) == "saved"
-    expect answer(bo, adding(NewGame { ..loss, i_won: true, played_at: utc("03-01 08:10") }))
-      .starts_with("Ann has")
-    expect answer(ann, adding(NewGame {
-      ..loss,
-      opponent_id: bo.id,
-      played_at: utc("03-01 08:10"),
-    })) == "saved"
+    expect answer(bo, adding(game_against(ann, "L", utc("03-01 04:59")))) == "saved"
+    expect answer(bo, adding(game_against(ann, "W", utc("03-01 08:10")))).starts_with("Ann has")
+    expect answer(ann, adding(game_against(bo, "L", utc("03-01 08:10")))) == "saved"
 
-    expect answer(ann, adding(NewGame { ..win, their_score: 9, played_at: utc("03-01 08:20") }))
-      == "saved"
-    expect answer(bo, adding(NewGame { ..loss, is_another_game: true })) == "saved"
+    expect answer(ann, adding(game_against(bo, "W 11-9", utc("03-01 08:20")))) == "saved"
+    expect answer(bo, adding(ticked(loss))) == "saved"
   })
 }
 
@@ -103,38 +92,25 @@ test "a duplicate may be up to three hours either side of a report that has no s
     (ann, bo) = (colleague("Ann"), colleague("Bo"))
     first = utc("03-01 05:00")
     _ = ann.reports_win(bo, first)
-    loss = NewGame { opponent_id: ann.id, i_won: false, my_score: 7, their_score: 11 }
     for gap in [3h, -3h] {
-      expect answer(bo, adding(NewGame { ..loss, played_at: first + gap }))
+      expect answer(bo, adding(game_against(ann, "L 7-11", first + gap)))
         .starts_with("Ann has already")
     }
 
     for gap in [3h + 1ms, -3h - 1ms] {
-      expect answer(bo, adding(NewGame { ..loss, played_at: first + gap })) == "saved"
+      expect answer(bo, adding(game_against(ann, "L 7-11", first + gap))) == "saved"
     }
   })
-}
-
-// Ann's 11–7 win at noon.
-fn noon_win(bo: Colleague) -> NewGame {
-  NewGame {
-    opponent_id: bo.id,
-    i_won: true,
-    my_score: 11,
-    their_score: 7,
-    played_at: utc("03-01 12:00"),
-  }
 }
 
 test "a match, or the other player's report, is warned of whatever its result" {
   play(() => {
     (ann, bo) = (colleague("Ann"), colleague("Bo"))
     wait_until(utc("03-01 16:00"))
-    _ = ann.reports(noon_win(bo))
-    loss = NewGame { opponent_id: ann.id, i_won: false, my_score: 8, their_score: 11 }
+    _ = ann.reports(game_against(bo, "W 11-7", utc("03-01 12:00")))
     (reporter, report) = [
       (ann, match_against(bo, 3, "W, W", utc("03-01 12:20"))),
-      (bo, NewGame { ..loss, played_at: utc("03-01 12:02") }),
+      (bo, game_against(ann, "L 8-11", utc("03-01 12:02"))),
       (bo, match_against(ann, 5, "W, W, W", utc("03-01 15:00"))),
     ][each(0..3)]
 
@@ -146,7 +122,7 @@ test "a match, or the other player's report, is warned of whatever its result" {
 
     expect answer(reporter, adding(report))
       == "{who} already reported a game from about that time: {result} 11–7, played {utc("03-01 12:00")}."
-    expect answer(reporter, adding(NewGame { ..report, is_another_game: true })) == "saved"
+    expect answer(reporter, adding(ticked(report))) == "saved"
   })
 }
 
@@ -154,18 +130,14 @@ test "there's no warning after three hours, of a withdrawn report, or of one's o
   play(() => {
     (ann, bo) = (colleague("Ann"), colleague("Bo"))
     wait_until(utc("03-01 16:00"))
-    hers = ann.reports(noon_win(bo))
+    hers = ann.reports(game_against(bo, "W 11-7", utc("03-01 12:00")))
     told = match each("later", "withdrawn", "other score") {
       "later" => answer(bo, adding(match_against(ann, 5, "W, W, W", utc("03-01 15:01"))))
       "withdrawn" => {
         ann.decides(hers, :withdraw)
         answer(bo, adding(match_against(ann, 5, "W, W, W", utc("03-01 15:00"))))
       }
-      else => answer(ann, adding(NewGame {
-        ..noon_win(bo),
-        their_score: 9,
-        played_at: utc("03-01 12:10"),
-      }))
+      else => answer(ann, adding(game_against(bo, "W 11-9", utc("03-01 12:10"))))
     }
 
     expect told == "saved"
@@ -177,7 +149,7 @@ test "a single game is warned of beside the same reporter's match" {
     (ann, bo) = (colleague("Ann"), colleague("Bo"))
     wait_until(utc("03-01 16:00"))
     _ = ann.reports(match_against(bo, 3, each("W 11-7, W", "L, L"), utc("03-01 12:00")))
-    single = NewGame { ..noon_win(bo), their_score: 9, played_at: utc("03-01 12:10") }
+    single = game_against(bo, "W 11-9", utc("03-01 12:10"))
     expect ann.reports(single) fails e and e.code == "duplicate"
   })
 }
@@ -187,7 +159,7 @@ test "if one player reports a match as the other reports a game from it, one is 
     (ann, bo) = (colleague("Ann"), colleague("Bo"))
     sent = [
       (ann, match_against(bo, 3, "L, W, W", utc("02-28 12:20"))),
-      (bo, NewGame { opponent_id: ann.id, i_won: true, played_at: utc("02-28 12:00") }),
+      (bo, game_against(ann, "W", utc("02-28 12:00"))),
     ]
     simulate(only: [], () => {
       answers = tasks.map_index(2, i => answer(sent[i].0, adding(sent[i].1)))
@@ -201,13 +173,8 @@ test "if one player reports a match as the other reports a game from it, one is 
 test "reports that are a microsecond apart keep their order through a restart" {
   play(() => {
     (ann, bo) = (colleague("Ann"), colleague("Bo"))
-    for (i_won, fraction) in [(true, ".000002Z"), (false, ".000001Z")] {
-      var call = ann.client.new_call(Server.reports.add(NewGame {
-        opponent_id: bo.id,
-        i_won,
-        played_at: utc("03-01 08:00"),
-      }))
-
+    for (result, fraction) in [("W", ".000002Z"), ("L", ".000001Z")] {
+      var call = ann.client.new_call(adding(game_against(bo, result, utc("03-01 08:00"))))
       call.body = call.body.replace(".000Z", fraction)
       expect call.send().status() == 200
     }
@@ -229,9 +196,9 @@ test "someone can report 100 games in a day, and no more until the next" {
     kill()
     start([])
 
-    win = NewGame { opponent_id: bo.id, i_won: true }
+    win = game_against(bo, "W")
     expect answer(ann, adding(win)) == "You can only report 100 games in a day. Try again tomorrow."
-    expect answer(bo, adding(NewGame { ..win, opponent_id: ann.id })) == "saved"
+    expect answer(bo, adding(game_against(ann, "W"))) == "saved"
     wait(15h)
     expect answer(ann, adding(win)) == "saved"
   })
@@ -254,13 +221,8 @@ test "if both players report a game at once, one report is saved" {
     pair = [colleague("Ann"), colleague("Bo")]
     simulate(only: [], () => {
       answers = tasks.map_index(2, i => {
-        played_at = utc("03-01 08:00")
-        answer(pair[i], adding(NewGame {
-          opponent_id: pair[1 - i].id,
-          i_won: i == 0,
-          played_at,
-          is_another_game: true,
-        }))
+        new_game = game_against(pair[1 - i], ["W", "L"][i], utc("03-01 08:00"))
+        answer(pair[i], adding(ticked(new_game)))
       })
 
       expect answers.has("saved")

@@ -4,10 +4,9 @@ import server/scenarios { wait }
 import ./account { sign_in_by_form }
 import ./decisions { Case }
 import ./helpers {
-  Colleague, click_all, colleague, game_against, match_against, organizer, utc, wait_until,
+  Colleague, click_all, colleague, game_against, match_against, organizer, ticked, utc, wait_until,
 }
 import ./main { play }
-import ./reports { NewGame }
 
 with scenarios
 
@@ -17,7 +16,7 @@ test "both warnings go by the nearest report, and then the first reported" {
     (noon, gap) = (utc("02-28 12:00"), each(30m, -30m))
     _ = ann.reports_win(bo, noon + 31m)
     nearest = match_against(ann, 3, "L, W, L", noon + gap)
-    _ = bo.reports(NewGame { ..nearest, is_another_game: true })
+    _ = bo.reports(ticked(nearest))
     _ = ann.reports_win(bo, noon - gap)
 
     hers = match_against(bo, 5, "W, W, W", noon)
@@ -25,7 +24,7 @@ test "both warnings go by the nearest report, and then the first reported" {
       and e.message
         == "Bo has already reported a match from about that time: You beat Bo 2–1 in a best of 3, played {noon + gap}."
 
-    id = ann.reports(NewGame { ..hers, is_another_game: true })
+    id = ann.reports(ticked(hers))
     expect olga.decides(id, :confirm) fails e and e.code == "duplicate"
     others = olga.client.send(Server.warnings.for_organizer(id)).others
     expect others.map(other => (other.reporter, other.result, other.played_at)) == [
@@ -39,10 +38,9 @@ test "both warnings go by the nearest report, and then the first reported" {
 test "a nearer report that doesn't call for a warning is passed over" {
   play(() => {
     (ann, bo) = (colleague("Ann"), colleague("Bo"))
-    win = NewGame { opponent_id: bo.id, i_won: true, my_score: 11, their_score: 7 }
-    _ = ann.reports(NewGame { ..win, their_score: 9, played_at: utc("02-28 12:01") })
-    _ = ann.reports(NewGame { ..win, played_at: utc("02-28 10:00") })
-    expect ann.reports(NewGame { ..win, played_at: utc("02-28 12:00") }) fails e
+    _ = ann.reports(game_against(bo, "W 11-9", utc("02-28 12:01")))
+    _ = ann.reports(game_against(bo, "W 11-7", utc("02-28 10:00")))
+    expect ann.reports(game_against(bo, "W 11-7", utc("02-28 12:00"))) fails e
       and e.message.ends_with("You beat Bo 11–7, played {utc("02-28 10:00")}.")
   })
 }
@@ -88,7 +86,7 @@ test "the form gives the time by the reader's clock, and asks again if a game ch
 // Returns the id of a report that its opponent has confirmed, such as "W 11-7" at "08:00".
 fn confirmed(reporter: Colleague, opponent: Colleague, result: Str, at: Str) -> Text {
   new_game = game_against(opponent, result, utc("03-01 {at}"))
-  id = reporter.reports(NewGame { ..new_game, is_another_game: true })
+  id = reporter.reports(ticked(new_game))
   opponent.decides(id, :confirm)
   id
 }
@@ -198,7 +196,7 @@ fn Pair.reporter_first(self, is_bos: Bool) -> (Colleague, Colleague) {
 
 fn Pair.corrected(self, was: Stands, slot: Slot) -> Stands {
   (reporter, opponent) = @reporter_first(was.is_bos)
-  new_game = NewGame { ..game_against(opponent, "W", time_of(slot)), is_another_game: true }
+  new_game = ticked(game_against(opponent, "W", time_of(slot)))
   Stands { ..was, id: reporter.corrects(was.id, new_game), slot }
 }
 
@@ -304,7 +302,7 @@ test "on a report's own screen, a correction takes the tick away and leaves the 
     tab.type("Reason", "I was watching")
     click_all(tab, ["Overturn", "This is a different game"])
 
-    corrected = ann.corrects(id, NewGame { ..game_against(bo, "W 11-7"), is_another_game: true })
+    corrected = ann.corrects(id, ticked(game_against(bo, "W 11-7")))
     for _ in 0..3 { tab.click("Overturn") }
     expect tab.is_visible("This report has been replaced by a correction.")
     expect not tab.is_visible("This is a different game")
@@ -318,7 +316,7 @@ test "the server takes a tick only for its own report, and only an organizer get
     (ann, bo, olga) = (colleague("Ann"), colleague("Bo"), organizer("Olga"))
     listed_ids: List<Text> = [confirmed(ann, bo, "W", "06:00"), confirmed(bo, ann, "W", "07:00")]
     first = ann.reports_win(bo, utc("03-01 08:00"))
-    id = ann.corrects(first, NewGame { ..game_against(bo, "W 11-7"), is_another_game: true })
+    id = ann.corrects(first, ticked(game_against(bo, "W 11-7")))
     expect bo.client.send(Server.warnings.for_organizer(id)) fails e and e.kind is :forbidden
 
     seen = Seen.of(Case { id, status: :waiting })

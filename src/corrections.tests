@@ -1,20 +1,15 @@
 import tasks
-import test_tabs { BrowserTab, css, open_blank_tab }
-import server/scenarios { anonymous, becomes_true, kill, start, wait }
-import ./account { sign_in_by_form }
+import test_tabs { css }
+import server/scenarios { anonymous, kill, start, wait }
 import ./games
 import ./helpers {
-  Colleague, answer, click_all, colleague, correcting, game_against, match_against, organizer,
-  ticked, utc, wait_until,
+  Colleague, answer, colleague, correcting, game_against, match_against, organizer, ticked, utc,
+  wait_until,
 }
 import ./main { play }
 import ./people
 
 with scenarios
-
-fn open_ids(person: Colleague) -> List<Text> {
-  person.client.send(Server.games.my_open()).map(story => story.game.id)
-}
 
 test "of a report and its corrections, only the last can be confirmed" {
   play(() => {
@@ -25,7 +20,7 @@ test "of a report and its corrections, only the last can be confirmed" {
     kill()
     start([])
 
-    expect open_ids(bo) == [last] and bo.client.send(Server.games.to_do()).to_answer == 1
+    expect bo.open_ids() == [last] and bo.client.send(Server.games.to_do()).to_answer == 1
     for id in [first, second] {
       for person in [bo, olga] {
         expect person.decides(id, :confirm) fails e
@@ -110,7 +105,7 @@ test "each correction is one of the day's 100 reports" {
     for i in 0..99 { id = ann.corrects(id, game_against(bo, "W 11-{7 + i % 2}")) }
     expect answer(ann, correcting(id, game_against(bo, "W 11-9")))
       == "You can only report 100 games in a day. Try again tomorrow."
-    expect open_ids(bo) == [id] and bo.sees(id).scoreline.figures == (11, 7)
+    expect bo.open_ids() == [id] and bo.sees(id).scoreline.figures == (11, 7)
 
     wait(15h)
     expect answer(ann, correcting(id, game_against(bo, "W 11-9"))) == "saved"
@@ -130,10 +125,10 @@ test "a correction is checked against the pair's other reports" {
     near = game_against(bo, "W", utc("03-01 14:00"))
     expect answer(ann, correcting(id, near))
       == "Bo has already reported a game from about that time: Bo beat you, played {utc("03-01 16:00")}."
-    expect open_ids(bo) == [id, his]
+    expect bo.open_ids() == [id, his]
 
     corrected = ann.corrects(id, ticked(near))
-    expect open_ids(bo) == [corrected, his]
+    expect bo.open_ids() == [corrected, his]
   })
 }
 
@@ -225,7 +220,7 @@ test "correcting a rejected report is no way to make its game vanish" {
     expect not may_withdraw(ann, id)
     expect ann.decides(id, :withdraw) fails e
       and e.message.starts_with("This corrects a rejected report of a game that's over 7 days old")
-    expect open_ids(bo) == [id]
+    expect bo.open_ids() == [id]
   })
 }
 
@@ -251,7 +246,7 @@ test "the correction of a report that nobody rejected can be withdrawn at any ag
     id = ann.corrects(ann.reports_win(bo), game_against(bo, "L"))
     wait(24h * 20)
     ann.decides(id, :withdraw)
-    expect open_ids(bo) == []
+    expect bo.open_ids() == []
   })
 }
 
@@ -270,7 +265,7 @@ test "of two corrections and a confirmation that are sent at once, just one is s
       })
 
       expect answers.count(text => text == "saved") == 1
-      for open in open_ids(bo) { bo.decides(open, :confirm) }
+      for open in bo.open_ids() { bo.decides(open, :confirm) }
       expect ann.career().standing.wins == 1
     })
   })
@@ -284,8 +279,8 @@ test "a correction is saved whole and once, through a crash and a retry" {
     same_call = ann.client.with_header("idempotency-key", "correct")
     correcting = Server.corrections.correct(id, game_against(bo, "L"), true)
     _ = simulate(() => same_call.post_call(correcting))
-    expect open_ids(bo).size == 1
-    expect [same_call.send(correcting)] == open_ids(bo)
+    expect bo.open_ids().size == 1
+    expect [same_call.send(correcting)] == bo.open_ids()
   })
 }
 
@@ -317,47 +312,6 @@ test "a score is corrected twice, and its opponent has just the last to answer" 
   })
 }
 
-test "a match's games are filled in, and it can be made longer" with test_tabs {
-  play(() => {
-    (ann, bo) = (colleague("Ann"), colleague("Bo"))
-    id = ann.reports(match_against(bo, 3, "W 11-5, W 11-6"))
-    tab = ann.client.open_tab("/games/{id}")
-    tab.click("Correct: You beat Bo 2–0 in a best of 3")
-    expect tab.is_checked("Best of 3") and tab.count(css(".game")) == 2
-    for number in 1..=2 {
-      expect tab.is_checked("I won game {number}")
-      expect tab.value("Your score in game {number}") == "11"
-      expect tab.value("Their score in game {number}") == "{4 + number}"
-    }
-
-    tab.click("Best of 5")
-    for number in 3..=5 { tab.click("I lost game {number}") }
-    tab.click("Send correction")
-
-    his = bo.client.open_tab("/")
-    expect his.texts(css(".match-games strong")) == ["5–11", "6–11"]
-    his.click("Confirm: You beat Ann 3–2 in a best of 5")
-    expect (bo.rating(), bo.career().games_won, bo.career().games_lost) == (1016, 3, 2)
-  })
-}
-
-test "a match's games can be changed and removed, and it can become a single game" with test_tabs {
-  play(() => {
-    (ann, bo) = (colleague("Ann"), colleague("Bo"))
-    id = ann.reports(match_against(bo, 5, "L 9-11, W, W 11-3, L 4-11, W"))
-    tab = ann.client.open_tab("/games/{id}/correct")
-    click_all(tab, ["Best of 3", "Remove game 2", "I lost game 4", "Remove game 4"])
-
-    tab.click("Send correction")
-    expect tab.texts(css(".match-games li"))
-      == ["Game 1 Bo won 11–9", "Game 2 You won 3–11", "Game 3 Bo won 11–4"]
-
-    tab.click("Correct: Bo beat you 2–1 in a best of 3")
-    click_all(tab, ["Single game", "I lost", "Send correction"])
-    expect tab.texts(css(".summary > a")) == ["Bo beat you"]
-  })
-}
-
 test "a rejected report is corrected, and leaves the desk, whatever the network does"
     with test_tabs {
   play(() => {
@@ -380,117 +334,6 @@ test "a rejected report is corrected, and leaves the desk, whatever the network 
     expect his.texts(css(".to-do")) == ["1"] and his.count(css("#withdrawn")) == 0
     his.click("Confirm: You beat Ann")
     expect bo.rating() == 1016
-  })
-}
-
-test "a time that's left alone keeps its seconds, and so its place in the order" with test_tabs {
-  play(() => {
-    (ann, bo, cy) = (colleague("Ann"), colleague("Bo"), colleague("Cy"))
-    wait_until(utc("03-01 12:00") + 40s)
-    _ = cy.beats(ann, utc("03-01 12:00") + 20s)
-    id = ann.reports(game_against(bo, "W 11-7"))
-
-    wait_until(utc("03-01 12:30"))
-    tab = ann.client.open_tab("/games/{id}/correct")
-    tab.type("Their score", "9")
-    tab.click("Send correction")
-    corrected = open_ids(bo)[0]
-    bo.decides(corrected, :confirm)
-    expect bo.sees(corrected).played_at == bo.sees(id).played_at
-    expect (cy.rating(), ann.rating(), bo.rating()) == (1016, 1001, 983)
-  })
-}
-
-test "a time that's left alone stays, even in the hour that comes twice" with test_tabs {
-  play(() => {
-    wait_until(utc("10-31 09:00"))
-    (ann, bo, tab) = (colleague("Ann"), colleague("Bo"), open_blank_tab())
-    played_at = utc(each("10-31 00:30", "10-31 01:30")) + 40s
-    id = ann.reports_win(bo, played_at)
-    tab.set_time_zone("Europe/Berlin")
-    tab.visit("/games/{id}/correct")
-    sign_in_by_form(tab, "Ann", "a-password")
-    expect tab.value("Played at") == "2027-10-31T02:30"
-    tab.click("I lost")
-    tab.click("Send correction")
-    corrected = bo.sees(open_ids(bo)[0])
-    expect corrected.winner.name == "Bo" and corrected.played_at == played_at
-  })
-}
-
-test "a time can be corrected to just now" with test_tabs {
-  play(() => {
-    (ann, bo) = (colleague("Ann"), colleague("Bo"))
-    tab = ann.client.open_tab("/games/{ann.reports_win(bo, utc("02-27 12:00"))}/correct")
-    tab.click("We played just now")
-    tab.click("Send correction")
-    corrected = bo.sees(open_ids(bo)[0])
-    expect corrected.played_at == corrected.reported_at
-  })
-}
-
-fn problems(tab: BrowserTab) -> List<Text> {
-  tab.click("Send correction")
-  tab.texts(css(".field-error, .form-error"))
-}
-
-test "the form says why a correction is refused, and keeps what was entered" with test_tabs {
-  set_time_limit(2m)
-  play(() => {
-    (ann, bo, cy) = (colleague("Ann"), colleague("Bo"), colleague("Cy"))
-    id = ann.reports(game_against(bo, "W 11-7"))
-    tab = ann.client.open_tab("/games/{id}/correct")
-    expect problems(tab) == ["You haven't changed anything."]
-
-    tab.type("Your score", "7")
-    tab.type("Their score", "11")
-    expect problems(tab) == ["The winner needs the higher score."]
-    expect (tab.value("Your score"), tab.value("Their score")) == ("7", "11")
-
-    tab.type("Your score", "11")
-    tab.type("Their score", "9")
-    for (played_at, problem) in [
-      ("2027-03-02T09:00", "That time hasn't come yet."),
-      ("2027-02-14T09:00", "A game has to be reported within 14 days."),
-    ] {
-      tab.type("Played at", played_at)
-      expect problems(tab) == [problem] and tab.value("Played at") == played_at
-    }
-
-    tab.type("Played at", "2027-03-01T09:00")
-    click_all(tab, ["Best of 3", "I won game 1", "I lost game 2"])
-    expect problems(tab)
-      == ["This match isn't finished. A best of 3 ends when someone has won 2 games."]
-    expect tab.is_checked("I won game 1") and tab.is_checked("I lost game 2")
-
-    tab.click("Single game")
-    tab.type("Their score", "9")
-    for i in 0..99 { _ = ann.reports_win(cy, utc("03-01 05:00") - 3h * i) }
-    expect problems(tab) == ["You can only report 100 games in a day. Try again tomorrow."]
-    expect tab.value("Their score") == "9"
-    expect bo.client.open_tab("/").texts(css("#to-answer a")) == ["Ann beat you 11–7"]
-  })
-}
-
-test "the form asks before it moves a report beside another" with test_tabs {
-  play(() => {
-    (ann, bo) = (colleague("Ann"), colleague("Bo"))
-    wait_until(utc("03-01 17:00"))
-    id = ann.reports_win(bo, utc("03-01 12:00"))
-    _ = bo.reports_win(ann, utc("03-01 16:00"))
-    tab = ann.client.open_tab("/games/{id}/correct")
-    tab.type("Played at", "2027-03-01T16:00")
-    expect problems(tab)
-      == ["You two already have a game at that time. If this is another, give it its own time."]
-
-    tab.type("Played at", "2027-03-01T14:00")
-    tab.click("Send correction")
-    expect tab.is_visible(
-      "Bo has already reported a game from about that time: Bo beat you, played Mar 1, 2027, 4:00 PM."
-    )
-    tab.click("This is a different game")
-    tab.click("Send correction")
-    expect tab.has_text(css("#pending small"), "Mar 1, 2027, 2:00 PM")
   })
 }
 
@@ -537,108 +380,5 @@ test "a report and its correction link to each other, but not for an onlooker" w
 
     expect cy.client.send(Server.games.one(last)).versions == games.Versions { first_id: last }
     for id in [first, second] { expect cy.sees(id) fails e and e.kind is :not_found }
-  })
-}
-
-test "nobody confirms a correction that has just taken the place of what they read" with test_tabs {
-  play(() => {
-    (ann, bo, olga) = (colleague("Ann"), colleague("Bo"), organizer("Olga"))
-    id = ann.reports(game_against(bo, "L"))
-    (tab, confirm) = if each(true, false) {
-      (bo.client.open_tab("/"), "Confirm: Ann beat you")
-    } else {
-      (olga.client.open_tab("/desk"), "Confirm: Ann beat Bo")
-    }
-
-    _ = ann.corrects(id, game_against(bo, "W"))
-    wait(3s)
-    tab.click(confirm)
-    expect ann.rating() == 1000
-    tab.click(confirm)
-    expect ann.rating() == 1016
-  })
-}
-
-test "nobody confirms a rejected report's correction unread, though it moves to another list"
-    with test_tabs {
-  play(() => {
-    (ann, bo, olga) = (colleague("Ann"), colleague("Bo"), organizer("Olga"))
-    id = ann.reports(game_against(bo, "L 7-11"))
-    bo.decides(id, :reject)
-    (tab, confirm) = if each(true, false) {
-      (bo.client.open_tab("/"), "Confirm: Ann beat you 11–7")
-    } else {
-      (olga.client.open_tab("/desk"), "Confirm: Ann beat Bo 11–7")
-    }
-
-    _ = ann.corrects(id, game_against(bo, "W 11-7"))
-    wait(3s)
-    if each(false, true) { tab.double_click(confirm) } else { tab.click(confirm) }
-    expect (ann.rating(), bo.rating()) == (1000, 1000)
-    expect tab.has_text(css("#notices"), "this has changed since you opened it")
-    tab.click(confirm)
-    expect ann.rating() == 1016
-  })
-}
-
-test "someone who confirms a report as it's corrected is told so" with test_tabs {
-  play(() => {
-    (ann, bo) = (colleague("Ann"), colleague("Bo"))
-    id = ann.reports(game_against(bo, "L"))
-    tab = bo.client.open_tab("/")
-    tab.set_network(:late_request(2s))
-    tab.click("Confirm: You beat Ann")
-    corrected = ann.corrects(id, game_against(bo, "W"))
-    expect becomes_true(5s, () => tab.is_visible("This report has been replaced by a correction."))
-    expect open_ids(bo) == [corrected] and bo.rating() == 1000
-  })
-}
-
-// What can happen while a report is in a list on someone's screen.
-type Meanwhile = correction | rejection | long_wait | decision_on_another
-
-fn press(tab: BrowserTab, id: Str, label: Str) {
-  if tab.count(css("dialog")) == 0 {
-    tab.click(css("li:has(a[href='/games/{id}']) button", text: label))
-  }
-
-  if tab.count(css("dialog textarea")) > 0 { tab.type("Reason", "I was watching") }
-  if tab.count(css("dialog")) > 0 { tab.click(css("dialog button", text: label)) }
-}
-
-test "whatever else happens, the first press after a correction decides nothing, and the next does" (
-  is_organizer: Bool,
-  starts_rejected: Bool,
-  earlier: Meanwhile,
-  later: [Meanwhile; 2],
-  button: u8,
-) with test_tabs {
-  set_time_limit(2m)
-  play(() => {
-    (ann, bo, olga) = (colleague("Ann"), colleague("Bo"), organizer("Olga"))
-    var id = ann.reports(game_against(bo, "W 11-0"))
-    if starts_rejected { bo.decides(id, :reject) }
-    others = List.filled_by(4, day => ann.reports_win(bo, utc("02-2{day} 12:00")))
-    (reader, address) = if is_organizer { (olga, "/desk") } else { (bo, "/") }
-    tab = reader.client.open_tab(address)
-
-    for i, event in [earlier, :correction, later[0], later[1]] {
-      match event {
-        :correction => id = ann.corrects(id, game_against(bo, "W 11-{i + 1}"))
-        :rejection => if bo.sees(id).status is :waiting { bo.decides(id, :reject) }
-        :long_wait => wait(11m)
-        :decision_on_another => press(tab, others[i], "Confirm")
-      }
-
-      wait(3s)
-    }
-
-    status = bo.sees(id).status
-    offered = tab.texts(css("li:has(a[href='/games/{id}']) button"))
-    label = offered[Int(button) % offered.size]
-    press(tab, id, label)
-    expect bo.sees(id).status == status
-    press(tab, id, label)
-    expect bo.sees(id).status != status
   })
 }

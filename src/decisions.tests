@@ -2,12 +2,10 @@ import tasks
 import test_tabs { css, open_blank_tab }
 import time
 import server/saved_state
-import server/scenarios { becomes_true, kill, start, wait }
+import server/scenarios { kill, start, wait }
 import ./account { join_by_form }
 import ./games
-import ./helpers {
-  Colleague, answer, colleague, deciding, game_against, organizer, ticked, utc, wait_until,
-}
+import ./helpers { Colleague, answer, colleague, deciding, organizer, utc, wait_until }
 import ./main { play }
 
 with scenarios
@@ -171,96 +169,6 @@ test "an old game's report can't be withdrawn once it's rejected, but can while 
   })
 }
 
-test "a game that its opponent rejected and then reported properly doesn't count twice" {
-  play(() => {
-    (ann, bo, olga) = (colleague("Ann"), colleague("Bo"), organizer("Olga"))
-    mistaken = ann.reports_win(bo)
-    bo.decides(mistaken, :reject, "I won that one")
-    proper = bo.reports_win(ann)
-    ann.decides(proper, :confirm)
-
-    expect olga.decides(mistaken, :overturn) fails e and e.code == "duplicate"
-    expect olga.sees(mistaken).status is :rejected
-  })
-}
-
-// Both report that Ann beat Bo, and she confirms his report. Returns hers, which is unanswered.
-fn report_twice(ann: Colleague, bo: Colleague) -> Text {
-  wait_until(utc("03-01 13:00"))
-  hers = ann.reports(game_against(bo, "W 11-7", utc("03-01 12:00")))
-  his = bo.reports(ticked(game_against(ann, "L 8-11", utc("03-01 12:02"))))
-  ann.decides(his, :confirm)
-  hers
-}
-
-test "an organizer is warned before an unanswered report makes a game count twice" {
-  play(() => {
-    (ann, bo, olga) = (colleague("Ann"), colleague("Bo"), organizer("Olga"))
-    id = report_twice(ann, bo)
-    expect olga.decides(id, :confirm) fails e and e.code == "duplicate"
-    expect ann.rating() == 1016
-
-    olga.decides(id, :throw_out)
-    expect ann.rating() == 1016
-  })
-}
-
-test "an organizer is only asked about the same pair's standing reports within three hours" {
-  play(() => {
-    (ann, bo, olga) = (colleague("Ann"), colleague("Bo"), organizer("Olga"))
-    played_at = utc("03-01 05:00")
-    id = ann.reports_win(bo, played_at)
-    (status, action) = each(
-      (Status.waiting, Action.confirm),
-      (Status.rejected, Action.confirm),
-      (Status.rejected, Action.overturn),
-    )
-    if status is :rejected { bo.decides(id, :reject) }
-    _ = ann.beats(olga, played_at)
-    bo.decides(bo.reports_win(ann, played_at + 1m), :withdraw)
-
-    (gap, is_asked) = each((3h, true), (-3h, true), (3h + 1ms, false), (-3h - 1ms, false))
-    _ = bo.reports_win(ann, played_at + gap)
-    told = answer(olga, deciding(id, status, action))
-    expect told.starts_with(if is_asked { "These two have another report" } else { "saved" })
-  })
-}
-
-test "an organizer is warned of each of two unanswered reports, until one is withdrawn" {
-  play(() => {
-    (ann, bo, olga) = (colleague("Ann"), colleague("Bo"), organizer("Olga"))
-    hers = ann.reports_win(bo, utc("02-28 12:00"))
-    his = bo.reports_win(ann, utc("02-28 15:00"))
-    for id in [hers, his] {
-      expect olga.decides(id, :confirm) fails e and e.code == "duplicate"
-    }
-
-    bo.decides(his, :withdraw)
-    _ = bo.reports_win(ann, utc("02-28 15:01"))
-    expect answer(olga, deciding(hers, :waiting, :confirm)) == "saved"
-  })
-}
-
-test "an opponent who confirms isn't warned, even if they're an organizer" {
-  play(() => {
-    (ann, olga) = (colleague("Ann"), organizer("Olga"))
-    first = ann.reports(game_against(olga, "W 11-7", utc("02-28 12:00")))
-    second = ann.reports(game_against(olga, "W 11-9", utc("02-28 12:10")))
-    for id in [first, second] { olga.decides(id, :confirm) }
-    expect (ann.rating(), olga.rating()) == (1023, 977)
-  })
-}
-
-test "a report that has been sent again can be dropped, or confirmed by its opponent, unasked" {
-  play(() => {
-    (ann, bo, olga) = (colleague("Ann"), colleague("Bo"), organizer("Olga"))
-    (id, _) = (ann.reports_win(bo), bo.beats(ann))
-    bo.decides(id, :reject)
-    (decider, action) = each((0, Action.withdraw), (1, Action.confirm), (2, Action.throw_out))
-    expect answer([ann, bo, olga][decider], deciding(id, :rejected, action)) == "saved"
-  })
-}
-
 test "of four decisions that are made at once, just one is saved" {
   play(() => {
     (ann, bo, olga) = (colleague("Ann"), colleague("Bo"), organizer("Olga"))
@@ -352,86 +260,6 @@ test "a rejected report goes to the organizer's desk, and is settled there" with
   })
 }
 
-test "a rejection that has just come stops an organizer's Confirm, but not the Overturn that it brought"
-    with test_tabs {
-  play(() => {
-    (ann, bo, olga) = (colleague("Ann"), colleague("Bo"), organizer("Olga"))
-    id = ann.reports_win(bo)
-    tab = olga.client.open_tab(if each(true, false) { "/desk" } else { "/games/{id}" })
-    bo.decides(id, :reject)
-    wait(3s)
-    if each(true, false) {
-      tab.click("Confirm: Ann beat Bo")
-      expect olga.sees(id).status is :rejected
-      tab.click("Confirm: Ann beat Bo")
-      expect olga.sees(id).status is :confirmed
-    } else {
-      tab.click("Overturn: Ann beat Bo")
-      tab.type("Reason", "I was watching")
-      tab.click("Overturn")
-      expect olga.sees(id).status is :overturned
-    }
-  })
-}
-
-test "nobody is stopped by their own decision, unless a correction came with its answer"
-    with test_tabs {
-  play(() => {
-    (ann, bo) = (colleague("Ann"), colleague("Bo"))
-    id = ann.reports_win(bo)
-    tab = bo.client.open_tab("/")
-    tab.click("Reject: Ann beat you")
-    tab.type("Reason", "It was 11–9")
-    tab.set_network(:late_reply(2s))
-    tab.click("Reject")
-    is_corrected = each(false, true)
-    if is_corrected { _ = ann.corrects(id, game_against(bo, "W 11-2")) }
-    wait(5s)
-    tab.click(css("main button", text: "Confirm"))
-    expect ann.rating() == if is_corrected { 1000 } else { 1016 }
-  })
-}
-
-test "the desk asks before it lets a game that may have been reported again count" with test_tabs {
-  play(() => {
-    (ann, bo, olga) = (colleague("Ann"), colleague("Bo"), organizer("Olga"))
-    _ = ann.beats(bo, utc("03-01 07:00"))
-    (id, _) = (ann.reports_win(bo), bo.beats(ann))
-    bo.decides(id, :reject)
-
-    (label, status) = each(("Confirm", Status.confirmed), ("Overturn", Status.overturned))
-    desk = olga.client.open_tab("/desk")
-    desk.click("{label}: Ann beat Bo")
-    if status is :overturned { desk.type("Reason", "I was watching") }
-    desk.click(label)
-    expect desk.has_text(css("dialog .alert"), "by Bo: Bo beat Ann, played Mar 1, 2027, 9:00 AM.")
-    expect olga.sees(id).status is :rejected
-
-    desk.click("This is a different game")
-    desk.click(label)
-    expect olga.sees(id).status == status and desk.count(css("dialog")) == 0
-  })
-}
-
-test "the desk confirms an unanswered twin once it's said to be a different game" with test_tabs {
-  play(() => {
-    (ann, bo, olga) = (colleague("Ann"), colleague("Bo"), organizer("Olga"))
-    _ = report_twice(ann, bo)
-    desk = olga.client.open_tab("/desk")
-    desk.click("Confirm: Ann beat Bo 11–7")
-    desk.click("Confirm")
-    expect desk.has_text(
-      css("dialog .alert"),
-      "by Bo: Ann beat Bo 11–8, played Mar 1, 2027, 12:02 PM.",
-    )
-    expect ann.rating() == 1016
-
-    desk.click("This is a different game")
-    desk.click("Confirm")
-    expect (ann.rating(), bo.rating()) == (1023, 977)
-  })
-}
-
 test "after 168 hours, Withdraw leaves the screen, and an open dialog is refused" with test_tabs {
   play(() => {
     (ann, bo, olga) = (colleague("Ann"), colleague("Bo"), organizer("Olga"))
@@ -450,19 +278,5 @@ test "after 168 hours, Withdraw leaves the screen, and an open dialog is refused
     wait(3s)
     expect not tab.is_visible("Withdraw: You beat Bo")
     expect olga.client.open_tab("/desk").texts(css("#rejected a")) == ["Ann beat Bo"]
-  })
-}
-
-test "someone who confirms a report that was just withdrawn is told so" with test_tabs {
-  play(() => {
-    (ann, bo) = (colleague("Ann"), colleague("Bo"))
-    id = ann.reports_win(bo)
-    (anns, bos) = (ann.client.open_tab("/"), bo.client.open_tab("/"))
-    bos.set_network(:late_request(2s))
-    bos.click("Confirm: Ann beat you")
-    anns.click("Withdraw: You beat Bo")
-    anns.click("Withdraw")
-    expect becomes_true(5s, () => bos.is_visible("This report has been withdrawn."))
-    expect bo.sees(id).status is :withdrawn
   })
 }

@@ -3,9 +3,7 @@
 import test_tabs { BrowserTab, css }
 import server/scenarios
 import ../share/direction { isolated }
-import ./helpers {
-  Colleague, click_all, colleague, dropped_win, game_against, match_against, organizer, utc,
-}
+import ./helpers { click_all, colleague, dropped_win, game_against, match_against, organizer, utc }
 import ./main { play }
 import ./people
 

@@ -1,15 +1,242 @@
-// What the report form keeps of what's entered in it.
-import test_tabs { BrowserTab, css, role }
+// The form for reporting and correcting. Its warning of a duplicate is in warnings.tests.
+import test_tabs { BrowserTab, css, open_blank_tab, role }
 import server/scenarios { wait }
 import ../share/matches { BestOf }
+import ./account { sign_in_by_form }
 import ./corrections
 import ./games
-import ./helpers { Colleague, click_all, colleague, game_against, match_against, organizer, utc }
+import ./helpers {
+  Colleague, click_all, colleague, game_against, match_against, organizer, utc, wait_until,
+}
 import ./main { play }
 import ./people
 import ./reports { NewGame }
 
 with scenarios, test_tabs
+
+// ## Reporting
+
+test "the form explains a mistake, and saves one report whatever the network does" {
+  play(() => {
+    (ann, _) = (colleague("Ann"), colleague("Bo"))
+    tab = ann.client.open_tab("/")
+    tab.click("Report a game against Bo")
+    tab.click("Send report")
+    expect tab.address().starts_with("/report") and tab.count(css(".field-error")) == 1
+
+    tab.click("I lost")
+    tab.type("Your score", "11")
+    tab.type("Their score", "7")
+    tab.click("Send report")
+    expect tab.is_visible("The winner needs the higher score.") and tab.value("Your score") == "11"
+
+    tab.click("I won")
+    tab.set_network(each(:ok, :lost_request(1), :lost_reply(1), :repeat(5s)))
+    tab.click("Send report")
+    wait(45s)
+    expect tab.address() == "/" and tab.is_visible("1 unconfirmed")
+  })
+}
+
+test "a match takes one tap for each game, and outlasts a reload or a lost reply" {
+  play(() => {
+    (ann, bo) = (colleague("Ann"), colleague("Bo"))
+    tab = ann.client.open_tab("/report?against={bo.id}")
+    expect tab.is_checked("Single game")
+    tab.click("I lost")  // This is left behind with the single game.
+    tab.click("Best of 3")
+    for i, result in ["lost", "won", "won"] {
+      expect tab.count(css(".game")) == i + 1
+      tab.click("I {result} game {i + 1}")
+    }
+
+    expect tab.count(css(".game")) == 3 and tab.is_visible("You won 2 and lost 1.")
+    tab.type("Your score in game 1", "9")
+    tab.type("Their score in game 1", "11")
+    if each(false, true) { tab.reload() }
+    tab.set_network(each(:ok, :lost_reply(1)))
+    tab.click("Send report")
+    wait(45s)
+    expect tab.texts(css("#pending a, .match-games li")) == [
+      "You beat Bo 2–1 in a best of 3",
+      "Game 1 Bo won 9–11",
+      "Game 2 You won",
+      "Game 3 You won",
+    ]
+    expect tab.is_visible("1 unconfirmed")
+  })
+}
+
+test "the form says what's wrong with a match, and keeps what was entered" {
+  play(() => {
+    (ann, bo) = (colleague("Ann"), colleague("Bo"))
+    tab = ann.client.open_tab("/report?against={bo.id}")
+    click_all(tab, ["Best of 5", "I won game 1", "I won game 2", "I lost game 3", "Send report"])
+
+    expect tab.texts(css(".field-error"))
+      == ["This match isn't finished. A best of 5 ends when someone has won 3 games."]
+
+    tab.click("Best of 3")
+    for (mine, theirs, problem) in [
+      ("7", "11", "Game 2: The winner needs the higher score."),
+      ("100", "3", "Game 2: Enter a number from 0 to 99."),
+      ("11-3", "", "Game 2: Enter a number from 0 to 99."),
+      ("11", "", "Game 2: Enter both scores, or neither."),
+      ("11", "7", "Game 3: The match was already over."),
+    ] {
+      tab.type("Your score in game 2", mine)
+      tab.type("Their score in game 2", theirs)
+      tab.click("Send report")
+      expect tab.texts(css(".game[aria-label='{problem[..6]}'] .field-error")) == [problem]
+      expect tab.value("Your score in game 2") == mine and tab.is_checked("I lost game 3")
+    }
+
+    // The later games move up, with their scores.
+    tab.click("Remove game 1")
+    tab.type("Your score in game 3", "11")
+    tab.type("Their score in game 3", "2")
+    tab.click("Send report")
+    expect tab.texts(css(".game[aria-label='Game 3'] .field-error")) == ["Game 3: Say who won."]
+    tab.click("I won game 3")
+    tab.click("Send report")
+    expect tab.texts(css(".match-games li"))
+      == ["Game 1 You won 11–7", "Game 2 Bo won", "Game 3 You won 11–2"]
+  })
+}
+
+// ## Correcting
+
+test "a match's games are filled in, and it can be made longer" {
+  play(() => {
+    (ann, bo) = (colleague("Ann"), colleague("Bo"))
+    id = ann.reports(match_against(bo, 3, "W 11-5, W 11-6"))
+    tab = ann.client.open_tab("/games/{id}")
+    tab.click("Correct: You beat Bo 2–0 in a best of 3")
+    expect tab.is_checked("Best of 3") and tab.count(css(".game")) == 2
+    for number in 1..=2 {
+      expect tab.is_checked("I won game {number}")
+      expect tab.value("Your score in game {number}") == "11"
+      expect tab.value("Their score in game {number}") == "{4 + number}"
+    }
+
+    tab.click("Best of 5")
+    for number in 3..=5 { tab.click("I lost game {number}") }
+    tab.click("Send correction")
+
+    his = bo.client.open_tab("/")
+    expect his.texts(css(".match-games strong")) == ["5–11", "6–11"]
+    his.click("Confirm: You beat Ann 3–2 in a best of 5")
+    expect (bo.rating(), bo.career().games_won, bo.career().games_lost) == (1016, 3, 2)
+  })
+}
+
+test "a match's games can be changed and removed, and it can become a single game" {
+  play(() => {
+    (ann, bo) = (colleague("Ann"), colleague("Bo"))
+    id = ann.reports(match_against(bo, 5, "L 9-11, W, W 11-3, L 4-11, W"))
+    tab = ann.client.open_tab("/games/{id}/correct")
+    click_all(tab, ["Best of 3", "Remove game 2", "I lost game 4", "Remove game 4"])
+
+    tab.click("Send correction")
+    expect tab.texts(css(".match-games li"))
+      == ["Game 1 Bo won 11–9", "Game 2 You won 3–11", "Game 3 Bo won 11–4"]
+
+    tab.click("Correct: Bo beat you 2–1 in a best of 3")
+    click_all(tab, ["Single game", "I lost", "Send correction"])
+    expect tab.texts(css(".summary > a")) == ["Bo beat you"]
+  })
+}
+
+test "a time that's left alone keeps its seconds, and so its place in the order" {
+  play(() => {
+    (ann, bo, cy) = (colleague("Ann"), colleague("Bo"), colleague("Cy"))
+    wait_until(utc("03-01 12:00") + 40s)
+    _ = cy.beats(ann, utc("03-01 12:00") + 20s)
+    id = ann.reports(game_against(bo, "W 11-7"))
+
+    wait_until(utc("03-01 12:30"))
+    tab = ann.client.open_tab("/games/{id}/correct")
+    tab.type("Their score", "9")
+    tab.click("Send correction")
+    corrected = bo.open_ids()[0]
+    bo.decides(corrected, :confirm)
+    expect bo.sees(corrected).played_at == bo.sees(id).played_at
+    expect (cy.rating(), ann.rating(), bo.rating()) == (1016, 1001, 983)
+  })
+}
+
+test "a time that's left alone stays, even in the hour that comes twice" {
+  play(() => {
+    wait_until(utc("10-31 09:00"))
+    (ann, bo, tab) = (colleague("Ann"), colleague("Bo"), open_blank_tab())
+    played_at = utc(each("10-31 00:30", "10-31 01:30")) + 40s
+    id = ann.reports_win(bo, played_at)
+    tab.set_time_zone("Europe/Berlin")
+    tab.visit("/games/{id}/correct")
+    sign_in_by_form(tab, "Ann", "a-password")
+    expect tab.value("Played at") == "2027-10-31T02:30"
+    tab.click("I lost")
+    tab.click("Send correction")
+    corrected = bo.sees(bo.open_ids()[0])
+    expect corrected.winner.name == "Bo" and corrected.played_at == played_at
+  })
+}
+
+test "a time can be corrected to just now" {
+  play(() => {
+    (ann, bo) = (colleague("Ann"), colleague("Bo"))
+    tab = ann.client.open_tab("/games/{ann.reports_win(bo, utc("02-27 12:00"))}/correct")
+    tab.click("We played just now")
+    tab.click("Send correction")
+    corrected = bo.sees(bo.open_ids()[0])
+    expect corrected.played_at == corrected.reported_at
+  })
+}
+
+fn problems(tab: BrowserTab) -> List<Text> {
+  tab.click("Send correction")
+  tab.texts(css(".field-error, .form-error"))
+}
+
+test "the form says why a correction is refused, and keeps what was entered" {
+  set_time_limit(2m)
+  play(() => {
+    (ann, bo, cy) = (colleague("Ann"), colleague("Bo"), colleague("Cy"))
+    id = ann.reports(game_against(bo, "W 11-7"))
+    tab = ann.client.open_tab("/games/{id}/correct")
+    expect problems(tab) == ["You haven't changed anything."]
+
+    tab.type("Your score", "7")
+    tab.type("Their score", "11")
+    expect problems(tab) == ["The winner needs the higher score."]
+    expect (tab.value("Your score"), tab.value("Their score")) == ("7", "11")
+
+    tab.type("Your score", "11")
+    tab.type("Their score", "9")
+    for (played_at, problem) in [
+      ("2027-03-02T09:00", "That time hasn't come yet."),
+      ("2027-02-14T09:00", "A game has to be reported within 14 days."),
+    ] {
+      tab.type("Played at", played_at)
+      expect problems(tab) == [problem] and tab.value("Played at") == played_at
+    }
+
+    tab.type("Played at", "2027-03-01T09:00")
+    click_all(tab, ["Best of 3", "I won game 1", "I lost game 2"])
+    expect problems(tab)
+      == ["This match isn't finished. A best of 3 ends when someone has won 2 games."]
+    expect tab.is_checked("I won game 1") and tab.is_checked("I lost game 2")
+
+    tab.click("Single game")
+    tab.type("Their score", "9")
+    for i in 0..99 { _ = ann.reports_win(cy, utc("03-01 05:00") - 3h * i) }
+    expect problems(tab) == ["You can only report 100 games in a day. Try again tomorrow."]
+    expect tab.value("Their score") == "9"
+    expect bo.client.open_tab("/").texts(css("#to-answer a")) == ["Ann beat you 11–7"]
+  })
+}
+
+// ## Keeping what was entered
 
 // The games as the form has them, such as "W 11-5, L, ?". One that has no result is a "?".
 fn games_in(tab: BrowserTab) -> Text {
@@ -30,6 +257,13 @@ fn game_in(tab: BrowserTab, which: Str, place: Str) -> Text {
 
   score = "{tab.value("Your score{place}")}-{tab.value("Their score{place}")}"
   if score == "-" { letter } else { "{letter} {score}" }
+}
+
+fn expect_blank(tab: BrowserTab) {
+  expect tab.value("Opponent") == "" and tab.is_checked("Single game") and games_in(tab) == "?"
+  expect tab.is_checked("We played just now")
+  tab.click("Best of 3")
+  expect games_in(tab) == "?"
 }
 
 test "a match's games come back after a look at a single game, and aren't sent with one" {
@@ -127,13 +361,6 @@ test "an opponent who leaves while the form is open keeps their name in it" {
     tab.click("Send report")
     expect tab.value("Opponent") == "Bo" and tab.texts(css(".field-error")) == ["Bo has left."]
   })
-}
-
-fn expect_blank(tab: BrowserTab) {
-  expect tab.value("Opponent") == "" and tab.is_checked("Single game") and games_in(tab) == "?"
-  expect tab.is_checked("We played just now")
-  tab.click("Best of 3")
-  expect games_in(tab) == "?"
 }
 
 // ## Beside a model of the form

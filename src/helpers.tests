@@ -109,6 +109,10 @@ pub fn Colleague.corrects(self, id: Str, new_game: NewGame) -> Text {
 
 pub fn Colleague.sees(self, id: Str) -> ShownGame { @client.send(Server.games.one(id)).game }
 
+pub fn Colleague.open_ids(self) -> List<Text> {
+  @client.send(Server.games.my_open()).map(story => story.game.id)
+}
+
 pub fn Colleague.notice_ids(self) -> List<Text> {
   @client.send(Server.notices.mine()).map(notice => notice.id)
 }

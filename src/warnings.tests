@@ -1,14 +1,367 @@
 import calls { Seen }
+import tasks
 import test_tabs { BrowserTab, css, open_blank_tab }
 import server/scenarios { wait }
 import ./account { sign_in_by_form }
 import ./decisions { Case }
+import ./game { Action, Status }
+import ./games
 import ./helpers {
-  Colleague, click_all, colleague, game_against, match_against, organizer, ticked, utc, wait_until,
+  Colleague, adding, answer, click_all, colleague, deciding, game_against, match_against, organizer,
+  ticked, utc, wait_until,
 }
 import ./main { play }
 
 with scenarios
+
+// ## A reporter's warning
+
+test "a second report of what looks like the same game has to say that it's another" {
+  play(() => {
+    (ann, bo) = (colleague("Ann"), colleague("Bo"))
+    (win, loss) = (game_against(bo, "W 11-7"), game_against(ann, "L"))
+    expect answer(ann, adding(game_against(bo, "W 11-7", utc("03-01 08:00")))) == "saved"
+    expect answer(ann, adding(win))
+      == "You have already reported a game from about that time: You beat Bo 11–7, played {utc("03-01 08:00")}."
+    expect answer(bo, adding(loss))
+      == "Ann has already reported a game from about that time: Ann beat you 11–7, played {utc("03-01 08:00")}."
+    expect answer(bo, adding(game_against(ann, "L", utc("03-01 05:00")))).starts_with("Ann has")
+
+    expect answer(bo, adding(game_against(ann, "L", utc("03-01 04:59")))) == "saved"
+    expect answer(bo, adding(game_against(ann, "W", utc("03-01 08:10")))).starts_with("Ann has")
+    expect answer(ann, adding(game_against(bo, "L", utc("03-01 08:10")))) == "saved"
+
+    expect answer(ann, adding(game_against(bo, "W 11-9", utc("03-01 08:20")))) == "saved"
+    expect answer(bo, adding(ticked(loss))) == "saved"
+  })
+}
+
+test "a duplicate may be up to three hours either side of a report that has no score" {
+  play(() => {
+    (ann, bo) = (colleague("Ann"), colleague("Bo"))
+    first = utc("03-01 05:00")
+    _ = ann.reports_win(bo, first)
+    for gap in [3h, -3h] {
+      expect answer(bo, adding(game_against(ann, "L 7-11", first + gap)))
+        .starts_with("Ann has already")
+    }
+
+    for gap in [3h + 1ms, -3h - 1ms] {
+      expect answer(bo, adding(game_against(ann, "L 7-11", first + gap))) == "saved"
+    }
+  })
+}
+
+test "a match, or the other player's report, is warned of whatever its result" {
+  play(() => {
+    (ann, bo) = (colleague("Ann"), colleague("Bo"))
+    wait_until(utc("03-01 16:00"))
+    _ = ann.reports(game_against(bo, "W 11-7", utc("03-01 12:00")))
+    (reporter, report) = [
+      (ann, match_against(bo, 3, "W, W", utc("03-01 12:20"))),
+      (bo, game_against(ann, "L 8-11", utc("03-01 12:02"))),
+      (bo, match_against(ann, 5, "W, W, W", utc("03-01 15:00"))),
+    ][each(0..3)]
+
+    (who, result) = if reporter.id == ann.id {
+      ("You have", "You beat Bo")
+    } else {
+      ("Ann has", "Ann beat you")
+    }
+
+    expect answer(reporter, adding(report))
+      == "{who} already reported a game from about that time: {result} 11–7, played {utc("03-01 12:00")}."
+    expect answer(reporter, adding(ticked(report))) == "saved"
+  })
+}
+
+test "there's no warning after three hours, of a withdrawn report, or of one's own other score" {
+  play(() => {
+    (ann, bo) = (colleague("Ann"), colleague("Bo"))
+    wait_until(utc("03-01 16:00"))
+    hers = ann.reports(game_against(bo, "W 11-7", utc("03-01 12:00")))
+    told = match each("later", "withdrawn", "other score") {
+      "later" => answer(bo, adding(match_against(ann, 5, "W, W, W", utc("03-01 15:01"))))
+      "withdrawn" => {
+        ann.decides(hers, :withdraw)
+        answer(bo, adding(match_against(ann, 5, "W, W, W", utc("03-01 15:00"))))
+      }
+      else => answer(ann, adding(game_against(bo, "W 11-9", utc("03-01 12:10"))))
+    }
+
+    expect told == "saved"
+  })
+}
+
+test "a single game is warned of beside the same reporter's match" {
+  play(() => {
+    (ann, bo) = (colleague("Ann"), colleague("Bo"))
+    wait_until(utc("03-01 16:00"))
+    _ = ann.reports(match_against(bo, 3, each("W 11-7, W", "L, L"), utc("03-01 12:00")))
+    single = game_against(bo, "W 11-9", utc("03-01 12:10"))
+    expect ann.reports(single) fails e and e.code == "duplicate"
+  })
+}
+
+test "if one player reports a match as the other reports a game from it, one is warned" {
+  play(() => {
+    (ann, bo) = (colleague("Ann"), colleague("Bo"))
+    sent = [
+      (ann, match_against(bo, 3, "L, W, W", utc("02-28 12:20"))),
+      (bo, game_against(ann, "W", utc("02-28 12:00"))),
+    ]
+    simulate(only: [], () => {
+      answers = tasks.map_index(2, i => answer(sent[i].0, adding(sent[i].1)))
+      expect answers.has("saved") and answers.any(text => text.contains("has already reported"))
+    })
+  })
+}
+
+test "a nearer report that doesn't call for a warning is passed over" {
+  play(() => {
+    (ann, bo) = (colleague("Ann"), colleague("Bo"))
+    _ = ann.reports(game_against(bo, "W 11-9", utc("02-28 12:01")))
+    _ = ann.reports(game_against(bo, "W 11-7", utc("02-28 10:00")))
+    expect ann.reports(game_against(bo, "W 11-7", utc("02-28 12:00"))) fails e
+      and e.message.ends_with("You beat Bo 11–7, played {utc("02-28 10:00")}.")
+  })
+}
+
+// ## In the report form
+
+test "the form asks before it saves what looks like a duplicate" with test_tabs {
+  play(() => {
+    (ann, bo) = (colleague("Ann"), colleague("Bo"))
+    _ = ann.reports_win(bo)
+    tab = bo.client.open_tab("/report")
+    tab.type("Opponent", "Ann")
+    tab.click("I lost")
+    tab.click("Send report")
+    expect tab.is_visible(
+      "Ann has already reported a game from about that time: Ann beat you, played Mar 1, 2027, 9:00 AM."
+    )
+    tab.click("This is a different game")
+    tab.click("Send report")
+    expect tab.is_visible("2 unconfirmed")
+  })
+}
+
+test "saying that one game is different doesn't let a duplicate of another through" with test_tabs {
+  play(() => {
+    (ann, bo, cy) = (colleague("Ann"), colleague("Bo"), colleague("Cy"))
+    _ = (bo.reports_win(ann), cy.reports_win(ann))
+    tab = ann.client.open_tab("/report?against={bo.id}")
+    tab.click("I lost")
+    tab.click("Send report")
+    tab.click("This is a different game")
+    tab.type("Opponent", "Cy")
+    tab.click("Send report")
+    expect tab.is_visible(
+      "Cy has already reported a game from about that time: Cy beat you, played Mar 1, 2027, 9:00 AM."
+    )
+  })
+}
+
+test "a report that's changed in any way after a warning is asked about afresh" with test_tabs {
+  play(() => {
+    (ann, bo, cy) = (colleague("Ann"), colleague("Bo"), colleague("Cy"))
+    _ = (bo.reports_win(ann), ann.reports_win(bo), cy.reports_win(ann))
+    tab = ann.client.open_tab("/report?against={bo.id}")
+    tab.click("I lost")
+    tab.click("Send report")
+    tab.click("This is a different game")
+    match each("opponent", "result", "score", "time") {
+      "opponent" => tab.type("Opponent", "Cy")
+      "result" => tab.click("I won")
+      "score" => {
+        tab.type("Your score", "7")
+        tab.type("Their score", "11")
+      }
+      else => tab.click("We played just now")
+    }
+
+    tab.click("Send report")
+    expect ann.client.send(Server.games.my_open()).size == 3
+    expect not tab.is_checked("This is a different game")
+
+    tab.click("This is a different game")
+    tab.click("Send report")
+    expect ann.client.send(Server.games.my_open()).size == 4
+  })
+}
+
+test "the form gives the time by the reader's clock, and asks again if a game changes"
+    with test_tabs {
+  play(() => {
+    (ann, bo, tab) = (colleague("Ann"), colleague("Bo"), open_blank_tab())
+    _ = ann.reports_win(bo, utc("03-01 08:00"))
+    tab.set_time_zone("Asia/Tokyo")
+    tab.visit("/report?against={ann.id}")
+    sign_in_by_form(tab, "Bo", "a-password")
+    click_all(tab, ["Best of 3", "I won game 1", "I won game 2", "Send report"])
+    expect tab.texts(css(".alert.warning")) == [
+      "Ann has already reported a game from about that time: Ann beat you, played Mar 1, 2027, 5:00 PM.",
+    ]
+
+    click_all(tab, ["This is a different match", "I lost game 2", "I won game 3", "Send report"])
+
+    expect not tab.is_checked("This is a different match")
+    tab.click("This is a different match")
+    tab.click("Send report")
+    expect tab.texts(css("#pending a")) == ["You beat Ann 2–1 in a best of 3"]
+  })
+}
+
+test "the form asks before it moves a report beside another" with test_tabs {
+  play(() => {
+    (ann, bo) = (colleague("Ann"), colleague("Bo"))
+    wait_until(utc("03-01 17:00"))
+    id = ann.reports_win(bo, utc("03-01 12:00"))
+    _ = bo.reports_win(ann, utc("03-01 16:00"))
+    tab = ann.client.open_tab("/games/{id}/correct")
+    tab.type("Played at", "2027-03-01T16:00")
+    tab.click("Send correction")
+    expect tab.texts(css(".field-error, .form-error"))
+      == ["You two already have a game at that time. If this is another, give it its own time."]
+
+    tab.type("Played at", "2027-03-01T14:00")
+    tab.click("Send correction")
+    expect tab.is_visible(
+      "Bo has already reported a game from about that time: Bo beat you, played Mar 1, 2027, 4:00 PM."
+    )
+    tab.click("This is a different game")
+    tab.click("Send correction")
+    expect tab.has_text(css("#pending small"), "Mar 1, 2027, 2:00 PM")
+  })
+}
+
+// ## An organizer's warning
+
+// Returns the id of a report that its opponent has confirmed, such as "W 11-7" at "08:00".
+fn confirmed(reporter: Colleague, opponent: Colleague, result: Str, at: Str) -> Text {
+  new_game = game_against(opponent, result, utc("03-01 {at}"))
+  id = reporter.reports(ticked(new_game))
+  opponent.decides(id, :confirm)
+  id
+}
+
+test "a game that its opponent rejected and then reported properly doesn't count twice" {
+  play(() => {
+    (ann, bo, olga) = (colleague("Ann"), colleague("Bo"), organizer("Olga"))
+    mistaken = ann.reports_win(bo)
+    bo.decides(mistaken, :reject, "I won that one")
+    proper = bo.reports_win(ann)
+    ann.decides(proper, :confirm)
+
+    expect olga.decides(mistaken, :overturn) fails e and e.code == "duplicate"
+    expect olga.sees(mistaken).status is :rejected
+  })
+}
+
+// Both report that Ann beat Bo, and she confirms his report. Returns hers, which is unanswered.
+fn report_twice(ann: Colleague, bo: Colleague) -> Text {
+  wait_until(utc("03-01 13:00"))
+  hers = ann.reports(game_against(bo, "W 11-7", utc("03-01 12:00")))
+  his = bo.reports(ticked(game_against(ann, "L 8-11", utc("03-01 12:02"))))
+  ann.decides(his, :confirm)
+  hers
+}
+
+test "an organizer is warned before an unanswered report makes a game count twice" {
+  play(() => {
+    (ann, bo, olga) = (colleague("Ann"), colleague("Bo"), organizer("Olga"))
+    id = report_twice(ann, bo)
+    expect olga.decides(id, :confirm) fails e and e.code == "duplicate"
+    expect ann.rating() == 1016
+
+    olga.decides(id, :throw_out)
+    expect ann.rating() == 1016
+  })
+}
+
+test "an organizer is only asked about the same pair's standing reports within three hours" {
+  play(() => {
+    (ann, bo, olga) = (colleague("Ann"), colleague("Bo"), organizer("Olga"))
+    played_at = utc("03-01 05:00")
+    id = ann.reports_win(bo, played_at)
+    (status, action) = each(
+      (Status.waiting, Action.confirm),
+      (Status.rejected, Action.confirm),
+      (Status.rejected, Action.overturn),
+    )
+    if status is :rejected { bo.decides(id, :reject) }
+    _ = ann.beats(olga, played_at)
+    bo.decides(bo.reports_win(ann, played_at + 1m), :withdraw)
+
+    (gap, is_asked) = each((3h, true), (-3h, true), (3h + 1ms, false), (-3h - 1ms, false))
+    _ = bo.reports_win(ann, played_at + gap)
+    told = answer(olga, deciding(id, status, action))
+    expect told.starts_with(if is_asked { "These two have another report" } else { "saved" })
+  })
+}
+
+test "an organizer is warned of each of two unanswered reports, until one is withdrawn" {
+  play(() => {
+    (ann, bo, olga) = (colleague("Ann"), colleague("Bo"), organizer("Olga"))
+    hers = ann.reports_win(bo, utc("02-28 12:00"))
+    his = bo.reports_win(ann, utc("02-28 15:00"))
+    for id in [hers, his] {
+      expect olga.decides(id, :confirm) fails e and e.code == "duplicate"
+    }
+
+    bo.decides(his, :withdraw)
+    _ = bo.reports_win(ann, utc("02-28 15:01"))
+    expect answer(olga, deciding(hers, :waiting, :confirm)) == "saved"
+  })
+}
+
+test "an opponent who confirms isn't warned, even if they're an organizer" {
+  play(() => {
+    (ann, olga) = (colleague("Ann"), organizer("Olga"))
+    first = ann.reports(game_against(olga, "W 11-7", utc("02-28 12:00")))
+    second = ann.reports(game_against(olga, "W 11-9", utc("02-28 12:10")))
+    for id in [first, second] { olga.decides(id, :confirm) }
+    expect (ann.rating(), olga.rating()) == (1023, 977)
+  })
+}
+
+test "a report that has been sent again can be dropped, or confirmed by its opponent, unasked" {
+  play(() => {
+    (ann, bo, olga) = (colleague("Ann"), colleague("Bo"), organizer("Olga"))
+    (id, _) = (ann.reports_win(bo), bo.beats(ann))
+    bo.decides(id, :reject)
+    (decider, action) = each((0, Action.withdraw), (1, Action.confirm), (2, Action.throw_out))
+    expect answer([ann, bo, olga][decider], deciding(id, :rejected, action)) == "saved"
+  })
+}
+
+test "the server takes a tick only for its own report, and only an organizer gets the list" {
+  play(() => {
+    (ann, bo, olga) = (colleague("Ann"), colleague("Bo"), organizer("Olga"))
+    listed_ids: List<Text> = [confirmed(ann, bo, "W", "06:00"), confirmed(bo, ann, "W", "07:00")]
+    first = ann.reports_win(bo, utc("03-01 08:00"))
+    id = ann.corrects(first, ticked(game_against(bo, "W 11-7")))
+    expect bo.client.send(Server.warnings.for_organizer(id)) fails e and e.kind is :forbidden
+
+    seen = Seen.of(Case { id, status: :waiting })
+    for tick in [
+      Tick { report_id: first, listed_ids },
+      Tick { report_id: id, listed_ids: listed_ids[1..] },
+    ] {
+      expect olga.client.send(Server.decisions.decide(seen, :confirm, "", tick)) fails e
+        and e.code == "duplicate"
+    }
+
+    olga.client.send(Server.decisions.decide(seen, :confirm, "", Tick {
+      report_id: id,
+      listed_ids,
+    }))
+
+    expect olga.sees(id).status is :confirmed
+  })
+}
+
+// ## What both say
 
 test "both warnings go by the nearest report, and then the first reported" {
   play(() => {
@@ -35,16 +388,6 @@ test "both warnings go by the nearest report, and then the first reported" {
   })
 }
 
-test "a nearer report that doesn't call for a warning is passed over" {
-  play(() => {
-    (ann, bo) = (colleague("Ann"), colleague("Bo"))
-    _ = ann.reports(game_against(bo, "W 11-9", utc("02-28 12:01")))
-    _ = ann.reports(game_against(bo, "W 11-7", utc("02-28 10:00")))
-    expect ann.reports(game_against(bo, "W 11-7", utc("02-28 12:00"))) fails e
-      and e.message.ends_with("You beat Bo 11–7, played {utc("02-28 10:00")}.")
-  })
-}
-
 test "a warning of an overturned match says so, and gives no tally" {
   play(() => {
     (ann, bo, olga) = (colleague("Ann"), colleague("Bo"), organizer("Olga"))
@@ -59,36 +402,46 @@ test "a warning of an overturned match says so, and gives no tally" {
   })
 }
 
-test "the form gives the time by the reader's clock, and asks again if a game changes"
-    with test_tabs {
+// ## In an organizer's dialog
+
+test "the desk asks before it lets a game that may have been reported again count" with test_tabs {
   play(() => {
-    (ann, bo, tab) = (colleague("Ann"), colleague("Bo"), open_blank_tab())
-    _ = ann.reports_win(bo, utc("03-01 08:00"))
-    tab.set_time_zone("Asia/Tokyo")
-    tab.visit("/report?against={ann.id}")
-    sign_in_by_form(tab, "Bo", "a-password")
-    click_all(tab, ["Best of 3", "I won game 1", "I won game 2", "Send report"])
-    expect tab.texts(css(".alert.warning")) == [
-      "Ann has already reported a game from about that time: Ann beat you, played Mar 1, 2027, 5:00 PM.",
-    ]
+    (ann, bo, olga) = (colleague("Ann"), colleague("Bo"), organizer("Olga"))
+    _ = ann.beats(bo, utc("03-01 07:00"))
+    (id, _) = (ann.reports_win(bo), bo.beats(ann))
+    bo.decides(id, :reject)
 
-    click_all(tab, ["This is a different match", "I lost game 2", "I won game 3", "Send report"])
+    (label, status) = each(("Confirm", Status.confirmed), ("Overturn", Status.overturned))
+    desk = olga.client.open_tab("/desk")
+    desk.click("{label}: Ann beat Bo")
+    if status is :overturned { desk.type("Reason", "I was watching") }
+    desk.click(label)
+    expect desk.has_text(css("dialog .alert"), "by Bo: Bo beat Ann, played Mar 1, 2027, 9:00 AM.")
+    expect olga.sees(id).status is :rejected
 
-    expect not tab.is_checked("This is a different match")
-    tab.click("This is a different match")
-    tab.click("Send report")
-    expect tab.texts(css("#pending a")) == ["You beat Ann 2–1 in a best of 3"]
+    desk.click("This is a different game")
+    desk.click(label)
+    expect olga.sees(id).status == status and desk.count(css("dialog")) == 0
   })
 }
 
-// ## An organizer's tick
+test "the desk confirms an unanswered twin once it's said to be a different game" with test_tabs {
+  play(() => {
+    (ann, bo, olga) = (colleague("Ann"), colleague("Bo"), organizer("Olga"))
+    _ = report_twice(ann, bo)
+    desk = olga.client.open_tab("/desk")
+    desk.click("Confirm: Ann beat Bo 11–7")
+    desk.click("Confirm")
+    expect desk.has_text(
+      css("dialog .alert"),
+      "by Bo: Ann beat Bo 11–8, played Mar 1, 2027, 12:02 PM.",
+    )
+    expect ann.rating() == 1016
 
-// Returns the id of a report that its opponent has confirmed, such as "W 11-7" at "08:00".
-fn confirmed(reporter: Colleague, opponent: Colleague, result: Str, at: Str) -> Text {
-  new_game = game_against(opponent, result, utc("03-01 {at}"))
-  id = reporter.reports(ticked(new_game))
-  opponent.decides(id, :confirm)
-  id
+    desk.click("This is a different game")
+    desk.click("Confirm")
+    expect (ann.rating(), bo.rating()) == (1023, 977)
+  })
 }
 
 fn listed(desk: BrowserTab) -> List<Text> { desk.texts(css("dialog .alert li")) }
@@ -176,6 +529,58 @@ test "a nearer rematch doesn't hide a twin, and one tick covers both" with test_
     expect olga.sees(id).status is :overturned
   })
 }
+
+test "on a report's own screen, a correction takes the tick away and leaves the reason"
+    with test_tabs {
+  play(() => {
+    (ann, bo, olga) = (colleague("Ann"), colleague("Bo"), organizer("Olga"))
+    _ = confirmed(ann, bo, "W", "06:00")
+    id = ann.reports_win(bo, utc("03-01 08:00"))
+    bo.decides(id, :reject)
+    tab = olga.client.open_tab("/games/{id}")
+    tab.click("Overturn: Ann beat Bo")
+    tab.type("Reason", "I was watching")
+    click_all(tab, ["Overturn", "This is a different game"])
+
+    corrected = ann.corrects(id, ticked(game_against(bo, "W 11-7")))
+    for _ in 0..3 { tab.click("Overturn") }
+    expect tab.is_visible("This report has been replaced by a correction.")
+    expect not tab.is_visible("This is a different game")
+      and tab.value("Reason") == "I was watching"
+    expect olga.sees(corrected).status is :waiting
+  })
+}
+
+test "a dialog keeps its reason when a correction takes its report off the list to settle"
+    with test_tabs {
+  play(() => {
+    (ann, bo, olga) = (colleague("Ann"), colleague("Bo"), organizer("Olga"))
+    _ = (confirmed(ann, bo, "W 11-2", "01:00"), confirmed(ann, bo, "W 11-9", "08:00"))
+    id = ann.reports(game_against(bo, "W 11-7", utc("03-01 02:00")))
+    bo.decides(id, :reject)
+    desk = olga.client.open_tab("/desk")
+    desk.click("Overturn: Ann beat Bo 11–7")
+    desk.type("Reason", "I was watching")
+    click_all(desk, ["Overturn", "This is a different game"])
+
+    corrected = ann.corrects(id, game_against(bo, "W 11-7", utc("03-01 08:01")))
+    wait(3s)
+    for _ in 0..2 {
+      desk.click("Overturn")
+      expect desk.value("Reason") == "I was watching"
+        and not desk.is_checked("This is a different game")
+      expect listed(desk) == ["Reported by Ann: Ann beat Bo 11–9, played Mar 1, 2027, 8:00 AM."]
+    }
+
+    expect desk.is_visible("This report hasn't been rejected.")
+    bo.decides(corrected, :reject)
+    wait(3s)
+    click_all(desk, ["This is a different game", "Overturn"])
+    expect olga.sees(corrected).status is :overturned
+  })
+}
+
+// ## Beside a model of the pair
 
 // A time from 08:00 to 16:00, in half hours from noon.
 type Slot = Int where -8 <= it <= 8
@@ -287,81 +692,5 @@ test "whatever the players do, a report only counts beside those that its organi
     expect ann.career().standing.wins == 0
     click_all(desk, ["This is a different game", "Confirm"])
     expect olga.sees(pair.decided.id).status is :confirmed
-  })
-}
-
-test "on a report's own screen, a correction takes the tick away and leaves the reason"
-    with test_tabs {
-  play(() => {
-    (ann, bo, olga) = (colleague("Ann"), colleague("Bo"), organizer("Olga"))
-    _ = confirmed(ann, bo, "W", "06:00")
-    id = ann.reports_win(bo, utc("03-01 08:00"))
-    bo.decides(id, :reject)
-    tab = olga.client.open_tab("/games/{id}")
-    tab.click("Overturn: Ann beat Bo")
-    tab.type("Reason", "I was watching")
-    click_all(tab, ["Overturn", "This is a different game"])
-
-    corrected = ann.corrects(id, ticked(game_against(bo, "W 11-7")))
-    for _ in 0..3 { tab.click("Overturn") }
-    expect tab.is_visible("This report has been replaced by a correction.")
-    expect not tab.is_visible("This is a different game")
-      and tab.value("Reason") == "I was watching"
-    expect olga.sees(corrected).status is :waiting
-  })
-}
-
-test "the server takes a tick only for its own report, and only an organizer gets the list" {
-  play(() => {
-    (ann, bo, olga) = (colleague("Ann"), colleague("Bo"), organizer("Olga"))
-    listed_ids: List<Text> = [confirmed(ann, bo, "W", "06:00"), confirmed(bo, ann, "W", "07:00")]
-    first = ann.reports_win(bo, utc("03-01 08:00"))
-    id = ann.corrects(first, ticked(game_against(bo, "W 11-7")))
-    expect bo.client.send(Server.warnings.for_organizer(id)) fails e and e.kind is :forbidden
-
-    seen = Seen.of(Case { id, status: :waiting })
-    for tick in [
-      Tick { report_id: first, listed_ids },
-      Tick { report_id: id, listed_ids: listed_ids[1..] },
-    ] {
-      expect olga.client.send(Server.decisions.decide(seen, :confirm, "", tick)) fails e
-        and e.code == "duplicate"
-    }
-
-    olga.client.send(Server.decisions.decide(seen, :confirm, "", Tick {
-      report_id: id,
-      listed_ids,
-    }))
-
-    expect olga.sees(id).status is :confirmed
-  })
-}
-
-test "a dialog keeps its reason when a correction takes its report off the list to settle"
-    with test_tabs {
-  play(() => {
-    (ann, bo, olga) = (colleague("Ann"), colleague("Bo"), organizer("Olga"))
-    _ = (confirmed(ann, bo, "W 11-2", "01:00"), confirmed(ann, bo, "W 11-9", "08:00"))
-    id = ann.reports(game_against(bo, "W 11-7", utc("03-01 02:00")))
-    bo.decides(id, :reject)
-    desk = olga.client.open_tab("/desk")
-    desk.click("Overturn: Ann beat Bo 11–7")
-    desk.type("Reason", "I was watching")
-    click_all(desk, ["Overturn", "This is a different game"])
-
-    corrected = ann.corrects(id, game_against(bo, "W 11-7", utc("03-01 08:01")))
-    wait(3s)
-    for _ in 0..2 {
-      desk.click("Overturn")
-      expect desk.value("Reason") == "I was watching"
-        and not desk.is_checked("This is a different game")
-      expect listed(desk) == ["Reported by Ann: Ann beat Bo 11–9, played Mar 1, 2027, 8:00 AM."]
-    }
-
-    expect desk.is_visible("This report hasn't been rejected.")
-    bo.decides(corrected, :reject)
-    wait(3s)
-    click_all(desk, ["This is a different game", "Overturn"])
-    expect olga.sees(corrected).status is :overturned
   })
 }

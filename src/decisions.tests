@@ -260,6 +260,22 @@ test "a rejected report goes to the organizer's desk, and is settled there" with
   })
 }
 
+test "a reason can have 500 letters, and no more" with test_tabs {
+  play(() => {
+    (ann, bo) = (colleague("Ann"), colleague("Bo"))
+    id = ann.reports_win(bo)
+    tab = bo.client.open_tab("/")
+    tab.click("Reject: Ann beat you")
+    tab.type("Reason", "a".repeat(501))
+    tab.click("Reject")
+    expect tab.is_visible("Keep the reason to 500 characters.") and bo.sees(id).status is :waiting
+
+    tab.type("Reason", "a".repeat(500))
+    tab.click("Reject")
+    expect bo.sees(id).status is :rejected
+  })
+}
+
 test "after 168 hours, Withdraw leaves the screen, and an open dialog is refused" with test_tabs {
   play(() => {
     (ann, bo, olga) = (colleague("Ann"), colleague("Bo"), organizer("Olga"))

@@ -351,6 +351,58 @@ test "games that were entered against one colleague are only offered on another'
   })
 }
 
+fn hand_over(tab: BrowserTab, to: Str) {
+  click_all(tab, ["Your account", "Sign out"])
+  sign_in_by_form(tab, to, "a-password")
+}
+
+test "an unsent form waits for its own account on a shared device, until it's discarded" {
+  play(() => {
+    (ann, _, _) = (colleague("Ann"), colleague("Bo"), colleague("Cy"))
+    tab = ann.client.open_tab("/")
+    tab.click("Report a game")
+    tab.type("Opponent", "Bo")
+    click_all(tab, ["Best of 3", "I won game 1"])
+
+    hand_over(tab, to: "Cy")
+    tab.click("Report a game")
+    expect tab.texts(css(".unsent *")) == []
+    expect_blank(tab)
+
+    hand_over(tab, to: "Ann")
+    tab.click("Report a game")
+    expect tab.is_visible("You typed this earlier, and it hasn't been saved.")
+    expect tab.value("Opponent") == "Bo" and tab.is_checked("Best of 3") and games_in(tab) == "W, ?"
+
+    tab.click("Discard")
+    if each(false, true) { tab.reload() }
+    expect_blank(tab)
+  })
+}
+
+test "an unsent correction is kept for just its own report, and still keeps the time" {
+  play(() => {
+    (ann, bo, cy) = (colleague("Ann"), colleague("Bo"), colleague("Cy"))
+    played_at = utc("03-01 08:00") + 40s
+    _ = ann.reports(game_against(cy, "W 11-7", utc("03-01 07:00")))
+    _ = ann.reports(game_against(bo, "W 11-7", played_at))
+    tab = ann.client.open_tab("/")
+    tab.click("Correct: You beat Bo 11–7")
+    tab.type("Their score", "9")
+
+    click_all(tab, ["Play", "Report a game"])
+    expect_blank(tab)
+    click_all(tab, ["Play", "Correct: You beat Cy 11–7"])
+    expect games_in(tab) == "W 11-7"
+    click_all(tab, ["Play", "Correct: You beat Bo 11–7"])
+    expect games_in(tab) == "W 11-9"
+
+    tab.click("Send correction")
+    corrected = bo.sees(bo.open_ids()[0])
+    expect corrected.scoreline.figures == (11, 9) and corrected.played_at == played_at
+  })
+}
+
 test "an opponent who leaves while the form is open keeps their name in it" {
   play(() => {
     (ann, bo) = (colleague("Ann"), colleague("Bo"))

@@ -57,6 +57,26 @@ test "a game's screen shows its working to all, and its record to its players" w
   })
 }
 
+test "each rematch's screen says how often it was halved, until nothing is at stake"
+    with test_tabs {
+  play(() => {
+    (ann, bo) = (colleague("Ann"), colleague("Bo"))
+    ids = List.filled_by(5, i => ann.beats(bo, utc("03-01 01:00") + 1h * i))
+    expect ann.rating() == 1027
+    tab = ann.client.open_tab("/")
+    expect rows(tab) == ["B Bo | 0 | 0 | 973 | 5–0 | Just for fun | Report"]
+
+    tab.visit("/games/{ids[2]}")
+    expect tab.texts(css("#working p")) == [
+      "Beating someone rated 46 lower pays 14 points. They had already played twice that week, so that's halved twice, to 3.",
+    ]
+
+    tab.visit("/games/{ids[3]}")
+    expect tab.texts(css("#working p"))[0]
+      .ends_with("They had already played 3 times that week, so that's halved 3 times, to 1.")
+  })
+}
+
 test "an unconfirmed game's screen shows what it would pay, until it's withdrawn" with test_tabs {
   play(() => {
     (ann, bo, cy) = (colleague("Ann"), colleague("Bo"), colleague("Cy"))
@@ -114,6 +134,25 @@ test "an overturned match shows its length, but no tally or games" with test_tab
     tab.visit("/games/{id}")
     expect tab.texts(css("h1")) == ["Bo beat you in a best of 3"]
     expect tab.count(css(".match-games")) == 0 and colleague("Cy").sees(id).games == []
+  })
+}
+
+test "an overturned match that's thrown out is shown as it was reported" with test_tabs {
+  play(() => {
+    (ann, bo, olga) = (colleague("Ann"), colleague("Bo"), organizer("Olga"))
+    id = ann.reports(match_against(bo, 3, "W 11-3, W 11-4"))
+    bo.decides(id, :reject)
+    olga.decides(id, :overturn)
+    olga.decides(id, :throw_out)
+
+    tab = ann.client.open_tab("/games/{id}")
+    expect tab.texts(css("h1, main header .badge, .match-games li, .empty")) == [
+      "You beat Bo 2–0 in a best of 3",
+      "Thrown out",
+      "Game 1 You won 11–3",
+      "Game 2 You won 11–4",
+      "This match doesn't count.",
+    ]
   })
 }
 

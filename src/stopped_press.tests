@@ -1,6 +1,7 @@
 // A press is stopped if its report has changed since it was read.
 import test_tabs { BrowserTab, css }
 import server/scenarios { becomes_true, wait }
+import ./games
 import ./helpers { colleague, game_against, organizer, utc }
 import ./main { play }
 
@@ -45,6 +46,29 @@ test "nobody confirms a rejected report's correction unread, though it moves to 
     expect tab.has_text(css("#notices"), "this has changed since you opened it")
     tab.click(confirm)
     expect ann.rating() == 1016
+  })
+}
+
+test "a dialog follows a correction and keeps its reason, but its first press is stopped" {
+  play(() => {
+    (ann, bo) = (colleague("Ann"), colleague("Bo"))
+    id = ann.reports(game_against(bo, "W 11-7", utc("03-01 08:00")))
+    tab = bo.client.open_tab("/")
+    tab.click("Reject: Ann beat you 11–7")
+    tab.type("Reason", "I won that")
+    corrected = ann.corrects(id, game_against(bo, "W 11-9", utc("03-01 08:30")))
+    wait(3s)
+
+    tab.click("Reject")
+    expect bo.sees(corrected).status is :waiting
+    expect tab.texts(css("dialog hgroup > *"))
+      == ["Reject “Ann beat you 11–9”?", "Played Mar 1, 2027, 8:30 AM."]
+    expect tab.value("Reason") == "I won that"
+    expect tab.has_text(css("dialog"), "this has changed since you opened it")
+
+    tab.click("Reject")
+    expect bo.client.send(Server.games.one(corrected)).decisions.map(it => (it.status, it.reason))
+      == [(:rejected, "I won that")]
   })
 }
 

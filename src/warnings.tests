@@ -212,6 +212,24 @@ test "the form gives the time by the reader's clock, and asks again if a game ch
   })
 }
 
+test "a reload keeps the form, but not its tick" with test_tabs {
+  play(() => {
+    (ann, bo) = (colleague("Ann"), colleague("Bo"))
+    his = bo.reports_win(ann, utc("03-01 08:00"))
+    tab = ann.client.open_tab("/")
+    click_all(tab, ["Report a game against Bo", "I lost", "Send report"])
+    tab.click("This is a different game")
+    tab.reload()
+    expect tab.is_checked("I lost")
+
+    tab.click("Send report")
+    expect tab.texts(css(".alert.warning")) == [
+      "Bo has already reported a game from about that time: Bo beat you, played Mar 1, 2027, 8:00 AM.",
+    ]
+    expect not tab.is_checked("This is a different game") and ann.open_ids() == [his]
+  })
+}
+
 test "the form asks before it moves a report beside another" with test_tabs {
   play(() => {
     (ann, bo) = (colleague("Ann"), colleague("Bo"))
@@ -479,6 +497,25 @@ test "a tick doesn't cover a report that arrives after it, whether or not that's
     desk.type("Reason", "Bo has reported it")
     desk.click("Throw out")
     expect (ann.rating(), bo.rating(), bo.career().standing.wins) == (1008, 992, 1)
+  })
+}
+
+test "neither a tick nor a warning outlasts its dialog" with test_tabs {
+  play(() => {
+    (ann, bo, olga) = (colleague("Ann"), colleague("Bo"), organizer("Olga"))
+    _ = (confirmed(ann, bo, "W", "06:00"), ann.reports_win(bo, utc("03-01 08:00")))
+    desk = olga.client.open_tab("/desk")
+    click_all(desk, ["Confirm: Ann beat Bo", "This is a different game", "Cancel"])
+
+    desk.click("Confirm: Ann beat Bo")
+    expect listed(desk) == ["Reported by Ann: Ann beat Bo, played Mar 1, 2027, 6:00 AM."]
+    expect not desk.is_checked("This is a different game")
+    desk.click("Confirm")
+    expect ann.rating() == 1016
+
+    click_all(desk, ["Cancel", "Throw out: Ann beat Bo"])
+    expect desk.texts(css("dialog h2")) == ["Throw out “Ann beat Bo”?"]
+    expect desk.count(css("dialog .alert, dialog [type=checkbox]")) == 0
   })
 }
 

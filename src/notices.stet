@@ -6,8 +6,8 @@ import ../share/scoreline { Scoreline }
 import ./access
 import ./game { Game, Report }
 import ./ledger
+import ./near
 import ./players
-import ./reports
 import ./state { State }
 
 // A withdrawn report, with the last moment at which its game can be reported.
@@ -50,7 +50,7 @@ export query mine(user: User, db: State, now: Now) -> List<Notice> {
     now <= deadline(game.report)
       and ends_withdrawn(db, id, game)
       and access.has_rejected(db, user, id)
-      and not played.any(((_, other)) => reports.stands_near(other, game.report))
+      and not near.any_among(played, game.report)
       and not is_rejected_again(db, user, played, id, game)
   })
 
@@ -113,7 +113,19 @@ spec fn is_left_unreported(id: Str, game: Game, db: State, now: Moment) -> Bool 
   (game.status is :withdrawn
       or (game.status is :replaced and db.latest_of(id, game)?.1.status == :withdrawn))
     and now <= game.report.played_at + 24h * 14
-    and reports.stands_alone(game, db)
+    and stands_alone(game, db)
+}
+
+// Its two players have no other standing report within three hours of it.
+spec fn stands_alone(game: Game, db: State) -> Bool {
+  every id: Text {
+    if db.games.row(id) is some(other)
+        and other.has_player(game.report.reporter_id)
+        and other.has_player(game.report.opponent_id)
+        and game.report.played_at - 3h <= other.report.played_at <= game.report.played_at + 3h {
+      other == game or other.status is :withdrawn | :thrown_out | :replaced
+    }
+  }
 }
 
 // It was replaced, and the user also rejected a later correction that gave the same time.

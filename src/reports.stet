@@ -6,6 +6,7 @@ import ../share/matches { BestOf }
 import ../share/reporting { days_to_report, reports_per_day }
 import ./game { Game, MatchGame, Report, Score, Tally }
 import ./ledger
+import ./near
 import ./office
 import ./players
 import ./results { EnteredGame }
@@ -24,9 +25,6 @@ pub data NewGame {
   played_at: Moment? = none,
   is_another_game: Bool = false,
 }
-
-// Two reports that are this close in time may be about the same game.
-const duplicate_window = 3h
 
 // Returns the new game's id.
 export mutation add(edit db: State, edit tx: Tx, new_game: NewGame) -> Text {
@@ -79,7 +77,7 @@ pub fn checked_report(db: State, tx: Tx, new_game: NewGame, replacing: Game? = n
   proof warning_is_owed_for_what_is_alike(new_game, report, db, tx.now, replacing)
   if replacing is some(was) { check_changed(was.report, report) }
   check_slot_is_free(db, report, replacing)
-  if not new_game.is_another_game { check_not_duplicate(db, Game { report }, replacing) }
+  if not new_game.is_another_game { warnings.check_not_duplicate(db, report, replacing) }
   report
 }
 
@@ -149,44 +147,6 @@ fn check_slot_is_free(db: State, report: Report, replacing: Game?) {
       field: "played_at",
     )
   }
-}
-
-// Both players may think that it's their job to report, and the game would then count twice.
-fn check_not_duplicate(db: State, reported: Game, replacing: Game?) {
-  warnings.check_none(db, alike(db, reported, replacing), reported.report)
-}
-
-fn alike(db: State, reported: Game, replacing: Game?) -> List<Game> {
-  standing_near(db, reported.report)
-    .filter(other => other != replacing and may_be_the_same(reported, other))
-}
-
-// The same two players' standing reports that may be about the same game, in the order reported.
-fn standing_near(db: State, report: Report) -> List<Game> {
-  played = db.games.all_with_key(it => it.player, report.reporter_id).values()
-  played.filter(other => stands_near(other, report))
-}
-
-pub fn stands_near(other: Game, report: Report) -> Bool {
-  Report { reporter_id, opponent_id, played_at, .. } = report
-  other.status.is_standing()
-    and played_at - duplicate_window <= other.report.played_at <= played_at + duplicate_window
-    and other.has_player(reporter_id)
-    and other.has_player(opponent_id)
-}
-
-// A game may be from the other's match, and two people may remember it differently. So the results
-// only tell one reporter's single games apart.
-fn may_be_the_same(one: Game, other: Game) -> Bool {
-  one.report.best_of > 1
-    or other.report.best_of > 1
-    or one.report.reporter_id != other.report.reporter_id
-    or have_same_result(one, other)
-}
-
-fn have_same_result(one: Game, other: Game) -> Bool {
-  one.winner_id() == other.winner_id()
-    and (one.score() is none or other.score() is none or one.score() == other.score())
 }
 
 // ## What a report has to be
@@ -278,17 +238,11 @@ proof fn warning_is_owed_for_what_is_alike(
 ) {
   require says_the_same(report, new_game, now) and has_fitting_result(new_game)
   claim is_owed_a_warning(new_game, db, report.reporter_id, now, replacing)
-    == not alike(db, Game { report }, replacing).is_empty()
-
-  prove every id: Text {
-    if db.games.row(id) is some(other) and stands_near(other, report) {
-      standing_near(db, report).has(other)
-    }
-  }
+    == warnings.has_look_alike(report, db, replacing)
 
   prove every other: Game {
-    if stands_near(other, report) {
-      may_be_the_same(Game { report }, other)
+    if near.is_near(other, report) {
+      warnings.may_be_the_same(Game { report }, other)
         != is_plainly_different(new_game, report.reporter_id, other)
     }
   }
@@ -305,16 +259,4 @@ spec fn is_plainly_different(new_game: NewGame, reporter_id: Str, other: Game) -
     and other.report.best_of == 1
     and other.report.reporter_id == reporter_id
     and (has_other_score or i_won != (ledger.winner(other) == reporter_id))
-}
-
-// Its two players have no other standing report within three hours of it.
-pub spec fn stands_alone(game: Game, db: State) -> Bool {
-  every id: Text {
-    if db.games.row(id) is some(other)
-        and other.has_player(game.report.reporter_id)
-        and other.has_player(game.report.opponent_id)
-        and game.report.played_at - 3h <= other.report.played_at <= game.report.played_at + 3h {
-      other == game or other.status is :withdrawn | :thrown_out | :replaced
-    }
-  }
 }

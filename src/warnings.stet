@@ -1,31 +1,51 @@
 // Tells a reporter or an organizer of other reports that may be about the same game.
 import calls
 import server/backend { User }
+import ../share/dated_warning { DatedWarning }
 import ../share/direction { isolated }
 import ../share/matches
 import ./access
 import ./game { Game, Report }
+import ./near
 import ./players
-import ./reports
 import ./state { State }
 
 // ## For a reporter
 
-// Fails with a warning if there are any `others`, which are in the order reported. It's about the
-// nearest in time, and the first of those.
-pub fn check_none(db: State, others: [Game], report: Report) {
-  claim succeeds == others.is_empty()
+// Both players may think that it's their job to report, and the game would then count twice. A
+// correction isn't taken for a duplicate of the report that it's `replacing`. The warning is about
+// the nearest in time, and the first reported of those.
+pub fn check_not_duplicate(db: State, report: Report, replacing: Game?) {
+  claim fails == has_look_alike(report, db, replacing)
 
-  nearest = others.min_by(other => gap(other.report, report)) else return
-  fail calls.invalid(warning(db, nearest, report.reporter_id)).with_code("duplicate")
+  reported = Game { report }
+  var alike = near.reports(db, report)
+  alike.retain(((_, other)) => other != replacing and may_be_the_same(reported, other))
+  (_, nearest) = alike.min_by(((_, other)) => gap(other.report, report)) else return
+  message = warning_of(db, nearest, report.reporter_id).to_message()
+  fail calls.invalid(message).with_code("duplicate")
 }
 
-// This has to end with the time, which the page then rewrites by the reader's clock.
-fn warning(db: State, other: Game, reader_id: Str) -> Text {
+// A game may be from the other's match, and two people may remember it differently. So the results
+// only tell one reporter's single games apart.
+pub fn may_be_the_same(one: Game, other: Game) -> Bool {
+  one.report.best_of > 1
+    or other.report.best_of > 1
+    or one.report.reporter_id != other.report.reporter_id
+    or have_same_result(one, other)
+}
+
+fn have_same_result(one: Game, other: Game) -> Bool {
+  one.winner_id() == other.winner_id()
+    and (one.score() is none or other.score() is none or one.score() == other.score())
+}
+
+fn warning_of(db: State, other: Game, reader_id: Str) -> DatedWarning {
   Report { reporter_id, best_of, played_at, .. } = other.report
   reporter = isolated(players.name_of(db, reporter_id))
   who = if reader_id == reporter_id { "You have" } else { "{reporter} has" }
-  "{who} already reported a {matches.noun(best_of)} from about that time: {result_of(db, other, reader_id)}, played {played_at}."
+  what = "a {matches.noun(best_of)} from about that time: {result_of(db, other, reader_id)}"
+  DatedWarning { words: "{who} already reported {what}", played_at }
 }
 
 // ## For an organizer
@@ -87,7 +107,6 @@ pub fn check_all_ticked(db: State, id: Str, game: Game, tick: Tick?) {
   }
 }
 
-// These are in the order reported.
 fn others_near(db: State, id: Str, game: Game) -> List<(Text, Game)> {
   proved require db.games.row(id) == game
   claim every (other_id, other) in result {
@@ -100,8 +119,9 @@ fn others_near(db: State, id: Str, game: Game) -> List<(Text, Game)> {
     }
   }
 
-  played = db.games.all_with_key(it => it.player, game.report.reporter_id).to_list()
-  played.filter(((other_id, other)) => other_id != id and reports.stands_near(other, game.report))
+  var others = near.reports(db, game.report)
+  others.retain(((other_id, _)) => other_id != id)
+  others
 }
 
 // ## For both
@@ -114,6 +134,18 @@ fn result_of(db: State, game: Game, reader_id: Str) -> Text {
   loser = if loser_id == reader_id { "you" } else { players.name_of(db, loser_id) }
   words = game.scoreline().in_words(winner, loser)
   if game.status is :overturned { "{words} (as overturned)" } else { words }
+}
+
+// ## What calls for a warning
+
+// reports.stet proves that this is the rule that `reports.add` claims.
+pub spec fn has_look_alike(report: Report, db: State, replacing: Game?) -> Bool {
+  any id: Text {
+    db.games.row(id) is some(other)
+      and other != replacing
+      and near.is_near(other, report)
+      and may_be_the_same(Game { report }, other)
+  }
 }
 
 // ## What a tick has to cover

@@ -1,8 +1,5 @@
 // Small things that several screens draw.
 import avatar { Avatar }
-import calls { CallError }
-import locale
-import time
 
 pub view PlayerLink(id: Str, name: Str) {
   <span class="player">
@@ -34,13 +31,6 @@ pub view Form(wins: List<Bool>) {
       </span>
     }
   </span>
-}
-
-// The server's warning of a duplicate ends with a time in UTC. This gives it by the reader's clock.
-pub fn warning_in(refusal: CallError) -> Text {
-  (words, last) = refusal.message.cut_last(' ')
-  played_at = time.parse(last?.strip_suffix(".") else "") else return refusal.message
-  "{words} {locale.date_time(played_at)}."
 }
 
 // A form's `is_another_game`, which can only be ticked once the server has given a warning. Its

@@ -6,6 +6,7 @@ import router
 import text_search
 import widgets/combobox { Option, SelectField }
 import widgets/toasts
+import ../../share/dated_warning { DatedWarning }
 import ../../share/matches { BestOf }
 import ../../share/reporting { days_to_report }
 import ../../src/corrections
@@ -15,11 +16,11 @@ import ../../src/reports { NewGame }
 import ../../src/results { EnteredGame }
 import ./entries { Entries, to_the_minute }
 import ./layout { Field, Shell }
-import ./parts { DuplicateWarning, warning_in }
+import ./parts { DuplicateWarning }
 import ./result_fields { ResultFields }
 
-// What the server said about a report that looked like a duplicate.
-data Warning { about: NewGame, message: Text }
+// A report that looked like a duplicate, and what the server said of it.
+data Suspect { report: NewGame, warning: Text }
 
 // This is read from the named fields that are drawn, and not from the draft, so that just what
 // belongs to the chosen length is checked and sent.
@@ -56,7 +57,7 @@ view ReportForm(initial: NewGame, opponents: List<Option>, correcting_id: Text? 
   live length = @draft.best_of.value() else panic("one length is always chosen")
   live noun = matches.noun(@length)
   live title = if correcting_id is none { "Report a {@noun}" } else { "Correct your report" }
-  var warning: Warning? = none
+  var suspect: Suspect? = none
 
   fn save(report: NewGame) {
     _ = if correcting_id is some(id) {
@@ -84,10 +85,10 @@ view ReportForm(initial: NewGame, opponents: List<Option>, correcting_id: Text? 
     }
 
     // The tick only answers the warning about this very report.
-    is_ticked = is_another_game and @warning?.about == report
+    is_ticked = is_another_game and @suspect?.report == report
     await save(NewGame { ..report, is_another_game: is_ticked }) catch refusal {
       if refusal.code != "duplicate" { fail refusal }
-      @warning = Warning { about: report, message: warning_in(refusal) }
+      @suspect = Suspect { report, warning: in_local_time(refusal.message) }
       return false
     }
 
@@ -125,8 +126,8 @@ view ReportForm(initial: NewGame, opponents: List<Option>, correcting_id: Text? 
         draft={edit @draft}
         suggested={initial.played_at}
       />
-      <DuplicateWarning is_given={@warning is not none} noun={@noun} key={@warning}>
-        {@warning?.message else ""}
+      <DuplicateWarning is_given={@suspect is not none} noun={@noun} key={@suspect}>
+        {@suspect?.warning else ""}
       </DuplicateWarning>
       <footer>
         <button class="primary">
@@ -144,6 +145,11 @@ view ReportForm(initial: NewGame, opponents: List<Option>, correcting_id: Text? 
       </footer>
     </form>
   </main>
+}
+
+fn in_local_time(message: Str) -> Text {
+  warning = DatedWarning.from_message(message) else return message
+  warning.with_time_as(locale.date_time(warning.played_at))
 }
 
 // The field shows only the minute on the reader's clock, which can come twice as clocks go back.

@@ -4,13 +4,13 @@ import calls
 import server/backend { Tx, User }
 import server/private_rows { Private }
 import ./access
-import ./game { Correction, Decision, Game, Report }
+import ./game { Correction, Decision, Game, MatchGame, Report }
 import ./players
 import ./reports { NewGame, is_acceptable, says_the_same }
-import ./results
+import ./results { EnteredGame }
 import ./state { State }
 
-// What the form starts with. `opponent` is their name.
+// What the form starts with: the opponent's name, and the report as its reporter entered it.
 pub data Reported { opponent: Text, entries: NewGame }
 
 export query reported(user: User, db: State, id: Text) -> Reported {
@@ -22,15 +22,20 @@ export query reported(user: User, db: State, id: Text) -> Reported {
   }
 
   report = access.game_to_correct(db, id, user.id, user.role).report
-  Report { opponent_id, reporter_won, score, best_of, played_at, .. } = report
-  points = score?.from_side(has_won: reporter_won)
+  Report { opponent_id, reporter_won, score, best_of, games, played_at, .. } = report
+  single = if best_of == 1 {
+    results.as_entered(MatchGame { reporter_won, score })
+  } else {
+    EnteredGame {}
+  }
+
   entries = NewGame {
     opponent_id,
     best_of,
-    i_won: if best_of == 1 { reporter_won } else { none },
-    my_score: points?.0,
-    their_score: points?.1,
-    games: report.games.map(results.as_entered),
+    i_won: single.i_won,
+    my_score: single.my_score,
+    their_score: single.their_score,
+    games: games.map(results.as_entered),
     played_at,
   }
 

@@ -3,8 +3,8 @@ import calls
 import ../share/matches { BestOf }
 import ./game { MatchGame, Score, Tally }
 
-// One game of a match, from its reporter's side. Any entry fits these types, so that the refusal is
-// ours, and can name the game.
+// A single game, or one game of a match, from its reporter's side. Any entry fits these types, so
+// that the refusal is ours, and can name the game.
 pub data EnteredGame { i_won: Bool? = none, my_score: Int? = none, their_score: Int? = none }
 
 // Returns the games of a match, if they end just as it's decided.

@@ -2,12 +2,12 @@
 import editing { Draft }
 import icons { Icon }
 import ../../share/matches { BestOf }
-import ./entries { Entries, GameRow }
+import ./entries { FormEntries, GameRow }
 import ./layout { Field }
 
 const lengths: List<BestOf> = [1, 3, 5, 7]
 
-pub view ResultFields(best_of: BestOf, edit draft: Draft<Entries>) {
+pub view ResultFields(best_of: BestOf, edit draft: Draft<FormEntries>) {
   <fieldset name="best_of">
     <legend>"What you played"</legend>
     <div class="lengths">
@@ -26,7 +26,7 @@ pub view ResultFields(best_of: BestOf, edit draft: Draft<Entries>) {
   }
 }
 
-view SingleGameFields(edit draft: Draft<Entries>) {
+view SingleGameFields(edit draft: Draft<FormEntries>) {
   <fieldset name="i_won">
     <legend>"Result"</legend>
     <div class="pair">

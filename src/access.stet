@@ -3,8 +3,9 @@
 import calls
 import server/backend { Tx, User }
 import server/private_rows { Private }
+import ../share/actions { Action }
 import ../share/reporting { days_to_withdraw }
-import ./game { Action, Decision, Game, Reason, Status }
+import ./game { Decision, Game, Reason, Status }
 import ./roles { Role }
 import ./state { State }
 

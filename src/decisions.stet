@@ -3,8 +3,9 @@ import calls { Seen }
 import unicode
 import server/backend { Tx }
 import server/private_rows { Private }
+import ../share/actions { Action }
 import ./access
-import ./game { Action, Decision, Game, Reason, Report, Status }
+import ./game { Decision, Game, Reason, Report, Status }
 import ./ledger
 import ./roles { Role }
 import ./state { State }
@@ -75,7 +76,7 @@ export mutation decide(
   id = seen.value.id
   saved = access.game_to_decide(db, tx, id, action)
   seen.check_unchanged(Case { id, status: saved.status })
-  if needs_reason(action) and unicode.trim(reason).is_empty() {
+  if action.needs_reason() and unicode.trim(reason).is_empty() {
     fail calls.invalid("Give a reason, so that the others know what happened.", field: "reason")
   }
 
@@ -87,8 +88,6 @@ export mutation decide(
   decision = Decision { status, decider_id: tx.user_id, at: tx.now, reason }
   db.decisions.insert((id, tx.new_id()), Private(id, decision))
 }
-
-fn needs_reason(action: Action) -> Bool { action is :reject | :overturn | :throw_out }
 
 table outcome(action: Action) -> Status {
   :confirm   => :confirmed

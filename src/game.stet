@@ -110,8 +110,6 @@ pub fn Game.games_won_by(self, id: Str) -> Int {
   @report.games.count(game => game.reporter_won == is_reporter)
 }
 
-pub type Action = confirm | reject | withdraw | overturn | throw_out
-
 pub type Reason = Text where it.char_count() <= 500, "Keep the reason to 500 characters."
 
 // Who gave a game a new status, and why.

@@ -2,9 +2,10 @@
 import fields
 import extra/data_table { Query, ServerPage }
 import server/backend { Now, User }
+import ../share/actions { Action }
 import ../share/scoreline { Scoreline }
 import ./access { Part }
-import ./game { Action, Game, Status }
+import ./game { Game, Status }
 import ./history { History, PricedGame }
 import ./ledger
 import ./players

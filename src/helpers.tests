@@ -3,11 +3,12 @@ import calls { Edit, ExportCall, Seen }
 import test_tabs { BrowserTab, css }
 import time
 import server/scenarios { TestClient, wait }
+import ../share/actions { Action }
 import ./account { joined }
 import ./careers { Career }
 import ./corrections
 import ./decisions { Case }
-import ./game { Action, Status, Tally }
+import ./game { Status, Tally }
 import ./games { ShownGame }
 import ./notices
 import ./people { invited }

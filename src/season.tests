@@ -4,11 +4,12 @@ import calls { Edit, Seen }
 import random { Rng }
 import extra/data_table { Query }
 import server/scenarios { power_loss, start, wait }
+import ../share/actions { Action }
 import ./account { signed_in }
 import ./careers
 import ./corrections
 import ./decisions { Case }
-import ./game { Action, Status }
+import ./game { Status }
 import ./games { ToDo }
 import ./helpers { Colleague, colleague, organizer }
 import ./main { play }

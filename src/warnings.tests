@@ -2,9 +2,10 @@ import calls { Seen }
 import tasks
 import test_tabs { BrowserTab, css, open_blank_tab }
 import server/scenarios { wait }
+import ../share/actions { Action }
 import ./account { sign_in_by_form }
 import ./decisions { Case }
-import ./game { Action, Status }
+import ./game { Status }
 import ./games
 import ./helpers {
   Colleague, adding, answer, click_all, colleague, deciding, game_against, match_against, organizer,

@@ -1,69 +1,54 @@
-// Sends a screen's decisions, and remembers what its reader has had the chance to read. A report's
-// row can't do that, since it starts over when a correction or a rejection moves it to another
-// list.
+// Sends a screen's decisions, and holds the state of its one dialog.
 import calls { Seen }
 import widgets/toasts
-import ../../src/decisions { Case }
-import ../../src/game { Action, Reason }
+import ../../share/actions { Action }
+import ../../src/decisions
+import ../../src/game { Reason }
 import ../../src/games { GameStory }
 import ../../src/warnings { Tick, Warning }
 import ./game_words { noun }
-
-// A report as it was when it came onto the screen, or at the last press on it.
-data Read { case: Case, actions: List<Action> }
-
-fn Read.new(story: GameStory) -> Read {
-  Read { case: Case { id: story.game.id, status: story.game.status }, actions: story.actions }
-}
-
-// A correction stops any press. A new status doesn't stop a button that it brought.
-fn Read.case_for(self, action: Action, current: Case) -> Case {
-  if @case.id != current.id or @actions.has(action) { @case } else { current }
-}
-
-const changed =
-  "That wasn't saved, because this has changed since you opened it. Please check it and try again."
+import ./reading { reading }
 
 // What the dialog is open for. It goes by `first_id`, so that it stays open through a correction.
 pub data Question { first_id: Text, action: Action }
 
+fn Question.new(story: GameStory, action: Action) -> Question {
+  Question { first_id: story.versions.first_id, action }
+}
+
+pub data OpenDialog { question: Question, warning: Warning? = none }
+
+// What became of a decision. One that's `stopped` was about a report that has since changed.
+type Answer = saved | stopped | needs_tick
+
+const changed =
+  "That wasn't saved, because this has changed since you opened it. Please check it and try again."
+
 // `stories` are all the reports that the screen shows.
 pub helper decider(stories: List<GameStory>) {
-  var read_by_first_id = Map.of(stories, story => (story.versions.first_id, Read(story)))
-  pub var question: Question? = none
-  pub var warning: Warning? = none
+  live reader = reading(stories)
+  pub var dialog: OpenDialog? = none
 
   pub live asked_about =
-    stories.first_where(story => story.versions.first_id == @question?.first_id)
-
-  task note_new_reports {
-    restart on stories
-
-    for story in stories {
-      _ = @read_by_first_id.get_or_insert(story.versions.first_id, Read(story))
-    }
-  }
+    stories.first_where(story => story.versions.first_id == @dialog?.question.first_id)
 
   task warn_afresh_of_a_correction {
     restart on @asked_about?.game.id
 
     id = @asked_about?.game.id else return
-    if @warning is some(given) and given.report_id != id {
-      @warning = await Server.warnings.for_organizer(id)
-    }
+    if @dialog?.warning is some(given) and given.report_id != id { await warn(id) }
   }
 
   // Confirming needs no dialog, unless there's a warning.
   pub fn press(story: GameStory, action: Action) {
-    if action is :confirm { await decide(story, action) } else { ask(story, action) }
+    if action is :confirm {
+      await decide(story, action)
+    } else {
+      @dialog = OpenDialog { question: Question(story, action) }
+    }
   }
 
-  fn ask(story: GameStory, action: Action, warning: Warning? = none) {
-    @question = Question { first_id: story.versions.first_id, action }
-    @warning = warning
-  }
-
-  pub fn close() { @question = none }
+  pub fn close() { @dialog = none }
 
   pub fn decide(
     story: GameStory,
@@ -71,33 +56,43 @@ pub helper decider(stories: List<GameStory>) {
     reason: Reason = "",
     is_another_game: Bool = false,
   ) {
-    (first_id, shown) = (story.versions.first_id, Read(story))
-    earlier = replace(edit @read_by_first_id.get_or_insert(first_id, shown), shown)
-    case = earlier.case_for(action, shown.case)
-    tick = if is_another_game { @warning.map(tick_for) } else { none }
+    (id, question) = (story.game.id, Question(story, action))
+    tick = if is_another_game { @dialog?.warning.map(tick_for) } else { none }
+    match await send(story, action, reason, tick) {
+      :saved => {
+        toasts.show(outcome(action, noun(story.game)))
+        if @dialog?.question == question { close() }
+      }
+      :stopped => {
+        // Other reports may have come or gone since the correction did.
+        if @dialog?.warning?.report_id == id { await warn(id) }
+        fail calls.invalid(changed)
+      }
+      :needs_tick => await warn(id, opening: question)
+    }
+  }
+
+  fn send(story: GameStory, action: Action, reason: Reason, tick: Tick?) -> Answer {
+    pressed = @reader.note_press(story, action)
 
     // A stale case is sent too, to be refused, since the page only drops the rest of a double click
     // after a mutation.
     // allow(unchecked-edit): this is what they had read before any refresh.
-    await Server.decisions.decide(Seen.of(case), action, reason, tick) catch refusal {
-      if case != shown.case and refusal.kind is :forbidden | :invalid {
-        // Other reports may have come or gone since the correction did.
-        if @warning?.report_id == story.game.id {
-          @warning = await Server.warnings.for_organizer(story.game.id)
-        }
-
-        fail calls.invalid(changed)
-      }
-
-      if refusal.code != "duplicate" { fail refusal }
-      ask(story, action, await Server.warnings.for_organizer(story.game.id))
-      return
+    await Server.decisions.decide(Seen.of(pressed.case), action, reason, tick) catch refusal {
+      if pressed.is_stale and refusal.kind is :forbidden | :invalid { return :stopped }
+      if refusal.code == "duplicate" { return :needs_tick }
+      fail refusal
     }
 
-    // Any buttons that it has now were brought by their own decision.
-    @read_by_first_id[first_id] = Read { ..shown, actions: [] }
-    toasts.show(outcome(action, noun(story.game)))
-    if @question == (Question { first_id, action }) { close() }
+    @reader.note_decision(story)
+    :saved
+  }
+
+  // Puts a fresh warning in the dialog that it's `opening`, or else in the one that's still open.
+  fn warn(report_id: Str, opening: Question? = none) {
+    warning = await Server.warnings.for_organizer(report_id)
+    question = opening else @dialog?.question else return
+    @dialog = OpenDialog { question, warning }
   }
 }
 

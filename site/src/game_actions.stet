@@ -2,11 +2,11 @@
 import locale
 import router
 import widgets/dialog
+import ../../share/actions { Action }
 import ../../share/direction { isolated }
-import ../../src/game { Action }
 import ../../src/games { GameStory, ShownGame }
 import ../../src/warnings { Warning }
-import ./decider { decider }
+import ./decider { OpenDialog, decider }
 import ./game_words { headline, noun }
 import ./match_games { MatchGames }
 import ./parts { DuplicateWarning }
@@ -38,9 +38,10 @@ pub view GameActions(story: GameStory, deciding: decider) {
 // A screen draws this once, outside its lists.
 pub view DecisionDialog(deciding: decider) {
   story = deciding.asked_about else return
-  (game, action) = (story.game, deciding.question?.action else return)
+  OpenDialog { question, warning } = deciding.dialog else return
+  (game, action) = (story.game, question.action)
 
-  <dialog.Dialog aria-label={label(action)} on.close={deciding.close()} key={deciding.question}>
+  <dialog.Dialog aria-label={label(action)} on.close={deciding.close()} key={question}>
     // allow(unchecked-edit): its fields start empty, and replace nothing.
     <form on.submit={await deciding.decide(story, action, form)}>
       <hgroup>
@@ -50,7 +51,7 @@ pub view DecisionDialog(deciding: decider) {
       </hgroup>
       <p class="muted">{consequence(action, game)}</p>
       if action is :confirm { <MatchGames game={game}/> }
-      if action is not :confirm | :withdraw {
+      if action.needs_reason() {
         <label>
           "Reason"
           <textarea
@@ -62,7 +63,7 @@ pub view DecisionDialog(deciding: decider) {
         </label>
       }
       if game.status is not :replaced {
-        <NearReports warning={deciding.warning} noun={noun(game)} key={deciding.warning}/>
+        <NearReports warning={warning} noun={noun(game)} key={warning}/>
       }
       <footer>
         <button class="danger">{label(action)}</button>

@@ -5,7 +5,7 @@ import tzdata
 import unicode
 import server/members
 import server/private_rows { Private }
-import server/saved_state
+import server/saved_state { Tx }
 import server/store
 import ../share/reporting { days_to_report, reports_per_day }
 import ./access
@@ -97,162 +97,45 @@ pub State is saved_state.Stored {
   staff_role = Role.organizer.rank()  // The lowest rank for an export that takes `Staff`.
 
   // This runs after every change, whichever mutation, job or sign-up made it. If a rule is broken,
-  // nothing is saved.
-  fn rules(before: State, after: State, edit tx: saved_state.Tx) {
-    State { players, games, decisions, time_zone } = after
-    (user_id, is_organizer) = (copy tx.user_id, tx.role >= Role.organizer.rank())
+  // nothing is saved. Each is a function below, in this order. All but one are also proved, so that
+  // no route or job can break them, and `ids_are_in_order` says why it isn't.
+  fn rules(before: State, after: State, edit tx: Tx) {
+    // A new table won't compile until it's listed here, so that its rules aren't forgotten.
+    State { players: _, games: _, decisions: _, time_zone: _ } = after
 
-    only_own_profile = players.all_changes(before.players, (id, _, _) => id == user_id)
-    tx.guard_rule(
-      "only an organizer can change someone else's profile",
-      only_own_profile or is_organizer,
-    )
+    // The office
+    players_edit_their_own_profiles(before, after, edit tx)
+    organizers_set_the_time_zone(before, after, edit tx)
 
-    tx.guard_rule(
-      "only an organizer sets the time zone",
-      time_zone == before.time_zone or is_organizer,
-    )
+    // Reporting
+    games_start_as_own_reports(before, after, edit tx)
+    reports_are_in_their_week(before, after, edit tx)
+    matches_are_possible(before, after, edit tx)
+    reports_are_within_the_limit(before, after, edit tx)
+    ids_are_in_order(before, after, edit tx)
 
-    starts_as_own_report = games.all_changes(before.games, (_, old_game, new_game) => {
-      game = new_game else return true
-      old_game is not none
-        or (game.status is :waiting
-          and game.report.reporter_id == user_id
-          and game.report.reported_at == tx.now)
-    })
+    // Correcting
+    corrections_replace_open_reports(before, after, edit tx)
+    replaced_reports_have_corrections(before, after, edit tx)
+    corrections_remember_rejections(before, after, edit tx)
 
-    kept_starts_as_own_report =
-      tx.keeps_rule("a game starts as its reporter's own unconfirmed report", starts_as_own_report)
-    proved require kept_starts_as_own_report
+    // Deciding
+    reports_only_move_on(before, after, edit tx)
+    deciders_are_allowed(before, after, edit tx)
+    withdrawals_leave_a_week(before, after, edit tx)
+    decisions_are_recorded(before, after, edit tx)
+    records_are_true(before, after, edit tx)
 
-    // This isn't an invariant, since a report keeps its week when the time zone changes.
-    in_its_week = games.all_new_values(
-      before.games,
-      game => game.report,
-      report => has_right_week(report, time_zone),
-    )
-
-    kept_in_its_week = tx.keeps_rule("a new report is in the week that it was played", in_its_week)
-    proved require kept_in_its_week
-
-    is_possible = games.all_new_values(before.games, game => game.report, could_have_been_played)
-    kept_is_possible = tx.keeps_rule("a match could have been played", is_possible)
-    proved require kept_is_possible
-
-    within_limit = games.all_new_values(
-      before.games,
-      game => game.report,
-      report => {
-        after.reports_that_day(report.reporter_id, report.reported_at) <= reports_per_day
-      },
-    )
-
-    kept_within_limit = tx.keeps_rule("nobody reports too many games in a day", within_limit)
-    proved require kept_within_limit
-
-    // Games that were played at the same moment are rated in the order of their ids.
-    has_latest_id = games.all_changes(before.games, (id, old_game, _) => {
-      old_game is not none or before.games.all().after(id).limit(1).count() == 0
-    })
-
-    tx.guard_rule("a new game's id comes after every earlier one", has_latest_id)
-
-    only_moves_on = games.all_changes(before.games, (_, old_game, new_game) => {
-      was = old_game else return true
-      game = new_game else return false
-      game.report == was.report
-        and (game.status == was.status or can_follow(was.status, game.status))
-    })
-
-    kept_only_moves_on =
-      tx.keeps_rule("a report is never edited, deleted or reopened", only_moves_on)
-    proved require kept_only_moves_on
-
-    replaces_a_report = games.all_changes(before.games, (_, old_game, new_game) => {
-      game = new_game else return true
-      replaced_id = game.report.correction?.replaces_id else return true
-      old_game is not none
-        or (before.games.get(replaced_id) is some(was)
-          and was.status is :waiting | :rejected
-          and games.get(replaced_id)?.status == :replaced
-          and carries_on_from(game.report, replaced_id, was))
-    })
-
-    kept_replaces_a_report =
-      tx.keeps_rule("a correction replaces an open report of the same players", replaces_a_report)
-    proved require kept_replaces_a_report
-
-    has_its_correction = games.all_changes(before.games, (id, old_game, new_game) => {
-      game = newly_decided(old_game, new_game) else return true
-      game.status is not :replaced
-        or after.latest_of(id, game)?.1.report.correction?.replaces_id == id
-    })
-
-    kept_has_its_correction =
-      tx.keeps_rule("a report is only replaced by its correction", has_its_correction)
-    proved require kept_has_its_correction
-
-    right_decider = games.all_changes(before.games, (_, old_game, new_game) => {
-      game = newly_decided(old_game, new_game) else return true
-      may_have_decided(game, user_id, is_organizer)
-    })
-
-    kept_right_decider = tx.keeps_rule("a game is only decided by someone who may", right_decider)
-    proved require kept_right_decider
-
-    // This goes by the time that's left for reporting, and not by the limit on withdrawing, so that
-    // it still protects the opponent if either limit is changed.
-    leaves_a_week = games.all_changes(before.games, (_, old_game, new_game) => {
-      game = new_game else return true
-      if game.status is not :withdrawn or old_game?.status == :withdrawn { return true }
-      rejected_time = game.report.correction?.rejected_time
-      (old_game?.status != :rejected and rejected_time is none)
-        or (has_a_week_left(game.report.played_at, tx.now)
-          and has_a_week_left(rejected_time else game.report.played_at, tx.now))
-    })
-
-    kept_leaves_a_week =
-      tx.keeps_rule("withdrawing a rejected report leaves 7 days to report the game", leaves_a_week)
-    proved require kept_leaves_a_week
-
-    stays_in_dispute = games.all_changes(before.games, (_, old_game, new_game) => {
-      correction = new_game?.report.correction else return true
-      old_game is not none
-        or (before.games.get(correction.replaces_id) is some(was)
-          and keeps_dispute(correction, was))
-    })
-
-    kept_stays_in_dispute =
-      tx.keeps_rule("a correction doesn't forget a rejection", stays_in_dispute)
-    proved require kept_stays_in_dispute
-
-    is_recorded = games.all_changes(before.games, (id, old_game, new_game) => {
-      newly_decided(old_game, new_game) is none
-        or decisions.count_under(id) == before.decisions.count_under(id) + 1
-    })
-
-    record_stays = decisions.all_old_rows(before.decisions, _ => false)
-    kept_record = tx.keeps_rule("each decision is recorded for good", is_recorded and record_stays)
-    proved require kept_record
-
-    record_is_true = decisions.all_changes(before.decisions, (key, _, new_row) => {
-      stored = new_row else return true
-      game = newly_decided(before.games.get(key.0), games.get(key.0)) else return false
-      access.is_record_of(stored, key.0, game.status, user_id, tx.now)
-    })
-
-    kept_record_is_true = tx.keeps_rule("a record says who decided what, and when", record_is_true)
-    proved require kept_record_is_true
-
-    // The `slot` index also refuses a second report, as the server runs and when it starts.
+    // These two are about all the rows at once, so they're proved and never run. The `slot` and
+    // `latest` indexes back them up, as the server runs and when it starts.
     if not tx.skips_proof {
       proved require if before.has_no_game_twice() { after.has_no_game_twice() }
-
-      // The `latest` index backs this up in the same way.
       proved require if before.has_one_latest_report_each() { after.has_one_latest_report_each() }
     }
   }
 
+  // These are guarded. A start also runs them, on rows that another release may have saved, which
+  // no proof about this one's routes could cover.
   fn invariants(before: State, after: State, edit checks: saved_state.Checks) {
     State { players, games, .. } = after
     players_exist = games.all_new_values(
@@ -269,6 +152,258 @@ pub State is saved_state.Stored {
     checks.guard_rule("a player who has games isn't removed", players_stay)
   }
 }
+
+// ## Rules for the office
+
+fn players_edit_their_own_profiles(before: State, after: State, edit tx: Tx) {
+  only_own = after.players.all_changes(before.players, (id, _, _) => id == tx.user_id)
+  holds = only_own or is_by_organizer(tx)
+
+  kept = tx.keeps_rule("only an organizer can change someone else's profile", holds)
+  proved require kept
+}
+
+fn organizers_set_the_time_zone(before: State, after: State, edit tx: Tx) {
+  holds = after.time_zone == before.time_zone or is_by_organizer(tx)
+  kept = tx.keeps_rule("only an organizer sets the time zone", holds)
+  proved require kept
+}
+
+// ## Rules for reporting
+
+fn games_start_as_own_reports(before: State, after: State, edit tx: Tx) {
+  holds = after.games.all_changes(before.games, (_, old_game, new_game) => {
+    game = new_game else return true
+    old_game is not none
+      or (game.status is :waiting
+        and game.report.reporter_id == tx.user_id
+        and game.report.reported_at == tx.now)
+  })
+
+  kept = tx.keeps_rule("a game starts as its reporter's own unconfirmed report", holds)
+  proved require kept
+}
+
+// This isn't an invariant, since a report keeps its week when the time zone changes.
+fn reports_are_in_their_week(before: State, after: State, edit tx: Tx) {
+  holds = after.games.all_new_values(
+    before.games,
+    game => game.report,
+    report => has_right_week(report, after.time_zone),
+  )
+
+  kept = tx.keeps_rule("a new report is in the week that it was played", holds)
+  proved require kept
+}
+
+// This doesn't call office.week_of, so that a slip there breaks the rule.
+fn has_right_week(report: Report, time_zone: Str) -> Bool {
+  tzdata.load(time_zone) is some(zone)
+    and report.week == zone.to_local(report.played_at).date.monday()
+}
+
+fn matches_are_possible(before: State, after: State, edit tx: Tx) {
+  holds = after.games.all_new_values(before.games, game => game.report, could_have_been_played)
+  kept = tx.keeps_rule("a match could have been played", holds)
+  proved require kept
+}
+
+// This doesn't call matches.is_decided, so that a slip there breaks the rule.
+fn could_have_been_played(report: Report) -> Bool {
+  Report { reporter_won, score, best_of, games, .. } = report
+  it_takes = match best_of {
+    3 => 2
+    5 => 3
+    7 => 4
+    else => return best_of == 1 and games.is_empty()
+  }
+
+  by_reporter = games.count(game => game.reporter_won)
+  by_winner = if reporter_won { by_reporter } else { games.size - by_reporter }
+  games.last()?.reporter_won == reporter_won
+    and by_winner == it_takes
+    and games.size - by_winner < it_takes
+    and score is none
+}
+
+fn reports_are_within_the_limit(before: State, after: State, edit tx: Tx) {
+  holds = after.games.all_new_values(
+    before.games,
+    game => game.report,
+    report => after.reports_that_day(report.reporter_id, report.reported_at) <= reports_per_day,
+  )
+
+  kept = tx.keeps_rule("nobody reports too many games in a day", holds)
+  proved require kept
+}
+
+// Games that were played at the same moment are rated in the order of their ids. This is only
+// guarded, since the store makes the ids, and the prover isn't told that each sorts after the rest.
+fn ids_are_in_order(before: State, after: State, edit tx: Tx) {
+  holds = after.games.all_changes(before.games, (id, old_game, _) => {
+    old_game is not none or before.games.all().after(id).limit(1).count() == 0
+  })
+
+  tx.guard_rule("a new game's id comes after every earlier one", holds)
+}
+
+// ## Rules for correcting
+
+fn corrections_replace_open_reports(before: State, after: State, edit tx: Tx) {
+  holds = after.games.all_changes(before.games, (_, old_game, new_game) => {
+    game = new_game else return true
+    replaced_id = game.report.correction?.replaces_id else return true
+    old_game is not none
+      or (before.games.get(replaced_id) is some(was)
+        and was.status is :waiting | :rejected
+        and after.games.get(replaced_id)?.status == :replaced
+        and carries_on_from(game.report, replaced_id, was))
+  })
+
+  kept = tx.keeps_rule("a correction replaces an open report of the same players", holds)
+  proved require kept
+}
+
+fn carries_on_from(report: Report, replaced_id: Str, was: Game) -> Bool {
+  report.reporter_id == was.report.reporter_id
+    and report.opponent_id == was.report.opponent_id
+    and report.correction?.first_id == origin(replaced_id, was)
+}
+
+fn replaced_reports_have_corrections(before: State, after: State, edit tx: Tx) {
+  holds = after.games.all_changes(before.games, (id, old_game, new_game) => {
+    game = newly_decided(old_game, new_game) else return true
+    game.status is not :replaced
+      or after.latest_of(id, game)?.1.report.correction?.replaces_id == id
+  })
+
+  kept = tx.keeps_rule("a report is only replaced by its correction", holds)
+  proved require kept
+}
+
+fn corrections_remember_rejections(before: State, after: State, edit tx: Tx) {
+  holds = after.games.all_changes(before.games, (_, old_game, new_game) => {
+    correction = new_game?.report.correction else return true
+    old_game is not none
+      or (before.games.get(correction.replaces_id) is some(was) and keeps_dispute(correction, was))
+  })
+
+  kept = tx.keeps_rule("a correction doesn't forget a rejection", holds)
+  proved require kept
+}
+
+// This doesn't call Game.rejected_time, so that a slip there breaks the rule.
+fn keeps_dispute(correction: Correction, was: Game) -> Bool {
+  carried = was.report.correction?.rejected_time
+  is_now_earliest =
+    was.status is :rejected and not (carried is some(earlier) and earlier < was.report.played_at)
+
+  correction.rejected_time == (if is_now_earliest { some(was.report.played_at) } else { carried })
+}
+
+// ## Rules for deciding
+
+fn reports_only_move_on(before: State, after: State, edit tx: Tx) {
+  holds = after.games.all_changes(before.games, (_, old_game, new_game) => {
+    was = old_game else return true
+    game = new_game else return false
+    game.report == was.report and (game.status == was.status or can_follow(was.status, game.status))
+  })
+
+  kept = tx.keeps_rule("a report is never edited, deleted or reopened", holds)
+  proved require kept
+}
+
+// Nothing leads back to an earlier status, so a game can only start to count once.
+table can_follow(earlier: Status, later: Status) -> Bool {
+  :waiting                  | :rejected                               => true
+  :waiting or :rejected     | :replaced                               => true
+  :waiting or :rejected     | :confirmed or :withdrawn or :thrown_out => true
+  :rejected                 | :overturned                             => true
+  :confirmed or :overturned | :thrown_out                             => true
+  _                         | _                                       => false
+}
+
+fn deciders_are_allowed(before: State, after: State, edit tx: Tx) {
+  holds = after.games.all_changes(before.games, (_, old_game, new_game) => {
+    game = newly_decided(old_game, new_game) else return true
+    may_have_decided(game, tx.user_id, is_by_organizer(tx))
+  })
+
+  kept = tx.keeps_rule("a game is only decided by someone who may", holds)
+  proved require kept
+}
+
+// access.stet says the same in its own way, so that one slip can't loosen both.
+fn may_have_decided(game: Game, user_id: Str, is_organizer: Bool) -> Bool {
+  is_opponent = user_id == game.report.opponent_id
+  is_referee = is_organizer and not game.has_player(user_id)
+  match game.status {
+    :waiting => false
+    :confirmed => is_opponent or is_referee
+    :rejected => is_opponent
+    :withdrawn | :replaced => user_id == game.report.reporter_id
+    :overturned | :thrown_out => is_referee
+  }
+}
+
+// This goes by the time that's left for reporting, and not by the limit on withdrawing, so that it
+// still protects the opponent if either limit is changed.
+fn withdrawals_leave_a_week(before: State, after: State, edit tx: Tx) {
+  holds = after.games.all_changes(before.games, (_, old_game, new_game) => {
+    game = new_game else return true
+    if game.status is not :withdrawn or old_game?.status == :withdrawn { return true }
+    rejected_time = game.report.correction?.rejected_time
+    (old_game?.status != :rejected and rejected_time is none)
+      or (has_a_week_left(game.report.played_at, tx.now)
+        and has_a_week_left(rejected_time else game.report.played_at, tx.now))
+  })
+
+  kept = tx.keeps_rule("withdrawing a rejected report leaves 7 days to report the game", holds)
+  proved require kept
+}
+
+fn has_a_week_left(played_at: Moment, now: Moment) -> Bool {
+  now + 24h * 7 <= played_at + 24h * days_to_report
+}
+
+fn decisions_are_recorded(before: State, after: State, edit tx: Tx) {
+  is_recorded = after.games.all_changes(before.games, (id, old_game, new_game) => {
+    newly_decided(old_game, new_game) is none
+      or after.decisions.count_under(id) == before.decisions.count_under(id) + 1
+  })
+
+  records_stay = after.decisions.all_old_rows(before.decisions, _ => false)
+  kept = tx.keeps_rule("each decision is recorded for good", is_recorded and records_stay)
+  proved require kept
+}
+
+fn records_are_true(before: State, after: State, edit tx: Tx) {
+  holds = after.decisions.all_changes(before.decisions, (key, _, new_row) => {
+    stored = new_row else return true
+    game = newly_decided(before.games.get(key.0), after.games.get(key.0)) else return false
+    access.is_record_of(stored, key.0, game.status, tx.user_id, tx.now)
+  })
+
+  kept = tx.keeps_rule("a record says who decided what, and when", holds)
+  proved require kept
+}
+
+// ## What several rules use
+
+fn is_by_organizer(tx: Tx) -> Bool { tx.role >= Role.organizer.rank() }
+
+// Returns the game if this change gave it another status.
+fn newly_decided(old_game: Game?, new_game: Game?) -> Game? {
+  if (try old_game).status == (try new_game).status { none } else { new_game }
+}
+
+// This doesn't call Game.first_id, so that a slip there breaks a rule.
+fn origin(id: Str, game: Game) -> Text {
+  if game.report.correction is some(correction) { correction.first_id } else { id }
+}
+
+// ## What holds of all the rows
 
 spec fn State.has_no_game_twice(self) -> Bool {
   every one_id: Text {
@@ -314,81 +449,5 @@ pub proof fn a_corrected_game_counts_once(db: State, one_id: Text, other_id: Tex
       and ledger.counts(one)
       and ledger.counts(other) {
     one_id == other_id
-  }
-}
-
-// This doesn't call Game.first_id, so that a slip there breaks a rule.
-fn origin(id: Str, game: Game) -> Text {
-  if game.report.correction is some(correction) { correction.first_id } else { id }
-}
-
-// This doesn't call office.week_of, so that a slip there breaks the rule.
-fn has_right_week(report: Report, time_zone: Str) -> Bool {
-  tzdata.load(time_zone) is some(zone)
-    and report.week == zone.to_local(report.played_at).date.monday()
-}
-
-// This doesn't call matches.is_decided, so that a slip there breaks the rule.
-fn could_have_been_played(report: Report) -> Bool {
-  Report { reporter_won, score, best_of, games, .. } = report
-  it_takes = match best_of {
-    3 => 2
-    5 => 3
-    7 => 4
-    else => return best_of == 1 and games.is_empty()
-  }
-
-  by_reporter = games.count(game => game.reporter_won)
-  by_winner = if reporter_won { by_reporter } else { games.size - by_reporter }
-  games.last()?.reporter_won == reporter_won
-    and by_winner == it_takes
-    and games.size - by_winner < it_takes
-    and score is none
-}
-
-fn carries_on_from(report: Report, replaced_id: Str, was: Game) -> Bool {
-  report.reporter_id == was.report.reporter_id
-    and report.opponent_id == was.report.opponent_id
-    and report.correction?.first_id == origin(replaced_id, was)
-}
-
-fn has_a_week_left(played_at: Moment, now: Moment) -> Bool {
-  now + 24h * 7 <= played_at + 24h * days_to_report
-}
-
-// This doesn't call Game.rejected_time, so that a slip there breaks the rule.
-fn keeps_dispute(correction: Correction, was: Game) -> Bool {
-  carried = was.report.correction?.rejected_time
-  is_now_earliest =
-    was.status is :rejected and not (carried is some(earlier) and earlier < was.report.played_at)
-
-  correction.rejected_time == (if is_now_earliest { some(was.report.played_at) } else { carried })
-}
-
-// Nothing leads back to an earlier status, so a game can only start to count once.
-table can_follow(earlier: Status, later: Status) -> Bool {
-  :waiting                  | :rejected                               => true
-  :waiting or :rejected     | :replaced                               => true
-  :waiting or :rejected     | :confirmed or :withdrawn or :thrown_out => true
-  :rejected                 | :overturned                             => true
-  :confirmed or :overturned | :thrown_out                             => true
-  _                         | _                                       => false
-}
-
-// Returns the game if this change gave it another status.
-fn newly_decided(old_game: Game?, new_game: Game?) -> Game? {
-  if (try old_game).status == (try new_game).status { none } else { new_game }
-}
-
-// access.stet says the same in its own way, so that one slip can't loosen both.
-fn may_have_decided(game: Game, user_id: Str, is_organizer: Bool) -> Bool {
-  is_opponent = user_id == game.report.opponent_id
-  is_referee = is_organizer and not game.has_player(user_id)
-  match game.status {
-    :waiting => false
-    :confirmed => is_opponent or is_referee
-    :rejected => is_opponent
-    :withdrawn | :replaced => user_id == game.report.reporter_id
-    :overturned | :thrown_out => is_referee
   }
 }

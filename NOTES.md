@@ -37,8 +37,8 @@ A report is of a single game or of a match. What these notes say of a game goes 
 - A player's screen gives their games won and lost, in all and against each rival. Those are the single games that count, overturned or not, and the games of confirmed matches.
 
 ### Reporting
-- A game has to be reported within 14 days. A report never expires, and an organizer can decide one that nobody answers.
-- Nobody can report more than 100 games in a day, by UTC. Each correction counts toward that, and so do reports that were withdrawn, replaced or thrown out.
+- A report never expires, and an organizer can decide one that nobody answers.
+- The limit of 100 reports a day goes by UTC. Each correction counts toward it, and so do reports that were withdrawn, replaced or thrown out.
 - A score is optional and doesn't affect the points. The winner's has to be the higher, and neither is over 99.
 - The form starts as a single game. For a match, it asks for the next game's winner and any score until the match is decided. One that's unfinished, or has a game after the deciding one, is refused. The refusal names the first game that's at fault, if one is, and the form keeps what was entered.
 - What's entered in the form stays on that device, for that account, through reloads and until it's sent, canceled, discarded or left for six months. It comes back by itself, with a note, if the form is opened in the same way. A form that starts with another opponent, length or time only offers it.
@@ -58,15 +58,15 @@ A report is of a single game or of a match. What these notes say of a game goes 
 - An organizer can throw out a game that already counts, and later games are then priced again. A game that's withdrawn or thrown out stays so, but can be reported afresh within its 14 days.
 
 ### Correcting
-- The reporter of an open report is offered Correct on their first screen and on the report's own. It opens the form with all that was reported, and anything but the opponent can be changed. A time that's left alone stays exactly as it was.
-- A correction is checked as a report made now would be, and its week goes by the time zone as it's set now. It's never taken for a duplicate of the report that it corrects, and it's refused if it changes nothing.
+- The reporter of an open report is offered Correct on their first screen and on the report's own. It opens the form with all that was reported. A time that's left alone stays exactly as it was.
+- A correction's week goes by the time zone as it's set when it's sent. It's never taken for a duplicate of the report that it corrects.
 - A correction starts unanswered, and the lists of open reports say that it was corrected. The report that it corrects is then "Replaced" for good. That stays in the lists of games, as a withdrawn one does, and the two link to each other for those who may see both.
 
 ### The notice of a withdrawal
 - When a rejected report or its last correction is withdrawn, the player who rejected it is told on their first screen, below the opponents. The notice gives the rejected report, who withdrew it, and the last date and time for reporting that game. It adds to no to-do count, and nobody else sees it.
 - Its link opens the form with that report's opponent, length and time, rounded down to the minute, and no result.
 - Each report has its own notice, the earliest deadline first. If several versions of one report were rejected, each time that they gave has one notice, of the last.
-- A notice shows whenever its game is at most 14 days old and no report is near it, so it comes back if such a report is withdrawn or thrown out. It shows even while its reporter's account is disabled.
+- A notice that a near report has hidden comes back if that one is withdrawn or thrown out. A notice shows even while its reporter's account is disabled.
 
 ### People and names
 - Someone who is taking a break is left off the list of opponents. They keep their rank, and a game against them can still be reported.

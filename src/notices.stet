@@ -54,6 +54,7 @@ export query mine(user: User, db: State, now: Now) -> List<Notice> {
       and not is_rejected_again(db, user, played, id, game)
   })
 
+  prove every (id, game) in due { is_left_unreported(id, game, db, now) }
   prove every id: Text {
     if db.games.row(id) is some(game) and access.has_rejected(db, user, id) {
       played.has((id, game))
